@@ -2,10 +2,10 @@ import inlay { Volume }
 
 test "a file can be created, listed and destroyed" {
   var volume = Volume(100)
-  volume.create("pump", "Prime it.")
-  volume.create("drill", "")
+  volume.create("pump", [:bytes("Prime it.")])
+  volume.create("drill")
   expect volume.list() == ["drill", "pump"] and volume.size("pump") == 9
-  expect volume.create("pump", "") fails :already_exists("pump")
+  expect volume.create("pump") fails :already_exists("pump")
 
   volume.destroy("pump")
   expect not volume.has("pump")
@@ -15,7 +15,7 @@ test "a file can be created, listed and destroyed" {
 
 test "a read stops at the end of the file" {
   var volume = Volume(100)
-  volume.create("pump", "Prime it.")
+  volume.create("pump", [:bytes("Prime it.")])
   expect volume.read("pump", 1, 4) == "rime".bytes
   expect volume.read("pump", 6, Int.max_value()) == "it.".bytes
   expect volume.read("pump", each(9, 10, Int.max_value()), each(0, 1, Int.max_value())).is_empty()
@@ -23,11 +23,11 @@ test "a read stops at the end of the file" {
 
 test "a full volume has room again once a file is destroyed" {
   var volume = Volume(10)
-  volume.create("pump", "Prime it.")
-  expect volume.create("drill", "Unplug it.") fails :full(9)
+  volume.create("pump", [:bytes("Prime it.")])
+  expect volume.create("drill", [:bytes("Unplug it.")]) fails :full(9)
   expect volume.list() == ["pump"]
 
   volume.destroy("pump")
-  volume.create("drill", "Unplug it.")
+  volume.create("drill", [:bytes("Unplug it.")])
   expect volume.bytes_used() == 10
 }

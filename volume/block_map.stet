@@ -26,6 +26,11 @@ pub fn BlockMap.size(self) -> Int {
   @start_of(@extents.size)
 }
 
+// How many of the count bytes from an offset come before the file's end.
+pub fn BlockMap.available(self, offset: Int, count: Int) -> Int {
+  if offset >= @size() { 0 } else { min(count, @size() - offset) }
+}
+
 pub fn BlockMap.start_of(self, index: Int) -> Int {
   if index == 0 { 0 } else { @ends[index - 1] }
 }
@@ -34,11 +39,16 @@ pub fn BlockMap.start_of(self, index: Int) -> Int {
 // file ends before that byte.
 pub fn BlockMap.seek(self, offset: Int) -> Int { @ends.partition_point(end => end <= offset) }
 
-// Adds the next extent to the offset table.
-pub fn BlockMap.measure_next(edit self, size: Int) {
+// The first extent that a stale offset table lacks.
+pub fn BlockMap.next_to_measure(self) -> Extent { @extents[@ends.size] }
+
+// Adds that extent to the offset table and returns its end, unless that doesn't fit in an Int.
+pub fn BlockMap.measure_next(edit self, size: Int) -> Int? {
   require @is_stale(), size >= 0
 
-  @ends.push(@start_of(@ends.size) + size)
+  end = try @start_of(@ends.size).checked_add(size)
+  @ends.push(end)
+  end
 }
 
 // The bytes that these extents take up on the disk.

@@ -5,6 +5,9 @@ pub type Problem =
   | already_exists(Text)
   // The disk would need this many more bytes of capacity.
   | full(Int)
+  // This file's expanded size doesn't fit in an Int. Files that each include the one before twice
+  // can get there with a single stored byte.
+  | too_large(Text)
 
 pub Problem is Shown {
   fn text(self) -> Text {
@@ -12,6 +15,7 @@ pub Problem is Shown {
       :not_found(name) => "there's no file named {name}"
       :already_exists(name) => "there's already a file named {name}"
       :full(missing) => "the volume is {missing.with_noun("byte", "bytes")} short of space"
+      :too_large(name) => "{name} would expand to 2^63 bytes or more"
     }
   }
 }

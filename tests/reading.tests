@@ -1,0 +1,46 @@
+import inlay { Volume }
+import ./samples { doublings, manuals }
+
+test "every range of a manual reads as the expanded document" {
+  var volume = manuals()
+  expanded = "Drill <Hot!>Hot!."
+  expect volume.read_all("drill") == expanded.bytes
+  for start in 0..=expanded.size {
+    for end in start..=expanded.size {
+      before = volume.bytes_read()
+      expect volume.read("drill", start, end - start) == expanded.bytes[start..end]
+      expect volume.bytes_read() - before == end - start
+    }
+  }
+}
+
+test "read_into leaves the rest of the buffer alone" {
+  var volume = manuals(), buffer = [u8('-'); 6]
+  expect volume.read_into("pump", 8, edit buffer) == 3
+  expect buffer[..] == "t!>---".bytes
+}
+
+test "seeking exabytes into a file reads only the bytes asked for" {
+  var volume = doublings("abcd", 60)
+  expect volume.size("60") == 1 << 62
+  expect volume.read("60", (1 << 61) - 2, 5) == "cdabc".bytes
+  expect volume.bytes_read() == 5
+}
+
+test "a read isn't held up by 2^100 inclusions of an empty file" {
+  var volume = doublings("", 100)
+  volume.create("manual", [:bytes("a"), :include("100"), :bytes("b")])
+  expect volume.read_all("manual") == "ab".bytes
+}
+
+test "a file whose size wouldn't fit in an Int is refused" {
+  var volume = doublings("a", 62)
+  expect volume.create("63", [:include("62"), :include("62")]) fails :too_large("63")
+  expect not volume.has("63")
+}
+
+test "a missing file can't be included" {
+  var volume = Volume(10)
+  expect volume.create("pump", [:bytes("a"), :include("notice")]) fails :not_found("notice")
+  expect volume.list().is_empty() and volume.bytes_used() == 0
+}
