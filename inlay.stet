@@ -2,9 +2,10 @@
 
 pub module
 
-import ./volume/block_map { BlockMap, Extent, FileId, stored_size }
+import ./volume/block_map { BlockMap, Extent, FileId, stored_size, targets_of }
 import ./volume/disk { Disk }
 import ./volume/expansion
+import ./volume/links { Links }
 import ./volume/problem
 
 pub type Problem = problem.Problem
@@ -21,7 +22,9 @@ pub type Volume {
 
   disk: Disk = Disk(),
   ids: Map<Text, FileId> = Map(),
+  names: List<Text> = [],
   maps: List<BlockMap> = [],
+  links: Links = Links(),
   vacant: List<FileId> = [],
 }
 
@@ -45,14 +48,28 @@ pub fn Volume.create(edit self, name: Str, parts: [Part] = []) fails Problem {
   @check_space(parts.sum(part => if part is :bytes(bytes) { bytes.size } else { 0 }))
   id = @add_file(name)
   @maps[id] = BlockMap(@store(parts))
+  @links.add(id, targets_of(@maps[id].extents))
 }
 
+// Destroys a file, unless another still includes it.
 pub fn Volume.destroy(edit self, name: Str) fails Problem {
-  id = @find(name)
-  @disk.release(stored_size(@maps[id].extents))
-  @maps[id] = BlockMap()
+  users = @included_by(name)
+  if not users.is_empty() { fail :in_use(users) }
+
+  file = @ids[name]
+  @discard(file, replace(edit @maps[file], BlockMap()).extents)
   @ids.swap_remove(name)
-  @vacant.push(id)
+  @vacant.push(file)
+}
+
+// Returns the names of the files that include this one directly, sorted.
+pub fn Volume.included_by(self, name: Str) -> List<Text> fails Problem {
+  @names_of(@links.users_of(@find(name))).sorted()
+}
+
+// Returns the names of all the files in which this one appears, however indirectly, sorted.
+pub fn Volume.where_used(self, name: Str) -> List<Text> fails Problem {
+  @names_of(@links.routes_to(@find(name)).keys()).sorted()
 }
 
 // Returns the size of the expanded file. Like the reads, it edits the volume only to recalculate
@@ -96,6 +113,8 @@ fn Volume.find(self, name: Str) -> FileId fails Problem {
   @ids.get(name) else fail :not_found(name)
 }
 
+fn Volume.names_of(self, files: [FileId]) -> List<Text> { files.map(file => @names[file]) }
+
 // Finds a file, and brings its offset table up to date.
 fn Volume.open(edit self, name: Str) -> FileId fails Problem {
   file = @find(name)
@@ -131,6 +150,12 @@ fn Volume.store(edit self, parts: [Part]) -> List<Extent> {
   extents
 }
 
+// Gives up the disk space and the back references of extents that have left a file.
+fn Volume.discard(edit self, file: FileId, extents: [Extent]) {
+  @disk.release(stored_size(extents))
+  @links.remove(file, targets_of(extents))
+}
+
 fn Volume.check_space(self, growth: Int) fails Problem {
   free = @capacity - @disk.used
   if growth > free { fail :full(growth - free) }
@@ -140,10 +165,13 @@ fn Volume.check_space(self, growth: Int) fails Problem {
 fn Volume.add_file(edit self, name: Str) -> FileId {
   id = @vacant.pop() else { @add_slot() }
   @ids[name] = id
+  @names[id] = name
   id
 }
 
 fn Volume.add_slot(edit self) -> FileId {
+  @names.push("")
   @maps.push(BlockMap())
+  @links.add_file()
   u32(@maps.size - 1)
 }

@@ -55,3 +55,8 @@ pub fn BlockMap.measure_next(edit self, size: Int) -> Int? {
 pub fn stored_size(extents: [Extent]) -> Size {
   extents.sum(extent => if extent is :run(run) { run.size } else { 0 })
 }
+
+// The file that each inclusion among these extents refers to.
+pub fn targets_of(extents: [Extent]) -> List<FileId> {
+  extents.filter_map(extent => if extent is :inclusion(target) { target } else { none })
+}

@@ -3,6 +3,8 @@
 pub type Problem =
   | not_found(Text)
   | already_exists(Text)
+  // The file can't be destroyed, since these files include it directly.
+  | in_use(List<Text>)
   // The disk would need this many more bytes of capacity.
   | full(Int)
   // This file's expanded size doesn't fit in an Int. Files that each include the one before twice
@@ -14,6 +16,7 @@ pub Problem is Shown {
     match self {
       :not_found(name) => "there's no file named {name}"
       :already_exists(name) => "there's already a file named {name}"
+      :in_use(users) => "the file is still included by {users.join(", ")}"
       :full(missing) => "the volume is {missing.with_noun("byte", "bytes")} short of space"
       :too_large(name) => "{name} would expand to 2^63 bytes or more"
     }
