@@ -23,7 +23,10 @@ pub type Volume {
   disk: Disk = Disk(),
   ids: Map<Text, FileId> = Map(),
   names: List<Text> = [],
+
+  // If a file's map is stale, so is the map of every file that includes it.
   maps: List<BlockMap> = [],
+
   links: Links = Links(),
   vacant: List<FileId> = [],
 }
@@ -44,22 +47,30 @@ pub fn Volume.bytes_read(self) -> Int { @disk.bytes_read }
 
 pub fn Volume.create(edit self, name: Str, parts: [Part] = []) fails Problem {
   if @has(name) { fail :already_exists(name) }
-  _ = @size_with(name, 0, parts)
-  @check_space(parts.sum(part => if part is :bytes(bytes) { bytes.size } else { 0 }))
-  id = @add_file(name)
-  @maps[id] = BlockMap(@store(parts))
-  @links.add(id, targets_of(@maps[id].extents))
+
+  // The file is added first, so that including itself is reported as the loop that it is.
+  file = @add_file(name)
+  @write(name, parts) catch refusal {
+    @remove_file(file)
+    fail refusal
+  }
+}
+
+// Replaces all of a file's content. The files that include it go on doing so.
+pub fn Volume.write(edit self, name: Str, parts: [Part]) fails Problem {
+  file = @find(name)
+  size = @admit(file, parts, kept: 0, freed: stored_size(@maps[file].extents))
+  is_resized = @maps[file].is_stale() or @maps[file].size() != size
+  extents = @store(file, parts)
+  @discard(file, replace(edit @maps[file], BlockMap(extents)).extents)
+  @finish_change(file, is_resized)
 }
 
 // Destroys a file, unless another still includes it.
 pub fn Volume.destroy(edit self, name: Str) fails Problem {
   users = @included_by(name)
   if not users.is_empty() { fail :in_use(users) }
-
-  file = @ids[name]
-  @discard(file, replace(edit @maps[file], BlockMap()).extents)
-  @ids.swap_remove(name)
-  @vacant.push(file)
+  @remove_file(@ids[name])
 }
 
 // Returns the names of the files that include this one directly, sorted.
@@ -74,7 +85,7 @@ pub fn Volume.where_used(self, name: Str) -> List<Text> fails Problem {
 
 // Returns the size of the expanded file. Like the reads, it edits the volume only to recalculate
 // offset tables.
-pub fn Volume.size(edit self, name: Str) -> Offset fails Problem { @maps[@open(name)].size() }
+pub fn Volume.size(edit self, name: Str) -> Offset fails Problem { @measure(@find(name)) }
 
 // Returns count bytes of the expanded file from an offset, or fewer if the file ends first.
 pub fn Volume.read(edit self, name: Str, offset: Offset, count: Offset) -> List<u8> fails Problem {
@@ -118,27 +129,38 @@ fn Volume.names_of(self, files: [FileId]) -> List<Text> { files.map(file => @nam
 // Finds a file, and brings its offset table up to date.
 fn Volume.open(edit self, name: Str) -> FileId fails Problem {
   file = @find(name)
-  if expansion.measure(edit @maps, file) is none { fail :too_large(name) }
+  _ = @measure(file)
   file
 }
 
-// Returns the size that a file would have if it kept this many bytes and gained these parts.
-fn Volume.size_with(edit self, name: Str, kept: Int, parts: [Part]) -> Int fails Problem {
-  var total = kept
-  for part in parts {
-    size = match part {
-      :bytes(bytes) => bytes.size
-      :include(target) => @size(target)
-    }
-
-    total = total.checked_add(size) else fail :too_large(name)
-  }
-
-  total
+fn Volume.measure(edit self, file: FileId) -> Int fails Problem {
+  expansion.measure(edit @maps, file) else fail :too_large(@names[file])
 }
 
-// Puts the parts' bytes on the disk, and returns the extents that stand for the parts.
-fn Volume.store(edit self, parts: [Part]) -> List<Extent> {
+// Makes every check on a change before any of it is done, and returns the file's new size. The
+// change adds the parts, keeps this many expanded bytes, and frees this many stored ones.
+fn Volume.admit(edit self, file: FileId, parts: [Part], kept: Int, freed: Size) -> Int
+    fails Problem {
+  var targets = List<FileId>(), stored = 0
+  for part in parts {
+    match part {
+      :bytes(bytes) => stored += bytes.size
+      :include(name) => targets.push(@find(name))
+    }
+  }
+
+  @links.check_loops(file, targets) catch found { fail :would_loop(@names_of(found.files)) }
+
+  room = @capacity - @disk.used + freed
+  if stored > room { fail :full(stored - room) }
+
+  var size = i128(kept) + stored
+  for target in targets { size += @measure(target) }
+  Int.of(size) else fail :too_large(@names[file])
+}
+
+// Stores the bytes and the back references of parts that were admitted, and returns their extents.
+fn Volume.store(edit self, file: FileId, parts: [Part]) -> List<Extent> {
   var extents = List<Extent>()
   for part in parts {
     match part {
@@ -147,6 +169,7 @@ fn Volume.store(edit self, parts: [Part]) -> List<Extent> {
     }
   }
 
+  @links.add(file, targets_of(extents))
   extents
 }
 
@@ -156,9 +179,11 @@ fn Volume.discard(edit self, file: FileId, extents: [Extent]) {
   @links.remove(file, targets_of(extents))
 }
 
-fn Volume.check_space(self, growth: Int) fails Problem {
-  free = @capacity - @disk.used
-  if growth > free { fail :full(growth - free) }
+// Recalculates a changed file's own offset table. Its users' tables depend only on its size, and
+// are left for whoever next reads them.
+fn Volume.finish_change(edit self, file: FileId, is_resized: Bool) {
+  _ = expansion.measure(edit @maps, file) else panic("admit checked the file's new size")
+  if is_resized { @links.climb(file, user => @maps[user].mark_stale()) }
 }
 
 // Adds an empty file, whose name has to be unused.
@@ -174,4 +199,11 @@ fn Volume.add_slot(edit self) -> FileId {
   @maps.push(BlockMap())
   @links.add_file()
   u32(@maps.size - 1)
+}
+
+// Removes a file that nothing includes.
+fn Volume.remove_file(edit self, file: FileId) {
+  @discard(file, replace(edit @maps[file], BlockMap()).extents)
+  @ids.swap_remove(@names[file])
+  @vacant.push(file)
 }

@@ -44,3 +44,13 @@ test "a missing file can't be included" {
   expect volume.create("pump", [:bytes("a"), :include("notice")]) fails :not_found("notice")
   expect volume.list().is_empty() and volume.bytes_used() == 0
 }
+
+test "a file that outgrows an Int through another's change says so, until that's undone" {
+  var volume = doublings("a", 62)
+  volume.write("0", [:bytes("ab")])
+  expect volume.read("62", 0, 1) fails :too_large("62")
+  expect volume.read("61", 1, 2) == "ba".bytes
+  volume.write("0", [:bytes("c")])
+  expect volume.size("62") == 1 << 62
+  expect volume.read("62", (1 << 62) - 1, 2) == "c".bytes
+}

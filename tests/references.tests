@@ -19,3 +19,31 @@ test "a file can't be destroyed until the last file that includes it is gone" {
   volume.destroy("notice")
   expect volume.bytes_used() == 0
 }
+
+test "one corrected notice appears in every manual" {
+  var volume = manuals()
+  notice = each("Very hot!", "Icy!", "")
+  volume.write("notice", [:bytes(notice)])
+  expect volume.read_all("drill") == "Drill <{notice}>{notice}.".bytes
+  expect volume.read_all("pump") == "Pump <{notice}>".bytes
+}
+
+test "a loop is refused and shown, and changes nothing" {
+  var volume = manuals()
+  expect volume.write("notice", [:bytes("See "), :include("pump")]) fails :would_loop([
+    "notice", "pump", "chapter", "notice",
+  ])
+  expect volume.write("notice", [:include("drill")]) fails :would_loop([
+    "notice", "drill", "notice",
+  ])
+  expect volume.create("saw", [:include("saw")]) fails :would_loop(["saw", "saw"])
+  expect volume.read_all("pump") == "Pump <Hot!>".bytes
+  expect volume.where_used("pump").is_empty() and not volume.has("saw")
+}
+
+test "an inclusion can be turned around once it's gone" {
+  var volume = manuals()
+  volume.write("pump", [:bytes("Pump")])
+  volume.write("notice", [:include("pump")])
+  expect volume.read_all("drill") == "Drill <Pump>Pump.".bytes
+}

@@ -19,6 +19,13 @@ pub fn BlockMap.new(take extents: List<Extent> = []) -> BlockMap { BlockMap { ex
 
 pub fn BlockMap.is_stale(self) -> Bool { @ends.size < @extents.size }
 
+// Marks the whole offset table for recalculation, and says whether it had been up to date.
+pub fn BlockMap.mark_stale(edit self) -> Bool {
+  was_current = not @is_stale()
+  @ends.clear()
+  was_current
+}
+
 // The size of the expanded file.
 pub fn BlockMap.size(self) -> Int {
   require not @is_stale()

@@ -7,10 +7,32 @@ pub type Links {
   users: List<Map<FileId, Int>> = [],
 }
 
+// Each file includes the next, or is about to, and the last is the first again.
+pub data Loop { files: List<FileId> }
+
 pub fn Links.new() -> Links { Links {} }
 
 // Makes room for the next FileId.
 pub fn Links.add_file(edit self) { @users.push(Map()) }
+
+// Fails with the shortest loop through the first target that the file can't include.
+pub fn Links.check_loops(self, file: FileId, targets: [FileId]) fails Loop {
+  if targets.is_empty() { return }
+  routes = @routes_to(file)
+  for target in targets {
+    if target == file or routes.has(target) { fail loop_through(file, target, routes) }
+  }
+}
+
+fn loop_through(file: FileId, target: FileId, routes: Map<FileId, FileId>) -> Loop {
+  var files: List<FileId> = [file, target], current = target
+  while current != file {
+    current = routes[current]
+    files.push(current)
+  }
+
+  Loop { files }
+}
 
 // Records that a file includes each of the targets once more.
 pub fn Links.add(edit self, file: FileId, targets: [FileId]) {
@@ -26,6 +48,18 @@ pub fn Links.remove(edit self, file: FileId, targets: [FileId]) {
 }
 
 pub fn Links.users_of(self, file: FileId) -> List<FileId> { @users[file].keys() }
+
+// Visits a file's users, and goes on to the users of those for which visit returns true.
+pub fn Links.climb(self, file: FileId, visit: fn(FileId) -> Bool) {
+  var current = file, waiting = List<FileId>()
+  loop {
+    for user, _ in @users[current] {
+      if visit(user) { waiting.push(user) }
+    }
+
+    current = waiting.pop() else return
+  }
+}
 
 // Finds every file that includes this one, however indirectly, and maps it to the next file on its
 // shortest route here.

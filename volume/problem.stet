@@ -3,6 +3,8 @@
 pub type Problem =
   | not_found(Text)
   | already_exists(Text)
+  // Each of these files would include the next. The first and last are the file being changed.
+  | would_loop(List<Text>)
   // The file can't be destroyed, since these files include it directly.
   | in_use(List<Text>)
   // The disk would need this many more bytes of capacity.
@@ -16,6 +18,7 @@ pub Problem is Shown {
     match self {
       :not_found(name) => "there's no file named {name}"
       :already_exists(name) => "there's already a file named {name}"
+      :would_loop(names) => "that would create a loop: {names.join(" -> ")}"
       :in_use(users) => "the file is still included by {users.join(", ")}"
       :full(missing) => "the volume is {missing.with_noun("byte", "bytes")} short of space"
       :too_large(name) => "{name} would expand to 2^63 bytes or more"

@@ -1,0 +1,20 @@
+// These tests look inside the volume. Those in tests/ see only what a caller does.
+
+import ./tests/samples { manuals }
+
+fn Volume.stale_files(self) -> List<Text> { @list().filter(name => @maps[@ids[name]].is_stale()) }
+
+test "a change of length marks only the affected tables, and a read mends only those it needs" {
+  var volume = manuals()
+  volume.create("saw", [:bytes("Saw")])
+  volume.write("notice", [:bytes("Very hot!")])
+  expect volume.stale_files() == ["chapter", "drill", "pump"]
+  expect volume.size("pump") == 16
+  expect volume.stale_files() == ["drill"] and volume.bytes_read() == 0
+}
+
+test "a change that keeps the length marks no table" {
+  var volume = manuals()
+  volume.write("notice", [:bytes("Icy!")])
+  expect volume.stale_files().is_empty()
+}
