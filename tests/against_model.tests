@@ -1,0 +1,91 @@
+// Makes long runs of random calls on a volume and on its plain version, and compares every answer.
+
+import inlay { Part, Problem, Volume }
+import random
+import ./model { Cell, Model }
+
+// Few names and little space, so that loops and full disks are common.
+const names: List<Text> = ["a", "b", "c", "d", "e", "f"]
+const capacity = 60
+const alphabet = "abcdefghijklmnopqrstuvwxyz0123456789"
+
+// Reading is a step of its own. Reading after every change would never leave a table stale.
+type Step = create | write | destroy | read
+
+type Trial { volume: Volume, model: Model, rng: random.Rng }
+
+test "a volume agrees with its plain version" (seed: u64) {
+  var trial = Trial { volume: Volume(capacity), model: Model { capacity }, rng: random.new(seed) }
+  for _ in 0..300 {
+    trial.take_step()
+    trial.compare_references()
+  }
+
+  for name in trial.volume.list() {
+    expect trial.volume.read_all(name) == trial.model.expand(name)
+  }
+}
+
+fn Trial.take_step(edit self) {
+  name = pick_name(edit @rng)
+  parts = List.filled_by(@rng.below(4), _ => pick_part(edit @rng))
+  cells = parts.flat_map(cells_of)
+  (actual, expected) = match Step.all[@rng.below(Step.all.size)] {
+    :create =>
+      (refusal(() => @volume.create(name, parts)), refusal(() => @model.create(name, cells)))
+    :write => (refusal(() => @volume.write(name, parts)), refusal(() => @model.write(name, cells)))
+    :destroy => (refusal(() => @volume.destroy(name)), refusal(() => @model.destroy(name)))
+    :read => return @compare_read(name)
+  }
+
+  if actual is some(:would_loop(shown)) {
+    expect expected is some(:would_loop(_))
+    expect shown[0] == name and shown[shown.size - 1] == name and cells.has(:include(shown[1]))
+    for i in 2..shown.size { expect @model.files[shown[i - 1]].has(:include(shown[i])) }
+  } else {
+    expect actual == expected
+  }
+}
+
+fn Trial.compare_read(edit self, name: Str) {
+  if not @model.files.has(name) { return }
+  expanded = @model.expand(name)
+  (offset, count) = (@rng.below(expanded.size + 2), @rng.below(expanded.size + 2))
+  expected = expanded[min(offset, expanded.size)..].first_items(count)
+  before = @volume.bytes_read()
+  expect @volume.read(name, offset, count) == expected
+  expect @volume.bytes_read() - before == expected.size
+  expect @volume.size(name) == expanded.size
+
+  var buffer = List.filled(count, u8(0))
+  filled = @volume.read_into(name, offset, edit buffer)
+  expect buffer[..filled] == expected
+}
+
+fn Trial.compare_references(self) {
+  expect @volume.list() == @model.files.keys().sorted()
+  expect @volume.bytes_used() == @model.bytes_used()
+  for name in @volume.list() {
+    expect @volume.included_by(name) == @model.included_by(name)
+    expect @volume.where_used(name) == @model.where_used(name)
+  }
+}
+
+fn refusal(call: fn() fails Problem) -> Problem? {
+  call() catch problem { return problem }
+  none
+}
+
+fn pick_name(edit rng: random.Rng) -> Str { names[rng.below(names.size)] }
+
+fn pick_part(edit rng: random.Rng) -> Part {
+  if rng.chance(0.4) { return :include(pick_name(edit rng)) }
+  :bytes(alphabet.bytes[rng.below(30)..].first_items(rng.below(7)))
+}
+
+fn cells_of(part: Part) -> List<Cell> {
+  match part {
+    :bytes(bytes) => bytes.map(byte => Cell.byte(byte))
+    :include(name) => [:include(name)]
+  }
+}

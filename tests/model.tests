@@ -1,0 +1,69 @@
+// The plain version of a volume, written from SPEC.md. It has no disk, offset tables or back
+// references, and works everything out afresh. It shares only Problem with the real one.
+
+import inlay { Problem }
+
+pub type Cell = byte(u8) | include(Text)
+
+pub data Model { capacity: Int, files: Map<Text, List<Cell>> = Map() }
+
+pub fn Model.cells(self, name: Str) -> List<Cell> fails Problem {
+  @files.get(name) else fail :not_found(name)
+}
+
+pub fn Model.expand(self, name: Str) -> List<u8> fails Problem {
+  @cells(name).flat_map(cell => @expand_cell(cell))
+}
+
+fn Model.expand_cell(self, cell: Cell) -> List<u8> fails Problem {
+  match cell {
+    :byte(byte) => [byte]
+    :include(name) => @expand(name)
+  }
+}
+
+fn Model.shows(self, cells: [Cell], name: Str) -> Bool {
+  cells.any(cell => cell is :include(other) and (other == name or @shows(@files[other], name)))
+}
+
+pub fn Model.included_by(self, name: Str) -> List<Text> {
+  @files.filter((_, cells) => cells.has(:include(name))).keys().sorted()
+}
+
+pub fn Model.where_used(self, name: Str) -> List<Text> {
+  @files.filter((_, cells) => @shows(cells, name)).keys().sorted()
+}
+
+pub fn Model.bytes_used(self) -> Int {
+  @files.values().sum(cells => cells.count(cell => cell is :byte(_)))
+}
+
+pub fn Model.create(edit self, name: Str, cells: [Cell]) fails Problem {
+  if @files.has(name) { fail :already_exists(name) }
+  @set(name, cells)
+}
+
+pub fn Model.write(edit self, name: Str, cells: [Cell]) fails Problem {
+  _ = @cells(name)
+  @set(name, cells)
+}
+
+pub fn Model.destroy(edit self, name: Str) fails Problem {
+  _ = @cells(name)
+  if not @included_by(name).is_empty() { fail :in_use(@included_by(name)) }
+  @files.swap_remove(name)
+}
+
+// Tries the change on a copy, and keeps it if it breaks no rule. A change can make several loops,
+// so this doesn't pick one.
+fn Model.set(edit self, name: Str, cells: [Cell]) fails Problem {
+  var changed = self
+  changed.files[name] = cells
+  for cell in cells {
+    if cell is :include(target) { _ = changed.cells(target) }
+  }
+
+  if changed.shows(cells, name) { fail :would_loop([]) }
+  if changed.bytes_used() > @capacity { fail :full(changed.bytes_used() - @capacity) }
+  self = changed
+}
