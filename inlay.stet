@@ -66,6 +66,36 @@ pub fn Volume.write(edit self, name: Str, parts: [Part]) fails Problem {
   @finish_change(file, is_resized)
 }
 
+// Replaces count bytes from an offset, both as a reader would count them. The range can cover a
+// whole inclusion, which takes it out of this file, but not part of one.
+pub fn Volume.replace(edit self, name: Str, offset: Offset, count: Offset, parts: [Part])
+    fails Problem {
+  file = @find(name)
+  old_size = @measure(file)
+  if offset > old_size - count { fail :past_end(old_size) }
+  cut = @maps[file].plan_cut(offset, offset + count) catch split {
+    fail :inside_inclusion(@names[split.target])
+  }
+
+  new_size = @admit(file, parts, kept: old_size - count, freed: stored_size(cut.removed))
+  added = @store(file, parts)
+  @maps[file].splice(cut, added)
+  @discard(file, cut.removed)
+  @finish_change(file, is_resized: new_size != old_size)
+}
+
+pub fn Volume.insert(edit self, name: Str, offset: Offset, parts: [Part]) fails Problem {
+  @replace(name, offset, 0, parts)
+}
+
+pub fn Volume.append(edit self, name: Str, parts: [Part]) fails Problem {
+  @insert(name, @size(name), parts)
+}
+
+pub fn Volume.erase(edit self, name: Str, offset: Offset, count: Offset) fails Problem {
+  @replace(name, offset, count, [])
+}
+
 // Destroys a file, unless another still includes it.
 pub fn Volume.destroy(edit self, name: Str) fails Problem {
   users = @included_by(name)

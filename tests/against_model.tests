@@ -10,7 +10,7 @@ const capacity = 60
 const alphabet = "abcdefghijklmnopqrstuvwxyz0123456789"
 
 // Reading is a step of its own. Reading after every change would never leave a table stale.
-type Step = create | write | destroy | read
+type Step = create | write | replace | insert | destroy | read
 
 type Trial { volume: Volume, model: Model, rng: random.Rng }
 
@@ -30,13 +30,29 @@ fn Trial.take_step(edit self) {
   name = pick_name(edit @rng)
   parts = List.filled_by(@rng.below(4), _ => pick_part(edit @rng))
   cells = parts.flat_map(cells_of)
-  (actual, expected) = match Step.all[@rng.below(Step.all.size)] {
-    :create =>
-      (refusal(() => @volume.create(name, parts)), refusal(() => @model.create(name, cells)))
-    :write => (refusal(() => @volume.write(name, parts)), refusal(() => @model.write(name, cells)))
-    :destroy => (refusal(() => @volume.destroy(name)), refusal(() => @model.destroy(name)))
-    :read => return @compare_read(name)
-  }
+  step = Step.all[@rng.below(Step.all.size)]
+  if step == :read { @compare_read(name) }
+
+  size = if @model.files.has(name) { @model.expand(name).size } else { 0 }
+  offset = @rng.below(size + 2)
+  count = @rng.below(size + 2 - offset)
+  actual = refusal(() => match step {
+    :create => @volume.create(name, parts)
+    :write => @volume.write(name, parts)
+    :replace => @volume.replace(name, offset, count, parts)
+    :insert => @volume.insert(name, offset, parts)
+    :destroy => @volume.destroy(name)
+    :read => _ = @volume.size(name)
+  })
+
+  expected = refusal(() => match step {
+    :create => @model.create(name, cells)
+    :write => @model.write(name, cells)
+    :replace => @model.replace(name, offset, count, cells)
+    :insert => @model.replace(name, offset, 0, cells)
+    :destroy => @model.destroy(name)
+    :read => _ = @model.expand(name)
+  })
 
   if actual is some(:would_loop(shown)) {
     expect expected is some(:would_loop(_))

@@ -48,6 +48,25 @@ pub fn Model.write(edit self, name: Str, cells: [Cell]) fails Problem {
   @set(name, cells)
 }
 
+pub fn Model.replace(edit self, name: Str, start: Int, count: Int, cells: [Cell]) fails Problem {
+  end = start + count
+  size = @expand(name).size
+  if end > size { fail :past_end(size) }
+
+  var before = List<Cell>(), after = List<Cell>(), at = 0
+  for cell in @files[name] {
+    next = at + @expand_cell(cell).size
+    if cell is :include(target) and (at < start < next or at < end < next) {
+      fail :inside_inclusion(target)
+    }
+
+    if next <= start { before.push(cell) } else if at >= end { after.push(cell) }
+    at = next
+  }
+
+  @set(name, before + cells + after)
+}
+
 pub fn Model.destroy(edit self, name: Str) fails Problem {
   _ = @cells(name)
   if not @included_by(name).is_empty() { fail :in_use(@included_by(name)) }

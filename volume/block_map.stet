@@ -15,6 +15,21 @@ pub type BlockMap {
   pub readonly ends: List<Int> = [],
 }
 
+// What taking a range of bytes out of a file would do to its map.
+pub data Cut {
+  // The range touches the extents first..last.
+  first: Int,
+  last: Int,
+
+  // What's inside the range, and what's left of a run that straddles its start or its end.
+  removed: List<Extent> = [],
+  head: Run? = none,
+  tail: Run? = none,
+}
+
+// A range starts or ends in the middle of an inclusion.
+pub data SplitInclusion { target: FileId }
+
 pub fn BlockMap.new(take extents: List<Extent> = []) -> BlockMap { BlockMap { extents } }
 
 pub fn BlockMap.is_stale(self) -> Bool { @ends.size < @extents.size }
@@ -56,6 +71,42 @@ pub fn BlockMap.measure_next(edit self, size: Int) -> Int? {
   end = try @start_of(@ends.size).checked_add(size)
   @ends.push(end)
   end
+}
+
+// An empty inclusion is part of the cut only if it's strictly inside the range.
+pub fn BlockMap.plan_cut(self, start: Int, end: Int) -> Cut fails SplitInclusion {
+  require not @is_stale(), 0 <= start <= end <= @size()
+
+  first = @seek(start)
+  var cut = Cut { first, last: first }
+  while @start_of(cut.last) < end {
+    base = @start_of(cut.last)
+    size = @ends[cut.last] - base
+    (low, high) = (max(start - base, 0), min(end - base, size))
+    match @extents[cut.last] {
+      :run(run) => {
+        if low > 0 { cut.head = run.part(0, low) }
+        if high < size { cut.tail = run.part(high, size) }
+        cut.removed.push(:run(run.part(low, high)))
+      }
+      :inclusion(target) => {
+        if low > 0 or high < size { fail SplitInclusion { target } }
+        cut.removed.push(:inclusion(target))
+      }
+    }
+
+    cut.last += 1
+  }
+
+  cut
+}
+
+// Makes a cut and puts other extents in its place. The offset table is stale from there on.
+pub fn BlockMap.splice(edit self, cut: Cut, take added: List<Extent>) {
+  if cut.head is some(run) { added.insert(0, :run(run)) }
+  if cut.tail is some(run) { added.push(:run(run)) }
+  @extents.replace_range(cut.first, cut.last, added)
+  @ends.truncate(cut.first)
 }
 
 // The bytes that these extents take up on the disk.
