@@ -16,6 +16,9 @@ pub type Offset = Int where it >= 0
 // Something to put in a file: bytes of its own, or a live inclusion of the file with this name.
 pub type Part = bytes([u8]) | include(Str)
 
+// Where an included file's bytes appear in the file that includes it.
+pub data Inclusion { name: Text, offset: Int, size: Int }
+
 pub type Volume {
   // The most bytes that the files can hold between them. An inclusion takes none of it.
   pub readonly capacity: Size,
@@ -96,6 +99,17 @@ pub fn Volume.erase(edit self, name: Str, offset: Offset, count: Offset) fails P
   @replace(name, offset, count, [])
 }
 
+// Takes every direct inclusion of target out of a file, and returns how many there were. Unlike
+// erase, it can single out an empty file, and it works on a file that's too large to read.
+pub fn Volume.exclude(edit self, name: Str, target: Str) -> ignorable Size fails Problem {
+  file = @find(name)
+  excluded = @find(target)
+  removed = @maps[file].exclude(excluded)
+  @discard(file, removed)
+  @mark_users_stale(file)
+  removed.size
+}
+
 // Destroys a file, unless another still includes it.
 pub fn Volume.destroy(edit self, name: Str) fails Problem {
   users = @included_by(name)
@@ -113,9 +127,23 @@ pub fn Volume.where_used(self, name: Str) -> List<Text> fails Problem {
   @names_of(@links.routes_to(@find(name)).keys()).sorted()
 }
 
+// Returns the inclusions in a file's own block map, in order.
+pub fn Volume.inclusions(edit self, name: Str) -> List<Inclusion> fails Problem {
+  file = @open(name)
+  map = @maps[file]
+  var found = List<Inclusion>()
+  for index, extent in map.extents {
+    :inclusion(target) = extent else continue
+    offset = map.start_of(index)
+    found.push(Inclusion { name: @names[target], offset, size: @maps[target].size() })
+  }
+
+  found
+}
+
 // Returns the size of the expanded file. Like the reads, it edits the volume only to recalculate
 // offset tables.
-pub fn Volume.size(edit self, name: Str) -> Offset fails Problem { @measure(@find(name)) }
+pub fn Volume.size(edit self, name: Str) -> Int fails Problem { @measure(@find(name)) }
 
 // Returns count bytes of the expanded file from an offset, or fewer if the file ends first.
 pub fn Volume.read(edit self, name: Str, offset: Offset, count: Offset) -> List<u8> fails Problem {
@@ -213,7 +241,12 @@ fn Volume.discard(edit self, file: FileId, extents: [Extent]) {
 // are left for whoever next reads them.
 fn Volume.finish_change(edit self, file: FileId, is_resized: Bool) {
   _ = expansion.measure(edit @maps, file) else panic("admit checked the file's new size")
-  if is_resized { @links.climb(file, user => @maps[user].mark_stale()) }
+  if is_resized { @mark_users_stale(file) }
+}
+
+// This stops at a user that's stale already, since all the files above that one are too.
+fn Volume.mark_users_stale(edit self, file: FileId) {
+  @links.climb(file, user => @maps[user].mark_stale())
 }
 
 // Adds an empty file, whose name has to be unused.

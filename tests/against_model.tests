@@ -10,7 +10,7 @@ const capacity = 60
 const alphabet = "abcdefghijklmnopqrstuvwxyz0123456789"
 
 // Reading is a step of its own. Reading after every change would never leave a table stale.
-type Step = create | write | replace | insert | destroy | read
+type Step = create | write | replace | insert | exclude | destroy | read
 
 type Trial { volume: Volume, model: Model, rng: random.Rng }
 
@@ -28,6 +28,7 @@ test "a volume agrees with its plain version" (seed: u64) {
 
 fn Trial.take_step(edit self) {
   name = pick_name(edit @rng)
+  other = pick_name(edit @rng)
   parts = List.filled_by(@rng.below(4), _ => pick_part(edit @rng))
   cells = parts.flat_map(cells_of)
   step = Step.all[@rng.below(Step.all.size)]
@@ -41,6 +42,7 @@ fn Trial.take_step(edit self) {
     :write => @volume.write(name, parts)
     :replace => @volume.replace(name, offset, count, parts)
     :insert => @volume.insert(name, offset, parts)
+    :exclude => @volume.exclude(name, other)
     :destroy => @volume.destroy(name)
     :read => _ = @volume.size(name)
   })
@@ -50,6 +52,7 @@ fn Trial.take_step(edit self) {
     :write => @model.write(name, cells)
     :replace => @model.replace(name, offset, count, cells)
     :insert => @model.replace(name, offset, 0, cells)
+    :exclude => @model.exclude(name, other)
     :destroy => @model.destroy(name)
     :read => _ = @model.expand(name)
   })
@@ -72,6 +75,8 @@ fn Trial.compare_read(edit self, name: Str) {
   expect @volume.read(name, offset, count) == expected
   expect @volume.bytes_read() - before == expected.size
   expect @volume.size(name) == expanded.size
+  inclusions = @volume.inclusions(name).map(found => (found.name, found.offset, found.size))
+  expect inclusions == @model.inclusions(name)
 
   var buffer = List.filled(count, u8(0))
   filled = @volume.read_into(name, offset, edit buffer)

@@ -34,6 +34,18 @@ pub fn Model.where_used(self, name: Str) -> List<Text> {
   @files.filter((_, cells) => @shows(cells, name)).keys().sorted()
 }
 
+// Each inclusion's name, offset and size.
+pub fn Model.inclusions(self, name: Str) -> List<(Text, Int, Int)> fails Problem {
+  var found = List<(Text, Int, Int)>(), at = 0
+  for cell in @cells(name) {
+    size = @expand_cell(cell).size
+    if cell is :include(target) { found.push((target, at, size)) }
+    at += size
+  }
+
+  found
+}
+
 pub fn Model.bytes_used(self) -> Int {
   @files.values().sum(cells => cells.count(cell => cell is :byte(_)))
 }
@@ -65,6 +77,12 @@ pub fn Model.replace(edit self, name: Str, start: Int, count: Int, cells: [Cell]
   }
 
   @set(name, before + cells + after)
+}
+
+pub fn Model.exclude(edit self, name: Str, target: Str) fails Problem {
+  kept = @cells(name).filter(cell => cell != :include(target))
+  _ = @cells(target)
+  @set(name, kept)
 }
 
 pub fn Model.destroy(edit self, name: Str) fails Problem {

@@ -1,3 +1,4 @@
+import inlay { Inclusion }
 import ./samples { manuals }
 
 test "a writer can ask where a file is used" {
@@ -46,4 +47,22 @@ test "an inclusion can be turned around once it's gone" {
   volume.write("pump", [:bytes("Pump")])
   volume.write("notice", [:include("pump")])
   expect volume.read_all("drill") == "Drill <Pump>Pump.".bytes
+}
+
+test "a file's inclusions are listed where they now appear" {
+  var volume = manuals()
+  volume.append("notice", [:bytes("!")])
+  expect volume.inclusions("drill") == [
+    Inclusion { name: "chapter", offset: 6, size: 7 },
+    Inclusion { name: "notice", offset: 13, size: 5 },
+  ]
+}
+
+test "a notice can be withdrawn from every file, and then destroyed" {
+  var volume = manuals()
+  volume.append("chapter", [:include("notice")])
+  expect volume.exclude("pump", "notice") == 0
+  expect volume.included_by("notice").map(user => volume.exclude(user, "notice")) == [2, 1]
+  volume.destroy("notice")
+  expect volume.read_all("drill") == "Drill <>.".bytes and volume.size("pump") == 7
 }

@@ -109,6 +109,14 @@ pub fn BlockMap.splice(edit self, cut: Cut, take added: List<Extent>) {
   @ends.truncate(cut.first)
 }
 
+// Takes out every inclusion of a file, and returns them. The whole offset table becomes stale.
+pub fn BlockMap.exclude(edit self, target: FileId) -> List<Extent> {
+  removed = @extents.filter(extent => extent == :inclusion(target))
+  @extents.retain(extent => extent != :inclusion(target))
+  @ends.clear()
+  removed
+}
+
 // The bytes that these extents take up on the disk.
 pub fn stored_size(extents: [Extent]) -> Size {
   extents.sum(extent => if extent is :run(run) { run.size } else { 0 })
