@@ -110,6 +110,20 @@ pub fn Volume.exclude(edit self, name: Str, target: Str) -> ignorable Size fails
   removed.size
 }
 
+// Creates a file that holds what another expands to now. The copy includes nothing, so no change to
+// another file reaches it, and it keeps no file from being destroyed.
+pub fn Volume.freeze(edit self, name: Str, copy_name: Str) fails Problem {
+  original = @find(name)
+  if @has(copy_name) { fail :already_exists(copy_name) }
+  size = @measure(original)
+  @check_space(size)
+
+  var content = @disk.store([])
+  expansion.each_run(@maps, original, 0, size, run => @disk.extend_run(edit content, run))
+  file = @add_file(copy_name)
+  if size > 0 { @maps[file] = BlockMap([:run(content)]) }
+}
+
 // Destroys a file, unless another still includes it.
 pub fn Volume.destroy(edit self, name: Str) fails Problem {
   users = @included_by(name)
@@ -209,12 +223,16 @@ fn Volume.admit(edit self, file: FileId, parts: [Part], kept: Int, freed: Size) 
 
   @links.check_loops(file, targets) catch found { fail :would_loop(@names_of(found.files)) }
 
-  room = @capacity - @disk.used + freed
-  if stored > room { fail :full(stored - room) }
+  @check_space(stored - freed)
 
   var size = i128(kept) + stored
   for target in targets { size += @measure(target) }
   Int.of(size) else fail :too_large(@names[file])
+}
+
+fn Volume.check_space(self, growth: Int) fails Problem {
+  free = @capacity - @disk.used
+  if growth > free { fail :full(growth - free) }
 }
 
 // Stores the bytes and the back references of parts that were admitted, and returns their extents.

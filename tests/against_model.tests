@@ -10,7 +10,7 @@ const capacity = 60
 const alphabet = "abcdefghijklmnopqrstuvwxyz0123456789"
 
 // Reading is a step of its own. Reading after every change would never leave a table stale.
-type Step = create | write | replace | insert | exclude | destroy | read
+type Step = create | write | replace | insert | exclude | freeze | destroy | read
 
 type Trial { volume: Volume, model: Model, rng: random.Rng }
 
@@ -43,6 +43,7 @@ fn Trial.take_step(edit self) {
     :replace => @volume.replace(name, offset, count, parts)
     :insert => @volume.insert(name, offset, parts)
     :exclude => @volume.exclude(name, other)
+    :freeze => @volume.freeze(name, other)
     :destroy => @volume.destroy(name)
     :read => _ = @volume.size(name)
   })
@@ -53,6 +54,7 @@ fn Trial.take_step(edit self) {
     :replace => @model.replace(name, offset, count, cells)
     :insert => @model.replace(name, offset, 0, cells)
     :exclude => @model.exclude(name, other)
+    :freeze => @model.freeze(name, other)
     :destroy => @model.destroy(name)
     :read => _ = @model.expand(name)
   })

@@ -85,6 +85,10 @@ pub fn Model.exclude(edit self, name: Str, target: Str) fails Problem {
   @set(name, kept)
 }
 
+pub fn Model.freeze(edit self, name: Str, copy_name: Str) fails Problem {
+  @create(copy_name, @expand(name).map(byte => Cell.byte(byte)))
+}
+
 pub fn Model.destroy(edit self, name: Str) fails Problem {
   _ = @cells(name)
   if not @included_by(name).is_empty() { fail :in_use(@included_by(name)) }

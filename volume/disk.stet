@@ -30,6 +30,17 @@ pub fn Disk.store(edit self, bytes: [u8]) -> Run {
   run
 }
 
+// Lengthens the run that was stored last, by a copy of another run's bytes.
+pub fn Disk.extend_run(edit self, edit run: Run, more: Run) {
+  require run.end() == @log.size
+
+  @log.grow_by(more.size, 0)
+  @log.copy_items(more.address, run.end(), more.size)
+  @used += more.size
+  @bytes_read += more.size
+  run.size += more.size
+}
+
 // This is the only way for content to leave the disk, so bytes_read misses nothing.
 pub fn Disk.read(edit self, run: Run, receive: fn([u8])) {
   @bytes_read += run.size
