@@ -32,6 +32,9 @@ pub type Volume {
 
   links: Links = Links(),
   vacant: List<FileId> = [],
+
+  // How many files and extents there were after the disk was last compacted.
+  entries_compacted: Int = 0,
 }
 
 // Memory is taken as it's needed, so a generous capacity costs nothing.
@@ -129,6 +132,7 @@ pub fn Volume.destroy(edit self, name: Str) fails Problem {
   users = @included_by(name)
   if not users.is_empty() { fail :in_use(users) }
   @remove_file(@ids[name])
+  @compact_if_due()
 }
 
 // Returns the names of the files that include this one directly, sorted.
@@ -255,11 +259,22 @@ fn Volume.discard(edit self, file: FileId, extents: [Extent]) {
   @links.remove(file, targets_of(extents))
 }
 
+// Drops the disk's garbage, and lays each file's runs out in order. Waiting until the garbage
+// outweighs that work keeps its cost constant for each byte written.
+fn Volume.compact_if_due(edit self) {
+  if @disk.garbage() <= @disk.used + @entries_compacted { return }
+
+  old_log = @disk.start_new_log()
+  for edit map in @maps { map.move_runs(run => @disk.carry_over(old_log, run)) }
+  @entries_compacted = @maps.sum(map => 1 + map.extents.size)
+}
+
 // Recalculates a changed file's own offset table. Its users' tables depend only on its size, and
 // are left for whoever next reads them.
 fn Volume.finish_change(edit self, file: FileId, is_resized: Bool) {
   _ = expansion.measure(edit @maps, file) else panic("admit checked the file's new size")
   if is_resized { @mark_users_stale(file) }
+  @compact_if_due()
 }
 
 // This stops at a user that's stale already, since all the files above that one are too.

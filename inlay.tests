@@ -18,3 +18,22 @@ test "a change that keeps the length marks no table" {
   volume.write("notice", [:bytes("Icy!")])
   expect volume.stale_files().is_empty()
 }
+
+test "rewriting a notice over and over leaves little garbage on the disk" {
+  var volume = manuals()
+  for edition in 0..1000 {
+    volume.write("notice", [:bytes("Edition {edition}")])
+    expect 0 <= volume.disk.garbage() < 50
+  }
+
+  expect volume.read_all("pump") == "Pump <Edition 999>".bytes
+}
+
+test "compacting joins a file's runs, and marks no table" {
+  var volume = manuals()
+  volume.create("saw", [:bytes("a".repeat(400)), :bytes("b".repeat(400)), :include("notice")])
+  volume.erase("saw", 1, 798)
+  expect volume.disk.garbage() == 0 and volume.stale_files().is_empty()
+  expect volume.maps[volume.ids["saw"]].extents.size == 2
+  expect volume.read_all("saw") == "abHot!".bytes
+}

@@ -117,6 +117,28 @@ pub fn BlockMap.exclude(edit self, target: FileId) -> List<Extent> {
   removed
 }
 
+// Moves each run, and joins those that end up next to each other. A map that's up to date stays so.
+pub fn BlockMap.move_runs(edit self, move: fn(Run) -> Run) {
+  old_ends = @ends.take()
+  for index, extent in @extents.take() {
+    moved = if extent is :run(run) { Extent.run(move(run)) } else { extent }
+    push_joined(edit @extents, moved, (left, right) => left.followed_by(right))
+    @ends.truncate(@extents.size - 1)
+    if old_ends.get(index) is some(end) { @ends.push(end) }
+  }
+}
+
+// Adds an extent to a list. A run that follows another is merged with it, if join can do that.
+fn push_joined(edit extents: List<Extent>, next: Extent, join: fn(Run, Run) -> Run?) {
+  if next is :run(right)
+      and extents.last() is some(:run(left))
+      and join(left, right) is some(both) {
+    extents[extents.size - 1] = :run(both)
+  } else {
+    extents.push(next)
+  }
+}
+
 // The bytes that these extents take up on the disk.
 pub fn stored_size(extents: [Extent]) -> Size {
   extents.sum(extent => if extent is :run(run) { run.size } else { 0 })

@@ -1,4 +1,5 @@
 // The simulated disk. It's a log: new bytes always go at the end, and are never overwritten.
+// Space is reclaimed by moving the bytes that are still in use to a new log.
 
 // Consecutive bytes on the disk. Each stored byte belongs to one run of one file.
 pub data Run { address: Size, size: Size }
@@ -17,6 +18,11 @@ pub fn Run.part(self, start: Int, end: Int) -> Run {
   require 0 <= start <= end <= @size
 
   Run { address: @address + start, size: end - start }
+}
+
+// Returns the two runs as one, if the second starts where the first ends.
+pub fn Run.followed_by(self, next: Run) -> Run? {
+  if @end() == next.address { Run { ..self, size: @size + next.size } } else { none }
 }
 
 fn Run.end(self) -> Int { @address + @size }
@@ -41,7 +47,6 @@ pub fn Disk.extend_run(edit self, edit run: Run, more: Run) {
   run.size += more.size
 }
 
-// This is the only way for content to leave the disk, so bytes_read misses nothing.
 pub fn Disk.read(edit self, run: Run, receive: fn([u8])) {
   @bytes_read += run.size
   receive(@log[run.address..run.end()])
@@ -49,3 +54,23 @@ pub fn Disk.read(edit self, run: Run, receive: fn([u8])) {
 
 // Records that this many bytes no longer belong to a file.
 pub fn Disk.release(edit self, size: Size) { @used -= size }
+
+// The bytes in the log that no file owns any more.
+pub fn Disk.garbage(self) -> Int { @log.size - @used }
+
+// What a disk held before it started a new log.
+pub type OldLog { bytes: List<u8> }
+
+// Every run that's in use then has to be carried over.
+pub fn Disk.start_new_log(edit self) -> OldLog {
+  old_log = OldLog { bytes: @log.take() }
+  @log.reserve(@used)
+  old_log
+}
+
+pub fn Disk.carry_over(edit self, old_log: OldLog, run: Run) -> Run {
+  moved = Run { ..run, address: @log.size }
+  @log.extend(old_log.bytes[run.address..run.end()])
+  @bytes_read += run.size
+  moved
+}
