@@ -85,7 +85,7 @@ pub fn Volume.replace(edit self, name: Str, offset: Offset, count: Offset, parts
 
   new_size = @admit(file, parts, kept: old_size - count, freed: stored_size(cut.removed))
   added = @store(file, parts)
-  @maps[file].splice(cut, added)
+  @maps[file].splice(cut, added, (left, right) => @disk.join(left, right))
   @discard(file, cut.removed)
   @finish_change(file, is_resized: new_size != old_size)
 }

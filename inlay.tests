@@ -1,5 +1,6 @@
 // These tests look inside the volume. Those in tests/ see only what a caller does.
 
+import random
 import ./tests/samples { manuals }
 
 fn Volume.stale_files(self) -> List<Text> { @list().filter(name => @maps[@ids[name]].is_stale()) }
@@ -36,4 +37,22 @@ test "compacting joins a file's runs, and marks no table" {
   expect volume.disk.garbage() == 0 and volume.stale_files().is_empty()
   expect volume.maps[volume.ids["saw"]].extents.size == 2
   expect volume.read_all("saw") == "abHot!".bytes
+}
+
+// The plain version's files are too small to have runs that stay apart.
+test "edits of all sizes keep a long file right, and its map short" (seed: u64) {
+  var volume = Volume(1 << 20), rng = random.new(seed)
+  var expected = rng.bytes(20_000)
+  volume.create("draft", [:bytes(expected)])
+  for _ in 0..200 {
+    limit = if rng.chance(0.2) { 1000 } else { 3 }
+    offset = rng.below(expected.size + 1)
+    count = min(rng.below(limit), expected.size - offset)
+    bytes = rng.bytes(rng.below(limit))
+    volume.replace("draft", offset, count, [:bytes(bytes)])
+    expected.replace_range(offset, offset + count, bytes)
+    expect volume.maps[0].extents.size <= 1 + expected.size / 128
+  }
+
+  expect volume.read_all("draft") == expected and volume.bytes_used() == expected.size
 }

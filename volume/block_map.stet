@@ -101,12 +101,17 @@ pub fn BlockMap.plan_cut(self, start: Int, end: Int) -> Cut fails SplitInclusion
   cut
 }
 
-// Makes a cut and puts other extents in its place. The offset table is stale from there on.
-pub fn BlockMap.splice(edit self, cut: Cut, take added: List<Extent>) {
-  if cut.head is some(run) { added.insert(0, :run(run)) }
-  if cut.tail is some(run) { added.push(:run(run)) }
-  @extents.replace_range(cut.first, cut.last, added)
-  @ends.truncate(cut.first)
+// Makes a cut and puts other extents in its place. The runs around it are offered to join, so that
+// small edits don't splinter the map. The offset table is stale from there on.
+pub fn BlockMap.splice(edit self, cut: Cut, added: [Extent], join: fn(Run, Run) -> Run?) {
+  (first, last) = (max(cut.first - 1, 0), min(cut.last + 1, @extents.size))
+  var patch = copy @extents[first..cut.first]
+  if cut.head is some(run) { push_joined(edit patch, :run(run), join) }
+  for extent in added { push_joined(edit patch, extent, join) }
+  if cut.tail is some(run) { push_joined(edit patch, :run(run), join) }
+  if cut.last < last { push_joined(edit patch, @extents[cut.last], join) }
+  @extents.replace_range(first, last, patch)
+  @ends.truncate(first)
 }
 
 // Takes out every inclusion of a file, and returns them. The whole offset table becomes stale.

@@ -1,6 +1,9 @@
 // The simulated disk. It's a log: new bytes always go at the end, and are never overwritten.
 // Space is reclaimed by moving the bytes that are still in use to a new log.
 
+// Copying this much costs less than the extra extent would in every later edit and read.
+const max_copied_join = 512
+
 // Consecutive bytes on the disk. Each stored byte belongs to one run of one file.
 pub data Run { address: Size, size: Size }
 
@@ -45,6 +48,18 @@ pub fn Disk.extend_run(edit self, edit run: Run, more: Run) {
   @used += more.size
   @bytes_read += more.size
   run.size += more.size
+}
+
+// Replaces two runs with one that has the bytes of both, if that's cheap.
+pub fn Disk.join(edit self, left: Run, right: Run) -> Run? {
+  if left.followed_by(right) is some(adjacent) { return adjacent }
+  if left.size + right.size > max_copied_join { return none }
+
+  var both = @store([])
+  @extend_run(edit both, left)
+  @extend_run(edit both, right)
+  @release(both.size)
+  both
 }
 
 pub fn Disk.read(edit self, run: Run, receive: fn([u8])) {
