@@ -225,7 +225,7 @@ fn Volume.admit(edit self, file: FileId, parts: [Part], kept: Int, freed: Size) 
     }
   }
 
-  @links.check_loops(file, targets) catch found { fail :would_loop(@names_of(found.files)) }
+  @links.rank_above(file, targets) catch found { fail :would_loop(@names_of(found.files)) }
 
   @check_space(stored - freed)
 

@@ -1,4 +1,4 @@
-import inlay { Inclusion }
+import inlay { Inclusion, Problem, Volume }
 import ./samples { manuals }
 
 test "a writer can ask where a file is used" {
@@ -65,4 +65,21 @@ test "a notice can be withdrawn from every file, and then destroyed" {
   expect volume.included_by("notice").map(user => volume.exclude(user, "notice")) == [2, 1]
   volume.destroy("notice")
   expect volume.read_all("drill") == "Drill <>.".bytes and volume.size("pump") == 7
+}
+
+test "a chain far deeper than the stack can be built, read, changed and refused a loop" {
+  depth = 100_000
+  var volume = Volume(1 << 20)
+  volume.create("0", [:bytes("()")])
+  for level in 1..=depth {
+    volume.create("{level}", [:bytes("()")])
+    volume.insert("{level - 1}", 1, [:include("{level}")])
+  }
+
+  expect volume.size("0") == 2 * (depth + 1)
+  volume.write("{depth}", [:bytes("x")])
+  expect volume.read_all("0") == "{"(".repeat(depth)}x{")".repeat(depth)}".bytes
+
+  shown = ["{depth}"] + List.filled_by(depth + 1, level => "{level}")
+  expect volume.append("{depth}", [:include("0")]) fails Problem.would_loop(shown)
 }

@@ -5,6 +5,11 @@ import ./block_map { FileId }
 pub type Links {
   // How many times each user includes the file.
   users: List<Map<FileId, Int>> = [],
+
+  // A file always outranks those that it includes, so a loop can't exist, and including a file of
+  // lower rank needs no search.
+  ranks: List<Int> = [],
+  top_rank: Int = 0,
 }
 
 // Each file includes the next, or is about to, and the last is the first again.
@@ -12,15 +17,37 @@ pub data Loop { files: List<FileId> }
 
 pub fn Links.new() -> Links { Links {} }
 
-// Makes room for the next FileId.
-pub fn Links.add_file(edit self) { @users.push(Map()) }
+// Makes room for the next FileId. It starts at the bottom, since raising a file with no users is
+// cheap.
+pub fn Links.add_file(edit self) {
+  @users.push(Map())
+  @ranks.push(-@ranks.size)
+}
 
-// Fails with the shortest loop through the first target that the file can't include.
-pub fn Links.check_loops(self, file: FileId, targets: [FileId]) fails Loop {
-  if targets.is_empty() { return }
+// Ranks a file above the targets, so that it can include them. If one of them already includes it,
+// this fails with the shortest loop through that one.
+pub fn Links.rank_above(edit self, file: FileId, targets: [FileId]) fails Loop {
+  if @outranks(file, targets) { return }
   routes = @routes_to(file)
   for target in targets {
     if target == file or routes.has(target) { fail loop_through(file, target, routes) }
+  }
+
+  var raised = routes.keys()
+  raised.push(file)
+  raised.sort_by_int(each => @ranks[each])
+  @raise(raised)
+}
+
+fn Links.outranks(self, file: FileId, targets: [FileId]) -> Bool {
+  targets.all(target => @ranks[target] < @ranks[file])
+}
+
+// Moves files to the top. They have to be in order of rank, and come with all of their users.
+fn Links.raise(edit self, files: [FileId]) {
+  for file in files {
+    @top_rank += 1
+    @ranks[file] = @top_rank
   }
 }
 
@@ -36,6 +63,8 @@ fn loop_through(file: FileId, target: FileId, routes: Map<FileId, FileId>) -> Lo
 
 // Records that a file includes each of the targets once more.
 pub fn Links.add(edit self, file: FileId, targets: [FileId]) {
+  require @outranks(file, targets)
+
   for target in targets { @users[target].increment(file) }
 }
 
