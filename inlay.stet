@@ -109,7 +109,7 @@ pub fn Volume.exclude(edit self, name: Str, target: Str) -> ignorable Size fails
   excluded = @find(target)
   removed = @maps[file].exclude(excluded)
   @discard(file, removed)
-  @mark_users_stale(file)
+  if not removed.is_empty() { @mark_users_stale(file) }
   removed.size
 }
 

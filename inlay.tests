@@ -17,6 +17,8 @@ test "a change of length marks only the affected tables, and a read mends only t
 test "a change that keeps the length marks no table" {
   var volume = manuals()
   volume.write("notice", [:bytes("Icy!")])
+  volume.replace("chapter", 0, 1, [:bytes("[")])
+  volume.exclude("chapter", "pump")
   expect volume.stale_files().is_empty()
 }
 

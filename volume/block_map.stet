@@ -114,11 +114,11 @@ pub fn BlockMap.splice(edit self, cut: Cut, added: [Extent], join: fn(Run, Run) 
   @ends.truncate(first)
 }
 
-// Takes out every inclusion of a file, and returns them. The whole offset table becomes stale.
+// Takes out every inclusion of a file, and returns them. If there were any, the map becomes stale.
 pub fn BlockMap.exclude(edit self, target: FileId) -> List<Extent> {
   removed = @extents.filter(extent => extent == :inclusion(target))
   @extents.retain(extent => extent != :inclusion(target))
-  @ends.clear()
+  if not removed.is_empty() { @ends.clear() }
   removed
 }
 
