@@ -11,6 +11,11 @@ pub type Links {
   ranks: List<Int> = [],
   top_rank: Int = 0,
 }
+  claim @ranks.size == @users.size
+  claim @top_rank >= 0 and every rank in @ranks { rank <= @top_rank }
+  claim every file, users in @users {
+    every user, _ in users { user < @ranks.size and @ranks[user] > @ranks[file] }
+  }
 
 // Each file includes the next, or is about to, and the last is the first again.
 pub data Loop { files: List<FileId> }
@@ -27,6 +32,21 @@ pub fn Links.add_file(edit self) {
 // Ranks a file above the targets, so that it can include them. If one of them already includes it,
 // this fails with the shortest loop through that one.
 pub fn Links.rank_above(edit self, file: FileId, targets: [FileId]) fails Loop {
+  require targets.all(target => target < @ranks.size)
+
+  claim identical(@users, old @users)
+  claim if succeeds {
+    every target in targets { @ranks[target] < @ranks[file] }
+  }
+
+  claim if fails Loop { files } {
+    files.size >= 2
+      and files[0] == file
+      and targets.has(files[1])
+      and files.last() == file
+      and @is_chain(files[1..])
+  }
+
   if @outranks(file, targets) { return }
   routes = @routes_to(file)
   for target in targets {
@@ -35,7 +55,9 @@ pub fn Links.rank_above(edit self, file: FileId, targets: [FileId]) fails Loop {
 
   var raised = routes.keys()
   raised.push(file)
+  prove every other: FileId { raised.has(other) == (other == file or routes.has(other)) }
   raised.sort_by_int(each => @ranks[each])
+  prove every other: FileId { raised.has(other) == (other == file or routes.has(other)) }
   @raise(raised)
 }
 
@@ -45,15 +67,48 @@ fn Links.outranks(self, file: FileId, targets: [FileId]) -> Bool {
 
 // Moves files to the top. They have to be in order of rank, and come with all of their users.
 fn Links.raise(edit self, files: [FileId]) {
-  for file in files {
+  proved require every file in files { file < @ranks.size }
+  proved require every i in 0..files.size {
+    every j in 0..i { @ranks[files[j]] <= @ranks[files[i]] }
+  }
+
+  proved require every file in files {
+    every user, _ in @users[file] { files.has(user) }
+  }
+
+  claim identical(@users, old @users)
+  claim every file in files { @ranks[file] > old @top_rank }
+  claim every other: FileId {
+    files.has(other) or @ranks.get(other) == (old @ranks).get(other)
+  }
+
+  for at, file in files {
+    invariant @top_rank == old @top_rank + at and @ranks.size == old @ranks.size
+    invariant every done in files[..at] { @ranks[done] > old @top_rank }
+    invariant every other, rank in @ranks {
+      rank == (old @ranks)[other]
+        or (old @top_rank < rank <= @top_rank and files[rank - old @top_rank - 1] == other)
+    }
+
     @top_rank += 1
     @ranks[file] = @top_rank
   }
 }
 
 fn loop_through(file: FileId, target: FileId, routes: Map<FileId, FileId>) -> Loop {
+  spec shown = result.files
+
+  claim shown.size >= 2 and shown[0] == file and shown[1] == target and shown.last() == file
+  claim every i in 2..shown.size { routes.get(shown[i - 1]) == shown[i] }
+
   var files: List<FileId> = [file, target], current = target
   while current != file {
+    invariant files.size >= 2
+      and files[0] == file
+      and files[1] == target
+      and files.last() == current
+    invariant every i in 2..files.size { routes.get(files[i - 1]) == files[i] }
+
     current = routes[current]
     files.push(current)
   }
@@ -93,9 +148,24 @@ pub fn Links.climb(self, file: FileId, visit: fn(FileId) -> Bool) {
 // Finds every file that includes this one, however indirectly, and maps it to the next file on its
 // shortest route here.
 pub fn Links.routes_to(self, file: FileId) -> Map<FileId, FileId> {
+  claim @are_routes_to(result, file)
+  claim @has_all_users(result, file) and every found, _ in result { @has_all_users(result, found) }
+
   var routes = Map<FileId, FileId>(), current = file, searched = 0
   loop {
+    invariant @are_routes_to(routes, file) and 0 <= searched <= routes.size
+    invariant current == if searched == 0 { file } else { routes.key_at(searched - 1) }
+    invariant searched == 0 or @has_all_users(routes, file)
+    invariant every i in 0..searched - 1 { @has_all_users(routes, routes.key_at(i)) }
+
+    spec before = routes
     for user, _ in @users[current] {
+      invariant @are_routes_to(routes, file) and routes.size >= before.size
+      invariant every i in 0..before.size { routes.key_at(i) == before.key_at(i) }
+      invariant every found: FileId {
+        if before.has(found) { routes.has(found) }
+      }
+
       if not routes.has(user) { routes[user] = current }
     }
 
@@ -104,4 +174,38 @@ pub fn Links.routes_to(self, file: FileId) -> Map<FileId, FileId> {
     current = routes.key_at(searched)
     searched += 1
   }
+}
+
+pub spec fn Links.includes(self, user: FileId, file: FileId) -> Bool {
+  file < @users.size and @users[file].has(user)
+}
+
+// Whether each of these files includes the next.
+pub spec fn Links.is_chain(self, files: [FileId]) -> Bool {
+  every i in 1..files.size { @includes(files[i - 1], files[i]) }
+}
+
+spec fn Links.are_routes_to(self, routes: Map<FileId, FileId>, file: FileId) -> Bool {
+  every user, next in routes { @includes(user, next) and (next == file or routes.has(next)) }
+}
+
+spec fn Links.has_all_users(self, routes: Map<FileId, FileId>, file: FileId) -> Bool {
+  every user: FileId {
+    if @includes(user, file) { routes.has(user) }
+  }
+}
+
+// No chain of inclusions comes back to the file where it started.
+pub proof fn no_loops(links: Links, files: [FileId]) {
+  require files.size >= 2 and links.is_chain(files)
+  claim files.first() != files.last()
+
+  ranks_fall(links, files)
+}
+
+proof fn ranks_fall(links: Links, files: [FileId]) {
+  require files.size >= 2 and links.is_chain(files)
+  claim links.ranks[files[0]] > links.ranks[files[files.size - 1]]
+
+  if files.size > 2 { ranks_fall(links, files[..files.size - 1]) }
 }
