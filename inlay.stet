@@ -129,6 +129,12 @@ pub fn Volume.freeze(edit self, name: Str, copy_name: Str) fails Problem {
 
 // Destroys a file, unless another still includes it.
 pub fn Volume.destroy(edit self, name: Str) fails Problem {
+  spec is_unused = (old @ids).get(name) is some(file)
+    and every user: FileId { not (old @links).includes(user, file) }
+
+  claim succeeds == is_unused
+  claim if fails { identical(self, old self) }
+
   users = @included_by(name)
   if not users.is_empty() { fail :in_use(users) }
   @remove_file(@ids[name])
@@ -161,10 +167,17 @@ pub fn Volume.inclusions(edit self, name: Str) -> List<Inclusion> fails Problem 
 
 // Returns the size of the expanded file. Like the reads, it edits the volume only to recalculate
 // offset tables.
-pub fn Volume.size(edit self, name: Str) -> Int fails Problem { @measure(@find(name)) }
+pub fn Volume.size(edit self, name: Str) -> Int fails Problem {
+  claim identical(@disk, old @disk)
+
+  @measure(@find(name))
+}
 
 // Returns count bytes of the expanded file from an offset, or fewer if the file ends first.
 pub fn Volume.read(edit self, name: Str, offset: Offset, count: Offset) -> List<u8> fails Problem {
+  // Seeking reads nothing: the disk gives up only as many bytes as the caller gets.
+  claim if succeeds { @bytes_read() == (old self).bytes_read() + result.size }
+
   file = @open(name)
   available = @maps[file].available(offset, count)
   var bytes = List<u8>()
@@ -182,6 +195,8 @@ pub fn Volume.read_all(edit self, name: Str) -> List<u8> fails Problem {
 // size only if the file ends first.
 pub fn Volume.read_into(edit self, name: Str, offset: Offset, edit buffer: [u8]) -> Size
     fails Problem {
+  claim if succeeds { @bytes_read() == (old self).bytes_read() + result }
+
   file = @open(name)
   var filled = 0
   @read_pieces(file, offset, @maps[file].available(offset, buffer.size), piece => {

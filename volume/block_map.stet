@@ -14,6 +14,7 @@ pub type BlockMap {
   // are up to date, so the map is stale when this is shorter than extents.
   pub readonly ends: List<Int> = [],
 }
+  claim @ends.is_sorted()
 
 // What taking a range of bytes out of a file would do to its map.
 pub data Cut {
@@ -59,7 +60,12 @@ pub fn BlockMap.start_of(self, index: Int) -> Int {
 
 // Returns the index of the extent that holds the byte at an offset, or the number of extents if the
 // file ends before that byte.
-pub fn BlockMap.seek(self, offset: Int) -> Int { @ends.partition_point(end => end <= offset) }
+pub fn BlockMap.seek(self, offset: Int) -> Int {
+  claim 0 <= result <= @ends.size
+  claim every index, end in @ends { (index < result) == (end <= offset) }
+
+  @ends.partition_point(end => end <= offset)
+}
 
 // The first extent that a stale offset table lacks.
 pub fn BlockMap.next_to_measure(self) -> Extent { @extents[@ends.size] }
@@ -126,6 +132,11 @@ pub fn BlockMap.exclude(edit self, target: FileId) -> List<Extent> {
 pub fn BlockMap.move_runs(edit self, move: fn(Run) -> Run) {
   old_ends = @ends.take()
   for index, extent in @extents.take() {
+    invariant @ends.is_sorted()
+    invariant every end in @ends {
+      every later in index..old_ends.size { end <= old_ends[later] }
+    }
+
     moved = if extent is :run(run) { Extent.run(move(run)) } else { extent }
     push_joined(edit @extents, moved, (left, right) => left.followed_by(right))
     @ends.truncate(@extents.size - 1)
