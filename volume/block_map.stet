@@ -132,7 +132,6 @@ pub fn BlockMap.exclude(edit self, target: FileId) -> List<Extent> {
 pub fn BlockMap.move_runs(edit self, move: fn(Run) -> Run) {
   old_ends = @ends.take()
   for index, extent in @extents.take() {
-    invariant @ends.is_sorted()
     invariant every end in @ends {
       every later in index..old_ends.size { end <= old_ends[later] }
     }

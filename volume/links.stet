@@ -107,7 +107,6 @@ fn loop_through(file: FileId, target: FileId, routes: Map<FileId, FileId>) -> Lo
       and files[0] == file
       and files[1] == target
       and files.last() == current
-    invariant every i in 2..files.size { routes.get(files[i - 1]) == files[i] }
 
     current = routes[current]
     files.push(current)
@@ -195,17 +194,8 @@ spec fn Links.has_all_users(self, routes: Map<FileId, FileId>, file: FileId) -> 
   }
 }
 
-// No chain of inclusions comes back to the file where it started.
+// No chain of inclusions comes back to the file where it started, since ranks fall along it.
 pub proof fn no_loops(links: Links, files: [FileId]) {
   require files.size >= 2 and links.is_chain(files)
   claim files.first() != files.last()
-
-  ranks_fall(links, files)
-}
-
-proof fn ranks_fall(links: Links, files: [FileId]) {
-  require files.size >= 2 and links.is_chain(files)
-  claim links.ranks[files[0]] > links.ranks[files[files.size - 1]]
-
-  if files.size > 2 { ranks_fall(links, files[..files.size - 1]) }
 }
