@@ -13,3 +13,11 @@
 5. Seeking reads none of the content before the target.
 6. A frozen copy doesn't change when the files that it came from do.
 7. A change that's refused changes no file.
+
+## Other rules
+- A name is any text, compared byte for byte. There are no folders.
+- The capacity counts each file's own bytes, and all of a frozen copy's. Inclusions and names take none of it.
+- An inclusion of an empty file still counts as a use. Text inserted at its offset goes after it, and erasing removes it only if it's strictly inside the range. `exclude` always removes it.
+- A change that would expand the changed file to 2^63 bytes or more is refused. If it does that only to a file further up, it's accepted, and calls that need that file's offsets fail with `:too_large` until it shrinks. `write`, `exclude` and `destroy` still work on it.
+- If a change would create several loops, the one shown is the shortest through the first inclusion at fault.
+- `bytes_read()` also counts the bytes that the volume copies to freeze a file, join short runs or compact its disk.
