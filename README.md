@@ -43,7 +43,7 @@ A refused call fails with a `Problem`, and changes no file. Its cases are `:woul
 ## How it works
 - A file's **block map** lists runs of bytes on the disk and inclusions of other files. Its **offset table** says where each of those ends, so a seek is one binary search for each level of inclusion, to any depth.
 - When a file changes length, **back references** mark the tables above it as stale. A table is recalculated from sizes alone when it's next needed, which is why reading takes a volume that can be edited.
-- The **disk** is a log in memory. It's compacted once about half of it is dead, and for that moment can take three times `bytes_used()`.
+- The **disk** is a log in memory. It's compacted once about half of it is dead, and for that moment holds a second copy of the live bytes.
 
 bench/main.stet times 500 manuals of 800 kB, each with 400 inclusions that lead to one notice. On one core, with a peak of 620 MB for 600 MB stored:
 
