@@ -26,6 +26,24 @@ test "a volume agrees with its plain version" (seed: u64) {
   }
 }
 
+// The files above are rewritten too often to have many routes between them.
+test "the loop shown is the shortest through the first inclusion at fault" (seed: u64) {
+  var trial = Trial { volume: Volume(0), model: Model { capacity: 0 }, rng: random.new(seed) }
+  files = List.filled_by(12, number => "{number}")
+  for name in files {
+    trial.volume.create(name)
+    trial.model.create(name, [])
+  }
+
+  for _ in 0..60 {
+    name = files[trial.rng.below(files.size)]
+    parts = List.filled_by(2, _ => Part.include(files[trial.rng.below(files.size)]))
+    actual = refusal(() => trial.volume.append(name, parts))
+    expected = refusal(() => trial.model.replace(name, 0, 0, parts.flat_map(cells_of)))
+    trial.compare_refusals(actual, expected)
+  }
+}
+
 fn Trial.take_step(edit self) {
   name = pick_name(edit @rng)
   other = pick_name(edit @rng)
@@ -59,9 +77,14 @@ fn Trial.take_step(edit self) {
     :read => _ = @model.expand(name)
   })
 
-  if actual is some(:would_loop(shown)) {
-    expect expected is some(:would_loop(_))
-    expect shown[0] == name and shown[shown.size - 1] == name and cells.has(:include(shown[1]))
+  @compare_refusals(actual, expected)
+}
+
+// Of several loops that are equally short and start with the same inclusion, any may be shown.
+fn Trial.compare_refusals(self, actual: Problem?, expected: Problem?) {
+  if actual is some(:would_loop(shown)) and expected is some(:would_loop(shortest)) {
+    expect shown.size == shortest.size and shown[..2] == shortest[..2]
+    expect shown.last() == shortest.last()
     for i in 2..shown.size { expect @model.files[shown[i - 1]].has(:include(shown[i])) }
   } else {
     expect actual == expected

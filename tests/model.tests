@@ -26,6 +26,15 @@ fn Model.shows(self, cells: [Cell], name: Str) -> Bool {
   cells.any(cell => cell is :include(other) and (other == name or @shows(@files[other], name)))
 }
 
+// One of the shortest chains of inclusions from one file down to another.
+fn Model.route(self, from: Str, to: Str) -> List<Text>? {
+  start: List<Text> = [from]
+  if from == to { return start }
+  routes =
+    @files[from].filter_map(cell => if cell is :include(next) { @route(next, to) } else { none })
+  start + (try routes.min_by(route => route.size))
+}
+
 pub fn Model.included_by(self, name: Str) -> List<Text> {
   @files.filter((_, cells) => cells.has(:include(name))).keys().sorted()
 }
@@ -95,8 +104,7 @@ pub fn Model.destroy(edit self, name: Str) fails Problem {
   @files.swap_remove(name)
 }
 
-// Tries the change on a copy, and keeps it if it breaks no rule. A change can make several loops,
-// so this doesn't pick one.
+// Tries the change on a copy, and keeps it if it breaks no rule.
 fn Model.set(edit self, name: Str, cells: [Cell]) fails Problem {
   var changed = self
   changed.files[name] = cells
@@ -104,7 +112,12 @@ fn Model.set(edit self, name: Str, cells: [Cell]) fails Problem {
     if cell is :include(target) { _ = changed.cells(target) }
   }
 
-  if changed.shows(cells, name) { fail :would_loop([]) }
+  for cell in cells {
+    if cell is :include(target) and @route(target, name) is some(route) {
+      fail :would_loop([name] + route)
+    }
+  }
+
   if changed.bytes_used() > @capacity { fail :full(changed.bytes_used() - @capacity) }
   self = changed
 }
