@@ -6,18 +6,34 @@ import ./model { Cell, Model }
 
 // Few names and little space, so that loops and full disks are common.
 const names: List<Text> = ["a", "b", "c", "d", "e", "f"]
-const capacity = 60
-const alphabet = "abcdefghijklmnopqrstuvwxyz0123456789"
+const parts_that_fit = 10
 
 // Reading is a step of its own. Reading after every change would never leave a table stale.
-type Step = create | write | replace | insert | exclude | freeze | destroy | read
+type Step = create | write | replace | insert | append | erase | exclude | freeze | destroy | read
 
 type Trial { volume: Volume, model: Model, rng: random.Rng }
 
+fn Trial.new(seed: u64, capacity: Size) -> Trial {
+  Trial { volume: Volume(capacity), model: Model { capacity }, rng: random.new(seed) }
+}
+
 test "a volume agrees with its plain version" (seed: u64) {
-  var trial = Trial { volume: Volume(capacity), model: Model { capacity }, rng: random.new(seed) }
-  for _ in 0..300 {
-    trial.take_step()
+  run_trial(seed, longest_part: 6, steps: 300)
+}
+
+// The disk joins two runs only if they come to 512 bytes or less.
+test "it still agrees when runs are too long to join" (seed: u64) {
+  set_time_limit(120s)
+  run_trial(seed, longest_part: 700, steps: 150)
+}
+
+fn run_trial(seed: u64, longest_part: Size, steps: Int) {
+  var trial = Trial(seed, capacity: parts_that_fit * longest_part)
+  prose = trial.rng.bytes(longest_part + 30)
+  for _ in 0..steps {
+    trial.take_step(
+      List.filled_by(trial.rng.below(4), _ => pick_part(edit trial.rng, prose, longest_part))
+    )
     trial.compare_references()
   }
 
@@ -28,7 +44,7 @@ test "a volume agrees with its plain version" (seed: u64) {
 
 // The files above are rewritten too often to have many routes between them.
 test "the loop shown is the shortest through the first inclusion at fault" (seed: u64) {
-  var trial = Trial { volume: Volume(0), model: Model { capacity: 0 }, rng: random.new(seed) }
+  var trial = Trial(seed, capacity: 0)
   files = List.filled_by(12, number => "{number}")
   for name in files {
     trial.volume.create(name)
@@ -44,10 +60,9 @@ test "the loop shown is the shortest through the first inclusion at fault" (seed
   }
 }
 
-fn Trial.take_step(edit self) {
+fn Trial.take_step(edit self, parts: [Part]) {
   name = pick_name(edit @rng)
   other = pick_name(edit @rng)
-  parts = List.filled_by(@rng.below(4), _ => pick_part(edit @rng))
   cells = parts.flat_map(cells_of)
   step = Step.all[@rng.below(Step.all.size)]
   if step == :read { @compare_read(name) }
@@ -60,6 +75,8 @@ fn Trial.take_step(edit self) {
     :write => @volume.write(name, parts)
     :replace => @volume.replace(name, offset, count, parts)
     :insert => @volume.insert(name, offset, parts)
+    :append => @volume.append(name, parts)
+    :erase => @volume.erase(name, offset, count)
     :exclude => @volume.exclude(name, other)
     :freeze => @volume.freeze(name, other)
     :destroy => @volume.destroy(name)
@@ -71,6 +88,8 @@ fn Trial.take_step(edit self) {
     :write => @model.write(name, cells)
     :replace => @model.replace(name, offset, count, cells)
     :insert => @model.replace(name, offset, 0, cells)
+    :append => @model.replace(name, size, 0, cells)
+    :erase => @model.replace(name, offset, count, [])
     :exclude => @model.exclude(name, other)
     :freeze => @model.freeze(name, other)
     :destroy => @model.destroy(name)
@@ -124,9 +143,9 @@ fn refusal(call: fn() fails Problem) -> Problem? {
 
 fn pick_name(edit rng: random.Rng) -> Str { names[rng.below(names.size)] }
 
-fn pick_part(edit rng: random.Rng) -> Part {
+fn pick_part(edit rng: random.Rng, prose: [u8], longest: Size) -> Part {
   if rng.chance(0.4) { return :include(pick_name(edit rng)) }
-  :bytes(alphabet.bytes[rng.below(30)..].first_items(rng.below(7)))
+  :bytes(prose[rng.below(prose.size - longest)..].first_items(rng.below(longest + 1)))
 }
 
 fn cells_of(part: Part) -> List<Cell> {
