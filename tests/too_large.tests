@@ -1,0 +1,64 @@
+// What can still be done with a file that another's change has pushed to 2^63 bytes or more.
+
+import inlay { Volume }
+import ./samples { doublings }
+
+// File "62" is too large, and so is "top", which includes it.
+fn overgrown() -> Volume {
+  var volume = doublings("a", 62)
+  volume.create("notice", [:bytes("Hot!")])
+  volume.create("top", [:bytes("<"), :include("notice"), :include("62"), :bytes(">")])
+  volume.write("0", [:bytes("ab")])
+
+  // Asking leaves the offset tables partly filled.
+  if each(false, true) { expect volume.size("top") fails :too_large("top") }
+  volume
+}
+
+test "every call that needs its offsets is refused, and changes nothing" {
+  var volume = overgrown(), buffer = [u8('-'); 2]
+  expect volume.read("top", 0, 1) fails :too_large("top")
+  expect volume.read_into("top", 0, edit buffer) fails :too_large("top")
+  expect volume.inclusions("top") fails :too_large("top")
+  expect volume.append("top", [:bytes("x")]) fails :too_large("top")
+  expect volume.erase("top", 0, 1) fails :too_large("top")
+  expect volume.freeze("top", "copy") fails :too_large("top")
+  expect volume.create("copy", [:include("top")]) fails :too_large("top")
+  expect buffer[..] == "--".bytes and not volume.has("copy")
+
+  volume.write("0", [])
+  expect volume.read_all("top") == "<Hot!>".bytes
+}
+
+test "it can be rewritten, which mends the files above it too" {
+  var volume = overgrown()
+  volume.write("62", [:include("1")])
+  expect volume.read_all("top") == "<Hot!abab>".bytes
+  expect volume.included_by("61").is_empty()
+}
+
+test "an inclusion can be taken out of it" {
+  var volume = overgrown()
+  expect volume.exclude("top", "notice") == 1
+  expect volume.size("top") fails :too_large("top")
+  expect volume.exclude("62", "61") == 2
+  expect volume.read_all("top") == "<>".bytes
+}
+
+test "it can be destroyed, once nothing includes it" {
+  var volume = overgrown()
+  expect volume.destroy("62") fails :in_use(["top"])
+  volume.destroy("top")
+  volume.destroy("62")
+  expect volume.where_used("61").is_empty() and volume.bytes_used() == 6
+
+  volume.create("manual", [:include("notice")])
+  expect volume.read_all("manual") == "Hot!".bytes
+}
+
+test "a notice that's corrected meanwhile appears once the file has shrunk" {
+  var volume = overgrown()
+  volume.write("notice", [:bytes("Very hot!")])
+  volume.write("0", [])
+  expect volume.read_all("top") == "<Very hot!>".bytes
+}
