@@ -3,6 +3,7 @@
 pub module
 
 import ./volume/block_map { BlockMap, Extent, FileId, stored_size, targets_of }
+import ./volume/directory { Directory }
 import ./volume/disk { Disk }
 import ./volume/expansion
 import ./volume/links { Links }
@@ -24,14 +25,12 @@ pub type Volume {
   pub readonly capacity: Size,
 
   disk: Disk = Disk(),
-  ids: Map<Text, FileId> = Map(),
-  names: List<Text> = [],
+  directory: Directory = Directory(),
 
   // If a file's map is stale, so is the map of every file that includes it.
   maps: List<BlockMap> = [],
 
   links: Links = Links(),
-  vacant: List<FileId> = [],
 
   // How many files and extents there were after the disk was last compacted.
   entries_compacted: Int = 0,
@@ -40,10 +39,10 @@ pub type Volume {
 // Memory is taken as it's needed, so a generous capacity costs nothing.
 pub fn Volume.new(capacity: Size) -> Volume { Volume { capacity } }
 
-pub fn Volume.has(self, name: Str) -> Bool { @ids.has(name) }
+pub fn Volume.has(self, name: Str) -> Bool { @directory.ids.has(name) }
 
 // Returns every file's name, sorted.
-pub fn Volume.list(self) -> List<Text> { @ids.keys().sorted() }
+pub fn Volume.list(self) -> List<Text> { @directory.ids.keys().sorted() }
 
 // How much of the capacity is taken.
 pub fn Volume.bytes_used(self) -> Size { @disk.used }
@@ -80,7 +79,7 @@ pub fn Volume.replace(edit self, name: Str, offset: Offset, count: Offset, parts
   old_size = @measure(file)
   if offset > old_size - count { fail :past_end(old_size) }
   cut = @maps[file].plan_cut(offset, offset + count) catch split {
-    fail :inside_inclusion(@names[split.target])
+    fail :inside_inclusion(@directory.names[split.target])
   }
 
   new_size = @admit(file, parts, kept: old_size - count, freed: stored_size(cut.removed))
@@ -129,7 +128,7 @@ pub fn Volume.freeze(edit self, name: Str, copy_name: Str) fails Problem {
 
 // Destroys a file, unless another still includes it.
 pub fn Volume.destroy(edit self, name: Str) fails Problem {
-  spec is_unused = (old @ids).get(name) is some(file)
+  spec is_unused = (old @directory.ids).get(name) is some(file)
     and every user: FileId { not (old @links).includes(user, file) }
 
   claim succeeds == is_unused
@@ -137,7 +136,7 @@ pub fn Volume.destroy(edit self, name: Str) fails Problem {
 
   users = @included_by(name)
   if not users.is_empty() { fail :in_use(users) }
-  @remove_file(@ids[name])
+  @remove_file(@directory.ids[name])
   @compact_if_due()
 }
 
@@ -159,7 +158,7 @@ pub fn Volume.inclusions(edit self, name: Str) -> List<Inclusion> fails Problem 
   for index, extent in map.extents {
     :inclusion(target) = extent else continue
     offset = map.start_of(index)
-    found.push(Inclusion { name: @names[target], offset, size: @maps[target].size() })
+    found.push(Inclusion { name: @directory.names[target], offset, size: @maps[target].size() })
   }
 
   found
@@ -212,10 +211,12 @@ fn Volume.read_pieces(edit self, file: FileId, offset: Int, count: Int, receive:
 }
 
 fn Volume.find(self, name: Str) -> FileId fails Problem {
-  @ids.get(name) else fail :not_found(name)
+  @directory.ids.get(name) else fail :not_found(name)
 }
 
-fn Volume.names_of(self, files: [FileId]) -> List<Text> { files.map(file => @names[file]) }
+fn Volume.names_of(self, files: [FileId]) -> List<Text> {
+  files.map(file => @directory.names[file])
+}
 
 // Finds a file, and brings its offset table up to date.
 fn Volume.open(edit self, name: Str) -> FileId fails Problem {
@@ -225,7 +226,7 @@ fn Volume.open(edit self, name: Str) -> FileId fails Problem {
 }
 
 fn Volume.measure(edit self, file: FileId) -> Int fails Problem {
-  expansion.measure(edit @maps, file) else fail :too_large(@names[file])
+  expansion.measure(edit @maps, file) else fail :too_large(@directory.names[file])
 }
 
 // Makes every check on a change before any of it is done, and returns the file's new size. The
@@ -246,7 +247,7 @@ fn Volume.admit(edit self, file: FileId, parts: [Part], kept: Int, freed: Size) 
 
   var size = i128(kept) + stored
   for target in targets { size += @measure(target) }
-  Int.of(size) else fail :too_large(@names[file])
+  Int.of(size) else fail :too_large(@directory.names[file])
 }
 
 fn Volume.check_space(self, growth: Int) fails Problem {
@@ -260,7 +261,7 @@ fn Volume.store(edit self, file: FileId, parts: [Part]) -> List<Extent> {
   for part in parts {
     match part {
       :bytes(bytes) => if not bytes.is_empty() { extents.push(:run(@disk.store(bytes))) }
-      :include(target) => extents.push(:inclusion(@ids[target]))
+      :include(target) => extents.push(:inclusion(@directory.ids[target]))
     }
   }
 
@@ -297,24 +298,23 @@ fn Volume.mark_users_stale(edit self, file: FileId) {
   @links.climb(file, user => @maps[user].mark_stale())
 }
 
-// Adds an empty file, whose name has to be unused.
+// Adds an empty file.
 fn Volume.add_file(edit self, name: Str) -> FileId {
-  id = @vacant.pop() else { @add_slot() }
-  @ids[name] = id
-  @names[id] = name
-  id
-}
+  proved require not @has(name)
 
-fn Volume.add_slot(edit self) -> FileId {
-  @names.push("")
-  @maps.push(BlockMap())
-  @links.add_file()
-  u32(@maps.size - 1)
+  file = @directory.add(name)
+  if file == @maps.size {
+    @maps.push(BlockMap())
+    @links.add_file()
+  }
+
+  file
 }
 
 // Removes a file that nothing includes.
 fn Volume.remove_file(edit self, file: FileId) {
+  proved require @directory.is_named(file)
+
   @discard(file, replace(edit @maps[file], BlockMap()).extents)
-  @ids.swap_remove(@names[file])
-  @vacant.push(file)
+  @directory.remove(file)
 }

@@ -3,7 +3,9 @@
 import random
 import ./tests/samples { manuals }
 
-fn Volume.stale_files(self) -> List<Text> { @list().filter(name => @maps[@ids[name]].is_stale()) }
+fn Volume.stale_files(self) -> List<Text> {
+  @list().filter(name => @maps[@directory.ids[name]].is_stale())
+}
 
 test "a change of length marks only the affected tables, and a read mends only those it needs" {
   var volume = manuals()
@@ -37,7 +39,7 @@ test "compacting joins a file's runs, and marks no table" {
   volume.create("saw", [:bytes("a".repeat(400)), :bytes("b".repeat(400)), :include("notice")])
   volume.erase("saw", 1, 798)
   expect volume.disk.garbage() == 0 and volume.stale_files().is_empty()
-  expect volume.maps[volume.ids["saw"]].extents.size == 2
+  expect volume.maps[volume.directory.ids["saw"]].extents.size == 2
   expect volume.read_all("saw") == "abHot!".bytes
 }
 
