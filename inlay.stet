@@ -2,14 +2,20 @@
 
 pub module
 
-import ./volume/block_map { BlockMap, Extent, FileId, stored_size, targets_of }
+import ./volume/block_map {
+  BlockMap, Extent, FileId, all_spell, cells_of, have_same_extents, spell, stored_size, targets_of,
+}
+import ./volume/contents { Contents, byte_cells }
 import ./volume/directory { Directory }
-import ./volume/disk { Disk }
+import ./volume/disk { Disk, OldLog, Run }
 import ./volume/expansion
 import ./volume/links { Links }
 import ./volume/problem
 
 pub type Problem = problem.Problem
+
+// One byte or inclusion in a file's source. Only claims use it.
+pub type Cell = contents.Cell
 
 // A position in an expanded file, or a number of its bytes. It can be far beyond the disk's size.
 pub type Offset = Int where it >= 0
@@ -34,6 +40,49 @@ pub type Volume {
 
   // How many files and extents there were after the disk was last compacted.
   entries_compacted: Int = 0,
+
+  contents: ProofOnly<Contents> = proof_only(Contents.empty()),
+}
+  claim @directory.names.size == @maps.size
+  // The block maps and the disk hold each file's source.
+  claim all_spell(@maps, @disk.log, @contents.sources)
+  claim every file, source in @contents.sources { @directory.is_named(file) or source == [] }
+  // A call that's refused changes no file.
+  claim every pub method {
+    if fails { @keeps_all(old self) }
+  }
+
+// A file's own bytes and its inclusions. It's empty if there's no such file.
+pub spec fn Volume.source(self, name: Str) -> [Cell] {
+  if @directory.ids.get(name) is some(file) { @contents.sources[file] } else { [] }
+}
+
+// The source that these parts stand for.
+pub spec fn Volume.source_of(self, parts: [Part]) -> [Cell] { cells_of_parts(parts, @directory) }
+
+spec fn cells_of_parts(parts: [Part], directory: Directory) -> [Cell] {
+  parts.flat_map(part => cells_of_part(part, directory))
+}
+
+spec fn cells_of_part(part: Part, directory: Directory) -> [Cell] {
+  match part {
+    :bytes(bytes) => byte_cells(bytes)
+    :include(name) => if directory.ids.get(name) is some(file) { [:inclusion(file)] } else { [] }
+  }
+}
+
+// Whether a name stands for the same file as before, or still for none, and has the same source.
+pub spec fn Volume.keeps(self, before: Volume, name: Str) -> Bool {
+  @directory.ids.get(name) == before.directory.ids.get(name)
+    and @source(name) == before.source(name)
+}
+
+pub spec fn Volume.keeps_all(self, before: Volume) -> Bool {
+  every name: Text { @keeps(before, name) }
+}
+
+pub spec fn Volume.keeps_all_but(self, before: Volume, changed: Str) -> Bool {
+  every name: Text { name == changed or @keeps(before, name) }
 }
 
 // Memory is taken as it's needed, so a generous capacity costs nothing.
@@ -51,6 +100,11 @@ pub fn Volume.bytes_used(self) -> Size { @disk.used }
 pub fn Volume.bytes_read(self) -> Int { @disk.bytes_read }
 
 pub fn Volume.create(edit self, name: Str, parts: [Part] = []) fails Problem {
+  claim @keeps_all_but(old self, name)
+  claim if succeeds {
+    not (old self).has(name) and @has(name) and @source(name) == @source_of(parts)
+  }
+
   if @has(name) { fail :already_exists(name) }
 
   // The file is added first, so that including itself is reported as the loop that it is.
@@ -63,30 +117,56 @@ pub fn Volume.create(edit self, name: Str, parts: [Part] = []) fails Problem {
 
 // Replaces all of a file's content. The files that include it go on doing so.
 pub fn Volume.write(edit self, name: Str, parts: [Part]) fails Problem {
+  claim @keeps_all_but(old self, name) and identical(@directory, old @directory)
+  claim if succeeds { @source(name) == @source_of(parts) } else { @contents == old @contents }
+
   file = @find(name)
   size = @admit(file, parts, kept: 0, freed: stored_size(@maps[file].extents))
   is_resized = @maps[file].is_stale() or @maps[file].size() != size
-  extents = @store(file, parts)
-  @discard(file, replace(edit @maps[file], BlockMap(extents)).extents)
-  @finish_change(file, is_resized)
+  spec before = self
+  extents = store(edit @disk, edit @links, @directory, file, parts)
+  proof block_map.longer_log_keeps_all(before.maps, before.disk.log, @disk.log, @contents.sources)
+  discard(edit @disk, edit @links, file, replace(edit @maps[file], BlockMap(extents)).extents)
+  @contents = proof_only(@contents.with_source(file, before.source_of(parts)))
+  expansion.finish_change(edit @maps, @links, file, is_resized)
+  @compact_if_due()
 }
 
 // Replaces count bytes from an offset, both as a reader would count them. The range can cover a
 // whole inclusion, which takes it out of this file, but not part of one.
 pub fn Volume.replace(edit self, name: Str, offset: Offset, count: Offset, parts: [Part])
     fails Problem {
+  claim @keeps_all_but(old self, name) and identical(@directory, old @directory)
+
   file = @find(name)
   old_size = @measure(file)
   if offset > old_size - count { fail :past_end(old_size) }
-  cut = @maps[file].plan_cut(offset, offset + count) catch split {
+  cut = @maps[file].plan_cut(offset, offset + count, proof_only(@disk)) catch split {
     fail :inside_inclusion(@directory.names[split.target])
   }
 
   new_size = @admit(file, parts, kept: old_size - count, freed: stored_size(cut.removed))
-  added = @store(file, parts)
-  @maps[file].splice(cut, added, (left, right) => @disk.join(left, right))
-  @discard(file, cut.removed)
-  @finish_change(file, is_resized: new_size != old_size)
+  spec before = self
+  spec head = @maps[file].before(cut)
+  spec tail = @maps[file].after(cut)
+  spec source = cells_of(head, @disk.log) + @source_of(parts) + cells_of(tail, @disk.log)
+  proof block_map.three_spellings_join(head, cut.removed, tail, @disk.log)
+
+  added = store(edit @disk, edit @links, @directory, file, parts)
+  prove spell(head + added + tail, @disk.log, source) by {
+    block_map.longer_log_keeps(head, before.disk.log, @disk.log)
+    block_map.longer_log_keeps(tail, before.disk.log, @disk.log)
+    block_map.three_spellings_join(head, added, tail, @disk.log)
+  }
+
+  @maps[file].splice(cut, added, edit @disk)
+  proof block_map.longer_log_keeps_all(before.maps, before.disk.log, @disk.log, @contents.sources)
+  discard(edit @disk, edit @links, file, cut.removed)
+  @contents = proof_only(@contents.with_source(file, cells_of(@maps[file].extents, @disk.log)))
+  prove spell(@maps[file].extents, @disk.log, source)
+  prove all_spell(@maps, @disk.log, @contents.sources)
+  expansion.finish_change(edit @maps, @links, file, is_resized: new_size != old_size)
+  @compact_if_due()
 }
 
 pub fn Volume.insert(edit self, name: Str, offset: Offset, parts: [Part]) fails Problem {
@@ -104,26 +184,53 @@ pub fn Volume.erase(edit self, name: Str, offset: Offset, count: Offset) fails P
 // Takes every direct inclusion of target out of a file, and returns how many there were. Unlike
 // erase, it can single out an empty file, and it works on a file that's too large to read.
 pub fn Volume.exclude(edit self, name: Str, target: Str) -> ignorable Size fails Problem {
+  claim @keeps_all_but(old self, name) and identical(@directory, old @directory)
+  claim if succeeds {
+    @directory.ids.get(target) is some(gone)
+      and @source(name) == (old self).source(name).filter(cell => cell != :inclusion(gone))
+  }
+
   file = @find(name)
   excluded = @find(target)
+  proof block_map.excluding_keeps_the_rest(@maps[file].extents, excluded, @disk.log)
   removed = @maps[file].exclude(excluded)
-  @discard(file, removed)
-  if not removed.is_empty() { @mark_users_stale(file) }
+  discard(edit @disk, edit @links, file, removed)
+  @contents = proof_only(@contents.with_source(file, cells_of(@maps[file].extents, @disk.log)))
+  if not removed.is_empty() { expansion.mark_users_stale(edit @maps, @links, file) }
   removed.size
 }
 
 // Creates a file that holds what another expands to now. The copy includes nothing, so no change to
 // another file reaches it, and it keeps no file from being destroyed.
 pub fn Volume.freeze(edit self, name: Str, copy_name: Str) fails Problem {
+  claim @keeps_all_but(old self, copy_name)
+
   original = @find(name)
   if @has(copy_name) { fail :already_exists(copy_name) }
   size = @measure(original)
   @check_space(size)
 
-  var content = @disk.store([])
-  expansion.each_run(@maps, original, 0, size, run => @disk.extend_run(edit content, run))
   file = @add_file(copy_name)
+  spec before = self
+  content = store_expanded(edit @disk, @maps, original, size)
+  proof block_map.longer_log_keeps_all(before.maps, before.disk.log, @disk.log, @contents.sources)
   if size > 0 { @maps[file] = BlockMap([:run(content)]) }
+  @contents = proof_only(@contents.with_source(file, cells_of(@maps[file].extents, @disk.log)))
+}
+
+fn store_expanded(edit disk: Disk, maps: [BlockMap], file: FileId, size: Int) -> Run {
+  proved require every map in maps { block_map.are_in(map.extents, disk.log) }
+
+  claim (old disk.log).is_prefix_of(disk.log) and result.is_in(disk.log)
+
+  var content = disk.store([])
+  expansion.each_run(maps, file, 0, size, run => {
+    invariant (old disk.log).is_prefix_of(disk.log) and content.is_in(disk.log)
+
+    disk.extend_run(edit content, run)
+  })
+
+  content
 }
 
 // Destroys a file, unless another still includes it.
@@ -132,7 +239,8 @@ pub fn Volume.destroy(edit self, name: Str) fails Problem {
     and every user: FileId { not (old @links).includes(user, file) }
 
   claim succeeds == is_unused
-  claim if fails { identical(self, old self) }
+  claim if fails { identical(self, old self) } else { not @has(name) }
+  claim @keeps_all_but(old self, name)
 
   users = @included_by(name)
   if not users.is_empty() { fail :in_use(users) }
@@ -226,6 +334,11 @@ fn Volume.open(edit self, name: Str) -> FileId fails Problem {
 }
 
 fn Volume.measure(edit self, file: FileId) -> Int fails Problem {
+  claim @contents == old @contents
+    and identical(@directory, old @directory)
+    and identical(@disk, old @disk)
+    and have_same_extents(@maps, old @maps)
+
   expansion.measure(edit @maps, file) else fail :too_large(@directory.names[file])
 }
 
@@ -233,6 +346,11 @@ fn Volume.measure(edit self, file: FileId) -> Int fails Problem {
 // change adds the parts, keeps this many expanded bytes, and frees this many stored ones.
 fn Volume.admit(edit self, file: FileId, parts: [Part], kept: Int, freed: Size) -> Int
     fails Problem {
+  claim @contents == old @contents
+    and identical(@directory, old @directory)
+    and identical(@disk, old @disk)
+    and have_same_extents(@maps, old @maps)
+
   var targets = List<FileId>(), stored = 0
   for part in parts {
     match part {
@@ -256,56 +374,87 @@ fn Volume.check_space(self, growth: Int) fails Problem {
 }
 
 // Stores the bytes and the back references of parts that were admitted, and returns their extents.
-fn Volume.store(edit self, file: FileId, parts: [Part]) -> List<Extent> {
+fn store(
+  edit disk: Disk,
+  edit links: Links,
+  directory: Directory,
+  file: FileId,
+  parts: [Part],
+) -> List<Extent> {
+  claim (old disk.log).is_prefix_of(disk.log)
+  claim spell(result, disk.log, cells_of_parts(parts, directory))
+
   var extents = List<Extent>()
-  for part in parts {
+  for at, part in parts {
+    invariant (old disk.log).is_prefix_of(disk.log)
+    invariant spell(extents, disk.log, cells_of_parts(parts[..at], directory))
+
+    spec (done, log) = (extents, disk.log)
     match part {
-      :bytes(bytes) => if not bytes.is_empty() { extents.push(:run(@disk.store(bytes))) }
-      :include(target) => extents.push(:inclusion(@directory.ids[target]))
+      :bytes(bytes) => if not bytes.is_empty() { extents.push(:run(disk.store(bytes))) }
+      :include(target) => extents.push(:inclusion(directory.ids[target]))
     }
+
+    proof block_map.longer_log_keeps(done, log, disk.log)
+    prove cells_of(extents, disk.log) == cells_of(done, disk.log) + cells_of_part(part, directory)
   }
 
-  @links.add(file, targets_of(extents))
+  links.add(file, targets_of(extents))
   extents
 }
 
 // Gives up the disk space and the back references of extents that have left a file.
-fn Volume.discard(edit self, file: FileId, extents: [Extent]) {
-  @disk.release(stored_size(extents))
-  @links.remove(file, targets_of(extents))
+fn discard(edit disk: Disk, edit links: Links, file: FileId, extents: [Extent]) {
+  claim disk.log == old disk.log
+
+  disk.release(stored_size(extents))
+  links.remove(file, targets_of(extents))
 }
 
 // Drops the disk's garbage, and lays each file's runs out in order. Waiting until the garbage
 // outweighs that work keeps its cost constant for each byte written.
 fn Volume.compact_if_due(edit self) {
+  claim identical(@directory, old @directory) and @contents == old @contents
+
   if @disk.garbage() <= @disk.used + @entries_compacted { return }
 
   old_log = @disk.start_new_log()
-  for edit map in @maps { map.move_runs(run => @disk.carry_over(old_log, run)) }
+  move_all_runs(edit @maps, old_log, edit @disk, @contents)
   @entries_compacted = @maps.sum(map => 1 + map.extents.size)
 }
 
-// Recalculates a changed file's own offset table. Its users' tables depend only on its size, and
-// are left for whoever next reads them.
-fn Volume.finish_change(edit self, file: FileId, is_resized: Bool) {
-  _ = expansion.measure(edit @maps, file) else panic("admit checked the file's new size")
-  if is_resized { @mark_users_stale(file) }
-  @compact_if_due()
-}
+fn move_all_runs(
+  edit maps: [BlockMap],
+  old_log: OldLog,
+  edit disk: Disk,
+  contents: ProofOnly<Contents>,
+) {
+  proved require all_spell(maps, old_log.bytes, contents.sources)
 
-// This stops at a user that's stale already, since all the files above that one are too.
-fn Volume.mark_users_stale(edit self, file: FileId) {
-  @links.climb(file, user => @maps[user].mark_stale())
+  claim all_spell(maps, disk.log, contents.sources)
+
+  for file in 0..maps.size {
+    invariant all_spell(maps[..file], disk.log, contents.sources[..file])
+    invariant every later in file..maps.size { identical(maps[later], (old maps)[later]) }
+
+    spec (done, log) = (maps[..file], disk.log)
+    maps[file].move_runs(old_log, edit disk)
+    proof block_map.longer_log_keeps_all(done, log, disk.log, contents.sources[..file])
+  }
 }
 
 // Adds an empty file.
 fn Volume.add_file(edit self, name: Str) -> FileId {
   proved require not @has(name)
 
+  claim @keeps_all_but(old self, name)
+  claim @directory.ids.get(name) == result and @source(name) == []
+
   file = @directory.add(name)
   if file == @maps.size {
     @maps.push(BlockMap())
     @links.add_file()
+    @contents = proof_only(@contents.with_empty_file())
   }
 
   file
@@ -315,6 +464,10 @@ fn Volume.add_file(edit self, name: Str) -> FileId {
 fn Volume.remove_file(edit self, file: FileId) {
   proved require @directory.is_named(file)
 
-  @discard(file, replace(edit @maps[file], BlockMap()).extents)
+  claim @keeps_all_but(old self, (old @directory.names)[file])
+    and not @has((old @directory.names)[file])
+
+  discard(edit @disk, edit @links, file, replace(edit @maps[file], BlockMap()).extents)
+  @contents = proof_only(@contents.with_source(file, []))
   @directory.remove(file)
 }

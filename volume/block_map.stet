@@ -1,6 +1,9 @@
 // A file's block map, which says what the file is made of, and the offset table that indexes it.
 
-import ./disk { Run }
+part proofs/block_map
+
+import ./contents { Cell, byte_cells }
+import ./disk { Disk, OldLog, Run }
 
 // A file's position in each of the volume's lists. It's reused after the file is destroyed.
 pub type FileId = u32
@@ -14,7 +17,12 @@ pub type BlockMap {
   // are up to date, so the map is stale when this is shorter than extents.
   pub readonly ends: List<Int> = [],
 }
-  claim @ends.is_sorted()
+  claim @ends.is_sorted() and @ends.size <= @extents.size and every end in @ends { end >= 0 }
+  claim every index, end in @ends {
+    if @extents[index] is :run(run) { end == end_before(@ends, index) + run.size }
+  }
+
+spec fn end_before(ends: [Int], index: Int) -> Int { ends.get(index - 1) else 0 }
 
 // What taking a range of bytes out of a file would do to its map.
 pub data Cut {
@@ -73,6 +81,7 @@ pub fn BlockMap.next_to_measure(self) -> Extent { @extents[@ends.size] }
 // Adds that extent to the offset table and returns its end, unless that doesn't fit in an Int.
 pub fn BlockMap.measure_next(edit self, size: Int) -> Int? {
   require @is_stale(), size >= 0
+  proved require if @next_to_measure() is :run(run) { size == run.size }
 
   end = try @start_of(@ends.size).checked_add(size)
   @ends.push(end)
@@ -80,12 +89,33 @@ pub fn BlockMap.measure_next(edit self, size: Int) -> Int? {
 }
 
 // An empty inclusion is part of the cut only if it's strictly inside the range.
-pub fn BlockMap.plan_cut(self, start: Int, end: Int) -> Cut fails SplitInclusion {
+pub fn BlockMap.plan_cut(self, start: Int, end: Int, disk: ProofOnly<Disk>) -> Cut
+    fails SplitInclusion {
   require not @is_stale(), 0 <= start <= end <= @size()
+  proved require are_in(@extents, disk.log)
+
+  claim if succeeds {
+    0 <= result.first <= result.last <= @extents.size
+      and spell(
+        @before(result) + result.removed + @after(result),
+        disk.log,
+        cells_of(@extents, disk.log),
+      )
+  }
 
   first = @seek(start)
   var cut = Cut { first, last: first }
   while @start_of(cut.last) < end {
+    invariant cut.first == first and first <= cut.last <= @extents.size
+    invariant if cut.last == first { cut.head is none and cut.removed.is_empty() }
+    invariant cut.tail is none or @start_of(cut.last) > end
+    invariant spell(
+      @before(cut) + cut.removed + as_extents(cut.tail),
+      disk.log,
+      cells_of(@extents[..cut.last], disk.log),
+    )
+
+    spec done = @before(cut) + cut.removed
     base = @start_of(cut.last)
     size = @ends[cut.last] - base
     (low, high) = (max(start - base, 0), min(end - base, size))
@@ -94,6 +124,15 @@ pub fn BlockMap.plan_cut(self, start: Int, end: Int) -> Cut fails SplitInclusion
         if low > 0 { cut.head = run.part(0, low) }
         if high < size { cut.tail = run.part(high, size) }
         cut.removed.push(:run(run.part(low, high)))
+        spec pieces = (if low > 0 { as_extents(cut.head) } else { [] })
+          + [Extent.run(run.part(low, high))]
+          + as_extents(cut.tail)
+        prove @before(cut) + cut.removed + as_extents(cut.tail) == done + pieces
+        prove spell(pieces, disk.log, Extent.run(run).cells(disk.log)) by {
+          run_splits(run, low, high, disk.log)
+        }
+
+        proof spellings_join(done, pieces, disk.log)
       }
       :inclusion(target) => {
         if low > 0 or high < size { fail SplitInclusion { target } }
@@ -101,56 +140,193 @@ pub fn BlockMap.plan_cut(self, start: Int, end: Int) -> Cut fails SplitInclusion
       }
     }
 
+    proof next_extent(@extents, cut.last, disk.log)
     cut.last += 1
   }
 
+  proof spellings_join(
+    @before(cut) + cut.removed + as_extents(cut.tail),
+    @extents[cut.last..],
+    disk.log,
+  )
+  proof spellings_join(@extents[..cut.last], @extents[cut.last..], disk.log)
   cut
 }
 
-// Makes a cut and puts other extents in its place. The runs around it are offered to join, so that
+// The extents that a cut leaves on each side of it.
+pub spec fn BlockMap.before(self, cut: Cut) -> [Extent] {
+  require 0 <= cut.first <= @extents.size
+
+  @extents[..cut.first] + as_extents(cut.head)
+}
+
+pub spec fn BlockMap.after(self, cut: Cut) -> [Extent] {
+  require 0 <= cut.last <= @extents.size
+
+  as_extents(cut.tail) + @extents[cut.last..]
+}
+
+spec fn as_extents(run: Run?) -> [Extent] {
+  if run is some(only) { [:run(only)] } else { [] }
+}
+
+// Makes a cut and puts other extents in its place. The disk may join the runs around it, so that
 // small edits don't splinter the map. The offset table is stale from there on.
-pub fn BlockMap.splice(edit self, cut: Cut, added: [Extent], join: fn(Run, Run) -> Run?) {
+pub fn BlockMap.splice(edit self, cut: Cut, added: [Extent], edit disk: Disk) {
+  proved require 0 <= cut.first <= cut.last <= @extents.size
+  proved require are_in(@before(cut) + added + @after(cut), disk.log)
+
+  claim (old disk.log).is_prefix_of(disk.log) and disk.used == old disk.used
+  claim spell(
+    @extents,
+    disk.log,
+    cells_of((old self).before(cut) + added + (old self).after(cut), old disk.log),
+  )
+
   (first, last) = (max(cut.first - 1, 0), min(cut.last + 1, @extents.size))
-  var patch = copy @extents[first..cut.first]
-  if cut.head is some(run) { push_joined(edit patch, :run(run), join) }
-  for extent in added { push_joined(edit patch, extent, join) }
-  if cut.tail is some(run) { push_joined(edit patch, :run(run), join) }
-  if cut.last < last { push_joined(edit patch, @extents[cut.last], join) }
+  spec middle = @extents[first..cut.first]
+    + as_extents(cut.head)
+    + added
+    + as_extents(cut.tail)
+    + @extents[cut.last..last]
+  prove @before(cut) + added + @after(cut) == @extents[..first] + middle + @extents[last..]
+  proof three_spellings_join(@extents[..first], middle, @extents[last..], disk.log)
+
+  patch = join_patch(
+    @extents[first..cut.first],
+    cut.head,
+    added,
+    cut.tail,
+    @extents[cut.last..last],
+    edit disk,
+  )
+  proof {
+    longer_log_keeps(@extents[..first], old disk.log, disk.log)
+    longer_log_keeps(@extents[last..], old disk.log, disk.log)
+    three_spellings_join(@extents[..first], patch, @extents[last..], disk.log)
+  }
+
   @extents.replace_range(first, last, patch)
   @ends.truncate(first)
 }
 
+fn join_patch(
+  left: [Extent],
+  head: Run?,
+  added: [Extent],
+  tail: Run?,
+  right: [Extent],
+  edit disk: Disk,
+) -> List<Extent> {
+  spec pieces = left + as_extents(head) + added + as_extents(tail) + right
+
+  proved require are_in(pieces, disk.log)
+
+  claim (old disk.log).is_prefix_of(disk.log) and disk.used == old disk.used
+  claim spell(result, disk.log, cells_of(pieces, old disk.log))
+
+  proof three_spellings_join(left + as_extents(head) + added, as_extents(tail), right, disk.log)
+  proof three_spellings_join(left, as_extents(head), added, disk.log)
+  log: ProofOnly<List<u8>> = proof_only(disk.log)
+  var patch = copy left
+  if head is some(run) { extend_joined(edit patch, [:run(run)], edit disk, log) }
+  extend_joined(edit patch, added, edit disk, log)
+  if tail is some(run) { extend_joined(edit patch, [:run(run)], edit disk, log) }
+  extend_joined(edit patch, right, edit disk, log)
+  patch
+}
+
+// The log is what the disk held at some earlier time, when it already had all of the new extents.
+fn extend_joined(
+  edit extents: List<Extent>,
+  more: [Extent],
+  edit disk: Disk,
+  log: ProofOnly<List<u8>>,
+) {
+  spec start = cells_of(old extents, old disk.log)
+
+  proved require are_in(extents, disk.log) and are_in(more, log) and log.is_prefix_of(disk.log)
+
+  claim log.is_prefix_of(disk.log) and disk.used == old disk.used
+  claim spell(extents, disk.log, start + cells_of(more, log))
+
+  for at, extent in more {
+    invariant log.is_prefix_of(disk.log) and disk.used == old disk.used
+    invariant spell(extents, disk.log, start + cells_of(more[..at], log))
+
+    proof longer_log_keeps([extent], log, disk.log)
+    proof next_extent(more, at, log)
+    push_joined(edit extents, extent, edit disk)
+  }
+}
+
 // Takes out every inclusion of a file, and returns them. If there were any, the map becomes stale.
 pub fn BlockMap.exclude(edit self, target: FileId) -> List<Extent> {
+  claim result == (old @extents).filter(extent => extent == :inclusion(target))
+  claim @extents == (old @extents).filter(extent => extent != :inclusion(target))
+  claim if result.is_empty() { identical(self, old self) } else { @ends.is_empty() }
+
   removed = @extents.filter(extent => extent == :inclusion(target))
   @extents.retain(extent => extent != :inclusion(target))
   if not removed.is_empty() { @ends.clear() }
   removed
 }
 
-// Moves each run, and joins those that end up next to each other. A map that's up to date stays so.
-pub fn BlockMap.move_runs(edit self, move: fn(Run) -> Run) {
-  old_ends = @ends.take()
-  for index, extent in @extents.take() {
-    invariant every end in @ends {
-      every later in index..old_ends.size { end <= old_ends[later] }
-    }
+// Moves each run to the disk's new log, and joins those that end up next to each other. A map
+// that's up to date stays so.
+pub fn BlockMap.move_runs(edit self, old_log: OldLog, edit disk: Disk) {
+  proved require are_in(@extents, old_log.bytes)
 
-    moved = if extent is :run(run) { Extent.run(move(run)) } else { extent }
-    push_joined(edit @extents, moved, (left, right) => left.followed_by(right))
-    @ends.truncate(@extents.size - 1)
-    if old_ends.get(index) is some(end) { @ends.push(end) }
+  claim (old disk.log).is_prefix_of(disk.log)
+  claim spell(@extents, disk.log, cells_of(old @extents, old_log.bytes))
+
+  unmoved = replace(edit self, BlockMap())
+  for index, extent in unmoved.extents {
+    invariant (old disk.log).is_prefix_of(disk.log)
+    invariant spell(@extents, disk.log, cells_of(unmoved.extents[..index], old_log.bytes))
+    invariant @is_stale() == (index > unmoved.ends.size)
+    invariant @is_stale() or @size() == unmoved.start_of(index)
+
+    spec log = disk.log
+    moved = if extent is :run(run) { Extent.run(disk.carry_over(old_log, run)) } else { extent }
+    prove log.is_prefix_of(disk.log) and moved.cells(disk.log) == extent.cells(old_log.bytes)
+    proof longer_log_keeps(@extents, log, disk.log)
+    proof next_extent(unmoved.extents, index, old_log.bytes)
+    @push(moved, unmoved.ends.get(index), edit disk)
   }
 }
 
-// Adds an extent to a list. A run that follows another is merged with it, if join can do that.
-fn push_joined(edit extents: List<Extent>, next: Extent, join: fn(Run, Run) -> Run?) {
+// Adds an extent, and its end if that's known.
+fn BlockMap.push(edit self, next: Extent, end: Int?, edit disk: Disk) {
+  proved require are_in(@extents, disk.log) and next.is_in(disk.log)
+  proved require if end is some(known) {
+    not @is_stale() and known >= @size() and if next is :run(run) { known == @size() + run.size }
+  }
+
+  claim (old disk.log).is_prefix_of(disk.log) and disk.used == old disk.used
+  claim spell(@extents, disk.log, cells_of(old @extents, old disk.log) + next.cells(old disk.log))
+  claim if end is some(known) { not @is_stale() and @size() == known } else { @is_stale() }
+
+  push_joined(edit @extents, next, edit disk)
+  @ends.truncate(@extents.size - 1)
+  if end is some(known) { @ends.push(known) }
+}
+
+// Adds an extent to a list. A run that follows another is merged with it, if that's cheap.
+fn push_joined(edit extents: List<Extent>, next: Extent, edit disk: Disk) {
+  proved require are_in(extents, disk.log) and next.is_in(disk.log)
+
+  claim (old disk.log).is_prefix_of(disk.log) and disk.used == old disk.used
+  claim spell(extents, disk.log, cells_of(old extents, old disk.log) + next.cells(old disk.log))
+
   if next is :run(right)
       and extents.last() is some(:run(left))
-      and join(left, right) is some(both) {
+      and disk.join(left, right) is some(both) {
+    proof longer_log_keeps(extents[..extents.size - 1], old disk.log, disk.log)
     extents[extents.size - 1] = :run(both)
   } else {
     extents.push(next)
+    proof longer_log_keeps(extents, old disk.log, disk.log)
   }
 }
 
@@ -162,4 +338,36 @@ pub fn stored_size(extents: [Extent]) -> Size {
 // The file that each inclusion among these extents refers to.
 pub fn targets_of(extents: [Extent]) -> List<FileId> {
   extents.filter_map(extent => if extent is :inclusion(target) { target } else { none })
+}
+
+pub spec fn Extent.is_in(self, log: [u8]) -> Bool {
+  if self is :run(run) { run.is_in(log) }
+}
+
+pub spec fn Extent.cells(self, log: [u8]) -> [Cell] {
+  match self {
+    :run(run) => byte_cells(run.bytes(log))
+    :inclusion(target) => [:inclusion(target)]
+  }
+}
+
+pub spec fn are_in(extents: [Extent], log: [u8]) -> Bool {
+  every extent in extents { extent.is_in(log) }
+}
+
+pub spec fn cells_of(extents: [Extent], log: [u8]) -> [Cell] {
+  extents.flat_map(extent => extent.cells(log))
+}
+
+// Whether these extents, read from this log, make up this source.
+pub spec fn spell(extents: [Extent], log: [u8], source: [Cell]) -> Bool {
+  are_in(extents, log) and cells_of(extents, log) == source
+}
+
+pub spec fn all_spell(maps: [BlockMap], log: [u8], sources: [[Cell]]) -> Bool {
+  maps.size == sources.size and every file, map in maps { spell(map.extents, log, sources[file]) }
+}
+
+pub spec fn have_same_extents(maps: [BlockMap], others: [BlockMap]) -> Bool {
+  maps.size == others.size and every file, map in maps { map.extents == others[file].extents }
 }

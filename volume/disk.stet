@@ -8,7 +8,7 @@ const max_copied_join = 512
 pub data Run { address: Size, size: Size }
 
 pub type Disk {
-  log: List<u8> = [],
+  pub readonly log: List<u8> = [],
 
   // The bytes that some file still owns.
   pub readonly used: Size = 0,
@@ -30,6 +30,12 @@ pub fn Run.followed_by(self, next: Run) -> Run? {
 
 fn Run.end(self) -> Int { @address + @size }
 
+pub spec fn Run.is_in(self, log: [u8]) -> Bool { @address + @size <= log.size }
+
+pub spec fn Run.bytes(self, log: [u8]) -> [u8] {
+  if @is_in(log) { log[@address..@address + @size] } else { [] }
+}
+
 pub fn Disk.new() -> Disk { Disk {} }
 
 pub fn Disk.store(edit self, bytes: [u8]) -> Run {
@@ -42,6 +48,9 @@ pub fn Disk.store(edit self, bytes: [u8]) -> Run {
 // Lengthens the run that was stored last, by a copy of another run's bytes.
 pub fn Disk.extend_run(edit self, edit run: Run, more: Run) {
   require run.end() == @log.size
+  proved require more.is_in(@log)
+
+  claim @log == old @log + more.bytes(old @log)
 
   @log.grow_by(more.size, 0)
   @log.copy_items(more.address, run.end(), more.size)
@@ -52,6 +61,13 @@ pub fn Disk.extend_run(edit self, edit run: Run, more: Run) {
 
 // Replaces two runs with one that has the bytes of both, if that's cheap.
 pub fn Disk.join(edit self, left: Run, right: Run) -> Run? {
+  proved require left.is_in(@log) and right.is_in(@log)
+
+  claim (old @log).is_prefix_of(@log) and @used == old @used
+  claim if result is some(both) {
+    both.is_in(@log) and both.bytes(@log) == left.bytes(old @log) + right.bytes(old @log)
+  }
+
   if left.followed_by(right) is some(adjacent) { return adjacent }
   if left.size + right.size > max_copied_join { return none }
 
@@ -74,7 +90,7 @@ pub fn Disk.release(edit self, size: Size) { @used -= size }
 pub fn Disk.garbage(self) -> Int { @log.size - @used }
 
 // What a disk held before it started a new log.
-pub type OldLog { bytes: List<u8> }
+pub type OldLog { pub readonly bytes: List<u8> }
 
 // Every run that's in use then has to be carried over.
 pub fn Disk.start_new_log(edit self) -> OldLog {

@@ -1,0 +1,67 @@
+// Lemmas about what a list of extents spells.
+
+part of block_map
+
+pub proof fn longer_log_keeps(extents: [Extent], log: [u8], longer: [u8]) {
+  require log.is_prefix_of(longer)
+  claim if are_in(extents, log) { spell(extents, longer, cells_of(extents, log)) }
+
+  if are_in(extents, log) {
+    prove every extent in extents {
+      if extent is :run(run) { run.bytes(longer) == run.bytes(log) }
+    }
+
+    flat_map_same(extents, extent => extent.cells(log), extents, extent => extent.cells(longer))
+  }
+}
+
+pub proof fn spellings_join(a: [Extent], b: [Extent], log: [u8]) {
+  claim are_in(a + b, log) == (are_in(a, log) and are_in(b, log))
+  claim cells_of(a + b, log) == cells_of(a, log) + cells_of(b, log)
+}
+
+pub proof fn three_spellings_join(a: [Extent], b: [Extent], c: [Extent], log: [u8]) {
+  claim are_in(a + b + c, log) == (are_in(a, log) and are_in(b, log) and are_in(c, log))
+  claim cells_of(a + b + c, log) == cells_of(a, log) + cells_of(b, log) + cells_of(c, log)
+
+  spellings_join(a, b, log)
+  spellings_join(a + b, c, log)
+}
+
+pub proof fn next_extent(extents: [Extent], at: Int, log: [u8]) {
+  require 0 <= at < extents.size
+  claim cells_of(extents[..at + 1], log) == cells_of(extents[..at], log) + extents[at].cells(log)
+}
+
+pub proof fn run_splits(run: Run, low: Int, high: Int, log: [u8]) {
+  require 0 <= low <= high <= run.size, run.is_in(log)
+  claim byte_cells(run.bytes(log))
+    == byte_cells(run.part(0, low).bytes(log))
+      + byte_cells(run.part(low, high).bytes(log))
+      + byte_cells(run.part(high, run.size).bytes(log))
+
+  prove run.bytes(log)
+    == run.part(0, low).bytes(log)
+      + run.part(low, high).bytes(log)
+      + run.part(high, run.size).bytes(log)
+}
+
+pub proof fn excluding_keeps_the_rest(extents: [Extent], target: FileId, log: [u8]) {
+  claim cells_of(extents.filter(extent => extent != :inclusion(target)), log)
+    == cells_of(extents, log).filter(cell => cell != :inclusion(target))
+
+  if extents.last() is some(last) {
+    excluding_keeps_the_rest(extents[..extents.size - 1], target, log)
+    prove last.cells(log).filter(cell => cell != :inclusion(target))
+      == if last == :inclusion(target) { [] } else { last.cells(log) }
+  }
+}
+
+pub proof fn longer_log_keeps_all(maps: [BlockMap], log: [u8], longer: [u8], sources: [[Cell]]) {
+  require log.is_prefix_of(longer), all_spell(maps, log, sources)
+  claim all_spell(maps, longer, sources)
+
+  prove every file, map in maps { spell(map.extents, longer, sources[file]) } by {
+    longer_log_keeps(map.extents, log, longer)
+  }
+}
