@@ -3,9 +3,10 @@
 pub module
 
 import ./volume/block_map {
-  BlockMap, Extent, FileId, all_spell, cells_of, have_same_extents, spell, stored_size, targets_of,
+  BlockMap, Extent, FileId, all_spell, cells_of, have_same_extents, inclusions_of, run_bytes, spell,
+  stored_size, targets_of,
 }
-import ./volume/contents { Contents, byte_cells }
+import ./volume/contents as model { Contents, byte_cells, own_size, times_included }
 import ./volume/directory { Directory }
 import ./volume/disk { Disk, OldLog, Run }
 import ./volume/expansion
@@ -15,7 +16,7 @@ import ./volume/problem
 pub type Problem = problem.Problem
 
 // One byte or inclusion in a file's source. Only claims use it.
-pub type Cell = contents.Cell
+pub type Cell = model.Cell
 
 // A position in an expanded file, or a number of its bytes. It can be far beyond the disk's size.
 pub type Offset = Int where it >= 0
@@ -47,6 +48,13 @@ pub type Volume {
   // The block maps and the disk hold each file's source.
   claim all_spell(@maps, @disk.log, @contents.sources)
   claim every file, source in @contents.sources { @directory.is_named(file) or source == [] }
+  // The back references match the inclusions, and every file that's included exists.
+  claim @links.mirror(@contents.sources)
+  claim every user: FileId {
+    every file: FileId { @links.count(user, file) == 0 or @directory.is_named(file) }
+  }
+  // The space in use is just the files' own bytes.
+  claim @disk.used == @contents.own_size()
   // A call that's refused changes no file.
   claim every pub method {
     if fails { @keeps_all(old self) }
@@ -118,12 +126,17 @@ pub fn Volume.create(edit self, name: Str, parts: [Part] = []) fails Problem {
 // Replaces all of a file's content. The files that include it go on doing so.
 pub fn Volume.write(edit self, name: Str, parts: [Part]) fails Problem {
   claim @keeps_all_but(old self, name) and identical(@directory, old @directory)
-  claim if succeeds { @source(name) == @source_of(parts) } else { @contents == old @contents }
+  claim if succeeds {
+    @source(name) == @source_of(parts)
+  } else {
+    @contents == old @contents and identical(@links.users, old @links.users)
+  }
 
   file = @find(name)
   size = @admit(file, parts, kept: 0, freed: stored_size(@maps[file].extents))
   is_resized = @maps[file].is_stale() or @maps[file].size() != size
   spec before = self
+  proof block_map.counts_agree(@maps[file].extents, @disk.log)
   extents = store(edit @disk, edit @links, @directory, file, parts)
   proof block_map.longer_log_keeps_all(before.maps, before.disk.log, @disk.log, @contents.sources)
   discard(edit @disk, edit @links, file, replace(edit @maps[file], BlockMap(extents)).extents)
@@ -150,7 +163,16 @@ pub fn Volume.replace(edit self, name: Str, offset: Offset, count: Offset, parts
   spec head = @maps[file].before(cut)
   spec tail = @maps[file].after(cut)
   spec source = cells_of(head, @disk.log) + @source_of(parts) + cells_of(tail, @disk.log)
-  proof block_map.three_spellings_join(head, cut.removed, tail, @disk.log)
+  proof {
+    block_map.three_spellings_join(head, cut.removed, tail, @disk.log)
+    block_map.counts_agree(cut.removed, @disk.log)
+    model.three_counts_join(
+      cells_of(head, @disk.log),
+      cells_of(cut.removed, @disk.log),
+      cells_of(tail, @disk.log),
+    )
+    model.three_counts_join(cells_of(head, @disk.log), @source_of(parts), cells_of(tail, @disk.log))
+  }
 
   added = store(edit @disk, edit @links, @directory, file, parts)
   prove spell(head + added + tail, @disk.log, source) by {
@@ -193,7 +215,9 @@ pub fn Volume.exclude(edit self, name: Str, target: Str) -> ignorable Size fails
   file = @find(name)
   excluded = @find(target)
   proof block_map.excluding_keeps_the_rest(@maps[file].extents, excluded, @disk.log)
+  proof block_map.counts_agree(@maps[file].extents, @disk.log)
   removed = @maps[file].exclude(excluded)
+  proof block_map.counts_agree(@maps[file].extents, @disk.log)
   discard(edit @disk, edit @links, file, removed)
   @contents = proof_only(@contents.with_source(file, cells_of(@maps[file].extents, @disk.log)))
   if not removed.is_empty() { expansion.mark_users_stale(edit @maps, @links, file) }
@@ -214,7 +238,8 @@ pub fn Volume.freeze(edit self, name: Str, copy_name: Str) fails Problem {
   spec before = self
   content = store_expanded(edit @disk, @maps, original, size)
   proof block_map.longer_log_keeps_all(before.maps, before.disk.log, @disk.log, @contents.sources)
-  if size > 0 { @maps[file] = BlockMap([:run(content)]) }
+  if content.size > 0 { @maps[file] = BlockMap([:run(content)]) }
+  proof block_map.counts_agree(@maps[file].extents, @disk.log)
   @contents = proof_only(@contents.with_source(file, cells_of(@maps[file].extents, @disk.log)))
 }
 
@@ -222,10 +247,12 @@ fn store_expanded(edit disk: Disk, maps: [BlockMap], file: FileId, size: Int) ->
   proved require every map in maps { block_map.are_in(map.extents, disk.log) }
 
   claim (old disk.log).is_prefix_of(disk.log) and result.is_in(disk.log)
+  claim disk.used == old disk.used + result.size
 
   var content = disk.store([])
   expansion.each_run(maps, file, 0, size, run => {
     invariant (old disk.log).is_prefix_of(disk.log) and content.is_in(disk.log)
+    invariant disk.used == old disk.used + content.size
 
     disk.extend_run(edit content, run)
   })
@@ -236,13 +263,14 @@ fn store_expanded(edit disk: Disk, maps: [BlockMap], file: FileId, size: Int) ->
 // Destroys a file, unless another still includes it.
 pub fn Volume.destroy(edit self, name: Str) fails Problem {
   spec is_unused = (old @directory.ids).get(name) is some(file)
-    and every user: FileId { not (old @links).includes(user, file) }
+    and every user: Text { not (old self).source(user).has(:inclusion(file)) }
 
   claim succeeds == is_unused
   claim if fails { identical(self, old self) } else { not @has(name) }
   claim @keeps_all_but(old self, name)
 
   users = @included_by(name)
+  proof users_are_includers(self, @directory.ids[name])
   if not users.is_empty() { fail :in_use(users) }
   @remove_file(@directory.ids[name])
   @compact_if_due()
@@ -351,8 +379,16 @@ fn Volume.admit(edit self, file: FileId, parts: [Part], kept: Int, freed: Size) 
     and identical(@disk, old @disk)
     and have_same_extents(@maps, old @maps)
 
+  claim identical(@links.users, old @links.users)
+  claim if succeeds {
+    @disk.used + own_size(@source_of(parts)) - freed <= @capacity
+  }
+
   var targets = List<FileId>(), stored = 0
-  for part in parts {
+  for at, part in parts {
+    invariant stored == own_size(@source_of(parts[..at]))
+
+    proof model.counts_join(@source_of(parts[..at]), cells_of_part(part, @directory))
     match part {
       :bytes(bytes) => stored += bytes.size
       :include(name) => targets.push(@find(name))
@@ -383,11 +419,25 @@ fn store(
 ) -> List<Extent> {
   claim (old disk.log).is_prefix_of(disk.log)
   claim spell(result, disk.log, cells_of_parts(parts, directory))
+  claim disk.used == old disk.used + own_size(cells_of_parts(parts, directory))
+  claim links.keeps_others(old links, file)
+  claim every target: FileId {
+    links.count(file, target)
+      == (old links).count(file, target) + times_included(cells_of_parts(parts, directory), target)
+  }
+
+  claim every target: FileId {
+    times_included(cells_of_parts(parts, directory), target) == 0 or directory.is_named(target)
+  }
 
   var extents = List<Extent>()
   for at, part in parts {
     invariant (old disk.log).is_prefix_of(disk.log)
     invariant spell(extents, disk.log, cells_of_parts(parts[..at], directory))
+    invariant disk.used == old disk.used + run_bytes(extents)
+    invariant every target: FileId {
+      inclusions_of(extents, target) == 0 or directory.is_named(target)
+    }
 
     spec (done, log) = (extents, disk.log)
     match part {
@@ -399,13 +449,22 @@ fn store(
     prove cells_of(extents, disk.log) == cells_of(done, disk.log) + cells_of_part(part, directory)
   }
 
+  proof block_map.counts_agree(extents, disk.log)
   links.add(file, targets_of(extents))
   extents
 }
 
 // Gives up the disk space and the back references of extents that have left a file.
 fn discard(edit disk: Disk, edit links: Links, file: FileId, extents: [Extent]) {
-  claim disk.log == old disk.log
+  proved require every target: FileId {
+    inclusions_of(extents, target) <= links.count(file, target)
+  }
+
+  claim disk.log == old disk.log and disk.used == old disk.used - run_bytes(extents)
+  claim links.keeps_others(old links, file)
+  claim every target: FileId {
+    links.count(file, target) == (old links).count(file, target) - inclusions_of(extents, target)
+  }
 
   disk.release(stored_size(extents))
   links.remove(file, targets_of(extents))
@@ -432,12 +491,15 @@ fn move_all_runs(
   proved require all_spell(maps, old_log.bytes, contents.sources)
 
   claim all_spell(maps, disk.log, contents.sources)
+  claim disk.used == old disk.used + contents.own_size()
 
   for file in 0..maps.size {
     invariant all_spell(maps[..file], disk.log, contents.sources[..file])
+    invariant disk.used == old disk.used + contents.sources[..file].sum(source => own_size(source))
     invariant every later in file..maps.size { identical(maps[later], (old maps)[later]) }
 
     spec (done, log) = (maps[..file], disk.log)
+    proof block_map.counts_agree(maps[file].extents, old_log.bytes)
     maps[file].move_runs(old_log, edit disk)
     proof block_map.longer_log_keeps_all(done, log, disk.log, contents.sources[..file])
   }
@@ -449,6 +511,7 @@ fn Volume.add_file(edit self, name: Str) -> FileId {
 
   claim @keeps_all_but(old self, name)
   claim @directory.ids.get(name) == result and @source(name) == []
+  claim every user: FileId { @links.count(user, result) == 0 }
 
   file = @directory.add(name)
   if file == @maps.size {
@@ -462,12 +525,36 @@ fn Volume.add_file(edit self, name: Str) -> FileId {
 
 // Removes a file that nothing includes.
 fn Volume.remove_file(edit self, file: FileId) {
-  proved require @directory.is_named(file)
+  proved require @directory.is_named(file) and every user: FileId { @links.count(user, file) == 0 }
 
   claim @keeps_all_but(old self, (old @directory.names)[file])
     and not @has((old @directory.names)[file])
 
+  proof block_map.counts_agree(@maps[file].extents, @disk.log)
   discard(edit @disk, edit @links, file, replace(edit @maps[file], BlockMap()).extents)
   @contents = proof_only(@contents.with_source(file, []))
   @directory.remove(file)
+}
+
+proof fn users_are_includers(volume: Volume, file: FileId) {
+  claim every name: Text {
+    volume.source(name).has(:inclusion(file))
+      == (volume.directory.ids.get(name) is some(user) and volume.links.includes(user, file))
+  }
+
+  claim every user: FileId {
+    if volume.links.includes(user, file) {
+      volume.directory.is_named(user)
+        and volume.source(volume.directory.names[user]).has(:inclusion(file))
+    }
+  }
+
+  prove every user: FileId {
+    volume.links.includes(user, file) == (volume.links.count(user, file) > 0)
+  }
+
+  prove every user: FileId {
+    volume.links.includes(user, file)
+      == (user < volume.maps.size and volume.contents.sources[user].has(:inclusion(file)))
+  }
 }

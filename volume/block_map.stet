@@ -2,7 +2,7 @@
 
 part proofs/block_map
 
-import ./contents { Cell, byte_cells }
+import ./contents { Cell, byte_cells, own_size, times_included }
 import ./disk { Disk, OldLog, Run }
 
 // A file's position in each of the volume's lists. It's reused after the file is destroyed.
@@ -264,6 +264,11 @@ fn extend_joined(
 pub fn BlockMap.exclude(edit self, target: FileId) -> List<Extent> {
   claim result == (old @extents).filter(extent => extent == :inclusion(target))
   claim @extents == (old @extents).filter(extent => extent != :inclusion(target))
+  claim run_bytes(result) == 0 and run_bytes(@extents) == run_bytes(old @extents)
+  claim every file: FileId {
+    inclusions_of(@extents, file) + inclusions_of(result, file) == inclusions_of(old @extents, file)
+  }
+
   claim if result.is_empty() { identical(self, old self) } else { @ends.is_empty() }
 
   removed = @extents.filter(extent => extent == :inclusion(target))
@@ -278,11 +283,13 @@ pub fn BlockMap.move_runs(edit self, old_log: OldLog, edit disk: Disk) {
   proved require are_in(@extents, old_log.bytes)
 
   claim (old disk.log).is_prefix_of(disk.log)
+    and disk.used == old disk.used + run_bytes(old @extents)
   claim spell(@extents, disk.log, cells_of(old @extents, old_log.bytes))
 
   unmoved = replace(edit self, BlockMap())
   for index, extent in unmoved.extents {
     invariant (old disk.log).is_prefix_of(disk.log)
+    invariant disk.used == old disk.used + run_bytes(unmoved.extents[..index])
     invariant spell(@extents, disk.log, cells_of(unmoved.extents[..index], old_log.bytes))
     invariant @is_stale() == (index > unmoved.ends.size)
     invariant @is_stale() or @size() == unmoved.start_of(index)
@@ -332,12 +339,24 @@ fn push_joined(edit extents: List<Extent>, next: Extent, edit disk: Disk) {
 
 // The bytes that these extents take up on the disk.
 pub fn stored_size(extents: [Extent]) -> Size {
+  claim result == run_bytes(extents)
+
   extents.sum(extent => if extent is :run(run) { run.size } else { 0 })
 }
 
 // The file that each inclusion among these extents refers to.
 pub fn targets_of(extents: [Extent]) -> List<FileId> {
+  claim every target: FileId { result.count_of(target) == inclusions_of(extents, target) }
+
   extents.filter_map(extent => if extent is :inclusion(target) { target } else { none })
+}
+
+pub spec fn run_bytes(extents: [Extent]) -> Int {
+  extents.sum(extent => if extent is :run(run) { run.size } else { 0 })
+}
+
+pub spec fn inclusions_of(extents: [Extent], target: FileId) -> Int {
+  extents.count(extent => extent == :inclusion(target))
 }
 
 pub spec fn Extent.is_in(self, log: [u8]) -> Bool {

@@ -15,6 +15,7 @@ pub type Disk {
 
   pub readonly bytes_read: Int = 0,
 }
+  claim @used <= @log.size
 
 // Returns the part of a run between two offsets in it.
 pub fn Run.part(self, start: Int, end: Int) -> Run {
@@ -50,7 +51,7 @@ pub fn Disk.extend_run(edit self, edit run: Run, more: Run) {
   require run.end() == @log.size
   proved require more.is_in(@log)
 
-  claim @log == old @log + more.bytes(old @log)
+  claim @log == old @log + more.bytes(old @log) and @used == old @used + more.size
 
   @log.grow_by(more.size, 0)
   @log.copy_items(more.address, run.end(), more.size)
@@ -96,12 +97,11 @@ pub type OldLog { pub readonly bytes: List<u8> }
 pub fn Disk.start_new_log(edit self) -> OldLog {
   old_log = OldLog { bytes: @log.take() }
   @log.reserve(@used)
+  @used = 0
   old_log
 }
 
 pub fn Disk.carry_over(edit self, old_log: OldLog, run: Run) -> Run {
-  moved = Run { ..run, address: @log.size }
-  @log.extend(old_log.bytes[run.address..run.end()])
   @bytes_read += run.size
-  moved
+  @store(old_log.bytes[run.address..run.end()])
 }

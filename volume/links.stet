@@ -1,20 +1,23 @@
 // Back references: for each file, the files that include it. Those are called its users.
 
 import ./block_map { FileId }
+import ./contents { Cell, times_included }
 
 pub type Links {
   // How many times each user includes the file.
-  users: List<Map<FileId, Int>> = [],
+  pub readonly users: List<Map<FileId, Int>> = [],
 
   // A file always outranks those that it includes, so a loop can't exist, and including a file of
   // lower rank needs no search.
-  ranks: List<Int> = [],
+  pub readonly ranks: List<Int> = [],
   top_rank: Int = 0,
 }
   claim @ranks.size == @users.size
   claim @top_rank >= 0 and every rank in @ranks { rank <= @top_rank }
   claim every file, users in @users {
-    every user, _ in users { user < @ranks.size and @ranks[user] > @ranks[file] }
+    every user, times in users {
+      times > 0 and user < @ranks.size and @ranks[user] > @ranks[file]
+    }
   }
 
 // Each file includes the next, or is about to, and the last is the first again.
@@ -119,12 +122,36 @@ fn loop_through(file: FileId, target: FileId, routes: Map<FileId, FileId>) -> Lo
 pub fn Links.add(edit self, file: FileId, targets: [FileId]) {
   require @outranks(file, targets)
 
-  for target in targets { @users[target].increment(file) }
+  claim @keeps_others(old self, file)
+  claim every target: FileId {
+    @count(file, target) == (old self).count(file, target) + targets.count_of(target)
+  }
+
+  for at, target in targets {
+    invariant @keeps_others(old self, file)
+    invariant every other: FileId {
+      @count(file, other) == (old self).count(file, other) + targets[..at].count_of(other)
+    }
+
+    @users[target].get_or_insert(file, 0) += 1
+  }
 }
 
 // Records that a file includes each of the targets once less.
 pub fn Links.remove(edit self, file: FileId, targets: [FileId]) {
-  for target in targets {
+  proved require every target: FileId { targets.count_of(target) <= @count(file, target) }
+
+  claim @keeps_others(old self, file)
+  claim every target: FileId {
+    @count(file, target) == (old self).count(file, target) - targets.count_of(target)
+  }
+
+  for at, target in targets {
+    invariant @keeps_others(old self, file)
+    invariant every other: FileId {
+      @count(file, other) == (old self).count(file, other) - targets[..at].count_of(other)
+    }
+
     edit users = @users[target]
     if users[file] == 1 { users.swap_remove(file) } else { users[file] -= 1 }
   }
@@ -177,6 +204,29 @@ pub fn Links.routes_to(self, file: FileId) -> Map<FileId, FileId> {
 
 pub spec fn Links.includes(self, user: FileId, file: FileId) -> Bool {
   file < @users.size and @users[file].has(user)
+}
+
+// How many times a user includes a file.
+pub spec fn Links.count(self, user: FileId, file: FileId) -> Int {
+  if file < @users.size { @users[file].get(user) else 0 } else { 0 }
+}
+
+// Whether there's one back reference for each inclusion in these sources, and no other.
+pub spec fn Links.mirror(self, sources: [[Cell]]) -> Bool {
+  @users.size == sources.size and every user: FileId {
+    every file: FileId {
+      if user < sources.size { @count(user, file) == times_included(sources[user], file) }
+    }
+  }
+}
+
+// Whether all that has changed is what one file includes.
+pub spec fn Links.keeps_others(self, before: Links, changed: FileId) -> Bool {
+  @ranks == before.ranks and every user: FileId {
+    every file: FileId {
+      user == changed or @count(user, file) == before.count(user, file)
+    }
+  }
 }
 
 // Whether each of these files includes the next.

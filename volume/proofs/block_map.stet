@@ -65,3 +65,20 @@ pub proof fn longer_log_keeps_all(maps: [BlockMap], log: [u8], longer: [u8], sou
     longer_log_keeps(map.extents, log, longer)
   }
 }
+
+pub proof fn counts_agree(extents: [Extent], log: [u8]) {
+  require are_in(extents, log)
+  claim run_bytes(extents) == own_size(cells_of(extents, log))
+  claim every target: FileId {
+    inclusions_of(extents, target) == times_included(cells_of(extents, log), target)
+  }
+
+  if extents.last() is some(last) {
+    counts_agree(extents[..extents.size - 1], log)
+    contents.counts_join(cells_of(extents[..extents.size - 1], log), last.cells(log))
+    prove own_size(last.cells(log)) == if last is :run(run) { run.size } else { 0 }
+    prove every target: FileId {
+      times_included(last.cells(log), target) == Int(last == :inclusion(target))
+    }
+  }
+}
