@@ -6,11 +6,11 @@ import ./volume/block_map {
   BlockMap, Extent, FileId, all_spell, cells_of, have_same_extents, inclusions_of, run_bytes, spell,
   stored_size, targets_of,
 }
-import ./volume/contents as model { Contents, byte_cells, own_size, times_included }
+import ./volume/contents as model { Contents, byte_cells, expand, own_size, times_included }
 import ./volume/directory { Directory }
 import ./volume/disk { Disk, OldLog, Run }
 import ./volume/expansion
-import ./volume/links { Links }
+import ./volume/links { Links, mirrored_sources_are_layered }
 import ./volume/problem
 
 pub type Problem = problem.Problem
@@ -63,6 +63,26 @@ pub type Volume {
 // A file's own bytes and its inclusions. It's empty if there's no such file.
 pub spec fn Volume.source(self, name: Str) -> [Cell] {
   if @directory.ids.get(name) is some(file) { @contents.sources[file] } else { [] }
+}
+
+// A file's fully expanded document. It's empty if there's no such file.
+pub spec fn Volume.document(self, name: Str) -> [u8] {
+  if @directory.ids.get(name) is some(file) { @contents.documents[file] } else { [] }
+}
+
+// A source with each inclusion replaced by that file's document.
+pub spec fn Volume.expand(self, source: [Cell]) -> [u8] { expand(source, @contents.documents) }
+
+spec fn rewritten(contents: Contents, links: Links, file: FileId, source: [Cell]) -> Contents {
+  opaque
+
+  require file < contents.sources.size and contents.sources.size <= 1 << 32
+  require links.mirror(contents.sources.with_item_at(file, source))
+  claim result.sources == contents.sources.with_item_at(file, source)
+  claim result.documents[file] == expand(source, contents.documents)
+
+  mirrored_sources_are_layered(links, contents.sources.with_item_at(file, source))
+  contents.with_source(file, source, links.heights())
 }
 
 // The source that these parts stand for.
@@ -140,7 +160,7 @@ pub fn Volume.write(edit self, name: Str, parts: [Part]) fails Problem {
   extents = store(edit @disk, edit @links, @directory, file, parts)
   proof block_map.longer_log_keeps_all(before.maps, before.disk.log, @disk.log, @contents.sources)
   discard(edit @disk, edit @links, file, replace(edit @maps[file], BlockMap(extents)).extents)
-  @contents = proof_only(@contents.with_source(file, before.source_of(parts)))
+  @contents = proof_only(rewritten(@contents, @links, file, before.source_of(parts)))
   expansion.finish_change(edit @maps, @links, file, is_resized)
   @compact_if_due()
 }
@@ -184,7 +204,8 @@ pub fn Volume.replace(edit self, name: Str, offset: Offset, count: Offset, parts
   @maps[file].splice(cut, added, edit @disk)
   proof block_map.longer_log_keeps_all(before.maps, before.disk.log, @disk.log, @contents.sources)
   discard(edit @disk, edit @links, file, cut.removed)
-  @contents = proof_only(@contents.with_source(file, cells_of(@maps[file].extents, @disk.log)))
+  @contents =
+    proof_only(rewritten(@contents, @links, file, cells_of(@maps[file].extents, @disk.log)))
   prove spell(@maps[file].extents, @disk.log, source)
   prove all_spell(@maps, @disk.log, @contents.sources)
   expansion.finish_change(edit @maps, @links, file, is_resized: new_size != old_size)
@@ -219,7 +240,8 @@ pub fn Volume.exclude(edit self, name: Str, target: Str) -> ignorable Size fails
   removed = @maps[file].exclude(excluded)
   proof block_map.counts_agree(@maps[file].extents, @disk.log)
   discard(edit @disk, edit @links, file, removed)
-  @contents = proof_only(@contents.with_source(file, cells_of(@maps[file].extents, @disk.log)))
+  @contents =
+    proof_only(rewritten(@contents, @links, file, cells_of(@maps[file].extents, @disk.log)))
   if not removed.is_empty() { expansion.mark_users_stale(edit @maps, @links, file) }
   removed.size
 }
@@ -240,7 +262,8 @@ pub fn Volume.freeze(edit self, name: Str, copy_name: Str) fails Problem {
   proof block_map.longer_log_keeps_all(before.maps, before.disk.log, @disk.log, @contents.sources)
   if content.size > 0 { @maps[file] = BlockMap([:run(content)]) }
   proof block_map.counts_agree(@maps[file].extents, @disk.log)
-  @contents = proof_only(@contents.with_source(file, cells_of(@maps[file].extents, @disk.log)))
+  @contents =
+    proof_only(rewritten(@contents, @links, file, cells_of(@maps[file].extents, @disk.log)))
 }
 
 fn store_expanded(edit disk: Disk, maps: [BlockMap], file: FileId, size: Int) -> Run {
@@ -532,7 +555,7 @@ fn Volume.remove_file(edit self, file: FileId) {
 
   proof block_map.counts_agree(@maps[file].extents, @disk.log)
   discard(edit @disk, edit @links, file, replace(edit @maps[file], BlockMap()).extents)
-  @contents = proof_only(@contents.with_source(file, []))
+  @contents = proof_only(rewritten(@contents, @links, file, []))
   @directory.remove(file)
 }
 
@@ -556,5 +579,38 @@ proof fn users_are_includers(volume: Volume, file: FileId) {
   prove every user: FileId {
     volume.links.includes(user, file)
       == (user < volume.maps.size and volume.contents.sources[user].has(:inclusion(file)))
+  }
+}
+
+// A file always shows what its inclusions hold now, so a correction appears in it at once.
+pub proof fn inclusions_are_live(volume: Volume, name: Str) {
+  claim volume.document(name) == volume.expand(volume.source(name))
+  claim volume.expand(volume.source_of([:include(name)])) == volume.document(name)
+}
+
+// A file that includes nothing, as a frozen copy doesn't, changes only if its own source does.
+pub proof fn plain_files_stand_alone(volume: Volume, name: Str, bytes: [u8]) {
+  require volume.source(name) == volume.source_of([:bytes(bytes)])
+  claim volume.document(name) == bytes
+
+  model.bytes_expand_to_themselves(bytes, volume.contents.documents)
+}
+
+// If no source has changed, no document has.
+pub proof fn sources_decide_documents(volume: Volume, before: Volume, name: Str) {
+  require volume.keeps_all(before)
+  claim volume.document(name) == before.document(name)
+
+  prove every file, source in volume.contents.sources {
+    source == (before.contents.sources.get(file) else [])
+  } by {
+    prove volume.keeps(before, volume.directory.names[file])
+    if before.directory.is_named(file) { prove volume.keeps(before, before.directory.names[file]) }
+  }
+
+  prove volume.keeps(before, name)
+
+  if volume.directory.ids.get(name) is some(file) {
+    model.same_below(volume.contents, before.contents, volume.contents.heights[file] + 1)
   }
 }

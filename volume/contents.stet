@@ -1,6 +1,8 @@
 // What the files hold, in the spec's terms. It has no disk, offset tables or back references, and
 // exists only for claims.
 
+part proofs/contents
+
 import ./block_map { FileId }
 
 // A file's source is the list of its own bytes and its inclusions.
@@ -15,34 +17,81 @@ pub spec fn times_included(source: [Cell], file: FileId) -> Int {
 // How many of a source's cells are bytes of its own.
 pub spec fn own_size(source: [Cell]) -> Int { source.count(cell => cell is :byte(_)) }
 
-pub spec type Contents { pub readonly sources: List<List<Cell>> }
+// A source with each inclusion replaced by that file's document.
+pub spec fn expand(source: [Cell], documents: [[u8]]) -> [u8] {
+  source.flat_map(cell => cell.expand(documents))
+}
 
-pub spec fn Contents.empty() -> Contents { Contents { sources: [] } }
+pub spec fn Cell.expand(self, documents: [[u8]]) -> [u8] {
+  match self {
+    :byte(byte) => [byte]
+    :inclusion(file) => documents.get(file) else []
+  }
+}
+
+// Each list has an entry for every FileId.
+pub spec type Contents {
+  pub readonly sources: List<List<Cell>>,
+  pub readonly documents: List<List<u8>>,
+  pub readonly heights: List<Int>,
+}
+  claim @documents.size == @sources.size and is_layered(@sources, @heights)
+  // This defines the fully expanded document. As there are no loops, it has just one solution.
+  claim every file, source in @sources { @documents[file] == expand(source, @documents) }
+
+// Whether each file is higher than all those that it includes.
+pub spec fn is_layered(sources: [[Cell]], heights: [Int]) -> Bool {
+  heights.size == sources.size
+    and (every height in heights { height >= 0 })
+    and every file, source in sources {
+      every cell in source {
+        if cell is :inclusion(target) { target < sources.size and heights[target] < heights[file] }
+      }
+    }
+}
+
+pub spec fn Contents.empty() -> Contents { Contents { sources: [], documents: [], heights: [] } }
 
 pub spec fn Contents.own_size(self) -> Int { @sources.sum(source => own_size(source)) }
 
-pub spec fn Contents.with_empty_file(self) -> Contents { Contents { sources: @sources + [[]] } }
+pub spec fn Contents.with_empty_file(self) -> Contents {
+  opaque
 
-pub spec fn Contents.with_source(self, file: Int, source: [Cell]) -> Contents {
-  require 0 <= file < @sources.size
+  claim result.sources == @sources + [[]] and result.documents == @documents + [[]]
 
-  Contents { sources: @sources.with_item_at(file, source) }
-}
-
-pub proof fn counts_join(a: [Cell], b: [Cell]) {
-  claim own_size(a + b) == own_size(a) + own_size(b)
-  claim every file: FileId {
-    times_included(a + b, file) == times_included(a, file) + times_included(b, file)
-  }
-}
-
-pub proof fn three_counts_join(a: [Cell], b: [Cell], c: [Cell]) {
-  claim own_size(a + b + c) == own_size(a) + own_size(b) + own_size(c)
-  claim every file: FileId {
-    times_included(a + b + c, file)
-      == times_included(a, file) + times_included(b, file) + times_included(c, file)
+  prove every source in @sources {
+    expand(source, @documents) == expand(source, @documents + [[]])
+  } by {
+    expands_alike(source, @documents, @documents + [[]])
   }
 
-  counts_join(a, b)
-  counts_join(a + b, c)
+  Contents { sources: @sources + [[]], documents: @documents + [[]], heights: @heights + [0] }
+}
+
+// Changes one source, and expands every document afresh.
+pub spec fn Contents.with_source(self, file: Int, source: [Cell], heights: [Int]) -> Contents {
+  opaque
+
+  require 0 <= file < @sources.size, is_layered(@sources.with_item_at(file, source), heights)
+  claim result.sources == @sources.with_item_at(file, source)
+  claim result.documents[file] == expand(source, @documents)
+
+  sources = @sources.with_item_at(file, source)
+  depth = heights.sum() + 1
+  prove depth >= 0 and every height in heights { height < depth }
+  expansion_settles(sources, heights, depth)
+  changed = Contents { sources, documents: expand_all(sources, depth), heights }
+  same_below(changed, self, heights[file])
+  prove sources[file] == source
+  expands_alike(source, changed.documents, @documents)
+  changed
+}
+
+// Each file's document, if inclusions are followed only this deep.
+spec fn expand_all(sources: [[Cell]], depth: Int) -> [[u8]] {
+  claim result.size == sources.size
+
+  if depth <= 0 { return sources.map(_ => List<u8>()) }
+  below = expand_all(sources, depth - 1)
+  sources.map(source => expand(source, below))
 }

@@ -9,7 +9,7 @@ pub type Directory {
 }
   // No two names lead to one file.
   claim every name, file in @ids { file < @names.size and @names[file] == name }
-  claim @ids.size + @vacant.size == @names.size
+  claim @ids.size + @vacant.size == @names.size <= 1 << 32
   claim every file in @vacant { file < @names.size and @ids.get(@names[file]) != file }
   claim every i, file in @vacant {
     every j in 0..i { @vacant[j] != file }

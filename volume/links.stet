@@ -1,7 +1,7 @@
 // Back references: for each file, the files that include it. Those are called its users.
 
 import ./block_map { FileId }
-import ./contents { Cell, times_included }
+import ./contents { Cell, is_layered, times_included }
 
 pub type Links {
   // How many times each user includes the file.
@@ -13,7 +13,7 @@ pub type Links {
   top_rank: Int = 0,
 }
   claim @ranks.size == @users.size
-  claim @top_rank >= 0 and every rank in @ranks { rank <= @top_rank }
+  claim @top_rank >= 0 and every rank in @ranks { -@ranks.size <= rank <= @top_rank }
   claim every file, users in @users {
     every user, times in users {
       times > 0 and user < @ranks.size and @ranks[user] > @ranks[file]
@@ -220,6 +220,9 @@ pub spec fn Links.mirror(self, sources: [[Cell]]) -> Bool {
   }
 }
 
+// The ranks, counted from 0.
+pub spec fn Links.heights(self) -> [Int] { @ranks.map(rank => rank + @ranks.size) }
+
 // Whether all that has changed is what one file includes.
 pub spec fn Links.keeps_others(self, before: Links, changed: FileId) -> Bool {
   @ranks == before.ranks and every user: FileId {
@@ -248,4 +251,17 @@ spec fn Links.has_all_users(self, routes: Map<FileId, FileId>, file: FileId) -> 
 pub proof fn no_loops(links: Links, files: [FileId]) {
   require files.size >= 2 and links.is_chain(files)
   claim files.first() != files.last()
+}
+
+pub proof fn mirrored_sources_are_layered(links: Links, sources: [[Cell]]) {
+  require links.mirror(sources), sources.size <= 1 << 32
+  claim is_layered(sources, links.heights())
+
+  prove every user, source in sources {
+    every cell in source {
+      if cell is :inclusion(file) {
+        times_included(source, file) > 0 and links.count(u32(user), file) > 0
+      }
+    }
+  }
 }

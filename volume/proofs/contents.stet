@@ -1,0 +1,80 @@
+// Lemmas about sources, and what they expand to.
+
+part of contents
+
+pub proof fn counts_join(a: [Cell], b: [Cell]) {
+  claim own_size(a + b) == own_size(a) + own_size(b)
+  claim every file: FileId {
+    times_included(a + b, file) == times_included(a, file) + times_included(b, file)
+  }
+}
+
+pub proof fn three_counts_join(a: [Cell], b: [Cell], c: [Cell]) {
+  claim own_size(a + b + c) == own_size(a) + own_size(b) + own_size(c)
+  claim every file: FileId {
+    times_included(a + b + c, file)
+      == times_included(a, file) + times_included(b, file) + times_included(c, file)
+  }
+
+  counts_join(a, b)
+  counts_join(a + b, c)
+}
+
+pub proof fn expansions_join(a: [Cell], b: [Cell], documents: [[u8]]) {
+  claim expand(a + b, documents) == expand(a, documents) + expand(b, documents)
+}
+
+pub proof fn bytes_expand_to_themselves(bytes: [u8], documents: [[u8]]) {
+  claim expand(byte_cells(bytes), documents) == bytes
+}
+
+// A source's expansion depends only on the files that it includes.
+pub proof fn expands_alike(source: [Cell], documents: [[u8]], others: [[u8]]) {
+  require every cell in source { cell.expand(documents) == cell.expand(others) }
+  claim expand(source, documents) == expand(source, others)
+
+  flat_map_same(source, cell => cell.expand(documents), source, cell => cell.expand(others))
+}
+
+// Following inclusions deeper than a file's height adds nothing to it.
+proof fn expansion_settles(sources: [[Cell]], heights: [Int], depth: Int) {
+  require is_layered(sources, heights), depth >= 0
+  decreases depth
+  claim every file, height in heights {
+    if height < depth {
+      expand_all(sources, depth)[file] == expand_all(sources, depth + 1)[file]
+    }
+  }
+
+  if depth > 0 {
+    expansion_settles(sources, heights, depth - 1)
+    prove every file, source in sources {
+      if heights[file] < depth {
+        expand(source, expand_all(sources, depth - 1)) == expand(source, expand_all(sources, depth))
+      }
+    } by {
+      expands_alike(source, expand_all(sources, depth - 1), expand_all(sources, depth))
+    }
+  }
+}
+
+// The sources of the files below some height decide their documents.
+pub proof fn same_below(a: Contents, b: Contents, limit: Int) {
+  require every file, height in a.heights {
+    if height < limit { a.sources[file] == (b.sources.get(file) else []) }
+  }
+
+  decreases max(limit, 0)
+  claim every file, height in a.heights {
+    if height < limit { a.documents[file] == (b.documents.get(file) else []) }
+  }
+
+  if limit > 0 {
+    same_below(a, b, limit - 1)
+    prove every file, source in a.sources {
+      if a.heights[file] < limit { expand(source, a.documents) == expand(source, b.documents) }
+    } by {
+      expands_alike(source, a.documents, b.documents)
+    }
+  }
+}
