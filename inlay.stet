@@ -2,15 +2,18 @@
 
 pub module
 
+part volume/proofs/volume
+
 import ./volume/block_map {
   BlockMap, Extent, FileId, all_spell, cells_of, have_same_extents, inclusions_of, run_bytes, spell,
-  stored_size, targets_of,
+  stored_size, tables_agree, targets_of, width_of,
 }
 import ./volume/contents as model { Contents, byte_cells, expand, own_size, times_included }
 import ./volume/directory { Directory }
 import ./volume/disk { Disk, OldLog, Run }
 import ./volume/expansion
 import ./volume/links { Links, mirrored_sources_are_layered }
+import ./volume/offset_tables { keeps_current_tables }
 import ./volume/problem
 
 pub type Problem = problem.Problem
@@ -34,7 +37,6 @@ pub type Volume {
   disk: Disk = Disk(),
   directory: Directory = Directory(),
 
-  // If a file's map is stale, so is the map of every file that includes it.
   maps: List<BlockMap> = [],
 
   links: Links = Links(),
@@ -53,6 +55,8 @@ pub type Volume {
   claim every user: FileId {
     every file: FileId { @links.count(user, file) == 0 or @directory.is_named(file) }
   }
+  // No offset table counts on a file that's stale, or on a size that has changed.
+  claim tables_agree(@maps, [])
   // The space in use is just the files' own bytes.
   claim @disk.used == @contents.own_size()
   // A call that's refused changes no file.
@@ -161,7 +165,15 @@ pub fn Volume.write(edit self, name: Str, parts: [Part]) fails Problem {
   proof block_map.longer_log_keeps_all(before.maps, before.disk.log, @disk.log, @contents.sources)
   discard(edit @disk, edit @links, file, replace(edit @maps[file], BlockMap(extents)).extents)
   @contents = proof_only(rewritten(@contents, @links, file, before.source_of(parts)))
-  expansion.finish_change(edit @maps, @links, file, is_resized)
+  proof maps_follow_contents(@maps, @disk.log, @links, @contents)
+  offset_tables.finish_change(
+    edit @maps,
+    @links,
+    file,
+    is_resized,
+    proof_only(before.maps),
+    @contents,
+  )
   @compact_if_due()
 }
 
@@ -170,6 +182,13 @@ pub fn Volume.write(edit self, name: Str, parts: [Part]) fails Problem {
 pub fn Volume.replace(edit self, name: Str, offset: Offset, count: Offset, parts: [Part])
     fails Problem {
   claim @keeps_all_but(old self, name) and identical(@directory, old @directory)
+
+  claim if succeeds {
+    was = (old self).document(name)
+    offset + count <= was.size
+      and @document(name)
+        == was[..offset] + (old self).expand(@source_of(parts)) + was[offset + count..]
+  }
 
   file = @find(name)
   old_size = @measure(file)
@@ -186,6 +205,13 @@ pub fn Volume.replace(edit self, name: Str, offset: Offset, count: Offset, parts
   proof {
     block_map.three_spellings_join(head, cut.removed, tail, @disk.log)
     block_map.counts_agree(cut.removed, @disk.log)
+    cut_splits_document(self, file, cut, offset, offset + count)
+    model.three_expansions_join(
+      cells_of(head, @disk.log),
+      @source_of(parts),
+      cells_of(tail, @disk.log),
+      @contents.documents,
+    )
     model.three_counts_join(
       cells_of(head, @disk.log),
       cells_of(cut.removed, @disk.log),
@@ -208,7 +234,17 @@ pub fn Volume.replace(edit self, name: Str, offset: Offset, count: Offset, parts
     proof_only(rewritten(@contents, @links, file, cells_of(@maps[file].extents, @disk.log)))
   prove spell(@maps[file].extents, @disk.log, source)
   prove all_spell(@maps, @disk.log, @contents.sources)
-  expansion.finish_change(edit @maps, @links, file, is_resized: new_size != old_size)
+  proof maps_follow_contents(@maps, @disk.log, @links, @contents)
+  prove @contents.documents[file].size == new_size
+  is_resized = new_size != old_size
+  offset_tables.finish_change(
+    edit @maps,
+    @links,
+    file,
+    is_resized,
+    proof_only(before.maps),
+    @contents,
+  )
   @compact_if_due()
 }
 
@@ -242,7 +278,9 @@ pub fn Volume.exclude(edit self, name: Str, target: Str) -> ignorable Size fails
   discard(edit @disk, edit @links, file, removed)
   @contents =
     proof_only(rewritten(@contents, @links, file, cells_of(@maps[file].extents, @disk.log)))
-  if not removed.is_empty() { expansion.mark_users_stale(edit @maps, @links, file) }
+  proof maps_follow_contents(@maps, @disk.log, @links, @contents)
+  proof offset_tables.one_map_changes(old @maps, @maps, file)
+  if not removed.is_empty() { offset_tables.mark_users_stale(edit @maps, @links, file) }
   removed.size
 }
 
@@ -261,6 +299,7 @@ pub fn Volume.freeze(edit self, name: Str, copy_name: Str) fails Problem {
   content = store_expanded(edit @disk, @maps, original, size)
   proof block_map.longer_log_keeps_all(before.maps, before.disk.log, @disk.log, @contents.sources)
   if content.size > 0 { @maps[file] = BlockMap([:run(content)]) }
+  proof if content.size > 0 { unused_file_may_change(before, @maps, file) }
   proof block_map.counts_agree(@maps[file].extents, @disk.log)
   @contents =
     proof_only(rewritten(@contents, @links, file, cells_of(@maps[file].extents, @disk.log)))
@@ -326,6 +365,7 @@ pub fn Volume.inclusions(edit self, name: Str) -> List<Inclusion> fails Problem 
 // Returns the size of the expanded file. Like the reads, it edits the volume only to recalculate
 // offset tables.
 pub fn Volume.size(edit self, name: Str) -> Int fails Problem {
+  claim if succeeds { result == @document(name).size }
   claim identical(@disk, old @disk)
 
   @measure(@find(name))
@@ -385,46 +425,90 @@ fn Volume.open(edit self, name: Str) -> FileId fails Problem {
 }
 
 fn Volume.measure(edit self, file: FileId) -> Int fails Problem {
+  proved require file < @maps.size
+
   claim @contents == old @contents
     and identical(@directory, old @directory)
     and identical(@disk, old @disk)
     and have_same_extents(@maps, old @maps)
+  claim identical(@links, old @links) and keeps_current_tables(old @maps, @maps)
+  claim fails == (@contents.documents[file].size > Int.max_value())
+  claim if succeeds {
+    @maps[file].known_size() == result and result == @contents.documents[file].size
+  }
 
-  expansion.measure(edit @maps, file) else fail :too_large(@directory.names[file])
+  proof block_map.shapes_agree(@maps, @disk.log, @contents)
+  offset_tables.measure(edit @maps, file, @contents) else fail :too_large(@directory.names[file])
 }
 
 // Makes every check on a change before any of it is done, and returns the file's new size. The
 // change adds the parts, keeps this many expanded bytes, and frees this many stored ones.
 fn Volume.admit(edit self, file: FileId, parts: [Part], kept: Int, freed: Size) -> Int
     fails Problem {
+  proved require file < @maps.size and kept >= 0
+
   claim @contents == old @contents
     and identical(@directory, old @directory)
     and identical(@disk, old @disk)
-    and have_same_extents(@maps, old @maps)
-
+  claim have_same_extents(@maps, old @maps) and keeps_current_tables(old @maps, @maps)
   claim identical(@links.users, old @links.users)
   claim if succeeds {
     @disk.used + own_size(@source_of(parts)) - freed <= @capacity
   }
 
+  claim if succeeds { result == kept + @expand(@source_of(parts)).size }
+
+  (targets, stored) = @resolve(parts)
+  @links.rank_above(file, targets) catch found { fail :would_loop(@names_of(found.files)) }
+
+  @check_space(stored - freed)
+
+  var size = i128(kept) + stored
+  for at, target in targets {
+    invariant @contents == old @contents
+      and identical(@directory, old @directory)
+      and identical(@disk, old @disk)
+    invariant have_same_extents(@maps, old @maps) and keeps_current_tables(old @maps, @maps)
+    invariant size == kept + stored + @contents.total_size(targets[..at])
+
+    size += @measure(target)
+  }
+
+  Int.of(size) else fail :too_large(@directory.names[file])
+}
+
+// Returns the files that these parts include, and how many bytes of their own they have.
+fn Volume.resolve(self, parts: [Part]) -> (List<FileId>, Int) fails Problem {
+  claim if succeeds {
+    (targets, stored) = result
+    stored == own_size(@source_of(parts))
+      and stored + @contents.total_size(targets) == @expand(@source_of(parts)).size
+      and every target in targets { target < @maps.size }
+  }
+
   var targets = List<FileId>(), stored = 0
   for at, part in parts {
     invariant stored == own_size(@source_of(parts[..at]))
+    invariant stored + @contents.total_size(targets) == @expand(@source_of(parts[..at])).size
+    invariant every target in targets { target < @maps.size }
 
-    proof model.counts_join(@source_of(parts[..at]), cells_of_part(part, @directory))
+    proof {
+      model.counts_join(@source_of(parts[..at]), cells_of_part(part, @directory))
+      model.expansions_join(
+        @source_of(parts[..at]),
+        cells_of_part(part, @directory),
+        @contents.documents,
+      )
+      if part is :bytes(bytes) { model.bytes_expand_to_themselves(bytes, @contents.documents) }
+    }
+
     match part {
       :bytes(bytes) => stored += bytes.size
       :include(name) => targets.push(@find(name))
     }
   }
 
-  @links.rank_above(file, targets) catch found { fail :would_loop(@names_of(found.files)) }
-
-  @check_space(stored - freed)
-
-  var size = i128(kept) + stored
-  for target in targets { size += @measure(target) }
-  Int.of(size) else fail :too_large(@directory.names[file])
+  (targets, stored)
 }
 
 fn Volume.check_space(self, growth: Int) fails Problem {
@@ -511,19 +595,24 @@ fn move_all_runs(
   edit disk: Disk,
   contents: ProofOnly<Contents>,
 ) {
-  proved require all_spell(maps, old_log.bytes, contents.sources)
+  proved require all_spell(maps, old_log.bytes, contents.sources) and tables_agree(maps, [])
 
+  claim tables_agree(maps, [])
   claim all_spell(maps, disk.log, contents.sources)
   claim disk.used == old disk.used + contents.own_size()
 
   for file in 0..maps.size {
     invariant all_spell(maps[..file], disk.log, contents.sources[..file])
     invariant disk.used == old disk.used + contents.sources[..file].sum(source => own_size(source))
+    invariant every other, map in maps {
+      map.agrees_with(old maps, []) and map.known_size() == (old maps)[other].known_size()
+    }
+
     invariant every later in file..maps.size { identical(maps[later], (old maps)[later]) }
 
     spec (done, log) = (maps[..file], disk.log)
     proof block_map.counts_agree(maps[file].extents, old_log.bytes)
-    maps[file].move_runs(old_log, edit disk)
+    maps[file].move_runs(old_log, edit disk, proof_only(old maps))
     proof block_map.longer_log_keeps_all(done, log, disk.log, contents.sources[..file])
   }
 }
@@ -555,31 +644,9 @@ fn Volume.remove_file(edit self, file: FileId) {
 
   proof block_map.counts_agree(@maps[file].extents, @disk.log)
   discard(edit @disk, edit @links, file, replace(edit @maps[file], BlockMap()).extents)
+  proof unused_file_may_change(old self, @maps, file)
   @contents = proof_only(rewritten(@contents, @links, file, []))
   @directory.remove(file)
-}
-
-proof fn users_are_includers(volume: Volume, file: FileId) {
-  claim every name: Text {
-    volume.source(name).has(:inclusion(file))
-      == (volume.directory.ids.get(name) is some(user) and volume.links.includes(user, file))
-  }
-
-  claim every user: FileId {
-    if volume.links.includes(user, file) {
-      volume.directory.is_named(user)
-        and volume.source(volume.directory.names[user]).has(:inclusion(file))
-    }
-  }
-
-  prove every user: FileId {
-    volume.links.includes(user, file) == (volume.links.count(user, file) > 0)
-  }
-
-  prove every user: FileId {
-    volume.links.includes(user, file)
-      == (user < volume.maps.size and volume.contents.sources[user].has(:inclusion(file)))
-  }
 }
 
 // A file always shows what its inclusions hold now, so a correction appears in it at once.

@@ -2,7 +2,7 @@
 
 part proofs/block_map
 
-import ./contents { Cell, byte_cells, own_size, times_included }
+import ./contents as model { Cell, Contents, byte_cells, expand, own_size, times_included }
 import ./disk { Disk, OldLog, Run }
 
 // A file's position in each of the volume's lists. It's reused after the file is destroyed.
@@ -22,7 +22,7 @@ pub type BlockMap {
     if @extents[index] is :run(run) { end == end_before(@ends, index) + run.size }
   }
 
-spec fn end_before(ends: [Int], index: Int) -> Int { ends.get(index - 1) else 0 }
+pub spec fn end_before(ends: [Int], index: Int) -> Int { ends.get(index - 1) else 0 }
 
 // What taking a range of bytes out of a file would do to its map.
 pub data Cut {
@@ -57,6 +57,20 @@ pub fn BlockMap.size(self) -> Int {
   @start_of(@extents.size)
 }
 
+pub spec fn BlockMap.known_size(self) -> Int? {
+  if @ends.size < @extents.size { none } else { end_before(@ends, @ends.size) }
+}
+
+// Whether each inclusion in the offset table has the size that its file's own table gives, which
+// then isn't stale. Inclusions of the doubted files may have any size.
+pub spec fn BlockMap.agrees_with(self, maps: [BlockMap], doubted: [FileId]) -> Bool {
+  every index, end in @ends {
+    if @extents[index] is :inclusion(target) and not doubted.has(target) {
+      target < maps.size and maps[target].known_size() == end - end_before(@ends, index)
+    }
+  }
+}
+
 // How many of the count bytes from an offset come before the file's end.
 pub fn BlockMap.available(self, offset: Int, count: Int) -> Int {
   if offset >= @size() { 0 } else { min(count, @size() - offset) }
@@ -83,6 +97,9 @@ pub fn BlockMap.measure_next(edit self, size: Int) -> Int? {
   require @is_stale(), size >= 0
   proved require if @next_to_measure() is :run(run) { size == run.size }
 
+  claim @extents == old @extents
+  claim @ends == if result is some(end) { old @ends + [end] } else { old @ends }
+
   end = try @start_of(@ends.size).checked_add(size)
   @ends.push(end)
   end
@@ -103,12 +120,19 @@ pub fn BlockMap.plan_cut(self, start: Int, end: Int, disk: ProofOnly<Disk>) -> C
       )
   }
 
+  claim if succeeds {
+    @start_of(result.first) + run_bytes(as_extents(result.head)) == start
+      and @start_of(result.last) - run_bytes(as_extents(result.tail)) == end
+  }
+
   first = @seek(start)
   var cut = Cut { first, last: first }
   while @start_of(cut.last) < end {
     invariant cut.first == first and first <= cut.last <= @extents.size
     invariant if cut.last == first { cut.head is none and cut.removed.is_empty() }
     invariant cut.tail is none or @start_of(cut.last) > end
+    invariant cut.last == first or @start_of(first) + run_bytes(as_extents(cut.head)) == start
+    invariant run_bytes(as_extents(cut.tail)) == max(@start_of(cut.last) - end, 0)
     invariant spell(
       @before(cut) + cut.removed + as_extents(cut.tail),
       disk.log,
@@ -166,7 +190,7 @@ pub spec fn BlockMap.after(self, cut: Cut) -> [Extent] {
   as_extents(cut.tail) + @extents[cut.last..]
 }
 
-spec fn as_extents(run: Run?) -> [Extent] {
+pub spec fn as_extents(run: Run?) -> [Extent] {
   if run is some(only) { [:run(only)] } else { [] }
 }
 
@@ -182,6 +206,9 @@ pub fn BlockMap.splice(edit self, cut: Cut, added: [Extent], edit disk: Disk) {
     disk.log,
     cells_of((old self).before(cut) + added + (old self).after(cut), old disk.log),
   )
+
+  claim @ends.is_prefix_of(old @ends)
+    and every index in 0..@ends.size { @extents[index] == (old @extents)[index] }
 
   (first, last) = (max(cut.first - 1, 0), min(cut.last + 1, @extents.size))
   spec middle = @extents[first..cut.first]
@@ -279,9 +306,15 @@ pub fn BlockMap.exclude(edit self, target: FileId) -> List<Extent> {
 
 // Moves each run to the disk's new log, and joins those that end up next to each other. A map
 // that's up to date stays so.
-pub fn BlockMap.move_runs(edit self, old_log: OldLog, edit disk: Disk) {
-  proved require are_in(@extents, old_log.bytes)
+pub fn BlockMap.move_runs(
+  edit self,
+  old_log: OldLog,
+  edit disk: Disk,
+  maps: ProofOnly<List<BlockMap>>,
+) {
+  proved require are_in(@extents, old_log.bytes) and @agrees_with(maps, [])
 
+  claim @agrees_with(maps, []) and @known_size() == (old self).known_size()
   claim (old disk.log).is_prefix_of(disk.log)
     and disk.used == old disk.used + run_bytes(old @extents)
   claim spell(@extents, disk.log, cells_of(old @extents, old_log.bytes))
@@ -293,6 +326,7 @@ pub fn BlockMap.move_runs(edit self, old_log: OldLog, edit disk: Disk) {
     invariant spell(@extents, disk.log, cells_of(unmoved.extents[..index], old_log.bytes))
     invariant @is_stale() == (index > unmoved.ends.size)
     invariant @is_stale() or @size() == unmoved.start_of(index)
+    invariant @agrees_with(maps, [])
 
     spec log = disk.log
     moved = if extent is :run(run) { Extent.run(disk.carry_over(old_log, run)) } else { extent }
@@ -313,6 +347,18 @@ fn BlockMap.push(edit self, next: Extent, end: Int?, edit disk: Disk) {
   claim (old disk.log).is_prefix_of(disk.log) and disk.used == old disk.used
   claim spell(@extents, disk.log, cells_of(old @extents, old disk.log) + next.cells(old disk.log))
   claim if end is some(known) { not @is_stale() and @size() == known } else { @is_stale() }
+  claim every index, at in @ends {
+    @extents[index] is :run(_)
+      or if index < old @ends.size {
+        @extents[index] == (old @extents)[index]
+          and at == (old @ends)[index]
+          and end_before(@ends, index) == end_before(old @ends, index)
+      } else {
+        @extents[index] == next
+          and end == at
+          and (old self).known_size() == end_before(@ends, index)
+      }
+  }
 
   push_joined(edit @extents, next, edit disk)
   @ends.truncate(@extents.size - 1)
@@ -389,4 +435,34 @@ pub spec fn all_spell(maps: [BlockMap], log: [u8], sources: [[Cell]]) -> Bool {
 
 pub spec fn have_same_extents(maps: [BlockMap], others: [BlockMap]) -> Bool {
   maps.size == others.size and every file, map in maps { map.extents == others[file].extents }
+}
+
+pub spec fn tables_agree(maps: [BlockMap], doubted: [FileId]) -> Bool {
+  every map in maps { map.agrees_with(maps, doubted) }
+}
+
+// How many bytes a reader sees.
+pub spec fn Extent.width(self, documents: [[u8]]) -> Int {
+  match self {
+    :run(run) => run.size
+    :inclusion(target) => (documents.get(target) else []).size
+  }
+}
+
+pub spec fn width_of(extents: [Extent], documents: [[u8]]) -> Int {
+  claim result >= 0
+
+  extents.sum(extent => extent.width(documents))
+}
+
+// Whether the block maps have the contents' sizes and layers.
+pub spec fn have_shape_of(maps: [BlockMap], contents: Contents) -> Bool {
+  maps.size == contents.sources.size and every file, map in maps {
+    contents.documents[file].size == width_of(map.extents, contents.documents)
+      and every extent in map.extents {
+        if extent is :inclusion(target) {
+          target < maps.size and contents.heights[target] < contents.heights[file]
+        }
+      }
+  }
 }

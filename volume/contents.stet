@@ -54,6 +54,10 @@ pub spec fn Contents.empty() -> Contents { Contents { sources: [], documents: []
 
 pub spec fn Contents.own_size(self) -> Int { @sources.sum(source => own_size(source)) }
 
+pub spec fn Contents.total_size(self, files: [FileId]) -> Int {
+  files.sum(file => (@documents.get(file) else []).size)
+}
+
 pub spec fn Contents.with_empty_file(self) -> Contents {
   opaque
 

@@ -159,18 +159,6 @@ pub fn Links.remove(edit self, file: FileId, targets: [FileId]) {
 
 pub fn Links.users_of(self, file: FileId) -> List<FileId> { @users[file].keys() }
 
-// Visits a file's users, and goes on to the users of those for which visit returns true.
-pub fn Links.climb(self, file: FileId, visit: fn(FileId) -> Bool) {
-  var current = file, waiting = List<FileId>()
-  loop {
-    for user, _ in @users[current] {
-      if visit(user) { waiting.push(user) }
-    }
-
-    current = waiting.pop() else return
-  }
-}
-
 // Finds every file that includes this one, however indirectly, and maps it to the next file on its
 // shortest route here.
 pub fn Links.routes_to(self, file: FileId) -> Map<FileId, FileId> {

@@ -75,10 +75,59 @@ pub proof fn counts_agree(extents: [Extent], log: [u8]) {
 
   if extents.last() is some(last) {
     counts_agree(extents[..extents.size - 1], log)
-    contents.counts_join(cells_of(extents[..extents.size - 1], log), last.cells(log))
+    model.counts_join(cells_of(extents[..extents.size - 1], log), last.cells(log))
     prove own_size(last.cells(log)) == if last is :run(run) { run.size } else { 0 }
     prove every target: FileId {
       times_included(last.cells(log), target) == Int(last == :inclusion(target))
     }
   }
+}
+
+pub proof fn inclusions_agree(extents: [Extent], log: [u8]) {
+  require are_in(extents, log)
+  claim every target: FileId {
+    extents.has(:inclusion(target)) == (times_included(cells_of(extents, log), target) > 0)
+  }
+
+  counts_agree(extents, log)
+  prove every target: FileId {
+    extents.has(:inclusion(target)) == (inclusions_of(extents, target) > 0)
+  }
+}
+
+pub proof fn widths_agree(extents: [Extent], log: [u8], documents: [[u8]]) {
+  require are_in(extents, log)
+  claim width_of(extents, documents) == expand(cells_of(extents, log), documents).size
+
+  if extents.last() is some(last) {
+    widths_agree(extents[..extents.size - 1], log, documents)
+    model.expansions_join(cells_of(extents[..extents.size - 1], log), last.cells(log), documents)
+    if last is :run(run) { model.bytes_expand_to_themselves(run.bytes(log), documents) }
+  }
+}
+
+pub proof fn shapes_agree(maps: [BlockMap], log: [u8], contents: Contents) {
+  require all_spell(maps, log, contents.sources)
+  claim have_shape_of(maps, contents)
+
+  prove every file, map in maps {
+    contents.documents[file].size == width_of(map.extents, contents.documents)
+  } by {
+    widths_agree(map.extents, log, contents.documents)
+  }
+
+  prove every file, map in maps {
+    every extent in map.extents {
+      if extent is :inclusion(target) { contents.sources[file].has(:inclusion(target)) }
+    }
+  } by {
+    inclusions_agree(map.extents, log)
+  }
+}
+
+pub proof fn next_width(extents: [Extent], at: Int, documents: [[u8]]) {
+  require 0 <= at < extents.size
+  claim width_of(extents[..at + 1], documents)
+    == width_of(extents[..at], documents) + extents[at].width(documents)
+  claim width_of(extents[..at + 1], documents) <= width_of(extents, documents)
 }

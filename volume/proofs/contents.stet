@@ -24,6 +24,11 @@ pub proof fn expansions_join(a: [Cell], b: [Cell], documents: [[u8]]) {
   claim expand(a + b, documents) == expand(a, documents) + expand(b, documents)
 }
 
+pub proof fn three_expansions_join(a: [Cell], b: [Cell], c: [Cell], documents: [[u8]]) {
+  claim expand(a + b + c, documents)
+    == expand(a, documents) + expand(b, documents) + expand(c, documents)
+}
+
 pub proof fn bytes_expand_to_themselves(bytes: [u8], documents: [[u8]]) {
   claim expand(byte_cells(bytes), documents) == bytes
 }

@@ -1,0 +1,180 @@
+// Keeps the files' offset tables right. Nothing here recurses, since inclusions can be nested to
+// any depth.
+
+part proofs/offset_tables
+
+import ./block_map {
+  BlockMap, FileId, end_before, have_same_extents, have_shape_of, tables_agree, width_of,
+}
+import ./contents { Contents }
+import ./links { Links }
+
+// Brings a file's offset table up to date, along with those of the files that it includes, and
+// returns its size. If that doesn't fit in an Int, it returns none, and the file stays stale.
+pub fn measure(edit maps: [BlockMap], file: FileId, contents: ProofOnly<Contents>) -> Int? {
+  proved require have_shape_of(maps, contents) and file < maps.size and tables_agree(maps, [])
+
+  claim have_same_extents(maps, old maps) and tables_agree(maps, [])
+  claim keeps_current_tables(old maps, maps)
+  claim result == maps[file].known_size() and is_size_of(result, contents.documents[file])
+
+  size = fill_tables(edit maps, file, contents)
+  proof same_size_ends_doubt(old maps, maps, contents, file)
+  size
+}
+
+fn fill_tables(edit maps: [BlockMap], file: FileId, contents: ProofOnly<Contents>) -> Int? {
+  proved require have_shape_of(maps, contents) and file < maps.size and tables_agree(maps, [file])
+
+  claim have_same_extents(maps, old maps) and tables_agree(maps, [file])
+  claim keeps_current_tables(old maps, maps) and are_same_above(old maps, maps, contents, file)
+  claim result == maps[file].known_size() and is_size_of(result, contents.documents[file])
+
+  var current = file, waiting = List<FileId>()
+  loop {
+    invariant have_same_extents(maps, old maps) and have_shape_of(maps, contents)
+    invariant tables_agree(maps, [file])
+    invariant keeps_current_tables(old maps, maps)
+      and are_same_above(old maps, maps, contents, file)
+    invariant (waiting.first() else current) == file and could_be_in(contents, current, file)
+    invariant every at, user in waiting {
+      could_be_in(contents, user, file)
+        and maps[user].extents.get(maps[user].ends.size)
+          == :inclusion(waiting.get(at + 1) else current)
+        and contents.heights[user] > contents.heights[current]
+    }
+
+    invariant every at, user in waiting {
+      every earlier in 0..at { contents.heights[waiting[earlier]] > contents.heights[user] }
+    }
+
+    if not maps[current].is_stale() {
+      proof table_is_right(maps, contents, [file], file)
+      current = waiting.pop() else return maps[file].size()
+    }
+
+    proof block_map.next_width(maps[current].extents, maps[current].ends.size, contents.documents)
+    size = match maps[current].next_to_measure() {
+      :run(run) => run.size
+      :inclusion(target) if maps[target].is_stale() => {
+        waiting.push(current)
+        current = target
+        continue
+      }
+      :inclusion(target) => {
+        proof table_is_right(maps, contents, [file], target)
+        maps[target].size()
+      }
+    }
+
+    proof entry_is_right(maps, contents, [file], current, maps[current].ends.size)
+    _ = try maps[current].measure_next(size)
+  }
+}
+
+// This stops at a user that's stale already, since no table counts on that one's size.
+pub fn mark_users_stale(edit maps: [BlockMap], links: Links, file: FileId) {
+  proved require are_linked(maps, links) and file < maps.size and tables_agree(maps, [file])
+
+  claim have_same_extents(maps, old maps) and tables_agree(maps, [])
+
+  var current = file, waiting = List<FileId>()
+  loop {
+    invariant have_same_extents(maps, old maps) and are_linked(maps, links)
+    invariant tables_agree(maps, waiting + [current])
+    invariant current < maps.size and every other in waiting { other < maps.size }
+
+    users = links.users[current]
+    for user, _ in users {
+      invariant have_same_extents(maps, old maps)
+      invariant tables_agree(maps, waiting + [current])
+      invariant every other in waiting { other < maps.size }
+      invariant every done, _ in users { _rest.has(done) or maps[done].ends.is_empty() }
+
+      if maps[user].mark_stale() { waiting.push(user) }
+    }
+
+    prove every user, map in maps {
+      map.ends.is_empty() or not links.includes(u32(user), current)
+    }
+
+    prove every map in maps {
+      map.ends.is_empty() or not map.extents.has(:inclusion(current))
+    }
+
+    prove tables_agree(maps, waiting)
+    current = waiting.pop() else return
+  }
+}
+
+// Recalculates a changed file's own offset table. Its users' tables depend only on its size, and
+// are left for whoever next reads them.
+pub fn finish_change(
+  edit maps: [BlockMap],
+  links: Links,
+  file: FileId,
+  is_resized: Bool,
+  before: ProofOnly<List<BlockMap>>,
+  contents: ProofOnly<Contents>,
+) {
+  proved require have_shape_of(maps, contents) and are_linked(maps, links)
+  proved require tables_agree(before, [])
+    and differ_only_at(before, maps, file)
+    and maps[file].agrees_with(before, [])
+  proved require contents.documents[file].size <= Int.max_value()
+  proved require is_resized or before[file].known_size() == contents.documents[file].size
+
+  claim have_same_extents(maps, old maps) and tables_agree(maps, [])
+
+  proof one_map_changes(before, maps, file)
+  _ = fill_tables(edit maps, file, contents) else panic("admit checked the file's new size")
+  proof if not is_resized { same_size_ends_doubt(before, maps, contents, file) }
+  if is_resized { mark_users_stale(edit maps, links, file) }
+}
+
+// Whether this is a document's size, or none for one that's too large.
+pub spec fn is_size_of(size: Int?, document: [u8]) -> Bool {
+  if size is some(known) { known == document.size } else { document.size > Int.max_value() }
+}
+
+pub spec fn keeps_current_tables(before: [BlockMap], maps: [BlockMap]) -> Bool {
+  before.size == maps.size
+    and every file, map in before { map.is_stale() or identical(maps[file], map) }
+}
+
+// Whether the back references lead to just the maps that include each file.
+pub spec fn are_linked(maps: [BlockMap], links: Links) -> Bool {
+  links.users.size == maps.size and maps.size <= 1 << 32 and every user, map in maps {
+    every file: FileId {
+      map.extents.has(:inclusion(file)) == links.includes(u32(user), file)
+    }
+  }
+}
+
+pub spec fn differ_only_at(before: [BlockMap], maps: [BlockMap], changed: FileId) -> Bool {
+  before.size == maps.size
+    and changed < maps.size
+    and every file, map in maps { file == changed or identical(map, before[file]) }
+}
+
+spec fn are_same_above(
+  before: [BlockMap],
+  maps: [BlockMap],
+  contents: Contents,
+  low: FileId,
+) -> Bool {
+  before.size == maps.size
+    and maps.size == contents.heights.size
+    and low < maps.size
+    and every file, map in maps {
+      contents.heights[file] <= contents.heights[low] or identical(map, before[file])
+    }
+}
+
+// Whether one file is no higher and no longer than another.
+spec fn could_be_in(contents: Contents, inner: FileId, outer: FileId) -> Bool {
+  inner < contents.sources.size
+    and outer < contents.sources.size
+    and contents.heights[inner] <= contents.heights[outer]
+    and contents.documents[inner].size <= contents.documents[outer].size
+}

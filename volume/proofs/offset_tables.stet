@@ -1,0 +1,81 @@
+// Lemmas about offset tables.
+
+part of offset_tables
+
+// Tables that agree with each other are right: each entry is a true offset in the document.
+pub proof fn table_is_right(maps: [BlockMap], contents: Contents, doubted: [FileId], file: Int) {
+  require have_shape_of(maps, contents) and tables_agree(maps, doubted) and 0 <= file < maps.size
+  require every other in doubted {
+    other < maps.size and contents.heights[other] >= contents.heights[file]
+  }
+
+  decreases (contents.heights[file], maps[file].ends.size + 1)
+  claim if maps[file].known_size() is some(size) { size == contents.documents[file].size }
+
+  entry_is_right(maps, contents, doubted, file, maps[file].ends.size)
+}
+
+pub proof fn entry_is_right(
+  maps: [BlockMap],
+  contents: Contents,
+  doubted: [FileId],
+  file: Int,
+  index: Int,
+) {
+  require have_shape_of(maps, contents) and tables_agree(maps, doubted) and 0 <= file < maps.size
+  require every other in doubted {
+    other < maps.size and contents.heights[other] >= contents.heights[file]
+  }
+
+  require 0 <= index <= maps[file].ends.size
+  decreases (contents.heights[file], index)
+  claim end_before(maps[file].ends, index)
+    == width_of(maps[file].extents[..index], contents.documents)
+
+  if index > 0 {
+    entry_is_right(maps, contents, doubted, file, index - 1)
+    block_map.next_width(maps[file].extents, index - 1, contents.documents)
+    if maps[file].extents[index - 1] is :inclusion(target) {
+      table_is_right(maps, contents, doubted, target)
+    }
+  }
+}
+
+// A change to one map casts doubt on the inclusions of that file alone.
+pub proof fn one_map_changes(before: [BlockMap], maps: [BlockMap], file: FileId) {
+  require tables_agree(before, [])
+    and differ_only_at(before, maps, file)
+    and maps[file].agrees_with(before, [])
+  claim tables_agree(maps, [file])
+  claim if every map in maps { not map.extents.has(:inclusion(file)) } { tables_agree(maps, []) }
+}
+
+// That doubt ends if the file's size is what its users took it to be.
+proof fn same_size_ends_doubt(
+  before: [BlockMap],
+  maps: [BlockMap],
+  contents: Contents,
+  file: FileId,
+) {
+  require have_shape_of(maps, contents)
+    and file < maps.size
+    and are_same_above(before, maps, contents, file)
+  require tables_agree(before, []) and tables_agree(maps, [file])
+  require before[file].known_size() is none or before[file].known_size() == maps[file].known_size()
+  claim tables_agree(maps, [])
+}
+
+pub proof fn links_lead_to_users(maps: [BlockMap], log: [u8], links: Links, contents: Contents) {
+  require block_map.all_spell(maps, log, contents.sources)
+    and links.mirror(contents.sources)
+    and maps.size <= 1 << 32
+  claim are_linked(maps, links)
+
+  prove every user, map in maps {
+    every file: FileId {
+      map.extents.has(:inclusion(file)) == (links.count(u32(user), file) > 0)
+    }
+  } by {
+    block_map.inclusions_agree(map.extents, log)
+  }
+}

@@ -1,0 +1,84 @@
+// Lemmas about a whole volume.
+
+part of inlay
+
+proof fn users_are_includers(volume: Volume, file: FileId) {
+  claim every name: Text {
+    volume.source(name).has(:inclusion(file))
+      == (volume.directory.ids.get(name) is some(user) and volume.links.includes(user, file))
+  }
+
+  claim every user: FileId {
+    if volume.links.includes(user, file) {
+      volume.directory.is_named(user)
+        and volume.source(volume.directory.names[user]).has(:inclusion(file))
+    }
+  }
+
+  prove every user: FileId {
+    volume.links.includes(user, file) == (volume.links.count(user, file) > 0)
+  }
+
+  prove every user: FileId {
+    volume.links.includes(user, file)
+      == (user < volume.maps.size and volume.contents.sources[user].has(:inclusion(file)))
+  }
+}
+
+proof fn maps_follow_contents(maps: [BlockMap], log: [u8], links: Links, contents: Contents) {
+  require all_spell(maps, log, contents.sources)
+    and links.mirror(contents.sources)
+    and maps.size <= 1 << 32
+  claim block_map.have_shape_of(maps, contents) and offset_tables.are_linked(maps, links)
+
+  block_map.shapes_agree(maps, log, contents)
+  offset_tables.links_lead_to_users(maps, log, links, contents)
+}
+
+proof fn unused_file_may_change(before: Volume, maps: [BlockMap], file: FileId) {
+  require offset_tables.differ_only_at(before.maps, maps, file) and maps[file].ends.is_empty()
+  require every user: FileId { before.links.count(user, file) == 0 }
+  claim tables_agree(maps, [])
+
+  maps_follow_contents(before.maps, before.disk.log, before.links, before.contents)
+  prove every user, _ in before.maps { before.links.count(u32(user), file) == 0 }
+  prove every map in before.maps { not map.extents.has(:inclusion(file)) }
+}
+
+// What a cut leaves on each side expands to the document's bytes on that side.
+proof fn cut_splits_document(
+  volume: Volume,
+  file: FileId,
+  cut: block_map.Cut,
+  start: Int,
+  end: Int,
+) {
+  spec map = volume.maps[file]
+  spec log = volume.disk.log
+  spec documents = volume.contents.documents
+
+  require file < volume.maps.size
+  require not map.is_stale() and 0 <= cut.first <= cut.last <= map.extents.size
+  require spell(map.before(cut) + cut.removed + map.after(cut), log, cells_of(map.extents, log))
+  require map.start_of(cut.first) + run_bytes(block_map.as_extents(cut.head)) == start
+  require map.start_of(cut.last) - run_bytes(block_map.as_extents(cut.tail)) == end
+
+  claim 0 <= start <= end <= documents[file].size
+  claim volume.expand(cells_of(map.before(cut), log)) == documents[file][..start]
+  claim volume.expand(cells_of(map.after(cut), log)) == documents[file][end..]
+
+  block_map.shapes_agree(volume.maps, log, volume.contents)
+  offset_tables.entry_is_right(volume.maps, volume.contents, [], file, cut.first)
+  offset_tables.entry_is_right(volume.maps, volume.contents, [], file, cut.last)
+  prove width_of(map.before(cut), documents) == start
+  prove width_of(map.after(cut), documents) == width_of(map.extents, documents) - end
+  block_map.three_spellings_join(map.before(cut), cut.removed, map.after(cut), log)
+  block_map.widths_agree(map.before(cut), log, documents)
+  block_map.widths_agree(map.after(cut), log, documents)
+  model.three_expansions_join(
+    cells_of(map.before(cut), log),
+    cells_of(cut.removed, log),
+    cells_of(map.after(cut), log),
+    documents,
+  )
+}
