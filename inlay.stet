@@ -11,7 +11,7 @@ import ./volume/block_map {
 import ./volume/contents as model { Contents, byte_cells, expand, own_size, times_included }
 import ./volume/directory { Directory }
 import ./volume/disk { Disk, OldLog, Run }
-import ./volume/expansion
+import ./volume/expansion { Runs }
 import ./volume/links { Links, mirrored_sources_are_layered }
 import ./volume/offset_tables { keeps_current_tables }
 import ./volume/problem
@@ -57,8 +57,8 @@ pub type Volume {
   }
   // No offset table counts on a file that's stale, or on a size that has changed.
   claim tables_agree(@maps, [])
-  // The space in use is just the files' own bytes.
-  claim @disk.used == @contents.own_size()
+  // The space in use is just the files' own bytes, and they fit in the capacity.
+  claim @disk.used == @contents.own_size() and @disk.used <= @capacity
   // A call that's refused changes no file.
   claim every pub method {
     if fails { @keeps_all(old self) }
@@ -72,6 +72,16 @@ pub spec fn Volume.source(self, name: Str) -> [Cell] {
 // A file's fully expanded document. It's empty if there's no such file.
 pub spec fn Volume.document(self, name: Str) -> [u8] {
   if @directory.ids.get(name) is some(file) { @contents.documents[file] } else { [] }
+}
+
+// Whether a file exists, and its size fits in an Int.
+pub spec fn Volume.is_readable(self, name: Str) -> Bool {
+  @has(name) and @document(name).size <= Int.max_value()
+}
+
+// Count bytes from an offset, or as many of them as there are.
+pub spec fn range_of(document: [u8], offset: Offset, count: Offset) -> [u8] {
+  document[min(offset, document.size)..min(offset + count, document.size)]
 }
 
 // A source with each inclusion replaced by that file's document.
@@ -107,6 +117,10 @@ spec fn cells_of_part(part: Part, directory: Directory) -> [Cell] {
 pub spec fn Volume.keeps(self, before: Volume, name: Str) -> Bool {
   @directory.ids.get(name) == before.directory.ids.get(name)
     and @source(name) == before.source(name)
+}
+
+pub spec fn Volume.keeps_contents(self, before: Volume) -> Bool {
+  @contents == before.contents and identical(@directory, before.directory)
 }
 
 pub spec fn Volume.keeps_all(self, before: Volume) -> Bool {
@@ -287,6 +301,16 @@ pub fn Volume.exclude(edit self, name: Str, target: Str) -> ignorable Size fails
 // Creates a file that holds what another expands to now. The copy includes nothing, so no change to
 // another file reaches it, and it keeps no file from being destroyed.
 pub fn Volume.freeze(edit self, name: Str, copy_name: Str) fails Problem {
+  spec document = (old self).document(name)
+
+  claim succeeds
+    == ((old self).has(name)
+      and not (old self).has(copy_name)
+      and old @disk.used + document.size <= @capacity)
+  claim if succeeds {
+    @has(copy_name) and @source(copy_name) == byte_cells(document)
+  }
+
   claim @keeps_all_but(old self, copy_name)
 
   original = @find(name)
@@ -296,7 +320,8 @@ pub fn Volume.freeze(edit self, name: Str, copy_name: Str) fails Problem {
 
   file = @add_file(copy_name)
   spec before = self
-  content = store_expanded(edit @disk, @maps, original, size)
+  content = store_expanded(edit @disk, @maps, original, @contents)
+  prove content.bytes(@disk.log) == (old self).document(name)
   proof block_map.longer_log_keeps_all(before.maps, before.disk.log, @disk.log, @contents.sources)
   if content.size > 0 { @maps[file] = BlockMap([:run(content)]) }
   proof if content.size > 0 { unused_file_may_change(before, @maps, file) }
@@ -305,19 +330,31 @@ pub fn Volume.freeze(edit self, name: Str, copy_name: Str) fails Problem {
     proof_only(rewritten(@contents, @links, file, cells_of(@maps[file].extents, @disk.log)))
 }
 
-fn store_expanded(edit disk: Disk, maps: [BlockMap], file: FileId, size: Int) -> Run {
-  proved require every map in maps { block_map.are_in(map.extents, disk.log) }
+// Copies all of a measured file's bytes to one new run.
+fn store_expanded(
+  edit disk: Disk,
+  maps: [BlockMap],
+  file: FileId,
+  contents: ProofOnly<Contents>,
+) -> Run {
+  proved require all_spell(maps, disk.log, contents.sources) and tables_agree(maps, [])
+  proved require file < maps.size and maps[file].known_size() == contents.documents[file].size
 
-  claim (old disk.log).is_prefix_of(disk.log) and result.is_in(disk.log)
+  claim disk.log == old disk.log + contents.documents[file]
+  claim result.address == old disk.log.size and result.size == contents.documents[file].size
   claim disk.used == old disk.used + result.size
 
-  var content = disk.store([])
-  expansion.each_run(maps, file, 0, size, run => {
-    invariant (old disk.log).is_prefix_of(disk.log) and content.is_in(disk.log)
+  var runs = Runs(maps, file, 0, maps[file].size()), content = disk.store([])
+  while runs.next(maps, proof_only(old disk), contents) is some(run) {
+    invariant runs.fit(maps) and (old disk.log).is_prefix_of(disk.log)
+    invariant disk.log + runs.remaining(contents) == old disk.log + contents.documents[file]
+    invariant content.address == old disk.log.size
+      and content.address + content.size == disk.log.size
     invariant disk.used == old disk.used + content.size
 
+    prove run.bytes(disk.log) == run.bytes(old disk.log)
     disk.extend_run(edit content, run)
-  })
+  }
 
   content
 }
@@ -365,6 +402,7 @@ pub fn Volume.inclusions(edit self, name: Str) -> List<Inclusion> fails Problem 
 // Returns the size of the expanded file. Like the reads, it edits the volume only to recalculate
 // offset tables.
 pub fn Volume.size(edit self, name: Str) -> Int fails Problem {
+  claim succeeds == @is_readable(name) and @keeps_contents(old self)
   claim if succeeds { result == @document(name).size }
   claim identical(@disk, old @disk)
 
@@ -373,19 +411,32 @@ pub fn Volume.size(edit self, name: Str) -> Int fails Problem {
 
 // Returns count bytes of the expanded file from an offset, or fewer if the file ends first.
 pub fn Volume.read(edit self, name: Str, offset: Offset, count: Offset) -> List<u8> fails Problem {
+  claim succeeds == @is_readable(name) and @keeps_contents(old self)
+  claim if succeeds { result == range_of(@document(name), offset, count) }
+
   // Seeking reads nothing: the disk gives up only as many bytes as the caller gets.
   claim if succeeds { @bytes_read() == (old self).bytes_read() + result.size }
 
   file = @open(name)
   available = @maps[file].available(offset, count)
-  var bytes = List<u8>()
+  var runs = Runs(@maps, file, offset, offset + available), bytes = List<u8>()
   bytes.reserve_exact(available)
-  @read_pieces(file, offset, available, piece => bytes.extend(piece))
+  while runs.next(@maps, proof_only(old @disk), @contents) is some(run) {
+    invariant runs.fit(@maps) and @disk.bytes_read == old @disk.bytes_read + bytes.size
+    invariant bytes + runs.remaining(@contents)
+      == range_of(@contents.documents[file], offset, count)
+
+    @disk.read(run, piece => bytes.extend(piece))
+  }
+
   bytes
 }
 
 // Returns the whole expanded file. For one that may not fit in memory, use read_into.
 pub fn Volume.read_all(edit self, name: Str) -> List<u8> fails Problem {
+  claim succeeds == @is_readable(name) and @keeps_contents(old self)
+  claim if succeeds { result == @document(name) }
+
   @read(name, 0, Int.max_value())
 }
 
@@ -393,20 +444,33 @@ pub fn Volume.read_all(edit self, name: Str) -> List<u8> fails Problem {
 // size only if the file ends first.
 pub fn Volume.read_into(edit self, name: Str, offset: Offset, edit buffer: [u8]) -> Size
     fails Problem {
+  claim succeeds == @is_readable(name) and @keeps_contents(old self)
+  claim if succeeds {
+    result <= buffer.size
+      and buffer[..result] == range_of(@document(name), offset, buffer.size)
+      and buffer[result..] == (old buffer)[result..]
+  } else {
+    buffer == old buffer
+  }
+
   claim if succeeds { @bytes_read() == (old self).bytes_read() + result }
 
   file = @open(name)
-  var filled = 0
-  @read_pieces(file, offset, @maps[file].available(offset, buffer.size), piece => {
-    buffer[filled..filled + piece.size].copy_from(piece)
-    filled += piece.size
-  })
+  available = @maps[file].available(offset, buffer.size)
+  var runs = Runs(@maps, file, offset, offset + available), filled = 0
+  while runs.next(@maps, proof_only(old @disk), @contents) is some(run) {
+    invariant runs.fit(@maps) and @disk.bytes_read == old @disk.bytes_read + filled
+    invariant 0 <= filled <= buffer.size and buffer[filled..] == (old buffer)[filled..]
+    invariant buffer[..filled] + runs.remaining(@contents)
+      == range_of(@contents.documents[file], offset, buffer.size)
+
+    spec done = buffer[..filled]
+    @disk.read(run, piece => buffer[filled..filled + piece.size].copy_from(piece))
+    filled += run.size
+    prove buffer[..filled] == done + run.bytes(@disk.log)
+  }
 
   filled
-}
-
-fn Volume.read_pieces(edit self, file: FileId, offset: Int, count: Int, receive: fn([u8])) {
-  expansion.each_run(@maps, file, offset, offset + count, run => @disk.read(run, receive))
 }
 
 fn Volume.find(self, name: Str) -> FileId fails Problem {
@@ -623,6 +687,8 @@ fn Volume.add_file(edit self, name: Str) -> FileId {
 
   claim @keeps_all_but(old self, name)
   claim @directory.ids.get(name) == result and @source(name) == []
+  claim identical(@disk, old @disk) and (old @contents.documents).is_prefix_of(@contents.documents)
+  claim (old @maps).is_prefix_of(@maps)
   claim every user: FileId { @links.count(user, result) == 0 }
 
   file = @directory.add(name)

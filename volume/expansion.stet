@@ -1,36 +1,100 @@
 // Follows inclusions from one block map to another. Nothing here recurses, since inclusions can be
 // nested to any depth.
 
-import ./block_map { BlockMap, FileId }
-import ./disk { Run }
+part proofs/expansion
+
+import ./block_map { BlockMap, FileId, all_spell, cells_of, end_before, tables_agree }
+import ./contents as model { Contents, expand }
+import ./disk { Disk, Run }
+import ./offset_tables
 
 // A range of an expanded file, and the index of the extent where it starts.
 type Span { file: FileId, index: Int, start: Int, end: Int }
 
-// Visits, in order, the runs that make up a range of a file whose offset table is up to date.
-pub fn each_run(maps: [BlockMap], file: FileId, start: Int, end: Int, visit: fn(Run)) {
-  var span = Span { file, index: maps[file].seek(start), start, end }
-  var suspended = List<Span>()
+// Yields, in order, the runs that make up a range of a file whose offset table is up to date.
+pub type Runs { span: Span, suspended: List<Span> = [] }
+
+pub fn Runs.new(maps: [BlockMap], file: FileId, start: Int, end: Int) -> Runs {
+  proved require file < maps.size
+  proved require maps[file].known_size() is some(size)
+    and (start == end or 0 <= start <= end <= size)
+
+  claim result.fit(maps)
+
+  Runs { span: Span { file, index: maps[file].seek(start), start, end } }
+}
+
+pub inline fn Runs.next(
+  edit self,
+  maps: [BlockMap],
+  disk: ProofOnly<Disk>,
+  contents: ProofOnly<Contents>,
+) -> Run? {
+  proved require all_spell(maps, disk.log, contents.sources) and tables_agree(maps, [])
+  proved require @fit(maps)
+
+  claim @fit(maps)
+  claim if result is some(run) {
+    run.is_in(disk.log)
+      and run.size > 0
+      and (old self).remaining(contents) == run.bytes(disk.log) + @remaining(contents)
+  } else {
+    (old self).remaining(contents) == []
+  }
+
+  if @span.start == @span.end { @span = try @suspended.pop() }
   loop {
-    if span.start == span.end { span = suspended.pop() else return }
-    map = maps[span.file]
+    invariant @fit(maps) and @span.start < @span.end
+    invariant @remaining(contents) == (old self).remaining(contents)
+
+    map = maps[@span.file]
 
     // Empty inclusions are passed over by a search, as there can be any number of them in a row.
-    if map.ends[span.index] == span.start { span.index = map.seek(span.start) }
+    if map.ends[@span.index] == @span.start { @span.index = map.seek(@span.start) }
 
-    extent = map.extents[span.index]
-    base = map.start_of(span.index)
-    stop = min(span.end, map.ends[span.index])
-    (low, high) = (span.start - base, stop - base)
-    span.index += 1
-    span.start = stop
+    extent = map.extents[@span.index]
+    base = map.start_of(@span.index)
+    stop = min(@span.end, map.ends[@span.index])
+    (low, high) = (@span.start - base, stop - base)
+    proof span_splits(@span, stop, maps, disk.log, contents)
+    @span.index += 1
+    @span.start = stop
     match extent {
-      :run(run) => visit(run.part(low, high))
+      :run(run) => return run.part(low, high)
       :inclusion(target) => {
-        if span.start < span.end { suspended.push(span) }
+        if @span.start < @span.end { @suspended.push(@span) }
         index = if low == 0 { 0 } else { maps[target].seek(low) }
-        span = Span { file: target, index, start: low, end: high }
+        @span = Span { file: target, index, start: low, end: high }
       }
     }
   }
+}
+
+// The bytes that are still to come.
+pub spec fn Runs.remaining(self, contents: Contents) -> [u8] {
+  @span.bytes(contents) + resumed(@suspended, contents)
+}
+
+spec fn resumed(spans: [Span], contents: Contents) -> [u8] {
+  last = spans.last() else return []
+  last.bytes(contents) + resumed(spans[..spans.size - 1], contents)
+}
+
+spec fn Span.bytes(self, contents: Contents) -> [u8] { between(contents, @file, @start, @end) }
+
+spec fn between(contents: Contents, file: FileId, start: Int, end: Int) -> [u8] {
+  document = contents.documents.get(file) else []
+  if 0 <= start <= end <= document.size { document[start..end] } else { [] }
+}
+
+pub spec fn Runs.fit(self, maps: [BlockMap]) -> Bool {
+  (@span.start == @span.end or @span.fits(maps)) and every span in @suspended { span.fits(maps) }
+}
+
+spec fn Span.fits(self, maps: [BlockMap]) -> Bool {
+  @file < maps.size
+    and maps[@file].known_size() is some(size)
+    and 0 <= @start < @end <= size
+    and 0 <= @index < maps[@file].ends.size
+    and end_before(maps[@file].ends, @index) <= @start <= maps[@file].ends[@index]
 }

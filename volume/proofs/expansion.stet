@@ -1,0 +1,57 @@
+// Lemmas about where an extent's bytes appear in its file's document.
+
+part of expansion
+
+proof fn extent_appears(maps: [BlockMap], log: [u8], contents: Contents, file: FileId, index: Int) {
+  spec map = maps[file]
+  spec start = end_before(map.ends, index)
+
+  require all_spell(maps, log, contents.sources) and tables_agree(maps, [])
+  require file < maps.size and 0 <= index < map.ends.size
+
+  claim 0 <= start <= map.ends[index] <= contents.documents[file].size
+  claim contents.documents[file][start..map.ends[index]]
+    == expand(map.extents[index].cells(log), contents.documents)
+
+  (before, extent, after) = (map.extents[..index], map.extents[index], map.extents[index + 1..])
+  prove map.extents == before + [extent] + after
+  block_map.three_spellings_join(before, [extent], after, log)
+  model.three_expansions_join(
+    cells_of(before, log),
+    extent.cells(log),
+    cells_of(after, log),
+    contents.documents,
+  )
+  block_map.widths_agree(before, log, contents.documents)
+  block_map.widths_agree([extent], log, contents.documents)
+  block_map.next_width(map.extents, index, contents.documents)
+  block_map.shapes_agree(maps, log, contents)
+  offset_tables.entry_is_right(maps, contents, [], file, index)
+  offset_tables.entry_is_right(maps, contents, [], file, index + 1)
+}
+
+// A span's bytes are some from the extent where it starts, and then the rest.
+proof fn span_splits(span: Span, stop: Int, maps: [BlockMap], log: [u8], contents: Contents) {
+  spec map = maps[span.file]
+  spec low = span.start - end_before(map.ends, span.index)
+  spec high = stop - end_before(map.ends, span.index)
+  spec rest = between(contents, span.file, stop, span.end)
+
+  require all_spell(maps, log, contents.sources) and tables_agree(maps, [])
+  require span.fits(maps) and span.start <= stop <= min(span.end, map.ends[span.index])
+
+  claim match map.extents[span.index] {
+    :run(run) => run.is_in(log)
+      and high <= run.size
+      and span.bytes(contents) == log[run.address + low..run.address + high] + rest
+    :inclusion(target) => span.bytes(contents) == between(contents, target, low, high) + rest
+  }
+
+  extent_appears(maps, log, contents, span.file, span.index)
+  extent_appears(maps, log, contents, span.file, map.ends.size - 1)
+  prove span.bytes(contents)
+    == expand(map.extents[span.index].cells(log), contents.documents)[low..high] + rest
+  if map.extents[span.index] is :run(run) {
+    model.bytes_expand_to_themselves(run.bytes(log), contents.documents)
+  }
+}
