@@ -12,7 +12,7 @@ import ./volume/contents as model { Contents, byte_cells, expand, own_size, time
 import ./volume/directory { Directory }
 import ./volume/disk { Disk, OldLog, Run }
 import ./volume/expansion { Runs }
-import ./volume/links { Links, mirrored_sources_are_layered }
+import ./volume/links as back { Links }
 import ./volume/offset_tables { keeps_current_tables }
 import ./volume/problem
 
@@ -87,15 +87,16 @@ pub spec fn range_of(document: [u8], offset: Offset, count: Offset) -> [u8] {
 // A source with each inclusion replaced by that file's document.
 pub spec fn Volume.expand(self, source: [Cell]) -> [u8] { expand(source, @contents.documents) }
 
-spec fn rewritten(contents: Contents, links: Links, file: FileId, source: [Cell]) -> Contents {
+spec fn rewritten(contents: Contents, links: Links, file: Int, source: [Cell]) -> Contents {
   opaque
 
-  require file < contents.sources.size and contents.sources.size <= 1 << 32
-  require links.mirror(contents.sources.with_item_at(file, source))
+  require contents.sources.size <= 1 << 32
+  require 0 <= file < contents.sources.size
+    and links.mirror(contents.sources.with_item_at(file, source))
   claim result.sources == contents.sources.with_item_at(file, source)
   claim result.documents[file] == expand(source, contents.documents)
 
-  mirrored_sources_are_layered(links, contents.sources.with_item_at(file, source))
+  back.mirrored_sources_are_layered(links, contents.sources.with_item_at(file, source))
   contents.with_source(file, source, links.heights())
 }
 
@@ -111,6 +112,44 @@ spec fn cells_of_part(part: Part, directory: Directory) -> [Cell] {
     :bytes(bytes) => byte_cells(bytes)
     :include(name) => if directory.ids.get(name) is some(file) { [:inclusion(file)] } else { [] }
   }
+}
+
+pub spec fn Volume.includes(self, user: Str, name: Str) -> Bool {
+  @directory.ids.get(name) is some(file) and @source(user).has(:inclusion(file))
+}
+
+// Whether one file is another, or includes it, however indirectly.
+pub spec fn Volume.leads_to(self, user: Str, name: Str) -> Bool {
+  @directory.ids.get(user) is some(from)
+    and @directory.ids.get(name) is some(to)
+    and @contents.leads_to(from, to)
+}
+
+// Whether every file that these parts include exists.
+pub spec fn Volume.has_targets(self, parts: [Part]) -> Bool {
+  every part in parts {
+    if part is :include(target) { @has(target) }
+  }
+}
+
+pub spec fn Volume.would_loop(self, name: Str, parts: [Part]) -> Bool {
+  any part in parts { part is :include(target) and @leads_to(target, name) }
+}
+
+// Whether putting these parts in a file would close the loop that's shown.
+pub spec fn Volume.is_loop(self, shown: [Text], name: Str, parts: [Part]) -> Bool {
+  shown.size >= 2
+    and shown[0] == name
+    and shown[shown.size - 1] == name
+    and (any part in parts { part is :include(target) and target == shown[1] })
+    and every i in 2..shown.size { @includes(shown[i - 1], shown[i]) }
+}
+
+// Whether the parts fit on the disk once some stored bytes are freed, and in a file that keeps some
+// expanded ones.
+pub spec fn Volume.has_room(self, parts: [Part], kept: Int, freed: Int) -> Bool {
+  @bytes_used() - freed + own_size(@source_of(parts)) <= @capacity
+    and kept + @expand(@source_of(parts)).size <= Int.max_value()
 }
 
 // Whether a name stands for the same file as before, or still for none, and has the same source.
@@ -146,15 +185,19 @@ pub fn Volume.bytes_used(self) -> Size { @disk.used }
 pub fn Volume.bytes_read(self) -> Int { @disk.bytes_read }
 
 pub fn Volume.create(edit self, name: Str, parts: [Part] = []) fails Problem {
+  spec was = old self
+
+  claim succeeds
+    == (not was.has(name) and was.has_targets(parts) and was.has_room(parts, kept: 0, freed: 0))
+  claim if fails :would_loop(shown) { shown == [name, name] and was.is_loop(shown, name, parts) }
   claim @keeps_all_but(old self, name)
-  claim if succeeds {
-    not (old self).has(name) and @has(name) and @source(name) == @source_of(parts)
-  }
+  claim if succeeds { @has(name) and @source(name) == @source_of(parts) }
 
   if @has(name) { fail :already_exists(name) }
 
   // The file is added first, so that including itself is reported as the loop that it is.
   file = @add_file(name)
+  proof new_file_admits(was, self, name, parts)
   @write(name, parts) catch refusal {
     @remove_file(file)
     fail refusal
@@ -163,6 +206,15 @@ pub fn Volume.create(edit self, name: Str, parts: [Part] = []) fails Problem {
 
 // Replaces all of a file's content. The files that include it go on doing so.
 pub fn Volume.write(edit self, name: Str, parts: [Part]) fails Problem {
+  spec was = old self
+  spec are_found = was.has(name) and was.has_targets(parts)
+
+  claim succeeds
+    == (are_found
+      and not was.would_loop(name, parts)
+      and was.has_room(parts, kept: 0, freed: own_size(was.source(name))))
+  claim if are_found and was.would_loop(name, parts) { fails :would_loop(_) }
+  claim if fails :would_loop(shown) { was.is_loop(shown, name, parts) }
   claim @keeps_all_but(old self, name) and identical(@directory, old @directory)
   claim if succeeds {
     @source(name) == @source_of(parts)
@@ -171,10 +223,10 @@ pub fn Volume.write(edit self, name: Str, parts: [Part]) fails Problem {
   }
 
   file = @find(name)
+  proof block_map.counts_agree(@maps[file].extents, @disk.log)
   size = @admit(file, parts, kept: 0, freed: stored_size(@maps[file].extents))
   is_resized = @maps[file].is_stale() or @maps[file].size() != size
   spec before = self
-  proof block_map.counts_agree(@maps[file].extents, @disk.log)
   extents = store(edit @disk, edit @links, @directory, file, parts)
   proof block_map.longer_log_keeps_all(before.maps, before.disk.log, @disk.log, @contents.sources)
   discard(edit @disk, edit @links, file, replace(edit @maps[file], BlockMap(extents)).extents)
@@ -195,6 +247,8 @@ pub fn Volume.write(edit self, name: Str, parts: [Part]) fails Problem {
 // whole inclusion, which takes it out of this file, but not part of one.
 pub fn Volume.replace(edit self, name: Str, offset: Offset, count: Offset, parts: [Part])
     fails Problem {
+  claim if succeeds { not (old self).would_loop(name, parts) }
+  claim if fails :would_loop(shown) { (old self).is_loop(shown, name, parts) }
   claim @keeps_all_but(old self, name) and identical(@directory, old @directory)
 
   claim if succeeds {
@@ -509,21 +563,43 @@ fn Volume.measure(edit self, file: FileId) -> Int fails Problem {
 // change adds the parts, keeps this many expanded bytes, and frees this many stored ones.
 fn Volume.admit(edit self, file: FileId, parts: [Part], kept: Int, freed: Size) -> Int
     fails Problem {
-  proved require file < @maps.size and kept >= 0
+  spec was = old self
+  spec name = was.directory.names[file]
+
+  proved require @directory.is_named(file) and kept >= 0
+
+  claim succeeds
+    == (was.has_targets(parts)
+      and not was.would_loop(name, parts)
+      and was.has_room(parts, kept, freed))
+  claim if was.has_targets(parts) and was.would_loop(name, parts) { fails :would_loop(_) }
+  claim if fails :would_loop(shown) { was.is_loop(shown, name, parts) }
+  claim if succeeds {
+    every part in parts {
+      if part is :include(target) {
+        @directory.ids.get(target) is some(below) and @links.ranks[below] < @links.ranks[file]
+      }
+    }
+  }
 
   claim @contents == old @contents
     and identical(@directory, old @directory)
     and identical(@disk, old @disk)
   claim have_same_extents(@maps, old @maps) and keeps_current_tables(old @maps, @maps)
   claim identical(@links.users, old @links.users)
-  claim if succeeds {
-    @disk.used + own_size(@source_of(parts)) - freed <= @capacity
-  }
 
   claim if succeeds { result == kept + @expand(@source_of(parts)).size }
 
   (targets, stored) = @resolve(parts)
-  @links.rank_above(file, targets) catch found { fail :would_loop(@names_of(found.files)) }
+  @links.rank_above(file, targets) catch found {
+    shown = @names_of(found.files)
+    proof loop_is_real(was, found.files, shown, parts)
+    fail :would_loop(shown)
+  }
+
+  prove every target in targets { not @contents.leads_to(target, file) } by {
+    back.only_higher_ranks_lead_to(@links, @contents, target, file)
+  }
 
   @check_space(stored - freed)
 
@@ -535,6 +611,7 @@ fn Volume.admit(edit self, file: FileId, parts: [Part], kept: Int, freed: Size) 
     invariant have_same_extents(@maps, old @maps) and keeps_current_tables(old @maps, @maps)
     invariant size == kept + stored + @contents.total_size(targets[..at])
 
+    prove @contents.total_size(targets[..at + 1]) <= @contents.total_size(targets)
     size += @measure(target)
   }
 
@@ -543,6 +620,8 @@ fn Volume.admit(edit self, file: FileId, parts: [Part], kept: Int, freed: Size) 
 
 // Returns the files that these parts include, and how many bytes of their own they have.
 fn Volume.resolve(self, parts: [Part]) -> (List<FileId>, Int) fails Problem {
+  claim if @has_targets(parts) { succeeds } else { fails :not_found(_) }
+  claim if succeeds { @are_targets(result.0, parts) }
   claim if succeeds {
     (targets, stored) = result
     stored == own_size(@source_of(parts))
@@ -552,6 +631,7 @@ fn Volume.resolve(self, parts: [Part]) -> (List<FileId>, Int) fails Problem {
 
   var targets = List<FileId>(), stored = 0
   for at, part in parts {
+    invariant @has_targets(parts[..at]) and @are_targets(targets, parts[..at])
     invariant stored == own_size(@source_of(parts[..at]))
     invariant stored + @contents.total_size(targets) == @expand(@source_of(parts[..at])).size
     invariant every target in targets { target < @maps.size }
@@ -573,6 +653,15 @@ fn Volume.resolve(self, parts: [Part]) -> (List<FileId>, Int) fails Problem {
   }
 
   (targets, stored)
+}
+
+spec fn Volume.are_targets(self, files: [FileId], parts: [Part]) -> Bool {
+  (every part in parts {
+    if part is :include(name) { @directory.ids.get(name) is some(file) and files.has(file) }
+  })
+    and every file in files {
+      any part in parts { part is :include(name) and @directory.ids.get(name) == file }
+    }
 }
 
 fn Volume.check_space(self, growth: Int) fails Problem {

@@ -58,6 +58,14 @@ pub spec fn Contents.total_size(self, files: [FileId]) -> Int {
   files.sum(file => (@documents.get(file) else []).size)
 }
 
+// Whether one file is another, or includes it, however indirectly.
+pub spec fn Contents.leads_to(self, from: FileId, to: FileId) -> Bool {
+  require from < @sources.size
+  decreases @heights[from]
+
+  from == to or any cell in @sources[from] { cell is :inclusion(next) and @leads_to(next, to) }
+}
+
 pub spec fn Contents.with_empty_file(self) -> Contents {
   opaque
 

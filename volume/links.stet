@@ -1,7 +1,9 @@
 // Back references: for each file, the files that include it. Those are called its users.
 
+part proofs/links
+
 import ./block_map { FileId }
-import ./contents { Cell, is_layered, times_included }
+import ./contents { Cell, Contents, is_layered, times_included }
 
 pub type Links {
   // How many times each user includes the file.
@@ -239,17 +241,4 @@ spec fn Links.has_all_users(self, routes: Map<FileId, FileId>, file: FileId) -> 
 pub proof fn no_loops(links: Links, files: [FileId]) {
   require files.size >= 2 and links.is_chain(files)
   claim files.first() != files.last()
-}
-
-pub proof fn mirrored_sources_are_layered(links: Links, sources: [[Cell]]) {
-  require links.mirror(sources), sources.size <= 1 << 32
-  claim is_layered(sources, links.heights())
-
-  prove every user, source in sources {
-    every cell in source {
-      if cell is :inclusion(file) {
-        times_included(source, file) > 0 and links.count(u32(user), file) > 0
-      }
-    }
-  }
 }

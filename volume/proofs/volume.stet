@@ -82,3 +82,74 @@ proof fn cut_splits_document(
     documents,
   )
 }
+
+proof fn loop_is_real(volume: Volume, files: [FileId], shown: [Text], parts: [Part]) {
+  require files.size >= 2
+    and files[0] == files[files.size - 1]
+    and volume.links.is_chain(files[1..])
+  require volume.directory.is_named(files[0])
+  require shown.size == files.size
+    and every i, file in files { volume.directory.names.get(file) == shown[i] }
+  require any part in parts {
+    part is :include(name) and volume.directory.ids.get(name) == files[1]
+  }
+
+  claim volume.is_loop(shown, shown[0], parts) and volume.would_loop(shown[0], parts)
+
+  back.chain_leads_to_its_end(volume.links, volume.contents, files[1..])
+  prove every i in 2..shown.size { volume.includes(shown[i - 1], shown[i]) } by {
+    prove volume.links.includes(files[1..][i - 2], files[1..][i - 1])
+    prove volume.links.count(files[i - 1], files[i]) > 0
+    users_are_includers(volume, files[i])
+  }
+}
+
+// Nothing includes a new file, so it can be in no loop but by including itself.
+proof fn new_file_admits(before: Volume, volume: Volume, name: Str, parts: [Part]) {
+  require volume.keeps_all_but(before, name) and not before.has(name)
+  require before.contents.documents.is_prefix_of(volume.contents.documents)
+  require volume.directory.ids.get(name) is some(file)
+    and every user: FileId { volume.links.count(user, file) == 0 }
+  claim every user: Text { not volume.includes(user, name) }
+  claim before.has_targets(parts)
+    == (volume.has_targets(parts) and not volume.would_loop(name, parts))
+  claim if before.has_targets(parts) {
+    volume.source_of(parts) == before.source_of(parts)
+      and volume.expand(before.source_of(parts)) == before.expand(before.source_of(parts))
+  }
+
+  new = volume.directory.ids[name]
+  users_are_includers(volume, new)
+  prove every user, _ in volume.links.users[new] { volume.links.count(user, new) > 0 }
+  prove every _, from in volume.directory.ids {
+    from == new or not volume.contents.leads_to(from, new)
+  } by {
+    back.only_higher_ranks_lead_to(volume.links, volume.contents, from, new)
+  }
+
+  prove every part in parts {
+    if part is :include(target) and target != name { volume.keeps(before, target) }
+  }
+
+  if before.has_targets(parts) { parts_mean_the_same(before, volume, parts) }
+}
+
+proof fn parts_mean_the_same(before: Volume, volume: Volume, parts: [Part]) {
+  require before.contents.documents.is_prefix_of(volume.contents.documents)
+  require every part in parts {
+    if part is :include(target) { before.has(target) and volume.keeps(before, target) }
+  }
+
+  decreases parts.size
+  claim volume.source_of(parts) == before.source_of(parts)
+  claim volume.expand(before.source_of(parts)) == before.expand(before.source_of(parts))
+
+  if parts.last() is some(last) {
+    (earlier, cells) =
+      (before.source_of(parts[..parts.size - 1]), cells_of_part(last, before.directory))
+    parts_mean_the_same(before, volume, parts[..parts.size - 1])
+    model.expansions_join(earlier, cells, before.contents.documents)
+    model.expansions_join(earlier, cells, volume.contents.documents)
+    model.expands_alike(cells, before.contents.documents, volume.contents.documents)
+  }
+}
