@@ -1,0 +1,324 @@
+// The private steps that a volume's calls are made of. Those that leave the volume half changed
+// take just the fields that they need.
+
+part of inlay
+
+fn Volume.find(self, name: Str) -> FileId fails Problem {
+  @directory.ids.get(name) else fail :not_found(name)
+}
+
+fn Volume.names_of(self, files: [FileId]) -> List<Text> {
+  files.map(file => @directory.names[file])
+}
+
+// Finds a file, and brings its offset table up to date.
+fn Volume.open(edit self, name: Str) -> FileId fails Problem {
+  file = @find(name)
+  _ = @measure(file)
+  file
+}
+
+fn Volume.measure(edit self, file: FileId) -> Int fails Problem {
+  proved require file < @maps.size
+
+  claim @contents == old @contents
+    and identical(@directory, old @directory)
+    and identical(@disk, old @disk)
+    and have_same_extents(@maps, old @maps)
+  claim identical(@links, old @links) and keeps_current_tables(old @maps, @maps)
+  claim fails == (@contents.documents[file].size > Int.max_value())
+  claim if succeeds {
+    @maps[file].known_size() == result and result == @contents.documents[file].size
+  }
+
+  proof block_map.shapes_agree(@maps, @disk.log, @contents)
+  offset_tables.measure(edit @maps, file, @contents) else fail :too_large(@directory.names[file])
+}
+
+// Makes every check on a change before any of it is done, and returns the file's new size. The
+// change adds the parts, keeps this many expanded bytes, and frees this many stored ones.
+fn Volume.admit(edit self, file: FileId, parts: [Part], kept: Int, freed: Size) -> Int
+    fails Problem {
+  spec was = old self
+  spec name = was.directory.names[file]
+
+  proved require @directory.is_named(file) and kept >= 0
+
+  claim succeeds
+    == (was.has_targets(parts)
+      and not was.would_loop(name, parts)
+      and was.has_room(parts, kept, freed))
+  claim if was.has_targets(parts) and was.would_loop(name, parts) { fails :would_loop(_) }
+  claim if fails :would_loop(shown) { was.is_loop(shown, name, parts) }
+  claim if succeeds {
+    every part in parts {
+      if part is :include(target) {
+        @directory.ids.get(target) is some(below) and @links.ranks[below] < @links.ranks[file]
+      }
+    }
+  }
+
+  claim @contents == old @contents
+    and identical(@directory, old @directory)
+    and identical(@disk, old @disk)
+  claim have_same_extents(@maps, old @maps) and keeps_current_tables(old @maps, @maps)
+  claim identical(@links.users, old @links.users)
+
+  claim if succeeds { result == kept + @expand(@source_of(parts)).size }
+
+  (targets, stored) = @resolve(parts)
+  @links.rank_above(file, targets) catch found {
+    shown = @names_of(found.files)
+    proof loop_is_real(was, found.files, shown, parts)
+    fail :would_loop(shown)
+  }
+
+  prove every target in targets { not @contents.leads_to(target, file) } by {
+    back.only_higher_ranks_lead_to(@links, @contents, target, file)
+  }
+
+  @check_space(stored - freed)
+
+  var size = i128(kept) + stored
+  for at, target in targets {
+    invariant @contents == old @contents
+      and identical(@directory, old @directory)
+      and identical(@disk, old @disk)
+    invariant have_same_extents(@maps, old @maps) and keeps_current_tables(old @maps, @maps)
+    invariant size == kept + stored + @contents.total_size(targets[..at])
+
+    prove @contents.total_size(targets[..at + 1]) <= @contents.total_size(targets)
+    size += @measure(target)
+  }
+
+  Int.of(size) else fail :too_large(@directory.names[file])
+}
+
+// Returns the files that these parts include, and how many bytes of their own they have.
+fn Volume.resolve(self, parts: [Part]) -> (List<FileId>, Int) fails Problem {
+  claim if @has_targets(parts) { succeeds } else { fails :not_found(_) }
+  claim if succeeds { @are_targets(result.0, parts) }
+  claim if succeeds {
+    (targets, stored) = result
+    stored == own_size(@source_of(parts))
+      and stored + @contents.total_size(targets) == @expand(@source_of(parts)).size
+      and every target in targets { target < @maps.size }
+  }
+
+  var targets = List<FileId>(), stored = 0
+  for at, part in parts {
+    invariant @has_targets(parts[..at]) and @are_targets(targets, parts[..at])
+    invariant stored == own_size(@source_of(parts[..at]))
+    invariant stored + @contents.total_size(targets) == @expand(@source_of(parts[..at])).size
+    invariant every target in targets { target < @maps.size }
+
+    proof {
+      model.counts_join(@source_of(parts[..at]), cells_of_part(part, @directory))
+      model.expansions_join(
+        @source_of(parts[..at]),
+        cells_of_part(part, @directory),
+        @contents.documents,
+      )
+      if part is :bytes(bytes) { model.bytes_expand_to_themselves(bytes, @contents.documents) }
+    }
+
+    match part {
+      :bytes(bytes) => stored += bytes.size
+      :include(name) => targets.push(@find(name))
+    }
+  }
+
+  (targets, stored)
+}
+
+spec fn Volume.are_targets(self, files: [FileId], parts: [Part]) -> Bool {
+  (every part in parts {
+    if part is :include(name) { @directory.ids.get(name) is some(file) and files.has(file) }
+  })
+    and every file in files {
+      any part in parts { part is :include(name) and @directory.ids.get(name) == file }
+    }
+}
+
+fn Volume.check_space(self, growth: Int) fails Problem {
+  free = @capacity - @disk.used
+  if growth > free { fail :full(growth - free) }
+}
+
+// Stores the bytes and the back references of parts that were admitted, and returns their extents.
+fn store(
+  edit disk: Disk,
+  edit links: Links,
+  directory: Directory,
+  file: FileId,
+  parts: [Part],
+) -> List<Extent> {
+  claim (old disk.log).is_prefix_of(disk.log)
+  claim spell(result, disk.log, cells_of_parts(parts, directory))
+  claim disk.used == old disk.used + own_size(cells_of_parts(parts, directory))
+  claim links.keeps_others(old links, file)
+  claim every target: FileId {
+    links.count(file, target)
+      == (old links).count(file, target) + times_included(cells_of_parts(parts, directory), target)
+  }
+
+  claim every target: FileId {
+    times_included(cells_of_parts(parts, directory), target) == 0 or directory.is_named(target)
+  }
+
+  var extents = List<Extent>()
+  for at, part in parts {
+    invariant (old disk.log).is_prefix_of(disk.log)
+    invariant spell(extents, disk.log, cells_of_parts(parts[..at], directory))
+    invariant disk.used == old disk.used + run_bytes(extents)
+    invariant every target: FileId {
+      inclusions_of(extents, target) == 0 or directory.is_named(target)
+    }
+
+    spec (done, log) = (extents, disk.log)
+    match part {
+      :bytes(bytes) => if not bytes.is_empty() { extents.push(:run(disk.store(bytes))) }
+      :include(target) => extents.push(:inclusion(directory.ids[target]))
+    }
+
+    proof block_map.longer_log_keeps(done, log, disk.log)
+    prove cells_of(extents, disk.log) == cells_of(done, disk.log) + cells_of_part(part, directory)
+  }
+
+  proof block_map.counts_agree(extents, disk.log)
+  links.add(file, targets_of(extents))
+  extents
+}
+
+// Copies all of a measured file's bytes to one new run.
+fn store_expanded(
+  edit disk: Disk,
+  maps: [BlockMap],
+  file: FileId,
+  contents: ProofOnly<Contents>,
+) -> Run {
+  proved require all_spell(maps, disk.log, contents.sources) and tables_agree(maps, [])
+  proved require file < maps.size and maps[file].known_size() == contents.documents[file].size
+
+  claim disk.log == old disk.log + contents.documents[file]
+  claim result.address == old disk.log.size and result.size == contents.documents[file].size
+  claim disk.used == old disk.used + result.size
+
+  var runs = Runs(maps, file, 0, maps[file].size()), content = disk.store([])
+  while runs.next(maps, proof_only(old disk), contents) is some(run) {
+    invariant runs.fit(maps) and (old disk.log).is_prefix_of(disk.log)
+    invariant disk.log + runs.remaining(contents) == old disk.log + contents.documents[file]
+    invariant content.address == old disk.log.size
+      and content.address + content.size == disk.log.size
+    invariant disk.used == old disk.used + content.size
+
+    prove run.bytes(disk.log) == run.bytes(old disk.log)
+    disk.extend_run(edit content, run)
+  }
+
+  content
+}
+
+// Gives up the disk space and the back references of extents that have left a file.
+fn discard(edit disk: Disk, edit links: Links, file: FileId, extents: [Extent]) {
+  proved require every target: FileId {
+    inclusions_of(extents, target) <= links.count(file, target)
+  }
+
+  claim disk.log == old disk.log and disk.used == old disk.used - run_bytes(extents)
+  claim links.keeps_others(old links, file)
+  claim every target: FileId {
+    links.count(file, target) == (old links).count(file, target) - inclusions_of(extents, target)
+  }
+
+  disk.release(stored_size(extents))
+  links.remove(file, targets_of(extents))
+}
+
+// Drops the disk's garbage, and lays each file's runs out in order. Waiting until the garbage
+// outweighs that work keeps its cost constant for each byte written.
+fn Volume.compact_if_due(edit self) {
+  claim identical(@directory, old @directory) and @contents == old @contents
+
+  if @disk.garbage() <= @disk.used + @entries_compacted { return }
+
+  old_log = @disk.start_new_log()
+  move_all_runs(edit @maps, old_log, edit @disk, @contents)
+  @entries_compacted = @maps.sum(map => 1 + map.extents.size)
+}
+
+fn move_all_runs(
+  edit maps: [BlockMap],
+  old_log: OldLog,
+  edit disk: Disk,
+  contents: ProofOnly<Contents>,
+) {
+  proved require all_spell(maps, old_log.bytes, contents.sources) and tables_agree(maps, [])
+
+  claim tables_agree(maps, [])
+  claim all_spell(maps, disk.log, contents.sources)
+  claim disk.used == old disk.used + contents.own_size()
+
+  for file in 0..maps.size {
+    invariant all_spell(maps[..file], disk.log, contents.sources[..file])
+    invariant disk.used == old disk.used + contents.sources[..file].sum(source => own_size(source))
+    invariant every other, map in maps {
+      map.agrees_with(old maps, []) and map.known_size() == (old maps)[other].known_size()
+    }
+
+    invariant every later in file..maps.size { identical(maps[later], (old maps)[later]) }
+
+    spec (done, log) = (maps[..file], disk.log)
+    proof block_map.counts_agree(maps[file].extents, old_log.bytes)
+    maps[file].move_runs(old_log, edit disk, proof_only(old maps))
+    proof block_map.longer_log_keeps_all(done, log, disk.log, contents.sources[..file])
+  }
+}
+
+// Adds an empty file.
+fn Volume.add_file(edit self, name: Str) -> FileId {
+  proved require not @has(name)
+
+  claim @keeps_all_but(old self, name)
+  claim @directory.ids.get(name) == result and @source(name) == []
+  claim identical(@disk, old @disk) and (old @contents.documents).is_prefix_of(@contents.documents)
+  claim (old @maps).is_prefix_of(@maps)
+  claim every user: FileId { @links.count(user, result) == 0 }
+
+  file = @directory.add(name)
+  if file == @maps.size {
+    @maps.push(BlockMap())
+    @links.add_file()
+    @contents = proof_only(@contents.with_empty_file())
+  }
+
+  file
+}
+
+// Removes a file that nothing includes.
+fn Volume.remove_file(edit self, file: FileId) {
+  proved require @directory.is_named(file) and every user: FileId { @links.count(user, file) == 0 }
+
+  claim @keeps_all_but(old self, (old @directory.names)[file])
+    and not @has((old @directory.names)[file])
+
+  proof block_map.counts_agree(@maps[file].extents, @disk.log)
+  discard(edit @disk, edit @links, file, replace(edit @maps[file], BlockMap()).extents)
+  proof unused_file_may_change(old self, @maps, file)
+  @contents = proof_only(rewritten(@contents, @links, file, []))
+  @directory.remove(file)
+}
+
+// The contents after a change to one file, once its back references are up to date.
+spec fn rewritten(contents: Contents, links: Links, file: Int, source: [Cell]) -> Contents {
+  opaque
+
+  require contents.sources.size <= 1 << 32
+  require 0 <= file < contents.sources.size
+    and links.mirror(contents.sources.with_item_at(file, source))
+  claim result.sources == contents.sources.with_item_at(file, source)
+  claim result.documents[file] == expand(source, contents.documents)
+
+  back.mirrored_sources_are_layered(links, contents.sources.with_item_at(file, source))
+  contents.with_source(file, source, links.heights())
+}

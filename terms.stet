@@ -1,0 +1,129 @@
+// The words that a volume's claims use, and the laws that relate them.
+
+part of inlay
+
+// A file's own bytes and its inclusions. It's empty if there's no such file.
+pub spec fn Volume.source(self, name: Str) -> [Cell] {
+  if @directory.ids.get(name) is some(file) { @contents.sources[file] } else { [] }
+}
+
+// A file's fully expanded document. It's empty if there's no such file.
+pub spec fn Volume.document(self, name: Str) -> [u8] {
+  if @directory.ids.get(name) is some(file) { @contents.documents[file] } else { [] }
+}
+
+// Whether a file exists, and its size fits in an Int.
+pub spec fn Volume.is_readable(self, name: Str) -> Bool {
+  @has(name) and @document(name).size <= Int.max_value()
+}
+
+// Count bytes from an offset, or as many of them as there are.
+pub spec fn range_of(document: [u8], offset: Offset, count: Offset) -> [u8] {
+  document[min(offset, document.size)..min(offset + count, document.size)]
+}
+
+// A source with each inclusion replaced by that file's document.
+pub spec fn Volume.expand(self, source: [Cell]) -> [u8] { expand(source, @contents.documents) }
+
+// The source that these parts stand for.
+pub spec fn Volume.source_of(self, parts: [Part]) -> [Cell] { cells_of_parts(parts, @directory) }
+
+spec fn cells_of_parts(parts: [Part], directory: Directory) -> [Cell] {
+  parts.flat_map(part => cells_of_part(part, directory))
+}
+
+spec fn cells_of_part(part: Part, directory: Directory) -> [Cell] {
+  match part {
+    :bytes(bytes) => byte_cells(bytes)
+    :include(name) => if directory.ids.get(name) is some(file) { [:inclusion(file)] } else { [] }
+  }
+}
+
+pub spec fn Volume.includes(self, user: Str, name: Str) -> Bool {
+  @directory.ids.get(name) is some(file) and @source(user).has(:inclusion(file))
+}
+
+// Whether one file is another, or includes it, however indirectly.
+pub spec fn Volume.leads_to(self, user: Str, name: Str) -> Bool {
+  @directory.ids.get(user) is some(from)
+    and @directory.ids.get(name) is some(to)
+    and @contents.leads_to(from, to)
+}
+
+// Whether every file that these parts include exists.
+pub spec fn Volume.has_targets(self, parts: [Part]) -> Bool {
+  every part in parts {
+    if part is :include(target) { @has(target) }
+  }
+}
+
+pub spec fn Volume.would_loop(self, name: Str, parts: [Part]) -> Bool {
+  any part in parts { part is :include(target) and @leads_to(target, name) }
+}
+
+// Whether putting these parts in a file would close the loop that's shown.
+pub spec fn Volume.is_loop(self, shown: [Text], name: Str, parts: [Part]) -> Bool {
+  shown.size >= 2
+    and shown[0] == name
+    and shown[shown.size - 1] == name
+    and (any part in parts { part is :include(target) and target == shown[1] })
+    and every i in 2..shown.size { @includes(shown[i - 1], shown[i]) }
+}
+
+// Whether the parts fit on the disk once some stored bytes are freed, and in a file that keeps some
+// expanded ones.
+pub spec fn Volume.has_room(self, parts: [Part], kept: Int, freed: Int) -> Bool {
+  @bytes_used() - freed + own_size(@source_of(parts)) <= @capacity
+    and kept + @expand(@source_of(parts)).size <= Int.max_value()
+}
+
+// Whether a name stands for the same file as before, or still for none, and has the same source.
+pub spec fn Volume.keeps(self, before: Volume, name: Str) -> Bool {
+  @directory.ids.get(name) == before.directory.ids.get(name)
+    and @source(name) == before.source(name)
+}
+
+pub spec fn Volume.keeps_contents(self, before: Volume) -> Bool {
+  @contents == before.contents and identical(@directory, before.directory)
+}
+
+pub spec fn Volume.keeps_all(self, before: Volume) -> Bool {
+  every name: Text { @keeps(before, name) }
+}
+
+pub spec fn Volume.keeps_all_but(self, before: Volume, changed: Str) -> Bool {
+  every name: Text { name == changed or @keeps(before, name) }
+}
+
+// A file always shows what its inclusions hold now, so a correction appears in it at once.
+pub proof fn inclusions_are_live(volume: Volume, name: Str) {
+  claim volume.document(name) == volume.expand(volume.source(name))
+  claim volume.expand(volume.source_of([:include(name)])) == volume.document(name)
+}
+
+// A file that includes nothing, as a frozen copy doesn't, changes only if its own source does.
+pub proof fn plain_files_stand_alone(volume: Volume, name: Str, bytes: [u8]) {
+  require volume.source(name) == volume.source_of([:bytes(bytes)])
+  claim volume.document(name) == bytes
+
+  model.bytes_expand_to_themselves(bytes, volume.contents.documents)
+}
+
+// If no source has changed, no document has.
+pub proof fn sources_decide_documents(volume: Volume, before: Volume, name: Str) {
+  require volume.keeps_all(before)
+  claim volume.document(name) == before.document(name)
+
+  prove every file, source in volume.contents.sources {
+    source == (before.contents.sources.get(file) else [])
+  } by {
+    prove volume.keeps(before, volume.directory.names[file])
+    if before.directory.is_named(file) { prove volume.keeps(before, before.directory.names[file]) }
+  }
+
+  prove volume.keeps(before, name)
+
+  if volume.directory.ids.get(name) is some(file) {
+    model.same_below(volume.contents, before.contents, volume.contents.heights[file] + 1)
+  }
+}
