@@ -5,8 +5,8 @@ pub module
 part steps, terms, volume/proofs/volume
 
 import ./volume/block_map {
-  BlockMap, Extent, FileId, all_spell, cells_of, have_same_extents, inclusions_of, run_bytes, spell,
-  stored_size, tables_agree, targets_of, width_of,
+  BlockMap, Extent, FileId, all_spell, are_in, cells_of, have_same_extents, inclusions_of,
+  run_bytes, spell, stored_size, tables_agree, targets_of, width_of,
 }
 import ./volume/contents as model { Contents, byte_cells, expand, own_size, times_included }
 import ./volume/directory { Directory }
@@ -141,21 +141,16 @@ pub fn Volume.write(edit self, name: Str, parts: [Part]) fails Problem {
 // whole inclusion, which takes it out of this file, but not part of one.
 pub fn Volume.replace(edit self, name: Str, offset: Offset, count: Offset, parts: [Part])
     fails Problem {
-  claim if succeeds { not (old self).would_loop(name, parts) }
+  claim if (old self).can_replace(name, offset, count, parts) { succeeds }
+  claim if succeeds { @has_replaced(old self, name, offset, count, parts) }
   claim if fails :would_loop(shown) { (old self).is_loop(shown, name, parts) }
-  claim @keeps_all_but(old self, name) and identical(@directory, old @directory)
-
-  claim if succeeds {
-    was = (old self).document(name)
-    offset + count <= was.size
-      and @document(name)
-        == was[..offset] + (old self).expand(@source_of(parts)) + was[offset + count..]
-  }
 
   file = @find(name)
   old_size = @measure(file)
   if offset > old_size - count { fail :past_end(old_size) }
   cut = @maps[file].plan_cut(offset, offset + count, proof_only(@disk)) catch split {
+    proof split_inclusion_is_real(self, name, offset)
+    proof split_inclusion_is_real(self, name, offset + count)
     fail :inside_inclusion(@directory.names[split.target])
   }
 
@@ -164,23 +159,7 @@ pub fn Volume.replace(edit self, name: Str, offset: Offset, count: Offset, parts
   spec head = @maps[file].before(cut)
   spec tail = @maps[file].after(cut)
   spec source = cells_of(head, @disk.log) + @source_of(parts) + cells_of(tail, @disk.log)
-  proof {
-    block_map.three_spellings_join(head, cut.removed, tail, @disk.log)
-    block_map.counts_agree(cut.removed, @disk.log)
-    cut_splits_document(self, file, cut, offset, offset + count)
-    model.three_expansions_join(
-      cells_of(head, @disk.log),
-      @source_of(parts),
-      cells_of(tail, @disk.log),
-      @contents.documents,
-    )
-    model.three_counts_join(
-      cells_of(head, @disk.log),
-      cells_of(cut.removed, @disk.log),
-      cells_of(tail, @disk.log),
-    )
-    model.three_counts_join(cells_of(head, @disk.log), @source_of(parts), cells_of(tail, @disk.log))
-  }
+  proof cut_makes_room(self, name, cut, offset, offset + count, @source_of(parts))
 
   added = store(edit @disk, edit @links, @directory, file, parts)
   prove spell(head + added + tail, @disk.log, source) by {
@@ -197,6 +176,7 @@ pub fn Volume.replace(edit self, name: Str, offset: Offset, count: Offset, parts
   prove spell(@maps[file].extents, @disk.log, source)
   prove all_spell(@maps, @disk.log, @contents.sources)
   proof maps_follow_contents(@maps, @disk.log, @links, @contents)
+  prove @source(name) == source and @document(name) == before.expand(source)
   prove @contents.documents[file].size == new_size
   is_resized = new_size != old_size
   offset_tables.finish_change(
@@ -211,20 +191,34 @@ pub fn Volume.replace(edit self, name: Str, offset: Offset, count: Offset, parts
 }
 
 pub fn Volume.insert(edit self, name: Str, offset: Offset, parts: [Part]) fails Problem {
+  claim if (old self).can_replace(name, offset, 0, parts) { succeeds }
+  claim if succeeds { @has_replaced(old self, name, offset, 0, parts) }
+  claim if fails :would_loop(shown) { (old self).is_loop(shown, name, parts) }
+
   @replace(name, offset, 0, parts)
 }
 
 pub fn Volume.append(edit self, name: Str, parts: [Part]) fails Problem {
+  spec end = (old self).document(name).size
+
+  claim if (old self).can_replace(name, end, 0, parts) { succeeds }
+  claim if succeeds { @has_replaced(old self, name, end, 0, parts) }
+  claim if fails :would_loop(shown) { (old self).is_loop(shown, name, parts) }
+
   @insert(name, @size(name), parts)
 }
 
 pub fn Volume.erase(edit self, name: Str, offset: Offset, count: Offset) fails Problem {
+  claim if (old self).can_replace(name, offset, count, []) { succeeds }
+  claim if succeeds { @has_replaced(old self, name, offset, count, []) }
+
   @replace(name, offset, count, [])
 }
 
 // Takes every direct inclusion of target out of a file, and returns how many there were. Unlike
 // erase, it can single out an empty file, and it works on a file that's too large to read.
 pub fn Volume.exclude(edit self, name: Str, target: Str) -> ignorable Size fails Problem {
+  claim succeeds == (@has(name) and @has(target))
   claim @keeps_all_but(old self, name) and identical(@directory, old @directory)
   claim if succeeds {
     @directory.ids.get(target) is some(gone)

@@ -77,6 +77,80 @@ pub spec fn Volume.has_room(self, parts: [Part], kept: Int, freed: Int) -> Bool 
     and kept + @expand(@source_of(parts)).size <= Int.max_value()
 }
 
+// Where the cell at this index of a file's source starts in its document.
+pub spec fn Volume.offset_of(self, name: Str, index: Int) -> Int {
+  require 0 <= index <= @source(name).size
+
+  @expand(@source(name)[..index]).size
+}
+
+// Whether an offset is in the middle of a cell, which then has to be an inclusion.
+pub spec fn Volume.is_inside_inclusion(self, name: Str, offset: Int) -> Bool {
+  any index in 0..@source(name).size {
+    @offset_of(name, index) < offset < @offset_of(name, index + 1)
+  }
+}
+
+// An edit that meets this is accepted. It leaves out one that needs the space that it frees.
+pub spec fn Volume.can_replace(self, name: Str, offset: Int, count: Int, parts: [Part]) -> Bool {
+  @is_readable(name)
+    and offset + count <= @document(name).size
+    and not @is_inside_inclusion(name, offset)
+    and not @is_inside_inclusion(name, offset + count)
+    and @has_targets(parts)
+    and not @would_loop(name, parts)
+    and @has_room(parts, kept: @document(name).size - count, freed: 0)
+}
+
+// Whether the parts have taken the place of a range, in both a file's document and its source, and
+// no other source has changed.
+pub spec fn Volume.has_replaced(
+  self,
+  before: Volume,
+  name: Str,
+  offset: Int,
+  count: Int,
+  parts: [Part],
+) -> Bool {
+  document = before.document(name)
+  added = before.source_of(parts)
+  0 <= offset <= offset + count <= document.size
+    and @document(name) == document[..offset] + before.expand(added) + document[offset + count..]
+    and is_spliced(
+      before.source(name),
+      before.contents.documents,
+      offset,
+      offset + count,
+      added,
+      @source(name),
+    )
+    and identical(@directory, before.directory)
+    and @keeps_all_but(before, name)
+    and before.has(name)
+    and before.has_targets(parts)
+    and not before.would_loop(name, parts)
+}
+
+// Whether the added cells have taken the place of those that expand to the range start..end.
+spec fn is_spliced(
+  source: [Cell],
+  documents: [[u8]],
+  start: Int,
+  end: Int,
+  added: [Cell],
+  spliced: [Cell],
+) -> Bool {
+  opaque
+
+  any first in 0..=source.size {
+    any last in first..=source.size {
+      expand(source[..first], documents).size == start
+        and expand(source[..last], documents).size == end
+        and spliced == source[..first] + added + source[last..]
+    }
+  }
+}
+
 // Whether a name stands for the same file as before, or still for none, and has the same source.
 pub spec fn Volume.keeps(self, before: Volume, name: Str) -> Bool {
   @directory.ids.get(name) == before.directory.ids.get(name)

@@ -111,19 +111,8 @@ pub fn BlockMap.plan_cut(self, start: Int, end: Int, disk: ProofOnly<Disk>) -> C
   require not @is_stale(), 0 <= start <= end <= @size()
   proved require are_in(@extents, disk.log)
 
-  claim if succeeds {
-    0 <= result.first <= result.last <= @extents.size
-      and spell(
-        @before(result) + result.removed + @after(result),
-        disk.log,
-        cells_of(@extents, disk.log),
-      )
-  }
-
-  claim if succeeds {
-    @start_of(result.first) + run_bytes(as_extents(result.head)) == start
-      and @start_of(result.last) - run_bytes(as_extents(result.tail)) == end
-  }
+  claim if succeeds { @is_cut(result, start, end, disk.log) }
+  claim if fails { @is_inside_inclusion(start) or @is_inside_inclusion(end) }
 
   first = @seek(start)
   var cut = Cut { first, last: first }
@@ -177,6 +166,21 @@ pub fn BlockMap.plan_cut(self, start: Int, end: Int, disk: ProofOnly<Disk>) -> C
   cut
 }
 
+// Whether a cut divides the map at these two offsets, and loses nothing.
+pub spec fn BlockMap.is_cut(self, cut: Cut, start: Int, end: Int, log: [u8]) -> Bool {
+  not @is_stale()
+    and 0 <= cut.first <= cut.last <= @extents.size
+    and spell(@before(cut) + cut.removed + @after(cut), log, cells_of(@extents, log))
+    and @start_of(cut.first) + run_bytes(as_extents(cut.head)) == start
+    and @start_of(cut.last) - run_bytes(as_extents(cut.tail)) == end
+}
+
+pub spec fn BlockMap.is_inside_inclusion(self, offset: Int) -> Bool {
+  any index, end in @ends {
+    @extents[index] is :inclusion(_) and end_before(@ends, index) < offset < end
+  }
+}
+
 // The extents that a cut leaves on each side of it.
 pub spec fn BlockMap.before(self, cut: Cut) -> [Extent] {
   require 0 <= cut.first <= @extents.size
@@ -190,7 +194,7 @@ pub spec fn BlockMap.after(self, cut: Cut) -> [Extent] {
   as_extents(cut.tail) + @extents[cut.last..]
 }
 
-pub spec fn as_extents(run: Run?) -> [Extent] {
+spec fn as_extents(run: Run?) -> [Extent] {
   if run is some(only) { [:run(only)] } else { [] }
 }
 

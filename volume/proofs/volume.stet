@@ -58,10 +58,7 @@ proof fn cut_splits_document(
   spec documents = volume.contents.documents
 
   require file < volume.maps.size
-  require not map.is_stale() and 0 <= cut.first <= cut.last <= map.extents.size
-  require spell(map.before(cut) + cut.removed + map.after(cut), log, cells_of(map.extents, log))
-  require map.start_of(cut.first) + run_bytes(block_map.as_extents(cut.head)) == start
-  require map.start_of(cut.last) - run_bytes(block_map.as_extents(cut.tail)) == end
+  require map.is_cut(cut, start, end, log)
 
   claim 0 <= start <= end <= documents[file].size
   claim volume.expand(cells_of(map.before(cut), log)) == documents[file][..start]
@@ -81,6 +78,123 @@ proof fn cut_splits_document(
     cells_of(map.after(cut), log),
     documents,
   )
+}
+
+// What the file's source, document and counts will be, once other cells take the cut's place.
+proof fn cut_makes_room(
+  volume: Volume,
+  name: Str,
+  cut: block_map.Cut,
+  start: Int,
+  end: Int,
+  added: [Cell],
+) {
+  spec file = volume.directory.ids[name]
+  spec map = volume.maps[file]
+  spec log = volume.disk.log
+  spec source = volume.contents.sources[file]
+  spec document = volume.contents.documents[file]
+  spec head = cells_of(map.before(cut), log)
+  spec tail = cells_of(map.after(cut), log)
+
+  require volume.has(name) and map.is_cut(cut, start, end, log)
+
+  claim are_in(map.before(cut), log) and are_in(map.after(cut), log)
+  claim is_spliced(source, volume.contents.documents, start, end, added, head + added + tail)
+  claim 0 <= start <= end <= document.size
+    and volume.expand(head + added + tail)
+      == document[..start] + volume.expand(added) + document[end..]
+  claim run_bytes(cut.removed) <= own_size(source)
+  claim own_size(head + added + tail) == own_size(source) + own_size(added) - run_bytes(cut.removed)
+  claim every target: FileId {
+    kept = times_included(source, target) - inclusions_of(cut.removed, target)
+    kept >= 0
+      and times_included(head + added + tail, target) == kept + times_included(added, target)
+  }
+
+  removed = cells_of(cut.removed, log)
+  cut_splits_document(volume, file, cut, start, end)
+  block_map.three_spellings_join(map.before(cut), cut.removed, map.after(cut), log)
+  block_map.counts_agree(cut.removed, log)
+  model.expansions_join(head + removed, tail, volume.contents.documents)
+  model.three_expansions_join(head, added, tail, volume.contents.documents)
+  source_is_spliced(head, removed, tail, added, volume.contents.documents)
+  model.three_counts_join(head, removed, tail)
+  model.three_counts_join(head, added, tail)
+}
+
+proof fn source_is_spliced(
+  head: [Cell],
+  removed: [Cell],
+  tail: [Cell],
+  added: [Cell],
+  documents: [[u8]],
+) {
+  spec source = head + removed + tail
+
+  claim is_spliced(
+    source,
+    documents,
+    expand(head, documents).size,
+    expand(head + removed, documents).size,
+    added,
+    head + added + tail,
+  )
+
+  prove source[..head.size] == head and source[..head.size + removed.size] == head + removed
+  prove source[head.size + removed.size..] == tail
+}
+
+proof fn split_inclusion_is_real(volume: Volume, name: Str, offset: Int) {
+  require volume.has(name)
+  claim if volume.maps[volume.directory.ids[name]].is_inside_inclusion(offset) {
+    volume.is_inside_inclusion(name, offset)
+  }
+
+  map = volume.maps[volume.directory.ids[name]]
+  prove every index, end in map.ends {
+    if map.extents[index] is :inclusion(_)
+        and block_map.end_before(map.ends, index) < offset < end {
+      volume.is_inside_inclusion(name, offset)
+    }
+  } by {
+    inclusion_is_one_cell(volume, name, index)
+  }
+}
+
+proof fn inclusion_is_one_cell(volume: Volume, name: Str, index: Int) {
+  spec file = volume.directory.ids[name]
+  spec map = volume.maps[file]
+  spec log = volume.disk.log
+  spec at = cells_of(map.extents[..index], log).size
+
+  require volume.has(name) and 0 <= index < map.ends.size and map.extents[index] is :inclusion(_)
+
+  claim at < volume.source(name).size
+    and volume.offset_of(name, at) == block_map.end_before(map.ends, index)
+    and volume.offset_of(name, at + 1) == map.ends[index]
+
+  entry_is_offset(volume, name, index)
+  entry_is_offset(volume, name, index + 1)
+  block_map.next_extent(map.extents, index, log)
+}
+
+proof fn entry_is_offset(volume: Volume, name: Str, index: Int) {
+  spec file = volume.directory.ids[name]
+  spec map = volume.maps[file]
+  spec log = volume.disk.log
+  spec at = cells_of(map.extents[..index], log).size
+
+  require volume.has(name) and 0 <= index <= map.ends.size
+
+  claim at <= volume.source(name).size
+    and volume.offset_of(name, at) == block_map.end_before(map.ends, index)
+
+  prove map.extents == map.extents[..index] + map.extents[index..]
+  block_map.spellings_join(map.extents[..index], map.extents[index..], log)
+  block_map.widths_agree(map.extents[..index], log, volume.contents.documents)
+  block_map.shapes_agree(volume.maps, log, volume.contents)
+  offset_tables.entry_is_right(volume.maps, volume.contents, [], file, index)
 }
 
 proof fn loop_is_real(volume: Volume, files: [FileId], shown: [Text], parts: [Part]) {
