@@ -274,10 +274,13 @@ pub fn Volume.freeze(edit self, name: Str, copy_name: Str) fails Problem {
 
 // Destroys a file, unless another still includes it.
 pub fn Volume.destroy(edit self, name: Str) fails Problem {
-  spec is_unused = (old @directory.ids).get(name) is some(file)
-    and every user: Text { not (old self).source(user).has(:inclusion(file)) }
+  spec is_unused = every user: Text { not (old self).includes(user, name) }
 
-  claim succeeds == is_unused
+  claim succeeds == ((old self).has(name) and is_unused)
+  claim if fails :in_use(users) {
+    every user: Text { users.has(user) == @includes(user, name) }
+  }
+
   claim if fails { identical(self, old self) } else { not @has(name) }
   claim @keeps_all_but(old self, name)
 
@@ -290,12 +293,33 @@ pub fn Volume.destroy(edit self, name: Str) fails Problem {
 
 // Returns the names of the files that include this one directly, sorted.
 pub fn Volume.included_by(self, name: Str) -> List<Text> fails Problem {
-  @names_of(@links.users_of(@find(name))).sorted()
+  claim succeeds == @has(name)
+  claim if succeeds {
+    every user: Text { result.has(user) == @includes(user, name) }
+  }
+
+  file = @find(name)
+  proof users_are_includers(self, file)
+  @sorted_names(@links.users_of(file))
 }
 
 // Returns the names of all the files in which this one appears, however indirectly, sorted.
 pub fn Volume.where_used(self, name: Str) -> List<Text> fails Problem {
-  @names_of(@links.routes_to(@find(name)).keys()).sorted()
+  claim succeeds == @has(name)
+  claim if succeeds {
+    every user: Text { result.has(user) == (user != name and @leads_to(user, name)) }
+  }
+
+  file = @find(name)
+  routes = @links.routes_to(file)
+  prove every user: FileId {
+    routes.has(user)
+      == (@directory.is_named(user) and user != file and @contents.leads_to(user, file))
+  } by {
+    back.routes_are_complete(@links, @contents, routes, user, file)
+  }
+
+  @sorted_names(routes.keys())
 }
 
 // Returns the inclusions in a file's own block map, in order.

@@ -11,6 +11,22 @@ fn Volume.names_of(self, files: [FileId]) -> List<Text> {
   files.map(file => @directory.names[file])
 }
 
+fn Volume.sorted_names(self, files: [FileId]) -> List<Text> {
+  proved require every file in files { @directory.is_named(file) }
+
+  claim result.size == files.size
+  claim every name: Text {
+    result.has(name) == (@directory.ids.get(name) is some(file) and files.has(file))
+  }
+
+  names = @names_of(files)
+  prove every name: Text {
+    names.has(name) == (@directory.ids.get(name) is some(file) and files.has(file))
+  }
+
+  names.sorted()
+}
+
 // Finds a file, and brings its offset table up to date.
 fn Volume.open(edit self, name: Str) -> FileId fails Problem {
   file = @find(name)

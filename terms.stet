@@ -201,3 +201,14 @@ pub proof fn sources_decide_documents(volume: Volume, before: Volume, name: Str)
     model.same_below(volume.contents, before.contents, volume.contents.heights[file] + 1)
   }
 }
+
+// No file includes itself, however indirectly.
+pub proof fn no_file_includes_itself(volume: Volume, name: Str, target: Str) {
+  require volume.includes(name, target)
+  claim not volume.leads_to(target, name)
+
+  (file, inner) = (volume.directory.ids[name], volume.directory.ids[target])
+  back.mirrored_inclusions(volume.links, volume.contents.sources, file)
+  prove volume.links.includes(file, inner)
+  back.only_higher_ranks_lead_to(volume.links, volume.contents, inner, file)
+}

@@ -60,3 +60,36 @@ pub proof fn chain_leads_to_its_end(links: Links, contents: Contents, files: [Fi
     chain_leads_to_its_end(links, contents, files[1..])
   }
 }
+
+pub proof fn routes_are_complete(
+  links: Links,
+  contents: Contents,
+  routes: Map<FileId, FileId>,
+  from: FileId,
+  to: FileId,
+) {
+  require links.mirror(contents.sources) and to < contents.sources.size
+  require links.are_routes_to(routes, to) and links.has_all_users(routes, to)
+  require every found, _ in routes { links.has_all_users(routes, found) }
+  decreases contents.heights.get(from) else 0
+  claim routes.has(from)
+    == (from < contents.sources.size and from != to and contents.leads_to(from, to))
+
+  mirrored_inclusions(links, contents.sources, from)
+  prove if routes.get(from) is some(next) { links.includes(from, next) }
+  if from < contents.sources.size {
+    prove every cell in contents.sources[from] {
+      if cell is :inclusion(next) {
+        links.includes(from, next)
+          and (next == to or routes.has(next)) == contents.leads_to(next, to)
+          and (from != to or not contents.leads_to(next, to))
+      }
+    } by {
+      if cell is :inclusion(next) {
+        prove links.includes(from, next)
+        routes_are_complete(links, contents, routes, next, to)
+        only_higher_ranks_lead_to(links, contents, next, to)
+      }
+    }
+  }
+}
