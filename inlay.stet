@@ -2,6 +2,8 @@
 
 pub module
 
+must terminate
+
 part steps, terms, volume/proofs/volume
 
 import ./volume/block_map {
@@ -359,6 +361,7 @@ pub fn Volume.read(edit self, name: Str, offset: Offset, count: Offset) -> List<
   var runs = Runs(@maps, file, offset, offset + available), bytes = List<u8>()
   bytes.reserve_exact(available)
   while runs.next(@maps, proof_only(old @disk), @contents) is some(run) {
+    decreases runs.remaining(@contents).size
     invariant runs.fit(@maps) and @disk.bytes_read == old @disk.bytes_read + bytes.size
     invariant bytes + runs.remaining(@contents)
       == range_of(@contents.documents[file], offset, count)
@@ -396,6 +399,7 @@ pub fn Volume.read_into(edit self, name: Str, offset: Offset, edit buffer: [u8])
   available = @maps[file].available(offset, buffer.size)
   var runs = Runs(@maps, file, offset, offset + available), filled = 0
   while runs.next(@maps, proof_only(old @disk), @contents) is some(run) {
+    decreases runs.remaining(@contents).size
     invariant runs.fit(@maps) and @disk.bytes_read == old @disk.bytes_read + filled
     invariant 0 <= filled <= buffer.size and buffer[filled..] == (old buffer)[filled..]
     invariant buffer[..filled] + runs.remaining(@contents)

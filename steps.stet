@@ -222,6 +222,7 @@ fn store_expanded(
 
   var runs = Runs(maps, file, 0, maps[file].size()), content = disk.store([])
   while runs.next(maps, proof_only(old disk), contents) is some(run) {
+    decreases runs.remaining(contents).size
     invariant runs.fit(maps) and (old disk.log).is_prefix_of(disk.log)
     invariant disk.log + runs.remaining(contents) == old disk.log + contents.documents[file]
     invariant content.address == old disk.log.size

@@ -43,7 +43,11 @@ pub inline fn Runs.next(
   }
 
   if @span.start == @span.end { @span = try @suspended.pop() }
+  proof block_map.shapes_agree(maps, disk.log, contents)
   loop {
+    spec height = contents.heights[@span.file]
+
+    decreases height
     invariant @fit(maps) and @span.start < @span.end
     invariant @remaining(contents) == (old self).remaining(contents)
 

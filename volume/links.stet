@@ -55,7 +55,7 @@ pub fn Links.rank_above(edit self, file: FileId, targets: [FileId]) fails Loop {
   if @outranks(file, targets) { return }
   routes = @routes_to(file)
   for target in targets {
-    if target == file or routes.has(target) { fail loop_through(file, target, routes) }
+    if target == file or routes.has(target) { fail @loop_through(file, target, routes) }
   }
 
   var raised = routes.keys()
@@ -100,14 +100,18 @@ fn Links.raise(edit self, files: [FileId]) {
   }
 }
 
-fn loop_through(file: FileId, target: FileId, routes: Map<FileId, FileId>) -> Loop {
+fn Links.loop_through(self, file: FileId, target: FileId, routes: Map<FileId, FileId>) -> Loop {
   spec shown = result.files
+
+  proved require @are_routes_to(routes, file) and (target == file or routes.has(target))
 
   claim shown.size >= 2 and shown[0] == file and shown[1] == target and shown.last() == file
   claim every i in 2..shown.size { routes.get(shown[i - 1]) == shown[i] }
 
   var files: List<FileId> = [file, target], current = target
   while current != file {
+    decreases @heights().get(current) else 0
+    invariant current == file or routes.has(current)
     invariant files.size >= 2
       and files[0] == file
       and files[1] == target
@@ -169,6 +173,7 @@ pub fn Links.routes_to(self, file: FileId) -> Map<FileId, FileId> {
 
   var routes = Map<FileId, FileId>(), current = file, searched = 0
   loop {
+    decreases (1 << 32) - searched
     invariant @are_routes_to(routes, file) and 0 <= searched <= routes.size
     invariant current == if searched == 0 { file } else { routes.key_at(searched - 1) }
     invariant searched == 0 or @has_all_users(routes, file)

@@ -32,6 +32,9 @@ fn fill_tables(edit maps: [BlockMap], file: FileId, contents: ProofOnly<Contents
 
   var current = file, waiting = List<FileId>()
   loop {
+    spec height = contents.heights[current]
+
+    decreases (missing_entries(maps), height)
     invariant have_same_extents(maps, old maps) and have_shape_of(maps, contents)
     invariant tables_agree(maps, [file])
     invariant keeps_current_tables(old maps, maps)
@@ -68,7 +71,9 @@ fn fill_tables(edit maps: [BlockMap], file: FileId, contents: ProofOnly<Contents
     }
 
     proof entry_is_right(maps, contents, [file], current, maps[current].ends.size)
+    spec missing = missing_entries(maps)
     _ = try maps[current].measure_next(size)
+    prove missing_entries(maps) == missing - 1
   }
 }
 
@@ -80,17 +85,21 @@ pub fn mark_users_stale(edit maps: [BlockMap], links: Links, file: FileId) {
 
   var current = file, waiting = List<FileId>()
   loop {
+    decreases current_tables(maps) + waiting.size
     invariant have_same_extents(maps, old maps) and are_linked(maps, links)
     invariant tables_agree(maps, waiting + [current])
     invariant current < maps.size and every other in waiting { other < maps.size }
 
     users = links.users[current]
+    spec work = current_tables(maps) + waiting.size
     for user, _ in users {
+      invariant current_tables(maps) + waiting.size == work
       invariant have_same_extents(maps, old maps)
       invariant tables_agree(maps, waiting + [current])
       invariant every other in waiting { other < maps.size }
       invariant every done, _ in users { _rest.has(done) or maps[done].ends.is_empty() }
 
+      prove links.includes(user, current) and maps[user].extents.has(:inclusion(current))
       if maps[user].mark_stale() { waiting.push(user) }
     }
 
@@ -178,3 +187,11 @@ spec fn could_be_in(contents: Contents, inner: FileId, outer: FileId) -> Bool {
     and contents.heights[inner] <= contents.heights[outer]
     and contents.documents[inner].size <= contents.documents[outer].size
 }
+
+spec fn missing_entries(maps: [BlockMap]) -> Int {
+  claim result >= 0
+
+  maps.sum(map => map.extents.size - map.ends.size)
+}
+
+spec fn current_tables(maps: [BlockMap]) -> Int { maps.count(map => not map.is_stale()) }
