@@ -2,6 +2,7 @@
 
 pub module
 
+must only panic explicitly
 must terminate
 
 part steps, terms, volume/proofs/volume
@@ -44,7 +45,7 @@ pub type Volume {
   links: Links = Links(),
 
   // How many files and extents there were after the disk was last compacted.
-  entries_compacted: Int = 0,
+  entries_compacted: i128 = 0,
 
   contents: ProofOnly<Contents> = proof_only(Contents.empty()),
 }
@@ -153,9 +154,11 @@ pub fn Volume.replace(edit self, name: Str, offset: Offset, count: Offset, parts
   cut = @maps[file].plan_cut(offset, offset + count, proof_only(@disk)) catch split {
     proof split_inclusion_is_real(self, name, offset)
     proof split_inclusion_is_real(self, name, offset + count)
+    proof block_map.shapes_agree(@maps, @disk.log, @contents)
     fail :inside_inclusion(@directory.names[split.target])
   }
 
+  proof cut_makes_room(self, name, cut, offset, offset + count, [])
   new_size = @admit(file, parts, kept: old_size - count, freed: stored_size(cut.removed))
   spec before = self
   spec head = @maps[file].before(cut)
@@ -163,6 +166,7 @@ pub fn Volume.replace(edit self, name: Str, offset: Offset, count: Offset, parts
   spec source = cells_of(head, @disk.log) + @source_of(parts) + cells_of(tail, @disk.log)
   proof cut_makes_room(self, name, cut, offset, offset + count, @source_of(parts))
 
+  proof block_map.counts_agree(@maps[file].extents, @disk.log)
   added = store(edit @disk, edit @links, @directory, file, parts)
   prove spell(head + added + tail, @disk.log, source) by {
     block_map.longer_log_keeps(head, before.disk.log, @disk.log)
@@ -366,7 +370,7 @@ pub fn Volume.read(edit self, name: Str, offset: Offset, count: Offset) -> List<
     invariant bytes + runs.remaining(@contents)
       == range_of(@contents.documents[file], offset, count)
 
-    @disk.read(run, piece => bytes.extend(piece))
+    @disk.read(run, edit bytes)
   }
 
   bytes
@@ -406,7 +410,8 @@ pub fn Volume.read_into(edit self, name: Str, offset: Offset, edit buffer: [u8])
       == range_of(@contents.documents[file], offset, buffer.size)
 
     spec done = buffer[..filled]
-    @disk.read(run, piece => buffer[filled..filled + piece.size].copy_from(piece))
+    prove filled + run.size <= buffer.size
+    @disk.read_into(run, edit buffer[filled..filled + run.size])
     filled += run.size
     prove buffer[..filled] == done + run.bytes(@disk.log)
   }

@@ -8,6 +8,8 @@ fn Volume.find(self, name: Str) -> FileId fails Problem {
 }
 
 fn Volume.names_of(self, files: [FileId]) -> List<Text> {
+  proved require every file in files { file < @maps.size }
+
   files.map(file => @directory.names[file])
 }
 
@@ -66,13 +68,7 @@ fn Volume.admit(edit self, file: FileId, parts: [Part], kept: Int, freed: Size) 
       and was.has_room(parts, kept, freed))
   claim if was.has_targets(parts) and was.would_loop(name, parts) { fails :would_loop(_) }
   claim if fails :would_loop(shown) { was.is_loop(shown, name, parts) }
-  claim if succeeds {
-    every part in parts {
-      if part is :include(target) {
-        @directory.ids.get(target) is some(below) and @links.ranks[below] < @links.ranks[file]
-      }
-    }
-  }
+  claim if succeeds { may_hold(@links, @directory, file, parts) }
 
   claim @contents == old @contents
     and identical(@directory, old @directory)
@@ -84,6 +80,7 @@ fn Volume.admit(edit self, file: FileId, parts: [Part], kept: Int, freed: Size) 
 
   (targets, stored) = @resolve(parts)
   @links.rank_above(file, targets) catch found {
+    proof back.chain_is_in_range(@links, found.files[1..])
     shown = @names_of(found.files)
     proof loop_is_real(was, found.files, shown, parts)
     fail :would_loop(shown)
@@ -93,7 +90,7 @@ fn Volume.admit(edit self, file: FileId, parts: [Part], kept: Int, freed: Size) 
     back.only_higher_ranks_lead_to(@links, @contents, target, file)
   }
 
-  @check_space(stored - freed)
+  @check_space(Int.of(stored - freed) else fail :too_large(@directory.names[file]))
 
   var size = i128(kept) + stored
   for at, target in targets {
@@ -111,19 +108,21 @@ fn Volume.admit(edit self, file: FileId, parts: [Part], kept: Int, freed: Size) 
 }
 
 // Returns the files that these parts include, and how many bytes of their own they have.
-fn Volume.resolve(self, parts: [Part]) -> (List<FileId>, Int) fails Problem {
+fn Volume.resolve(self, parts: [Part]) -> (List<FileId>, i128) fails Problem {
   claim if @has_targets(parts) { succeeds } else { fails :not_found(_) }
   claim if succeeds { @are_targets(result.0, parts) }
   claim if succeeds {
     (targets, stored) = result
-    stored == own_size(@source_of(parts))
+    0 <= stored <= 1 << 96
+      and stored == own_size(@source_of(parts))
       and stored + @contents.total_size(targets) == @expand(@source_of(parts)).size
       and every target in targets { target < @maps.size }
   }
 
-  var targets = List<FileId>(), stored = 0
+  var targets = List<FileId>(), stored = i128(0)
   for at, part in parts {
     invariant @has_targets(parts[..at]) and @are_targets(targets, parts[..at])
+    invariant 0 <= stored <= at * Size.max_items()
     invariant stored == own_size(@source_of(parts[..at]))
     invariant stored + @contents.total_size(targets) == @expand(@source_of(parts[..at])).size
     invariant every target in targets { target < @maps.size }
@@ -156,6 +155,15 @@ spec fn Volume.are_targets(self, files: [FileId], parts: [Part]) -> Bool {
     }
 }
 
+// Whether every file that the parts include exists, and is ranked below this one.
+spec fn may_hold(links: Links, directory: Directory, file: FileId, parts: [Part]) -> Bool {
+  every part in parts {
+    if part is :include(name) {
+      directory.ids.get(name) is some(target) and links.may_include(file, target)
+    }
+  }
+}
+
 fn Volume.check_space(self, growth: Int) fails Problem {
   free = @capacity - @disk.used
   if growth > free { fail :full(growth - free) }
@@ -169,6 +177,9 @@ fn store(
   file: FileId,
   parts: [Part],
 ) -> List<Extent> {
+  proved require may_hold(links, directory, file, parts)
+  proved require every target: FileId { links.count(file, target) <= Size.max_items() }
+
   claim (old disk.log).is_prefix_of(disk.log)
   claim spell(result, disk.log, cells_of_parts(parts, directory))
   claim disk.used == old disk.used + own_size(cells_of_parts(parts, directory))
@@ -188,7 +199,8 @@ fn store(
     invariant spell(extents, disk.log, cells_of_parts(parts[..at], directory))
     invariant disk.used == old disk.used + run_bytes(extents)
     invariant every target: FileId {
-      inclusions_of(extents, target) == 0 or directory.is_named(target)
+      inclusions_of(extents, target) == 0
+        or (directory.is_named(target) and links.may_include(file, target))
     }
 
     spec (done, log) = (extents, disk.log)
@@ -238,6 +250,7 @@ fn store_expanded(
 
 // Gives up the disk space and the back references of extents that have left a file.
 fn discard(edit disk: Disk, edit links: Links, file: FileId, extents: [Extent]) {
+  proved require run_bytes(extents) <= disk.used
   proved require every target: FileId {
     inclusions_of(extents, target) <= links.count(file, target)
   }
@@ -257,11 +270,11 @@ fn discard(edit disk: Disk, edit links: Links, file: FileId, extents: [Extent]) 
 fn Volume.compact_if_due(edit self) {
   claim identical(@directory, old @directory) and @contents == old @contents
 
-  if @disk.garbage() <= @disk.used + @entries_compacted { return }
+  if @disk.garbage() - @disk.used <= @entries_compacted { return }
 
   old_log = @disk.start_new_log()
   move_all_runs(edit @maps, old_log, edit @disk, @contents)
-  @entries_compacted = @maps.sum(map => 1 + map.extents.size)
+  @entries_compacted = @maps.sum(map => i128(1 + map.extents.size))
 }
 
 fn move_all_runs(

@@ -73,10 +73,14 @@ pub spec fn BlockMap.agrees_with(self, maps: [BlockMap], doubted: [FileId]) -> B
 
 // How many of the count bytes from an offset come before the file's end.
 pub fn BlockMap.available(self, offset: Int, count: Int) -> Int {
+  require not @is_stale(), offset >= 0
+
   if offset >= @size() { 0 } else { min(count, @size() - offset) }
 }
 
 pub fn BlockMap.start_of(self, index: Int) -> Int {
+  require 0 <= index <= @ends.size
+
   if index == 0 { 0 } else { @ends[index - 1] }
 }
 
@@ -90,7 +94,11 @@ pub fn BlockMap.seek(self, offset: Int) -> Int {
 }
 
 // The first extent that a stale offset table lacks.
-pub fn BlockMap.next_to_measure(self) -> Extent { @extents[@ends.size] }
+pub fn BlockMap.next_to_measure(self) -> Extent {
+  require @is_stale()
+
+  @extents[@ends.size]
+}
 
 // Adds that extent to the offset table and returns its end, unless that doesn't fit in an Int.
 pub fn BlockMap.measure_next(edit self, size: Int) -> Int? {
@@ -112,6 +120,7 @@ pub fn BlockMap.plan_cut(self, start: Int, end: Int, disk: ProofOnly<Disk>) -> C
   proved require are_in(@extents, disk.log)
 
   claim if succeeds { @is_cut(result, start, end, disk.log) }
+  claim if fails SplitInclusion { target } { @extents.has(:inclusion(target)) }
   claim if fails { @is_inside_inclusion(start) or @is_inside_inclusion(end) }
 
   first = @seek(start)
@@ -389,9 +398,19 @@ fn push_joined(edit extents: List<Extent>, next: Extent, edit disk: Disk) {
 
 // The bytes that these extents take up on the disk.
 pub fn stored_size(extents: [Extent]) -> Size {
+  proved require run_bytes(extents) <= Size.max_items()
+
   claim result == run_bytes(extents)
 
-  extents.sum(extent => if extent is :run(run) { run.size } else { 0 })
+  var total = 0
+  for at, extent in extents {
+    invariant total == run_bytes(extents[..at])
+
+    prove run_bytes(extents[..at + 1]) <= run_bytes(extents)
+    if extent is :run(run) { total += run.size }
+  }
+
+  total
 }
 
 // The file that each inclusion among these extents refers to.

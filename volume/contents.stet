@@ -52,7 +52,11 @@ pub spec fn is_layered(sources: [[Cell]], heights: [Int]) -> Bool {
 
 pub spec fn Contents.empty() -> Contents { Contents { sources: [], documents: [], heights: [] } }
 
-pub spec fn Contents.own_size(self) -> Int { @sources.sum(source => own_size(source)) }
+pub spec fn Contents.own_size(self) -> Int {
+  claim every source in @sources { own_size(source) <= result }
+
+  @sources.sum(source => own_size(source))
+}
 
 pub spec fn Contents.total_size(self, files: [FileId]) -> Int {
   files.sum(file => (@documents.get(file) else []).size)

@@ -19,13 +19,15 @@ pub type Disk {
 
 // Returns the part of a run between two offsets in it.
 pub fn Run.part(self, start: Int, end: Int) -> Run {
-  require 0 <= start <= end <= @size
+  require 0 <= start <= end <= @size, @end() <= Size.max_items()
 
   Run { address: @address + start, size: end - start }
 }
 
 // Returns the two runs as one, if the second starts where the first ends.
-pub fn Run.followed_by(self, next: Run) -> Run? {
+fn Run.followed_by(self, next: Run) -> Run? {
+  proved require next.end() <= Size.max_items()
+
   if @end() == next.address { Run { ..self, size: @size + next.size } } else { none }
 }
 
@@ -56,7 +58,7 @@ pub fn Disk.extend_run(edit self, edit run: Run, more: Run) {
   @log.grow_by(more.size, 0)
   @log.copy_items(more.address, run.end(), more.size)
   @used += more.size
-  @bytes_read += more.size
+  @count_read(more.size)
   run.size += more.size
 }
 
@@ -79,13 +81,31 @@ pub fn Disk.join(edit self, left: Run, right: Run) -> Run? {
   both
 }
 
-pub fn Disk.read(edit self, run: Run, receive: fn([u8])) {
-  @bytes_read += run.size
-  receive(@log[run.address..run.end()])
+// Adds a run's bytes to the end of a list.
+pub fn Disk.read(edit self, run: Run, edit bytes: List<u8>) {
+  proved require run.is_in(@log)
+
+  @count_read(run.size)
+  bytes.extend(@log[run.address..run.end()])
+}
+
+pub fn Disk.read_into(edit self, run: Run, edit buffer: [u8]) {
+  proved require run.is_in(@log) and buffer.size == run.size
+
+  @count_read(run.size)
+  buffer.copy_from(@log[run.address..run.end()])
+}
+
+fn Disk.count_read(edit self, size: Size) {
+  @bytes_read = @bytes_read.checked_add(size) else panic("reading 2^63 bytes would take decades")
 }
 
 // Records that this many bytes no longer belong to a file.
-pub fn Disk.release(edit self, size: Size) { @used -= size }
+pub fn Disk.release(edit self, size: Size) {
+  proved require size <= @used
+
+  @used -= size
+}
 
 // The bytes in the log that no file owns any more.
 pub fn Disk.garbage(self) -> Int { @log.size - @used }
@@ -102,6 +122,8 @@ pub fn Disk.start_new_log(edit self) -> OldLog {
 }
 
 pub fn Disk.carry_over(edit self, old_log: OldLog, run: Run) -> Run {
-  @bytes_read += run.size
+  proved require run.is_in(old_log.bytes)
+
+  @count_read(run.size)
   @store(old_log.bytes[run.address..run.end()])
 }

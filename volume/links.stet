@@ -37,7 +37,7 @@ pub fn Links.add_file(edit self) {
 // Ranks a file above the targets, so that it can include them. If one of them already includes it,
 // this fails with the shortest loop through that one.
 pub fn Links.rank_above(edit self, file: FileId, targets: [FileId]) fails Loop {
-  require targets.all(target => target < @ranks.size)
+  proved require file < @ranks.size and every target in targets { target < @ranks.size }
 
   claim identical(@users, old @users)
   claim if succeeds {
@@ -67,6 +67,8 @@ pub fn Links.rank_above(edit self, file: FileId, targets: [FileId]) fails Loop {
 }
 
 fn Links.outranks(self, file: FileId, targets: [FileId]) -> Bool {
+  proved require file < @ranks.size and every target in targets { target < @ranks.size }
+
   targets.all(target => @ranks[target] < @ranks[file])
 }
 
@@ -126,7 +128,8 @@ fn Links.loop_through(self, file: FileId, target: FileId, routes: Map<FileId, Fi
 
 // Records that a file includes each of the targets once more.
 pub fn Links.add(edit self, file: FileId, targets: [FileId]) {
-  require @outranks(file, targets)
+  proved require every target in targets { @may_include(file, target) }
+  proved require every target: FileId { @count(file, target) <= Size.max_items() }
 
   claim @keeps_others(old self, file)
   claim every target: FileId {
@@ -139,7 +142,7 @@ pub fn Links.add(edit self, file: FileId, targets: [FileId]) {
       @count(file, other) == (old self).count(file, other) + targets[..at].count_of(other)
     }
 
-    @users[target].get_or_insert(file, 0) += 1
+    @users[target].increment(file)
   }
 }
 
@@ -159,15 +162,22 @@ pub fn Links.remove(edit self, file: FileId, targets: [FileId]) {
     }
 
     edit users = @users[target]
-    if users[file] == 1 { users.swap_remove(file) } else { users[file] -= 1 }
+    times = users[file]
+    if times > 1 { users[file] = times - 1 } else { users.swap_remove(file) }
   }
 }
 
-pub fn Links.users_of(self, file: FileId) -> List<FileId> { @users[file].keys() }
+pub fn Links.users_of(self, file: FileId) -> List<FileId> {
+  proved require file < @users.size
+
+  @users[file].keys()
+}
 
 // Finds every file that includes this one, however indirectly, and maps it to the next file on its
 // shortest route here.
 pub fn Links.routes_to(self, file: FileId) -> Map<FileId, FileId> {
+  proved require file < @users.size
+
   claim @are_routes_to(result, file)
   claim @has_all_users(result, file) and every found, _ in result { @has_all_users(result, found) }
 
@@ -199,6 +209,10 @@ pub fn Links.routes_to(self, file: FileId) -> Map<FileId, FileId> {
 
 pub spec fn Links.includes(self, user: FileId, file: FileId) -> Bool {
   file < @users.size and @users[file].has(user)
+}
+
+pub spec fn Links.may_include(self, user: FileId, file: FileId) -> Bool {
+  user < @ranks.size and file < @ranks.size and @ranks[user] > @ranks[file]
 }
 
 // How many times a user includes a file.

@@ -136,7 +136,7 @@ pub fn finish_change(
   claim have_same_extents(maps, old maps) and tables_agree(maps, [])
 
   proof one_map_changes(before, maps, file)
-  _ = fill_tables(edit maps, file, contents) else panic("admit checked the file's new size")
+  _ = fill_tables(edit maps, file, contents) else never
   proof if not is_resized { same_size_ends_doubt(before, maps, contents, file) }
   if is_resized { mark_users_stale(edit maps, links, file) }
 }

@@ -34,7 +34,7 @@ pub proof fn next_extent(extents: [Extent], at: Int, log: [u8]) {
 }
 
 pub proof fn run_splits(run: Run, low: Int, high: Int, log: [u8]) {
-  require 0 <= low <= high <= run.size, run.is_in(log)
+  require 0 <= low <= high <= run.size, run.is_in(log), log.size <= Size.max_items()
   claim byte_cells(run.bytes(log))
     == byte_cells(run.part(0, low).bytes(log))
       + byte_cells(run.part(low, high).bytes(log))
