@@ -330,6 +330,8 @@ pub fn Volume.where_used(self, name: Str) -> List<Text> fails Problem {
 
 // Returns the inclusions in a file's own block map, in order.
 pub fn Volume.inclusions(edit self, name: Str) -> List<Inclusion> fails Problem {
+  claim succeeds == @is_readable(name) and @keeps_contents(old self)
+
   file = @open(name)
   map = @maps[file]
   var found = List<Inclusion>()

@@ -175,9 +175,10 @@ pub proof fn inclusions_are_live(volume: Volume, name: Str) {
   claim volume.expand(volume.source_of([:include(name)])) == volume.document(name)
 }
 
-// A file that includes nothing, as a frozen copy doesn't, changes only if its own source does.
+// A file that includes nothing, such as a frozen copy, shows its own bytes whatever the others
+// hold.
 pub proof fn plain_files_stand_alone(volume: Volume, name: Str, bytes: [u8]) {
-  require volume.source(name) == volume.source_of([:bytes(bytes)])
+  require volume.source(name) == byte_cells(bytes)
   claim volume.document(name) == bytes
 
   model.bytes_expand_to_themselves(bytes, volume.contents.documents)
@@ -200,6 +201,30 @@ pub proof fn sources_decide_documents(volume: Volume, before: Volume, name: Str)
   if volume.directory.ids.get(name) is some(file) {
     model.same_below(volume.contents, before.contents, volume.contents.heights[file] + 1)
   }
+}
+
+// A change to one source reaches only the documents that include that file.
+pub proof fn other_documents_stay(volume: Volume, before: Volume, changed: Str, name: Str) {
+  require volume.keeps_all_but(before, changed)
+    and volume.has(name)
+    and not volume.leads_to(name, changed)
+  decreases volume.contents.heights[volume.directory.ids[name]]
+  claim volume.document(name) == before.document(name)
+
+  (documents, earlier) = (volume.contents.documents, before.contents.documents)
+  file = volume.directory.ids[name]
+  prove volume.keeps(before, name)
+  prove every cell in volume.source(name) { cell.expand(documents) == cell.expand(earlier) } by {
+    if cell is :inclusion(target) {
+      back.mirrored_inclusions(volume.links, volume.contents.sources, file)
+      prove volume.links.includes(file, target) and volume.links.count(file, target) > 0
+      prove not volume.leads_to(volume.directory.names[target], changed)
+      prove volume.keeps(before, volume.directory.names[target])
+      other_documents_stay(volume, before, changed, volume.directory.names[target])
+    }
+  }
+
+  model.expands_alike(volume.source(name), documents, earlier)
 }
 
 // No file includes itself, however indirectly.
