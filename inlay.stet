@@ -51,7 +51,7 @@ pub type Volume {
 }
   claim @directory.names.size == @maps.size
   // The block maps and the disk hold each file's source.
-  claim all_spell(@maps, @disk.log, @contents.sources)
+  claim all_spell(@maps, @disk.bytes(), @contents.sources)
   claim every file, source in @contents.sources { @directory.is_named(file) or source == [] }
   // The back references match the inclusions, and every file that's included exists.
   claim @links.mirror(@contents.sources)
@@ -120,15 +120,20 @@ pub fn Volume.write(edit self, name: Str, parts: [Part]) fails Problem {
   }
 
   file = @find(name)
-  proof block_map.counts_agree(@maps[file].extents, @disk.log)
+  proof block_map.counts_agree(@maps[file].extents, @disk.bytes())
   size = @admit(file, parts, kept: 0, freed: stored_size(@maps[file].extents))
   is_resized = @maps[file].is_stale() or @maps[file].size() != size
   spec before = self
   extents = store(edit @disk, edit @links, @directory, file, parts)
-  proof block_map.longer_log_keeps_all(before.maps, before.disk.log, @disk.log, @contents.sources)
+  proof block_map.longer_log_keeps_all(
+    before.maps,
+    before.disk.bytes(),
+    @disk.bytes(),
+    @contents.sources,
+  )
   discard(edit @disk, edit @links, file, replace(edit @maps[file], BlockMap(extents)).extents)
   @contents = proof_only(rewritten(@contents, @links, file, before.source_of(parts)))
-  proof maps_follow_contents(@maps, @disk.log, @links, @contents)
+  proof maps_follow_contents(@maps, @disk.bytes(), @links, @contents)
   offset_tables.finish_change(
     edit @maps,
     @links,
@@ -154,7 +159,7 @@ pub fn Volume.replace(edit self, name: Str, offset: Offset, count: Offset, parts
   cut = @maps[file].plan_cut(offset, offset + count, proof_only(@disk)) catch split {
     proof split_inclusion_is_real(self, name, offset)
     proof split_inclusion_is_real(self, name, offset + count)
-    proof block_map.shapes_agree(@maps, @disk.log, @contents)
+    proof block_map.shapes_agree(@maps, @disk.bytes(), @contents)
     fail :inside_inclusion(@directory.names[split.target])
   }
 
@@ -163,25 +168,30 @@ pub fn Volume.replace(edit self, name: Str, offset: Offset, count: Offset, parts
   spec before = self
   spec head = @maps[file].before(cut)
   spec tail = @maps[file].after(cut)
-  spec source = cells_of(head, @disk.log) + @source_of(parts) + cells_of(tail, @disk.log)
+  spec source = cells_of(head, @disk.bytes()) + @source_of(parts) + cells_of(tail, @disk.bytes())
   proof cut_makes_room(self, name, cut, offset, offset + count, @source_of(parts))
 
-  proof block_map.counts_agree(@maps[file].extents, @disk.log)
+  proof block_map.counts_agree(@maps[file].extents, @disk.bytes())
   added = store(edit @disk, edit @links, @directory, file, parts)
-  prove spell(head + added + tail, @disk.log, source) by {
-    block_map.longer_log_keeps(head, before.disk.log, @disk.log)
-    block_map.longer_log_keeps(tail, before.disk.log, @disk.log)
-    block_map.three_spellings_join(head, added, tail, @disk.log)
+  prove spell(head + added + tail, @disk.bytes(), source) by {
+    block_map.longer_log_keeps(head, before.disk.bytes(), @disk.bytes())
+    block_map.longer_log_keeps(tail, before.disk.bytes(), @disk.bytes())
+    block_map.three_spellings_join(head, added, tail, @disk.bytes())
   }
 
   @maps[file].splice(cut, added, edit @disk)
-  proof block_map.longer_log_keeps_all(before.maps, before.disk.log, @disk.log, @contents.sources)
+  proof block_map.longer_log_keeps_all(
+    before.maps,
+    before.disk.bytes(),
+    @disk.bytes(),
+    @contents.sources,
+  )
   discard(edit @disk, edit @links, file, cut.removed)
   @contents =
-    proof_only(rewritten(@contents, @links, file, cells_of(@maps[file].extents, @disk.log)))
-  prove spell(@maps[file].extents, @disk.log, source)
-  prove all_spell(@maps, @disk.log, @contents.sources)
-  proof maps_follow_contents(@maps, @disk.log, @links, @contents)
+    proof_only(rewritten(@contents, @links, file, cells_of(@maps[file].extents, @disk.bytes())))
+  prove spell(@maps[file].extents, @disk.bytes(), source)
+  prove all_spell(@maps, @disk.bytes(), @contents.sources)
+  proof maps_follow_contents(@maps, @disk.bytes(), @links, @contents)
   prove @source(name) == source and @document(name) == before.expand(source)
   prove @contents.documents[file].size == new_size
   is_resized = new_size != old_size
@@ -233,14 +243,14 @@ pub fn Volume.exclude(edit self, name: Str, target: Str) -> ignorable Size fails
 
   file = @find(name)
   excluded = @find(target)
-  proof block_map.excluding_keeps_the_rest(@maps[file].extents, excluded, @disk.log)
-  proof block_map.counts_agree(@maps[file].extents, @disk.log)
+  proof block_map.excluding_keeps_the_rest(@maps[file].extents, excluded, @disk.bytes())
+  proof block_map.counts_agree(@maps[file].extents, @disk.bytes())
   removed = @maps[file].exclude(excluded)
-  proof block_map.counts_agree(@maps[file].extents, @disk.log)
+  proof block_map.counts_agree(@maps[file].extents, @disk.bytes())
   discard(edit @disk, edit @links, file, removed)
   @contents =
-    proof_only(rewritten(@contents, @links, file, cells_of(@maps[file].extents, @disk.log)))
-  proof maps_follow_contents(@maps, @disk.log, @links, @contents)
+    proof_only(rewritten(@contents, @links, file, cells_of(@maps[file].extents, @disk.bytes())))
+  proof maps_follow_contents(@maps, @disk.bytes(), @links, @contents)
   proof offset_tables.one_map_changes(old @maps, @maps, file)
   if not removed.is_empty() { offset_tables.mark_users_stale(edit @maps, @links, file) }
   removed.size
@@ -269,13 +279,18 @@ pub fn Volume.freeze(edit self, name: Str, copy_name: Str) fails Problem {
   file = @add_file(copy_name)
   spec before = self
   content = store_expanded(edit @disk, @maps, original, @contents)
-  prove content.bytes(@disk.log) == (old self).document(name)
-  proof block_map.longer_log_keeps_all(before.maps, before.disk.log, @disk.log, @contents.sources)
+  prove content.bytes(@disk.bytes()) == (old self).document(name)
+  proof block_map.longer_log_keeps_all(
+    before.maps,
+    before.disk.bytes(),
+    @disk.bytes(),
+    @contents.sources,
+  )
   if content.size > 0 { @maps[file] = BlockMap([:run(content)]) }
   proof if content.size > 0 { unused_file_may_change(before, @maps, file) }
-  proof block_map.counts_agree(@maps[file].extents, @disk.log)
+  proof block_map.counts_agree(@maps[file].extents, @disk.bytes())
   @contents =
-    proof_only(rewritten(@contents, @links, file, cells_of(@maps[file].extents, @disk.log)))
+    proof_only(rewritten(@contents, @links, file, cells_of(@maps[file].extents, @disk.bytes())))
 }
 
 // Destroys a file, unless another still includes it.
@@ -415,7 +430,7 @@ pub fn Volume.read_into(edit self, name: Str, offset: Offset, edit buffer: [u8])
     prove filled + run.size <= buffer.size
     @disk.read_into(run, edit buffer[filled..filled + run.size])
     filled += run.size
-    prove buffer[..filled] == done + run.bytes(@disk.log)
+    prove buffer[..filled] == done + run.bytes(@disk.bytes())
   }
 
   filled

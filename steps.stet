@@ -49,7 +49,7 @@ fn Volume.measure(edit self, file: FileId) -> Int fails Problem {
     @maps[file].known_size() == result and result == @contents.documents[file].size
   }
 
-  proof block_map.shapes_agree(@maps, @disk.log, @contents)
+  proof block_map.shapes_agree(@maps, @disk.bytes(), @contents)
   offset_tables.measure(edit @maps, file, @contents) else fail :too_large(@directory.names[file])
 }
 
@@ -180,8 +180,8 @@ fn store(
   proved require may_hold(links, directory, file, parts)
   proved require every target: FileId { links.count(file, target) <= Size.max_items() }
 
-  claim (old disk.log).is_prefix_of(disk.log)
-  claim spell(result, disk.log, cells_of_parts(parts, directory))
+  claim (old disk).bytes().is_prefix_of(disk.bytes())
+  claim spell(result, disk.bytes(), cells_of_parts(parts, directory))
   claim disk.used == old disk.used + own_size(cells_of_parts(parts, directory))
   claim links.keeps_others(old links, file)
   claim every target: FileId {
@@ -195,25 +195,26 @@ fn store(
 
   var extents = List<Extent>()
   for at, part in parts {
-    invariant (old disk.log).is_prefix_of(disk.log)
-    invariant spell(extents, disk.log, cells_of_parts(parts[..at], directory))
+    invariant (old disk).bytes().is_prefix_of(disk.bytes())
+    invariant spell(extents, disk.bytes(), cells_of_parts(parts[..at], directory))
     invariant disk.used == old disk.used + run_bytes(extents)
     invariant every target: FileId {
       inclusions_of(extents, target) == 0
         or (directory.is_named(target) and links.may_include(file, target))
     }
 
-    spec (done, log) = (extents, disk.log)
+    spec (done, log) = (extents, disk.bytes())
     match part {
       :bytes(bytes) => if not bytes.is_empty() { extents.push(:run(disk.store(bytes))) }
       :include(target) => extents.push(:inclusion(directory.ids[target]))
     }
 
-    proof block_map.longer_log_keeps(done, log, disk.log)
-    prove cells_of(extents, disk.log) == cells_of(done, disk.log) + cells_of_part(part, directory)
+    proof block_map.longer_log_keeps(done, log, disk.bytes())
+    prove cells_of(extents, disk.bytes())
+      == cells_of(done, disk.bytes()) + cells_of_part(part, directory)
   }
 
-  proof block_map.counts_agree(extents, disk.log)
+  proof block_map.counts_agree(extents, disk.bytes())
   links.add(file, targets_of(extents))
   extents
 }
@@ -225,23 +226,24 @@ fn store_expanded(
   file: FileId,
   contents: ProofOnly<Contents>,
 ) -> Run {
-  proved require all_spell(maps, disk.log, contents.sources) and tables_agree(maps, [])
+  proved require all_spell(maps, disk.bytes(), contents.sources) and tables_agree(maps, [])
   proved require file < maps.size and maps[file].known_size() == contents.documents[file].size
 
-  claim disk.log == old disk.log + contents.documents[file]
-  claim result.address == old disk.log.size and result.size == contents.documents[file].size
+  claim disk.bytes() == (old disk).bytes() + contents.documents[file]
+  claim result.address == (old disk).bytes().size and result.size == contents.documents[file].size
   claim disk.used == old disk.used + result.size
 
   var runs = Runs(maps, file, 0, maps[file].size()), content = disk.store([])
   while runs.next(maps, proof_only(old disk), contents) is some(run) {
     decreases runs.remaining(contents).size
-    invariant runs.fit(maps) and (old disk.log).is_prefix_of(disk.log)
-    invariant disk.log + runs.remaining(contents) == old disk.log + contents.documents[file]
-    invariant content.address == old disk.log.size
-      and content.address + content.size == disk.log.size
+    invariant runs.fit(maps) and (old disk).bytes().is_prefix_of(disk.bytes())
+    invariant disk.bytes() + runs.remaining(contents)
+      == (old disk).bytes() + contents.documents[file]
+    invariant content.address == (old disk).bytes().size
+      and content.address + content.size == disk.bytes().size
     invariant disk.used == old disk.used + content.size
 
-    prove run.bytes(disk.log) == run.bytes(old disk.log)
+    prove run.bytes(disk.bytes()) == run.bytes((old disk).bytes())
     disk.extend_run(edit content, run)
   }
 
@@ -255,7 +257,7 @@ fn discard(edit disk: Disk, edit links: Links, file: FileId, extents: [Extent]) 
     inclusions_of(extents, target) <= links.count(file, target)
   }
 
-  claim disk.log == old disk.log and disk.used == old disk.used - run_bytes(extents)
+  claim disk.bytes() == (old disk).bytes() and disk.used == old disk.used - run_bytes(extents)
   claim links.keeps_others(old links, file)
   claim every target: FileId {
     links.count(file, target) == (old links).count(file, target) - inclusions_of(extents, target)
@@ -283,14 +285,14 @@ fn move_all_runs(
   edit disk: Disk,
   contents: ProofOnly<Contents>,
 ) {
-  proved require all_spell(maps, old_log.bytes, contents.sources) and tables_agree(maps, [])
+  proved require all_spell(maps, old_log.bytes(), contents.sources) and tables_agree(maps, [])
 
   claim tables_agree(maps, [])
-  claim all_spell(maps, disk.log, contents.sources)
+  claim all_spell(maps, disk.bytes(), contents.sources)
   claim disk.used == old disk.used + contents.own_size()
 
   for file in 0..maps.size {
-    invariant all_spell(maps[..file], disk.log, contents.sources[..file])
+    invariant all_spell(maps[..file], disk.bytes(), contents.sources[..file])
     invariant disk.used == old disk.used + contents.sources[..file].sum(source => own_size(source))
     invariant every other, map in maps {
       map.agrees_with(old maps, []) and map.known_size() == (old maps)[other].known_size()
@@ -298,10 +300,10 @@ fn move_all_runs(
 
     invariant every later in file..maps.size { identical(maps[later], (old maps)[later]) }
 
-    spec (done, log) = (maps[..file], disk.log)
-    proof block_map.counts_agree(maps[file].extents, old_log.bytes)
+    spec (done, log) = (maps[..file], disk.bytes())
+    proof block_map.counts_agree(maps[file].extents, old_log.bytes())
     maps[file].move_runs(old_log, edit disk, proof_only(old maps))
-    proof block_map.longer_log_keeps_all(done, log, disk.log, contents.sources[..file])
+    proof block_map.longer_log_keeps_all(done, log, disk.bytes(), contents.sources[..file])
   }
 }
 
@@ -332,7 +334,7 @@ fn Volume.remove_file(edit self, file: FileId) {
   claim @keeps_all_but(old self, (old @directory.names)[file])
     and not @has((old @directory.names)[file])
 
-  proof block_map.counts_agree(@maps[file].extents, @disk.log)
+  proof block_map.counts_agree(@maps[file].extents, @disk.bytes())
   discard(edit @disk, edit @links, file, replace(edit @maps[file], BlockMap()).extents)
   proof unused_file_may_change(old self, @maps, file)
   @contents = proof_only(rewritten(@contents, @links, file, []))

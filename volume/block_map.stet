@@ -117,9 +117,9 @@ pub fn BlockMap.measure_next(edit self, size: Int) -> Int? {
 pub fn BlockMap.plan_cut(self, start: Int, end: Int, disk: ProofOnly<Disk>) -> Cut
     fails SplitInclusion {
   require not @is_stale(), 0 <= start <= end <= @size()
-  proved require are_in(@extents, disk.log)
+  proved require are_in(@extents, disk.bytes())
 
-  claim if succeeds { @is_cut(result, start, end, disk.log) }
+  claim if succeeds { @is_cut(result, start, end, disk.bytes()) }
   claim if fails SplitInclusion { target } { @extents.has(:inclusion(target)) }
   claim if fails { @is_inside_inclusion(start) or @is_inside_inclusion(end) }
 
@@ -133,8 +133,8 @@ pub fn BlockMap.plan_cut(self, start: Int, end: Int, disk: ProofOnly<Disk>) -> C
     invariant run_bytes(as_extents(cut.tail)) == max(@start_of(cut.last) - end, 0)
     invariant spell(
       @before(cut) + cut.removed + as_extents(cut.tail),
-      disk.log,
-      cells_of(@extents[..cut.last], disk.log),
+      disk.bytes(),
+      cells_of(@extents[..cut.last], disk.bytes()),
     )
 
     spec done = @before(cut) + cut.removed
@@ -150,11 +150,11 @@ pub fn BlockMap.plan_cut(self, start: Int, end: Int, disk: ProofOnly<Disk>) -> C
           + [Extent.run(run.part(low, high))]
           + as_extents(cut.tail)
         prove @before(cut) + cut.removed + as_extents(cut.tail) == done + pieces
-        prove spell(pieces, disk.log, Extent.run(run).cells(disk.log)) by {
-          run_splits(run, low, high, disk.log)
+        prove spell(pieces, disk.bytes(), Extent.run(run).cells(disk.bytes())) by {
+          run_splits(run, low, high, disk.bytes())
         }
 
-        proof spellings_join(done, pieces, disk.log)
+        proof spellings_join(done, pieces, disk.bytes())
       }
       :inclusion(target) => {
         if low > 0 or high < size { fail SplitInclusion { target } }
@@ -162,16 +162,16 @@ pub fn BlockMap.plan_cut(self, start: Int, end: Int, disk: ProofOnly<Disk>) -> C
       }
     }
 
-    proof next_extent(@extents, cut.last, disk.log)
+    proof next_extent(@extents, cut.last, disk.bytes())
     cut.last += 1
   }
 
   proof spellings_join(
     @before(cut) + cut.removed + as_extents(cut.tail),
     @extents[cut.last..],
-    disk.log,
+    disk.bytes(),
   )
-  proof spellings_join(@extents[..cut.last], @extents[cut.last..], disk.log)
+  proof spellings_join(@extents[..cut.last], @extents[cut.last..], disk.bytes())
   cut
 }
 
@@ -211,13 +211,13 @@ spec fn as_extents(run: Run?) -> [Extent] {
 // small edits don't splinter the map. The offset table is stale from there on.
 pub fn BlockMap.splice(edit self, cut: Cut, added: [Extent], edit disk: Disk) {
   proved require 0 <= cut.first <= cut.last <= @extents.size
-  proved require are_in(@before(cut) + added + @after(cut), disk.log)
+  proved require are_in(@before(cut) + added + @after(cut), disk.bytes())
 
-  claim (old disk.log).is_prefix_of(disk.log) and disk.used == old disk.used
+  claim (old disk).bytes().is_prefix_of(disk.bytes()) and disk.used == old disk.used
   claim spell(
     @extents,
-    disk.log,
-    cells_of((old self).before(cut) + added + (old self).after(cut), old disk.log),
+    disk.bytes(),
+    cells_of((old self).before(cut) + added + (old self).after(cut), (old disk).bytes()),
   )
 
   claim @ends.is_prefix_of(old @ends)
@@ -230,7 +230,7 @@ pub fn BlockMap.splice(edit self, cut: Cut, added: [Extent], edit disk: Disk) {
     + as_extents(cut.tail)
     + @extents[cut.last..last]
   prove @before(cut) + added + @after(cut) == @extents[..first] + middle + @extents[last..]
-  proof three_spellings_join(@extents[..first], middle, @extents[last..], disk.log)
+  proof three_spellings_join(@extents[..first], middle, @extents[last..], disk.bytes())
 
   patch = join_patch(
     @extents[first..cut.first],
@@ -241,9 +241,9 @@ pub fn BlockMap.splice(edit self, cut: Cut, added: [Extent], edit disk: Disk) {
     edit disk,
   )
   proof {
-    longer_log_keeps(@extents[..first], old disk.log, disk.log)
-    longer_log_keeps(@extents[last..], old disk.log, disk.log)
-    three_spellings_join(@extents[..first], patch, @extents[last..], disk.log)
+    longer_log_keeps(@extents[..first], (old disk).bytes(), disk.bytes())
+    longer_log_keeps(@extents[last..], (old disk).bytes(), disk.bytes())
+    three_spellings_join(@extents[..first], patch, @extents[last..], disk.bytes())
   }
 
   @extents.replace_range(first, last, patch)
@@ -260,14 +260,14 @@ fn join_patch(
 ) -> List<Extent> {
   spec pieces = left + as_extents(head) + added + as_extents(tail) + right
 
-  proved require are_in(pieces, disk.log)
+  proved require are_in(pieces, disk.bytes())
 
-  claim (old disk.log).is_prefix_of(disk.log) and disk.used == old disk.used
-  claim spell(result, disk.log, cells_of(pieces, old disk.log))
+  claim (old disk).bytes().is_prefix_of(disk.bytes()) and disk.used == old disk.used
+  claim spell(result, disk.bytes(), cells_of(pieces, (old disk).bytes()))
 
-  proof three_spellings_join(left + as_extents(head) + added, as_extents(tail), right, disk.log)
-  proof three_spellings_join(left, as_extents(head), added, disk.log)
-  log: ProofOnly<List<u8>> = proof_only(disk.log)
+  proof three_spellings_join(left + as_extents(head) + added, as_extents(tail), right, disk.bytes())
+  proof three_spellings_join(left, as_extents(head), added, disk.bytes())
+  log: ProofOnly<List<u8>> = proof_only(disk.bytes())
   var patch = copy left
   if head is some(run) { extend_joined(edit patch, [:run(run)], edit disk, log) }
   extend_joined(edit patch, added, edit disk, log)
@@ -283,18 +283,20 @@ fn extend_joined(
   edit disk: Disk,
   log: ProofOnly<List<u8>>,
 ) {
-  spec start = cells_of(old extents, old disk.log)
+  spec start = cells_of(old extents, (old disk).bytes())
 
-  proved require are_in(extents, disk.log) and are_in(more, log) and log.is_prefix_of(disk.log)
+  proved require are_in(extents, disk.bytes())
+    and are_in(more, log)
+    and log.is_prefix_of(disk.bytes())
 
-  claim log.is_prefix_of(disk.log) and disk.used == old disk.used
-  claim spell(extents, disk.log, start + cells_of(more, log))
+  claim log.is_prefix_of(disk.bytes()) and disk.used == old disk.used
+  claim spell(extents, disk.bytes(), start + cells_of(more, log))
 
   for at, extent in more {
-    invariant log.is_prefix_of(disk.log) and disk.used == old disk.used
-    invariant spell(extents, disk.log, start + cells_of(more[..at], log))
+    invariant log.is_prefix_of(disk.bytes()) and disk.used == old disk.used
+    invariant spell(extents, disk.bytes(), start + cells_of(more[..at], log))
 
-    proof longer_log_keeps([extent], log, disk.log)
+    proof longer_log_keeps([extent], log, disk.bytes())
     proof next_extent(more, at, log)
     push_joined(edit extents, extent, edit disk)
   }
@@ -325,40 +327,45 @@ pub fn BlockMap.move_runs(
   edit disk: Disk,
   maps: ProofOnly<List<BlockMap>>,
 ) {
-  proved require are_in(@extents, old_log.bytes) and @agrees_with(maps, [])
+  proved require are_in(@extents, old_log.bytes()) and @agrees_with(maps, [])
 
   claim @agrees_with(maps, []) and @known_size() == (old self).known_size()
-  claim (old disk.log).is_prefix_of(disk.log)
+  claim (old disk).bytes().is_prefix_of(disk.bytes())
     and disk.used == old disk.used + run_bytes(old @extents)
-  claim spell(@extents, disk.log, cells_of(old @extents, old_log.bytes))
+  claim spell(@extents, disk.bytes(), cells_of(old @extents, old_log.bytes()))
 
   unmoved = replace(edit self, BlockMap())
   for index, extent in unmoved.extents {
-    invariant (old disk.log).is_prefix_of(disk.log)
+    invariant (old disk).bytes().is_prefix_of(disk.bytes())
     invariant disk.used == old disk.used + run_bytes(unmoved.extents[..index])
-    invariant spell(@extents, disk.log, cells_of(unmoved.extents[..index], old_log.bytes))
+    invariant spell(@extents, disk.bytes(), cells_of(unmoved.extents[..index], old_log.bytes()))
     invariant @is_stale() == (index > unmoved.ends.size)
     invariant @is_stale() or @size() == unmoved.start_of(index)
     invariant @agrees_with(maps, [])
 
-    spec log = disk.log
+    spec log = disk.bytes()
     moved = if extent is :run(run) { Extent.run(disk.carry_over(old_log, run)) } else { extent }
-    prove log.is_prefix_of(disk.log) and moved.cells(disk.log) == extent.cells(old_log.bytes)
-    proof longer_log_keeps(@extents, log, disk.log)
-    proof next_extent(unmoved.extents, index, old_log.bytes)
+    prove log.is_prefix_of(disk.bytes())
+      and moved.cells(disk.bytes()) == extent.cells(old_log.bytes())
+    proof longer_log_keeps(@extents, log, disk.bytes())
+    proof next_extent(unmoved.extents, index, old_log.bytes())
     @push(moved, unmoved.ends.get(index), edit disk)
   }
 }
 
 // Adds an extent, and its end if that's known.
 fn BlockMap.push(edit self, next: Extent, end: Int?, edit disk: Disk) {
-  proved require are_in(@extents, disk.log) and next.is_in(disk.log)
+  proved require are_in(@extents, disk.bytes()) and next.is_in(disk.bytes())
   proved require if end is some(known) {
     not @is_stale() and known >= @size() and if next is :run(run) { known == @size() + run.size }
   }
 
-  claim (old disk.log).is_prefix_of(disk.log) and disk.used == old disk.used
-  claim spell(@extents, disk.log, cells_of(old @extents, old disk.log) + next.cells(old disk.log))
+  claim (old disk).bytes().is_prefix_of(disk.bytes()) and disk.used == old disk.used
+  claim spell(
+    @extents,
+    disk.bytes(),
+    cells_of(old @extents, (old disk).bytes()) + next.cells((old disk).bytes()),
+  )
   claim if end is some(known) { not @is_stale() and @size() == known } else { @is_stale() }
   claim every index, at in @ends {
     @extents[index] is :run(_)
@@ -380,19 +387,23 @@ fn BlockMap.push(edit self, next: Extent, end: Int?, edit disk: Disk) {
 
 // Adds an extent to a list. A run that follows another is merged with it, if that's cheap.
 fn push_joined(edit extents: List<Extent>, next: Extent, edit disk: Disk) {
-  proved require are_in(extents, disk.log) and next.is_in(disk.log)
+  proved require are_in(extents, disk.bytes()) and next.is_in(disk.bytes())
 
-  claim (old disk.log).is_prefix_of(disk.log) and disk.used == old disk.used
-  claim spell(extents, disk.log, cells_of(old extents, old disk.log) + next.cells(old disk.log))
+  claim (old disk).bytes().is_prefix_of(disk.bytes()) and disk.used == old disk.used
+  claim spell(
+    extents,
+    disk.bytes(),
+    cells_of(old extents, (old disk).bytes()) + next.cells((old disk).bytes()),
+  )
 
   if next is :run(right)
       and extents.last() is some(:run(left))
       and disk.join(left, right) is some(both) {
-    proof longer_log_keeps(extents[..extents.size - 1], old disk.log, disk.log)
+    proof longer_log_keeps(extents[..extents.size - 1], (old disk).bytes(), disk.bytes())
     extents[extents.size - 1] = :run(both)
   } else {
     extents.push(next)
-    proof longer_log_keeps(extents, old disk.log, disk.log)
+    proof longer_log_keeps(extents, (old disk).bytes(), disk.bytes())
   }
 }
 

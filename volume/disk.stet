@@ -8,7 +8,8 @@ const max_copied_join = 512
 pub data Run { address: Size, size: Size }
 
 pub type Disk {
-  pub readonly log: List<u8> = [],
+  // This is private, so that no code can read it without being counted.
+  log: List<u8> = [],
 
   // The bytes that some file still owns.
   pub readonly used: Size = 0,
@@ -38,6 +39,8 @@ pub spec fn Run.is_in(self, log: [u8]) -> Bool { @address + @size <= log.size }
 pub spec fn Run.bytes(self, log: [u8]) -> [u8] {
   if @is_in(log) { log[@address..@address + @size] } else { [] }
 }
+
+pub spec fn Disk.bytes(self) -> [u8] { @log }
 
 pub fn Disk.new() -> Disk { Disk {} }
 
@@ -111,19 +114,21 @@ pub fn Disk.release(edit self, size: Size) {
 pub fn Disk.garbage(self) -> Int { @log.size - @used }
 
 // What a disk held before it started a new log.
-pub type OldLog { pub readonly bytes: List<u8> }
+pub type OldLog { log: List<u8> }
+
+pub spec fn OldLog.bytes(self) -> [u8] { @log }
 
 // Every run that's in use then has to be carried over.
 pub fn Disk.start_new_log(edit self) -> OldLog {
-  old_log = OldLog { bytes: @log.take() }
+  old_log = OldLog { log: @log.take() }
   @log.reserve(@used)
   @used = 0
   old_log
 }
 
 pub fn Disk.carry_over(edit self, old_log: OldLog, run: Run) -> Run {
-  proved require run.is_in(old_log.bytes)
+  proved require run.is_in(old_log.log)
 
   @count_read(run.size)
-  @store(old_log.bytes[run.address..run.end()])
+  @store(old_log.log[run.address..run.end()])
 }

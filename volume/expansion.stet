@@ -30,20 +30,20 @@ pub inline fn Runs.next(
   disk: ProofOnly<Disk>,
   contents: ProofOnly<Contents>,
 ) -> Run? {
-  proved require all_spell(maps, disk.log, contents.sources) and tables_agree(maps, [])
+  proved require all_spell(maps, disk.bytes(), contents.sources) and tables_agree(maps, [])
   proved require @fit(maps)
 
   claim @fit(maps)
   claim if result is some(run) {
-    run.is_in(disk.log)
+    run.is_in(disk.bytes())
       and run.size > 0
-      and (old self).remaining(contents) == run.bytes(disk.log) + @remaining(contents)
+      and (old self).remaining(contents) == run.bytes(disk.bytes()) + @remaining(contents)
   } else {
     (old self).remaining(contents) == []
   }
 
   if @span.start == @span.end { @span = try @suspended.pop() }
-  proof block_map.shapes_agree(maps, disk.log, contents)
+  proof block_map.shapes_agree(maps, disk.bytes(), contents)
   loop {
     spec height = contents.heights[@span.file]
 
@@ -60,7 +60,7 @@ pub inline fn Runs.next(
     base = map.start_of(@span.index)
     stop = min(@span.end, map.ends[@span.index])
     (low, high) = (@span.start - base, stop - base)
-    proof span_splits(@span, stop, maps, disk.log, contents)
+    proof span_splits(@span, stop, maps, disk.bytes(), contents)
     @span.index += 1
     @span.start = stop
     match extent {

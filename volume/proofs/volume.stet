@@ -40,7 +40,7 @@ proof fn unused_file_may_change(before: Volume, maps: [BlockMap], file: FileId) 
   require every user: FileId { before.links.count(user, file) == 0 }
   claim tables_agree(maps, [])
 
-  maps_follow_contents(before.maps, before.disk.log, before.links, before.contents)
+  maps_follow_contents(before.maps, before.disk.bytes(), before.links, before.contents)
   prove every user, _ in before.maps { before.links.count(u32(user), file) == 0 }
   prove every map in before.maps { not map.extents.has(:inclusion(file)) }
 }
@@ -54,7 +54,7 @@ proof fn cut_splits_document(
   end: Int,
 ) {
   spec map = volume.maps[file]
-  spec log = volume.disk.log
+  spec log = volume.disk.bytes()
   spec documents = volume.contents.documents
 
   require file < volume.maps.size
@@ -91,7 +91,7 @@ proof fn cut_makes_room(
 ) {
   spec file = volume.directory.ids[name]
   spec map = volume.maps[file]
-  spec log = volume.disk.log
+  spec log = volume.disk.bytes()
   spec source = volume.contents.sources[file]
   spec document = volume.contents.documents[file]
   spec head = cells_of(map.before(cut), log)
@@ -165,7 +165,7 @@ proof fn split_inclusion_is_real(volume: Volume, name: Str, offset: Int) {
 proof fn inclusion_is_one_cell(volume: Volume, name: Str, index: Int) {
   spec file = volume.directory.ids[name]
   spec map = volume.maps[file]
-  spec log = volume.disk.log
+  spec log = volume.disk.bytes()
   spec at = cells_of(map.extents[..index], log).size
 
   require volume.has(name) and 0 <= index < map.ends.size and map.extents[index] is :inclusion(_)
@@ -182,7 +182,7 @@ proof fn inclusion_is_one_cell(volume: Volume, name: Str, index: Int) {
 proof fn entry_is_offset(volume: Volume, name: Str, index: Int) {
   spec file = volume.directory.ids[name]
   spec map = volume.maps[file]
-  spec log = volume.disk.log
+  spec log = volume.disk.bytes()
   spec at = cells_of(map.extents[..index], log).size
 
   require volume.has(name) and 0 <= index <= map.ends.size
