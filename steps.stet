@@ -21,12 +21,7 @@ fn Volume.sorted_names(self, files: [FileId]) -> List<Text> {
     result.has(name) == (@directory.ids.get(name) is some(file) and files.has(file))
   }
 
-  names = @names_of(files)
-  prove every name: Text {
-    names.has(name) == (@directory.ids.get(name) is some(file) and files.has(file))
-  }
-
-  names.sorted()
+  @names_of(files).sorted()
 }
 
 // Finds a file, and brings its offset table up to date.
@@ -236,7 +231,6 @@ fn store_expanded(
   var runs = Runs(maps, file, 0, maps[file].size()), content = disk.store([])
   while runs.next(maps, proof_only(old disk), contents) is some(run) {
     decreases runs.remaining(contents).size
-    invariant runs.fit(maps) and (old disk).bytes().is_prefix_of(disk.bytes())
     invariant disk.bytes() + runs.remaining(contents)
       == (old disk).bytes() + contents.documents[file]
     invariant content.address == (old disk).bytes().size
@@ -292,13 +286,9 @@ fn move_all_runs(
   claim disk.used == old disk.used + contents.own_size()
 
   for file in 0..maps.size {
+    // The maps that have moved spell the same sources from the new log.
     invariant all_spell(maps[..file], disk.bytes(), contents.sources[..file])
     invariant disk.used == old disk.used + contents.sources[..file].sum(source => own_size(source))
-    invariant every other, map in maps {
-      map.agrees_with(old maps, []) and map.known_size() == (old maps)[other].known_size()
-    }
-
-    invariant every later in file..maps.size { identical(maps[later], (old maps)[later]) }
 
     spec (done, log) = (maps[..file], disk.bytes())
     proof block_map.counts_agree(maps[file].extents, old_log.bytes())

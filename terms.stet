@@ -180,23 +180,12 @@ pub proof fn inclusions_are_live(volume: Volume, name: Str) {
 pub proof fn plain_files_stand_alone(volume: Volume, name: Str, bytes: [u8]) {
   require volume.source(name) == byte_cells(bytes)
   claim volume.document(name) == bytes
-
-  model.bytes_expand_to_themselves(bytes, volume.contents.documents)
 }
 
 // If no source has changed, no document has.
 pub proof fn sources_decide_documents(volume: Volume, before: Volume, name: Str) {
   require volume.keeps_all(before)
   claim volume.document(name) == before.document(name)
-
-  prove every file, source in volume.contents.sources {
-    source == (before.contents.sources.get(file) else [])
-  } by {
-    prove volume.keeps(before, volume.directory.names[file])
-    if before.directory.is_named(file) { prove volume.keeps(before, before.directory.names[file]) }
-  }
-
-  prove volume.keeps(before, name)
 
   if volume.directory.ids.get(name) is some(file) {
     model.same_below(volume.contents, before.contents, volume.contents.heights[file] + 1)
@@ -218,8 +207,6 @@ pub proof fn other_documents_stay(volume: Volume, before: Volume, changed: Str, 
     if cell is :inclusion(target) {
       back.mirrored_inclusions(volume.links, volume.contents.sources, file)
       prove volume.links.includes(file, target) and volume.links.count(file, target) > 0
-      prove not volume.leads_to(volume.directory.names[target], changed)
-      prove volume.keeps(before, volume.directory.names[target])
       other_documents_stay(volume, before, changed, volume.directory.names[target])
     }
   }
@@ -233,7 +220,5 @@ pub proof fn no_file_includes_itself(volume: Volume, name: Str, target: Str) {
   claim not volume.leads_to(target, name)
 
   (file, inner) = (volume.directory.ids[name], volume.directory.ids[target])
-  back.mirrored_inclusions(volume.links, volume.contents.sources, file)
-  prove volume.links.includes(file, inner)
   back.only_higher_ranks_lead_to(volume.links, volume.contents, inner, file)
 }

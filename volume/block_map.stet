@@ -229,7 +229,6 @@ pub fn BlockMap.splice(edit self, cut: Cut, added: [Extent], edit disk: Disk) {
     + added
     + as_extents(cut.tail)
     + @extents[cut.last..last]
-  prove @before(cut) + added + @after(cut) == @extents[..first] + middle + @extents[last..]
   proof three_spellings_join(@extents[..first], middle, @extents[last..], disk.bytes())
 
   patch = join_patch(
@@ -240,11 +239,7 @@ pub fn BlockMap.splice(edit self, cut: Cut, added: [Extent], edit disk: Disk) {
     @extents[cut.last..last],
     edit disk,
   )
-  proof {
-    longer_log_keeps(@extents[..first], (old disk).bytes(), disk.bytes())
-    longer_log_keeps(@extents[last..], (old disk).bytes(), disk.bytes())
-    three_spellings_join(@extents[..first], patch, @extents[last..], disk.bytes())
-  }
+  proof longer_log_keeps(@extents[..first], (old disk).bytes(), disk.bytes())
 
   @extents.replace_range(first, last, patch)
   @ends.truncate(first)
@@ -265,8 +260,6 @@ fn join_patch(
   claim (old disk).bytes().is_prefix_of(disk.bytes()) and disk.used == old disk.used
   claim spell(result, disk.bytes(), cells_of(pieces, (old disk).bytes()))
 
-  proof three_spellings_join(left + as_extents(head) + added, as_extents(tail), right, disk.bytes())
-  proof three_spellings_join(left, as_extents(head), added, disk.bytes())
   log: ProofOnly<List<u8>> = proof_only(disk.bytes())
   var patch = copy left
   if head is some(run) { extend_joined(edit patch, [:run(run)], edit disk, log) }
@@ -296,8 +289,6 @@ fn extend_joined(
     invariant log.is_prefix_of(disk.bytes()) and disk.used == old disk.used
     invariant spell(extents, disk.bytes(), start + cells_of(more[..at], log))
 
-    proof longer_log_keeps([extent], log, disk.bytes())
-    proof next_extent(more, at, log)
     push_joined(edit extents, extent, edit disk)
   }
 }
@@ -336,19 +327,12 @@ pub fn BlockMap.move_runs(
 
   unmoved = replace(edit self, BlockMap())
   for index, extent in unmoved.extents {
-    invariant (old disk).bytes().is_prefix_of(disk.bytes())
-    invariant disk.used == old disk.used + run_bytes(unmoved.extents[..index])
     invariant spell(@extents, disk.bytes(), cells_of(unmoved.extents[..index], old_log.bytes()))
-    invariant @is_stale() == (index > unmoved.ends.size)
     invariant @is_stale() or @size() == unmoved.start_of(index)
-    invariant @agrees_with(maps, [])
 
     spec log = disk.bytes()
     moved = if extent is :run(run) { Extent.run(disk.carry_over(old_log, run)) } else { extent }
-    prove log.is_prefix_of(disk.bytes())
-      and moved.cells(disk.bytes()) == extent.cells(old_log.bytes())
     proof longer_log_keeps(@extents, log, disk.bytes())
-    proof next_extent(unmoved.extents, index, old_log.bytes())
     @push(moved, unmoved.ends.get(index), edit disk)
   }
 }
@@ -414,10 +398,7 @@ pub fn stored_size(extents: [Extent]) -> Size {
   claim result == run_bytes(extents)
 
   var total = 0
-  for at, extent in extents {
-    invariant total == run_bytes(extents[..at])
-
-    prove run_bytes(extents[..at + 1]) <= run_bytes(extents)
+  for extent in extents {
     if extent is :run(run) { total += run.size }
   }
 

@@ -113,7 +113,6 @@ fn Links.loop_through(self, file: FileId, target: FileId, routes: Map<FileId, Fi
   var files: List<FileId> = [file, target], current = target
   while current != file {
     decreases @heights().get(current) else 0
-    invariant current == file or routes.has(current)
     invariant files.size >= 2
       and files[0] == file
       and files[1] == target
@@ -137,7 +136,6 @@ pub fn Links.add(edit self, file: FileId, targets: [FileId]) {
   }
 
   for at, target in targets {
-    invariant @keeps_others(old self, file)
     invariant every other: FileId {
       @count(file, other) == (old self).count(file, other) + targets[..at].count_of(other)
     }
@@ -156,7 +154,6 @@ pub fn Links.remove(edit self, file: FileId, targets: [FileId]) {
   }
 
   for at, target in targets {
-    invariant @keeps_others(old self, file)
     invariant every other: FileId {
       @count(file, other) == (old self).count(file, other) - targets[..at].count_of(other)
     }
@@ -191,7 +188,6 @@ pub fn Links.routes_to(self, file: FileId) -> Map<FileId, FileId> {
 
     spec before = routes
     for user, _ in @users[current] {
-      invariant @are_routes_to(routes, file) and routes.size >= before.size
       invariant every i in 0..before.size { routes.key_at(i) == before.key_at(i) }
       invariant every found: FileId {
         if before.has(found) { routes.has(found) }

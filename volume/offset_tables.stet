@@ -18,11 +18,11 @@ pub fn measure(edit maps: [BlockMap], file: FileId, contents: ProofOnly<Contents
   claim keeps_current_tables(old maps, maps)
   claim result == maps[file].known_size() and is_size_of(result, contents.documents[file])
 
-  size = fill_tables(edit maps, file, contents)
-  proof same_size_ends_doubt(old maps, maps, contents, file)
-  size
+  fill_tables(edit maps, file, contents)
 }
 
+// Does measure's work. It also suits a file that has just changed, whose users still count on its
+// old size.
 fn fill_tables(edit maps: [BlockMap], file: FileId, contents: ProofOnly<Contents>) -> Int? {
   proved require have_shape_of(maps, contents) and file < maps.size and tables_agree(maps, [file])
 
@@ -94,7 +94,6 @@ pub fn mark_users_stale(edit maps: [BlockMap], links: Links, file: FileId) {
     spec work = current_tables(maps) + waiting.size
     for user, _ in users {
       invariant current_tables(maps) + waiting.size == work
-      invariant have_same_extents(maps, old maps)
       invariant tables_agree(maps, waiting + [current])
       invariant every other in waiting { other < maps.size }
       invariant every done, _ in users { _rest.has(done) or maps[done].ends.is_empty() }
@@ -135,9 +134,9 @@ pub fn finish_change(
 
   claim have_same_extents(maps, old maps) and tables_agree(maps, [])
 
+  // Only the inclusions of this file can have the wrong size now.
   proof one_map_changes(before, maps, file)
   _ = fill_tables(edit maps, file, contents) else never
-  proof if not is_resized { same_size_ends_doubt(before, maps, contents, file) }
   if is_resized { mark_users_stale(edit maps, links, file) }
 }
 

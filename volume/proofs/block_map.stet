@@ -7,10 +7,6 @@ pub proof fn longer_log_keeps(extents: [Extent], log: [u8], longer: [u8]) {
   claim if are_in(extents, log) { spell(extents, longer, cells_of(extents, log)) }
 
   if are_in(extents, log) {
-    prove every extent in extents {
-      if extent is :run(run) { run.bytes(longer) == run.bytes(log) }
-    }
-
     flat_map_same(extents, extent => extent.cells(log), extents, extent => extent.cells(longer))
   }
 }
@@ -23,9 +19,6 @@ pub proof fn spellings_join(a: [Extent], b: [Extent], log: [u8]) {
 pub proof fn three_spellings_join(a: [Extent], b: [Extent], c: [Extent], log: [u8]) {
   claim are_in(a + b + c, log) == (are_in(a, log) and are_in(b, log) and are_in(c, log))
   claim cells_of(a + b + c, log) == cells_of(a, log) + cells_of(b, log) + cells_of(c, log)
-
-  spellings_join(a, b, log)
-  spellings_join(a + b, c, log)
 }
 
 pub proof fn next_extent(extents: [Extent], at: Int, log: [u8]) {
@@ -39,11 +32,6 @@ pub proof fn run_splits(run: Run, low: Int, high: Int, log: [u8]) {
     == byte_cells(run.part(0, low).bytes(log))
       + byte_cells(run.part(low, high).bytes(log))
       + byte_cells(run.part(high, run.size).bytes(log))
-
-  prove run.bytes(log)
-    == run.part(0, low).bytes(log)
-      + run.part(low, high).bytes(log)
-      + run.part(high, run.size).bytes(log)
 }
 
 pub proof fn excluding_keeps_the_rest(extents: [Extent], target: FileId, log: [u8]) {
@@ -73,25 +61,13 @@ pub proof fn counts_agree(extents: [Extent], log: [u8]) {
     inclusions_of(extents, target) == times_included(cells_of(extents, log), target)
   }
 
-  if extents.last() is some(last) {
-    counts_agree(extents[..extents.size - 1], log)
-    model.counts_join(cells_of(extents[..extents.size - 1], log), last.cells(log))
-    prove own_size(last.cells(log)) == if last is :run(run) { run.size } else { 0 }
-    prove every target: FileId {
-      times_included(last.cells(log), target) == Int(last == :inclusion(target))
-    }
-  }
+  if extents.last() is some(last) { counts_agree(extents[..extents.size - 1], log) }
 }
 
 pub proof fn inclusions_agree(extents: [Extent], log: [u8]) {
   require are_in(extents, log)
   claim every target: FileId {
     extents.has(:inclusion(target)) == (times_included(cells_of(extents, log), target) > 0)
-  }
-
-  counts_agree(extents, log)
-  prove every target: FileId {
-    extents.has(:inclusion(target)) == (inclusions_of(extents, target) > 0)
   }
 }
 
@@ -101,7 +77,6 @@ pub proof fn widths_agree(extents: [Extent], log: [u8], documents: [[u8]]) {
 
   if extents.last() is some(last) {
     widths_agree(extents[..extents.size - 1], log, documents)
-    model.expansions_join(cells_of(extents[..extents.size - 1], log), last.cells(log), documents)
     if last is :run(run) { model.bytes_expand_to_themselves(run.bytes(log), documents) }
   }
 }
@@ -120,8 +95,6 @@ pub proof fn shapes_agree(maps: [BlockMap], log: [u8], contents: Contents) {
     every extent in map.extents {
       if extent is :inclusion(target) { contents.sources[file].has(:inclusion(target)) }
     }
-  } by {
-    inclusions_agree(map.extents, log)
   }
 }
 

@@ -15,9 +15,6 @@ pub proof fn three_counts_join(a: [Cell], b: [Cell], c: [Cell]) {
     times_included(a + b + c, file)
       == times_included(a, file) + times_included(b, file) + times_included(c, file)
   }
-
-  counts_join(a, b)
-  counts_join(a + b, c)
 }
 
 pub proof fn expansions_join(a: [Cell], b: [Cell], documents: [[u8]]) {
@@ -37,8 +34,6 @@ pub proof fn bytes_expand_to_themselves(bytes: [u8], documents: [[u8]]) {
 pub proof fn expands_alike(source: [Cell], documents: [[u8]], others: [[u8]]) {
   require every cell in source { cell.expand(documents) == cell.expand(others) }
   claim expand(source, documents) == expand(source, others)
-
-  flat_map_same(source, cell => cell.expand(documents), source, cell => cell.expand(others))
 }
 
 // Following inclusions deeper than a file's height adds nothing to it.

@@ -15,7 +15,6 @@ proof fn extent_appears(maps: [BlockMap], log: [u8], contents: Contents, file: F
 
   (before, extent, after) = (map.extents[..index], map.extents[index], map.extents[index + 1..])
   prove map.extents == before + [extent] + after
-  block_map.three_spellings_join(before, [extent], after, log)
   model.three_expansions_join(
     cells_of(before, log),
     extent.cells(log),
@@ -24,9 +23,7 @@ proof fn extent_appears(maps: [BlockMap], log: [u8], contents: Contents, file: F
   )
   block_map.widths_agree(before, log, contents.documents)
   block_map.widths_agree([extent], log, contents.documents)
-  block_map.next_width(map.extents, index, contents.documents)
   block_map.shapes_agree(maps, log, contents)
-  offset_tables.entry_is_right(maps, contents, [], file, index)
   offset_tables.entry_is_right(maps, contents, [], file, index + 1)
 }
 
@@ -49,8 +46,6 @@ proof fn span_splits(span: Span, stop: Int, maps: [BlockMap], log: [u8], content
 
   extent_appears(maps, log, contents, span.file, span.index)
   extent_appears(maps, log, contents, span.file, map.ends.size - 1)
-  prove span.bytes(contents)
-    == expand(map.extents[span.index].cells(log), contents.documents)[low..high] + rest
   if map.extents[span.index] is :run(run) {
     model.bytes_expand_to_themselves(run.bytes(log), contents.documents)
   }

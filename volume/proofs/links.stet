@@ -20,8 +20,6 @@ pub proof fn mirrored_inclusions(links: Links, sources: [[Cell]], user: FileId) 
   claim every file: FileId {
     links.includes(user, file) == (user < sources.size and sources[user].has(:inclusion(file)))
   }
-
-  prove every file: FileId { links.includes(user, file) == (links.count(user, file) > 0) }
 }
 
 pub proof fn only_higher_ranks_lead_to(links: Links, contents: Contents, from: FileId, to: FileId) {
@@ -33,16 +31,12 @@ pub proof fn only_higher_ranks_lead_to(links: Links, contents: Contents, from: F
     links.ranks[from] > links.ranks[to] and not links.users[to].is_empty()
   }
 
-  mirrored_inclusions(links, contents.sources, from)
   prove every cell in contents.sources[from] {
     if cell is :inclusion(next) and contents.leads_to(next, to) {
       links.ranks[from] > links.ranks[to] and not links.users[to].is_empty()
     }
   } by {
-    if cell is :inclusion(next) {
-      prove links.includes(from, next)
-      only_higher_ranks_lead_to(links, contents, next, to)
-    }
+    if cell is :inclusion(next) { only_higher_ranks_lead_to(links, contents, next, to) }
   }
 }
 
@@ -55,7 +49,6 @@ pub proof fn chain_leads_to_its_end(links: Links, contents: Contents, files: [Fi
   claim contents.leads_to(files[0], files[files.size - 1])
 
   if files.size > 1 {
-    prove links.includes(files[0], files[1])
     mirrored_inclusions(links, contents.sources, files[0])
     chain_leads_to_its_end(links, contents, files[1..])
   }
@@ -76,7 +69,6 @@ pub proof fn routes_are_complete(
     == (from < contents.sources.size and from != to and contents.leads_to(from, to))
 
   mirrored_inclusions(links, contents.sources, from)
-  prove if routes.get(from) is some(next) { links.includes(from, next) }
   if from < contents.sources.size {
     prove every cell in contents.sources[from] {
       if cell is :inclusion(next) {
@@ -86,7 +78,6 @@ pub proof fn routes_are_complete(
       }
     } by {
       if cell is :inclusion(next) {
-        prove links.includes(from, next)
         routes_are_complete(links, contents, routes, next, to)
         only_higher_ranks_lead_to(links, contents, next, to)
       }

@@ -34,7 +34,6 @@ pub proof fn entry_is_right(
 
   if index > 0 {
     entry_is_right(maps, contents, doubted, file, index - 1)
-    block_map.next_width(maps[file].extents, index - 1, contents.documents)
     if maps[file].extents[index - 1] is :inclusion(target) {
       table_is_right(maps, contents, doubted, target)
     }
@@ -48,21 +47,6 @@ pub proof fn one_map_changes(before: [BlockMap], maps: [BlockMap], file: FileId)
     and maps[file].agrees_with(before, [])
   claim tables_agree(maps, [file])
   claim if every map in maps { not map.extents.has(:inclusion(file)) } { tables_agree(maps, []) }
-}
-
-// That doubt ends if the file's size is what its users took it to be.
-proof fn same_size_ends_doubt(
-  before: [BlockMap],
-  maps: [BlockMap],
-  contents: Contents,
-  file: FileId,
-) {
-  require have_shape_of(maps, contents)
-    and file < maps.size
-    and are_same_above(before, maps, contents, file)
-  require tables_agree(before, []) and tables_agree(maps, [file])
-  require before[file].known_size() is none or before[file].known_size() == maps[file].known_size()
-  claim tables_agree(maps, [])
 }
 
 pub proof fn links_lead_to_users(maps: [BlockMap], log: [u8], links: Links, contents: Contents) {

@@ -14,15 +14,6 @@ proof fn users_are_includers(volume: Volume, file: FileId) {
         and volume.source(volume.directory.names[user]).has(:inclusion(file))
     }
   }
-
-  prove every user: FileId {
-    volume.links.includes(user, file) == (volume.links.count(user, file) > 0)
-  }
-
-  prove every user: FileId {
-    volume.links.includes(user, file)
-      == (user < volume.maps.size and volume.contents.sources[user].has(:inclusion(file)))
-  }
 }
 
 proof fn maps_follow_contents(maps: [BlockMap], log: [u8], links: Links, contents: Contents) {
@@ -41,8 +32,6 @@ proof fn unused_file_may_change(before: Volume, maps: [BlockMap], file: FileId) 
   claim tables_agree(maps, [])
 
   maps_follow_contents(before.maps, before.disk.bytes(), before.links, before.contents)
-  prove every user, _ in before.maps { before.links.count(u32(user), file) == 0 }
-  prove every map in before.maps { not map.extents.has(:inclusion(file)) }
 }
 
 // What a cut leaves on each side expands to the document's bytes on that side.
@@ -116,7 +105,6 @@ proof fn cut_makes_room(
   cut_splits_document(volume, file, cut, start, end)
   block_map.three_spellings_join(map.before(cut), cut.removed, map.after(cut), log)
   block_map.counts_agree(cut.removed, log)
-  model.expansions_join(head + removed, tail, volume.contents.documents)
   model.three_expansions_join(head, added, tail, volume.contents.documents)
   source_is_spliced(head, removed, tail, added, volume.contents.documents)
   model.three_counts_join(head, removed, tail)
@@ -142,7 +130,6 @@ proof fn source_is_spliced(
   )
 
   prove source[..head.size] == head and source[..head.size + removed.size] == head + removed
-  prove source[head.size + removed.size..] == tail
 }
 
 proof fn split_inclusion_is_real(volume: Volume, name: Str, offset: Int) {
@@ -176,7 +163,6 @@ proof fn inclusion_is_one_cell(volume: Volume, name: Str, index: Int) {
 
   entry_is_offset(volume, name, index)
   entry_is_offset(volume, name, index + 1)
-  block_map.next_extent(map.extents, index, log)
 }
 
 proof fn entry_is_offset(volume: Volume, name: Str, index: Int) {
@@ -190,7 +176,6 @@ proof fn entry_is_offset(volume: Volume, name: Str, index: Int) {
   claim at <= volume.source(name).size
     and volume.offset_of(name, at) == block_map.end_before(map.ends, index)
 
-  prove map.extents == map.extents[..index] + map.extents[index..]
   block_map.spellings_join(map.extents[..index], map.extents[index..], log)
   block_map.widths_agree(map.extents[..index], log, volume.contents.documents)
   block_map.shapes_agree(volume.maps, log, volume.contents)
@@ -212,9 +197,7 @@ proof fn loop_is_real(volume: Volume, files: [FileId], shown: [Text], parts: [Pa
 
   back.chain_leads_to_its_end(volume.links, volume.contents, files[1..])
   prove every i in 2..shown.size { volume.includes(shown[i - 1], shown[i]) } by {
-    prove volume.links.includes(files[1..][i - 2], files[1..][i - 1])
     prove volume.links.count(files[i - 1], files[i]) > 0
-    users_are_includers(volume, files[i])
   }
 }
 
@@ -233,16 +216,11 @@ proof fn new_file_admits(before: Volume, volume: Volume, name: Str, parts: [Part
   }
 
   new = volume.directory.ids[name]
-  users_are_includers(volume, new)
   prove every user, _ in volume.links.users[new] { volume.links.count(user, new) > 0 }
   prove every _, from in volume.directory.ids {
     from == new or not volume.contents.leads_to(from, new)
   } by {
     back.only_higher_ranks_lead_to(volume.links, volume.contents, from, new)
-  }
-
-  prove every part in parts {
-    if part is :include(target) and target != name { volume.keeps(before, target) }
   }
 
   if before.has_targets(parts) { parts_mean_the_same(before, volume, parts) }
@@ -262,8 +240,6 @@ proof fn parts_mean_the_same(before: Volume, volume: Volume, parts: [Part]) {
     (earlier, cells) =
       (before.source_of(parts[..parts.size - 1]), cells_of_part(last, before.directory))
     parts_mean_the_same(before, volume, parts[..parts.size - 1])
-    model.expansions_join(earlier, cells, before.contents.documents)
-    model.expansions_join(earlier, cells, volume.contents.documents)
     model.expands_alike(cells, before.contents.documents, volume.contents.documents)
   }
 }
