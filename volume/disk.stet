@@ -85,21 +85,21 @@ pub fn Disk.join(edit self, left: Run, right: Run) -> Run? {
 }
 
 // Adds a run's bytes to the end of a list.
-pub fn Disk.read(edit self, run: Run, edit bytes: List<u8>) {
+pub inline fn Disk.read(edit self, run: Run, edit bytes: List<u8>) {
   proved require run.is_in(@log)
 
   @count_read(run.size)
   bytes.extend(@log[run.address..run.end()])
 }
 
-pub fn Disk.read_into(edit self, run: Run, edit buffer: [u8]) {
+pub inline fn Disk.read_into(edit self, run: Run, edit buffer: [u8]) {
   proved require run.is_in(@log) and buffer.size == run.size
 
   @count_read(run.size)
   buffer.copy_from(@log[run.address..run.end()])
 }
 
-fn Disk.count_read(edit self, size: Size) {
+inline fn Disk.count_read(edit self, size: Size) {
   @bytes_read = @bytes_read.checked_add(size) else panic("reading 2^63 bytes would take decades")
 }
 

@@ -14,7 +14,7 @@ type Span { file: FileId, index: Int, start: Int, end: Int }
 // Yields, in order, the runs that make up a range of a file whose offset table is up to date.
 pub type Runs { span: Span, suspended: List<Span> = [] }
 
-pub fn Runs.new(maps: [BlockMap], file: FileId, start: Int, end: Int) -> Runs {
+pub inline fn Runs.new(maps: [BlockMap], file: FileId, start: Int, end: Int) -> Runs {
   proved require file < maps.size
   proved require maps[file].known_size() is some(size)
     and (start == end or 0 <= start <= end <= size)
