@@ -59,11 +59,30 @@ bench/main.stet times 500 manuals of 800 kB, each with 400 inclusions that lead 
 An edit's time grows with the number of runs and inclusions that come after it in its own file.
 
 ## What's proved
-- The back references never form a loop. When the check for loops refuses an inclusion, the files that it gives do form one. Turning those into names is only tested.
-- `destroy` succeeds exactly when the file exists and has no back references, and otherwise changes nothing.
-- A read that succeeds adds to `bytes_read()` just as many bytes as it returns, so none are counted for seeking.
-- Offset tables stay in order, and searching one finds the first entry that ends after the offset.
+A file's *source* is the list of its own bytes and its inclusions. Its *document* is that source with each inclusion replaced by the included file's document. volume/contents.stet defines both without a disk, offset tables or back references, and terms.stet has the other words that the claims use. These hold after any sequence of calls:
 
-The rest is only tested, including that reads give the right bytes, that corrections appear everywhere, that frozen copies stay as they were, that other refusals change nothing, and that the back references match the block maps. The tests compare long runs of random calls with a plain version that expands everything afresh (tests/model.tests). They also try a chain of 100,000 inclusions and a file of 2^63 - 1 bytes.
+- **Reading.** `read`, `read_all` and `read_into` give exactly the document's bytes in the range asked for, and `size` gives its size. They succeed just when the file exists and is under 2^63 bytes, and they change no file.
+- **Corrections.** A document always shows what its included files hold now. No offset table counts on a file that's stale, or on a size that has changed.
+- **Changes.** `create` and `write` give a file just the parts that you pass. An edit replaces just its range, and the inclusions on each side stay live. `exclude` takes out just the inclusions that it names. No other file's source changes, even when runs are joined or the disk is compacted, and nor does the document of a file that doesn't include the changed one.
+- **Freezing.** A frozen copy holds the original's document and includes nothing, so no change to another file reaches it.
+- **Loops.** No file includes itself, however indirectly. A change that would make a loop is refused, and the names in a `:would_loop` do form a loop that the change would close.
+- **Destroying.** `destroy` succeeds just when the file exists and no file includes it. The back references always match the inclusions, so `:in_use`, `included_by` and `where_used` name all the right files and no others.
+- **Seeking.** A read that succeeds adds to `bytes_read()` just as many bytes as it returns. Only volume/disk.stet can read the disk, and the proof trusts it to count what it reads.
+- **Refusals.** A refused call changes no file. `create`, `write`, `exclude` and `freeze` are refused only if a name is missing or taken, there would be a loop, or the result wouldn't fit. An edit is also refused if its file is too large, or its range is past the end or splits an inclusion, and otherwise accepted if its new bytes fit in the free space.
+- **Space.** `bytes_used()` is the total of the files' own bytes, and is never over the capacity.
+- **Panics and ending.** Every call ends, and no index, sum or lookup can fail, apart from the two counters below.
 
-The package isn't proved free of panics. Many of its indexes and sums are checked at run time, and a negative offset or count is a caller's mistake that panics.
+### Only tested
+- That the loop shown is the shortest, through the first inclusion at fault.
+- Which `Problem` a refusal gives, and what it holds, apart from the names in a loop or in `:in_use`. Only `write` is proved to report a loop as `:would_loop`.
+- That a nearly full volume accepts an edit that needs the space which it frees.
+- Whether an edit keeps an empty inclusion at the very edge of its range, and on which side.
+- What `inclusions`, `list` and `exclude` return, and that lists of names are sorted and have no repeats.
+- That a change marks no more tables than it has to, that maps stay short, and that dead bytes are reclaimed. Nothing is proved about time or memory.
+
+The tests compare long runs of random calls with a plain version that expands everything afresh (tests/model.tests), with runs of bytes that are short enough to join and ones that aren't. They also try a chain of 100,000 inclusions, a file of 2^63 - 1 bytes, and a file that has outgrown that.
+
+### Checked at run time
+A negative offset or count is a caller's mistake that panics. The volume would also panic if its count of bytes read, or of files ranked, ever reached 2^63. Running out of memory isn't covered.
+
+`stet add` doesn't use the claims, so it still reports a few guards and five loops that may not end. `stet prove deps` checks the package's proofs in your project. A function of yours that calls the package can have `claim terminates`, but a program that says `must terminate` is refused.
