@@ -27,13 +27,13 @@ test "every call that needs its offsets is refused, and changes nothing" {
   expect buffer[..] == "--".bytes and not volume.has("copy")
 
   volume.write("0", [])
-  expect volume.read_all("top") == "<Hot!>".bytes
+  expect volume.read("top", 0, 100) == "<Hot!>".bytes
 }
 
 test "it can be rewritten, which mends the files above it too" {
   var volume = overgrown()
   volume.write("62", [:include("1")])
-  expect volume.read_all("top") == "<Hot!abab>".bytes
+  expect volume.read("top", 0, 100) == "<Hot!abab>".bytes
   expect volume.included_by("61").is_empty()
 }
 
@@ -42,7 +42,7 @@ test "an inclusion can be taken out of it" {
   expect volume.exclude("top", "notice") == 1
   expect volume.size("top") fails :too_large("top")
   expect volume.exclude("62", "61") == 2
-  expect volume.read_all("top") == "<>".bytes
+  expect volume.read("top", 0, 100) == "<>".bytes
 }
 
 test "it can be destroyed, once nothing includes it" {
@@ -60,5 +60,5 @@ test "a notice that's corrected meanwhile appears once the file has shrunk" {
   var volume = overgrown()
   volume.write("notice", [:bytes("Very hot!")])
   volume.write("0", [])
-  expect volume.read_all("top") == "<Very hot!>".bytes
+  expect volume.read("top", 0, 100) == "<Very hot!>".bytes
 }
