@@ -60,3 +60,52 @@ test "edits of all sizes keep a long file right, and its map short" (seed: u64) 
 
   expect volume.read_all("draft") == expected and volume.bytes_used() == expected.size
 }
+
+// Each of these gives the files other ranks to start with.
+type Creation = first_to_last | last_to_first | shuffled | in_reused_slots
+type Linking = top_down | bottom_up | shuffled | in_pairs_top_down
+
+test "a chain linked in any order moves each file's rank only a few times" (
+  creation: Creation,
+  linking: Linking,
+  has_notice: Bool,
+  seed: u64,
+) {
+  count = 256
+  var volume = Volume(10), rng = random.new(seed), files = List.filled_by(count, n => n)
+  volume.create("notice", [:bytes("!")])
+  match creation {
+    :first_to_last => {}
+    :last_to_first => files.reverse()
+    :shuffled => rng.shuffle(edit files)
+    :in_reused_slots => {
+      for file in files { volume.create("{file}") }
+      for file in files { volume.destroy("{file}") }
+    }
+  }
+
+  for file in files {
+    volume.create("{file}", if has_notice { [:include("notice")] } else { [] })
+  }
+
+  var users = List.filled_by(count - 1, n => n), moves = 0
+  match linking {
+    :top_down => {}
+    :bottom_up => users.reverse()
+    :shuffled => rng.shuffle(edit users)
+    :in_pairs_top_down => users.sort_by_int(user => user % 2)
+  }
+
+  for user in users {
+    before = volume.links.ranks
+    volume.append("{user}", [:include("{user + 1}")])
+    for file, rank in before {
+      if volume.links.ranks[file] != rank { moves += 1 }
+    }
+  }
+
+  // Walking over one side of every link would average count / 2 moves a file, or count / 4 in
+  // pairs.
+  expect moves <= 16 * count
+  expect volume.size("0") == if has_notice { count } else { 0 }
+}
