@@ -43,6 +43,7 @@ A refused call fails with a `Problem`, and changes no file. Its cases are `:woul
 ## How it works
 - A file's **block map** lists runs of bytes on the disk and inclusions of other files. Its **offset table** says where each of those ends, so a seek is one binary search for each level of inclusion, to any depth.
 - When a file changes length, **back references** mark the tables above it as stale. A table is recalculated from sizes alone when it's next needed, which is why reading takes a volume that can be edited.
+- Every file has a higher **rank** than those that it includes, so most inclusions need no search for a loop. One that goes against the ranks searches and moves either the files above it or those below it, whichever is less work.
 - The **disk** is a log in memory. It's compacted once about half of it is dead, and for that moment holds a second copy of the live bytes.
 
 bench/main.stet times 500 manuals of 800 kB, each with 400 inclusions that lead to one notice. On one core, with a peak of 620 MB for 600 MB stored:
@@ -70,7 +71,7 @@ A file's *source* is the list of its own bytes and its inclusions. Its *document
 - **Seeking.** A read that succeeds adds to `bytes_read()` just as many bytes as it returns. Only volume/disk.stet can read the disk, and the proof trusts it to count what it reads.
 - **Refusals.** A refused call changes no file. `create`, `write`, `exclude` and `freeze` are refused only if a name is missing or taken, there would be a loop, or the result wouldn't fit. An edit is also refused if its file is too large, or its range is past the end or splits an inclusion, and otherwise accepted if its new bytes fit in the free space.
 - **Space.** `bytes_used()` is the total of the files' own bytes, and is never over the capacity.
-- **Panics and ending.** Every call ends, and no index, sum or lookup can fail, apart from the two counters below.
+- **Panics and ending.** Every call ends, and no index, sum or lookup can fail, apart from the three counters below.
 
 ### Only tested
 - That the loop shown is the shortest, through the first inclusion at fault.
@@ -83,6 +84,6 @@ A file's *source* is the list of its own bytes and its inclusions. Its *document
 The tests compare long runs of random calls with a plain version that expands everything afresh (tests/model.tests), with runs of bytes that are short enough to join and ones that aren't. They also try a chain of 100,000 inclusions, a file of 2^63 - 1 bytes, and a file that has outgrown that.
 
 ### Checked at run time
-A negative offset or count is a caller's mistake that panics. The volume would also panic if its count of bytes read, or of files ranked, ever reached 2^63. Running out of memory isn't covered.
+A negative offset or count is a caller's mistake that panics. The volume would also panic if its count of bytes read or its highest rank ever reached 2^63, or its lowest rank -2^63. Running out of memory isn't covered.
 
 `stet add` doesn't use the claims, so it still reports a few guards and five loops that may not end. `stet prove deps` checks the package's proofs in your project. A function of yours that calls the package can have `claim terminates`, but a program that says `must terminate` is refused.

@@ -74,7 +74,8 @@ fn Volume.admit(edit self, file: FileId, parts: [Part], kept: Int, freed: Size) 
   claim if succeeds { result == kept + @expand(@source_of(parts)).size }
 
   (targets, stored) = @resolve(parts)
-  @links.rank_above(file, targets) catch found {
+  proof maps_follow_contents(@maps, @disk.bytes(), @links, @contents)
+  @links.rank_above(file, targets, @maps) catch found {
     proof back.chain_is_in_range(@links, found.files[1..])
     shown = @names_of(found.files)
     proof loop_is_real(was, found.files, shown, parts)

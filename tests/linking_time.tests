@@ -28,3 +28,34 @@ test "a long chain is quick to build again after it was destroyed" {
   build_chain(edit volume, [:bytes("b")])
   expect volume.read_all("0") == "b".repeat(depth).bytes
 }
+
+test "a long chain is quick to build when each of its files includes a large handbook" {
+  var volume = Volume(1 << 20)
+  volume.create("handbook")
+  for page in 0..1000 {
+    volume.create("page {page}", [:bytes("p")])
+    volume.append("handbook", [:include("page {page}")])
+  }
+
+  build_chain(edit volume, [:include("handbook")])
+  expect volume.size("0") == 1000 * depth
+}
+
+test "a file at the bottom of one long chain is quick to fill with sections that share another" {
+  var volume = Volume(1 << 20)
+  build_chain(edit volume, [])
+  volume.create("shared 0", [:bytes("s")])
+  for level in 1..=depth / 2 {
+    volume.create("shared {level}", [:include("shared {level - 1}")])
+  }
+
+  for section in 0..depth {
+    volume.create("section {section}", [:include("shared {depth / 2}")])
+  }
+
+  for section in 0..depth {
+    volume.append("{depth - 1}", [:include("section {section}")])
+  }
+
+  expect volume.size("0") == depth
+}

@@ -2,7 +2,7 @@
 
 part proofs/links
 
-import ./block_map { FileId }
+import ./block_map { BlockMap, FileId }
 import ./contents { Cell, Contents, is_layered, times_included }
 
 pub type Links {
@@ -15,7 +15,7 @@ pub type Links {
   top_rank: Int = 0,
 }
   claim @ranks.size == @users.size
-  claim @top_rank >= 0 and every rank in @ranks { -@ranks.size <= rank <= @top_rank }
+  claim @top_rank >= 0 and every rank in @ranks { rank <= @top_rank }
   claim every file, users in @users {
     every user, times in users {
       times > 0 and user < @ranks.size and @ranks[user] > @ranks[file]
@@ -27,8 +27,7 @@ pub data Loop { files: List<FileId> }
 
 pub fn Links.new() -> Links { Links {} }
 
-// Makes room for the next FileId. It starts at the bottom, since raising a file with no users is
-// cheap.
+// Makes room for the next FileId. It starts low, since raising a file with no users is cheap.
 pub fn Links.add_file(edit self) {
   @users.push(Map())
   @ranks.push(-@ranks.size)
@@ -36,8 +35,9 @@ pub fn Links.add_file(edit self) {
 
 // Ranks a file above the targets, so that it can include them. If one of them already includes it,
 // this fails with the shortest loop through that one.
-pub fn Links.rank_above(edit self, file: FileId, targets: [FileId]) fails Loop {
+pub fn Links.rank_above(edit self, file: FileId, targets: [FileId], maps: [BlockMap]) fails Loop {
   proved require file < @ranks.size and every target in targets { target < @ranks.size }
+  proved require are_linked(maps, self)
 
   claim identical(@users, old @users)
   claim if succeeds {
@@ -52,7 +52,9 @@ pub fn Links.rank_above(edit self, file: FileId, targets: [FileId]) fails Loop {
       and @is_chain(files[1..])
   }
 
-  if @outranks(file, targets) { return }
+  too_high = targets.filter(target => @ranks[target] >= @ranks[file])
+  if too_high.is_empty() or @lower_if_cheaper(too_high, file, maps) { return }
+
   routes = @routes_to(file)
   for target in targets {
     if target == file or routes.has(target) { fail @loop_through(file, target, routes) }
@@ -66,19 +68,151 @@ pub fn Links.rank_above(edit self, file: FileId, targets: [FileId]) fails Loop {
   @raise(raised)
 }
 
-fn Links.outranks(self, file: FileId, targets: [FileId]) -> Bool {
+// Either the targets can go down with what they include, or the file can go up with its users. This
+// looks both ways, twice as far each time, so that the work follows the smaller side. It returns
+// false, and leaves the ranks alone, if that's the users' side or there's a loop.
+fn Links.lower_if_cheaper(edit self, targets: [FileId], file: FileId, maps: [BlockMap]) -> Bool {
   proved require file < @ranks.size and every target in targets { target < @ranks.size }
+  proved require are_linked(maps, self)
 
-  targets.all(target => @ranks[target] < @ranks[file])
+  claim identical(@users, old @users) and @ranks[file] == (old @ranks)[file]
+  claim every other, rank in @ranks { rank <= (old @ranks)[other] }
+  claim if result {
+    every target in targets { @ranks[target] < @ranks[file] }
+  }
+
+  for doublings in 2..32 {
+    limit = 1 << doublings
+    if @has_few_users(file, limit) { return false }
+
+    ceiling = @ranks[file]
+    floor = ceiling.checked_sub(2 * limit) else panic("lowering this far would take decades")
+    var lowered = @files_below(targets, floor, limit, maps) else continue
+    if lowered.has(file) { return false }
+    lowered.sort_by_int(each => @ranks[each])
+    @lower(lowered, floor, ceiling)
+    return true
+  }
+
+  false
+}
+
+// Whether all of a file's users, however indirect, can be found in this many steps.
+fn Links.has_few_users(self, file: FileId, limit: Size) -> Bool {
+  proved require file < @users.size
+
+  var found = Set.of([file]), searched = 0, steps = 0
+  while searched < found.size {
+    decreases limit - steps
+    invariant 0 <= searched <= steps <= limit and every user in found { user < @users.size }
+
+    users = @users[found.key_at(searched)]
+    steps += 1 + users.size
+    if steps > limit { return false }
+    for user, _ in users { found.add(user) }
+    searched += 1
+  }
+
+  true
+}
+
+// Finds these files and all that they include, apart from those ranked below the floor. It returns
+// none if that would take more than this many steps.
+fn Links.files_below(
+  self,
+  files: [FileId],
+  floor: Int,
+  limit: Size,
+  maps: [BlockMap],
+) -> List<FileId>? {
+  proved require are_linked(maps, self) and every file in files { file < @ranks.size }
+
+  claim if result is some(below) {
+    below.size <= limit
+      and @is_closed_above(below, floor)
+      and every file in files { below.has(file) }
+  }
+
+  var found = Set.of(files), searched = 0, steps = 0
+  while searched < found.size {
+    decreases limit - steps
+    invariant 0 <= searched <= steps <= limit and searched <= found.size
+    invariant (every file in files { found.has(file) }) and every file in found { file < maps.size }
+    invariant every i in 0..searched {
+      every file: FileId {
+        if @includes(found.key_at(i), file) { found.has(file) or @ranks[file] < floor }
+      }
+    }
+
+    spec before = found
+    map = maps[found.key_at(searched)]
+    steps += 1 + map.extents.size
+    if steps > limit { return none }
+    for at, extent in map.extents {
+      invariant before.size <= found.size
+      invariant every i in 0..before.size { found.key_at(i) == before.key_at(i) }
+      invariant (every file in before { found.has(file) })
+        and every file in found { file < maps.size }
+      invariant every done in map.extents[..at] {
+        if done is :inclusion(target) { found.has(target) or @ranks[target] < floor }
+      }
+
+      if extent is :inclusion(target) and @ranks[target] >= floor { found.add(target) }
+    }
+
+    searched += 1
+  }
+
+  found.keys()
+}
+
+// Moves files, which have to be in order of rank, to between a floor and a ceiling. Those that were
+// under the ceiling already go right down to the floor. That leaves a gap, so a file that many
+// others share isn't in the way again at once.
+fn Links.lower(edit self, files: [FileId], floor: Int, ceiling: Int) {
+  proved require @is_closed_above(files, floor) and floor + files.size <= ceiling
+  proved require @are_in_order(files) and @ranks.size <= 1 << 32
+
+  claim identical(@users, old @users)
+  claim every file in files { @ranks[file] < ceiling }
+  claim every other, rank in @ranks {
+    rank == (old @ranks)[other] or (rank < (old @ranks)[other] and files.has(u32(other)))
+  }
+
+  low_count = files.partition_point(file => @ranks[file] < ceiling)
+  for at, file in files {
+    invariant @ranks.size == old @ranks.size
+    invariant every other, rank in @ranks {
+      rank == (old @ranks)[other] or (rank < (old @ranks)[other] and files.has(u32(other)))
+    }
+
+    invariant every i in 0..at {
+      @ranks[files[i]] < if at <= low_count { floor + at } else { ceiling - files.size + at }
+    }
+
+    invariant every inner, users in @users {
+      every user, _ in users { @ranks[user] > @ranks[inner] }
+    }
+
+    place = if at < low_count { floor + at } else { ceiling - files.size + at }
+    prove every inner, users in @users {
+      if users.has(file) { @ranks[inner] < place }
+    } by {
+      if users.has(file) {
+        prove (old self).includes(file, u32(inner))
+        prove (old @ranks)[inner] < (old @ranks)[file]
+        prove files.has(u32(inner)) or (old @ranks)[inner] < floor
+        prove not files[at..].has(u32(inner))
+      }
+    }
+
+    @ranks[file] = min(@ranks[file], place)
+  }
 }
 
 // Moves files to the top. They have to be in order of rank, and come with all of their users.
 fn Links.raise(edit self, files: [FileId]) {
-  proved require every file in files { file < @ranks.size }
-  proved require every i in 0..files.size {
-    every j in 0..i { @ranks[files[j]] <= @ranks[files[i]] }
-  }
-
+  proved require @are_in_order(files)
   proved require every file in files {
     every user, _ in @users[file] { files.has(user) }
   }
@@ -225,8 +359,17 @@ pub spec fn Links.mirror(self, sources: [[Cell]]) -> Bool {
   }
 }
 
+// Whether the back references lead to just the maps that include each file.
+pub spec fn are_linked(maps: [BlockMap], links: Links) -> Bool {
+  links.users.size == maps.size and maps.size <= 1 << 32 and every user, map in maps {
+    every file: FileId {
+      map.extents.has(:inclusion(file)) == links.includes(u32(user), file)
+    }
+  }
+}
+
 // The ranks, counted from 0.
-pub spec fn Links.heights(self) -> [Int] { @ranks.map(rank => rank + @ranks.size) }
+pub spec fn Links.heights(self) -> [Int] { @ranks.map(rank => rank - Int.min_value()) }
 
 // Whether all that has changed is what one file includes.
 pub spec fn Links.keeps_others(self, before: Links, changed: FileId) -> Bool {
@@ -240,6 +383,21 @@ pub spec fn Links.keeps_others(self, before: Links, changed: FileId) -> Bool {
 // Whether each of these files includes the next.
 pub spec fn Links.is_chain(self, files: [FileId]) -> Bool {
   every i in 1..files.size { @includes(files[i - 1], files[i]) }
+}
+
+spec fn Links.are_in_order(self, files: [FileId]) -> Bool {
+  (every file in files { file < @ranks.size }) and every i in 0..files.size {
+    every j in 0..i { @ranks[files[j]] <= @ranks[files[i]] }
+  }
+}
+
+// Whether all that these files include is among them, or else ranked below the floor.
+spec fn Links.is_closed_above(self, files: [FileId], floor: Int) -> Bool {
+  every user in files {
+    user < @ranks.size and every file: FileId {
+      if @includes(user, file) { files.has(file) or @ranks[file] < floor }
+    }
+  }
 }
 
 spec fn Links.are_routes_to(self, routes: Map<FileId, FileId>, file: FileId) -> Bool {

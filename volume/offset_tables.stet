@@ -7,7 +7,7 @@ import ./block_map {
   BlockMap, FileId, end_before, have_same_extents, have_shape_of, tables_agree, width_of,
 }
 import ./contents { Contents }
-import ./links { Links }
+import ./links { Links, are_linked }
 
 // Brings a file's offset table up to date, along with those of the files that it includes, and
 // returns its size. If that doesn't fit in an Int, it returns none, and the file stays stale.
@@ -148,15 +148,6 @@ pub spec fn is_size_of(size: Int?, document: [u8]) -> Bool {
 pub spec fn keeps_current_tables(before: [BlockMap], maps: [BlockMap]) -> Bool {
   before.size == maps.size
     and every file, map in before { map.is_stale() or identical(maps[file], map) }
-}
-
-// Whether the back references lead to just the maps that include each file.
-pub spec fn are_linked(maps: [BlockMap], links: Links) -> Bool {
-  links.users.size == maps.size and maps.size <= 1 << 32 and every user, map in maps {
-    every file: FileId {
-      map.extents.has(:inclusion(file)) == links.includes(u32(user), file)
-    }
-  }
 }
 
 pub spec fn differ_only_at(before: [BlockMap], maps: [BlockMap], changed: FileId) -> Bool {

@@ -20,7 +20,7 @@ proof fn maps_follow_contents(maps: [BlockMap], log: [u8], links: Links, content
   require all_spell(maps, log, contents.sources)
     and links.mirror(contents.sources)
     and maps.size <= 1 << 32
-  claim block_map.have_shape_of(maps, contents) and offset_tables.are_linked(maps, links)
+  claim block_map.have_shape_of(maps, contents) and back.are_linked(maps, links)
 
   block_map.shapes_agree(maps, log, contents)
   offset_tables.links_lead_to_users(maps, log, links, contents)
