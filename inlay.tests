@@ -24,6 +24,14 @@ test "a change that keeps the length marks no table" {
   expect volume.stale_files().is_empty()
 }
 
+test "taking out the inclusions of an empty file marks no table" {
+  var volume = manuals()
+  volume.create("blank")
+  volume.append("chapter", [:include("blank")])
+  expect volume.exclude("chapter", "blank") == 1
+  expect volume.stale_files().is_empty()
+}
+
 test "rewriting a notice over and over leaves little garbage on the disk" {
   var volume = manuals()
   for edition in 0..1000 {
