@@ -32,6 +32,36 @@ test "taking out the inclusions of an empty file marks no table" {
   expect volume.stale_files().is_empty()
 }
 
+type Change = write | replace | exclude | freeze
+
+// It asks a copy, since asking recalculates offset tables.
+fn Volume.peek_size(self, name: Str) -> Int {
+  var other = copy self
+  other.size(name)
+}
+
+test "any change marks only tables above a file whose length it changes" (seed: u64) {
+  var volume = manuals(), rng = random.new(seed)
+  names = volume.list()
+  for step in 0..100 {
+    (name, other) = (names[rng.below(names.size)], names[rng.below(names.size)])
+    choices = [Part.bytes("ab"), :include(other), :bytes("c")]
+    parts = choices[rng.below(4)..].first_items(rng.below(3))
+    (size, stale) = (volume.peek_size(name), volume.stale_files())
+    match Change.all[rng.below(Change.all.size)] {
+      :write => volume.write(name, parts)
+      :replace => volume.replace(name, rng.below(size + 1), rng.below(3), parts)
+      :exclude => volume.exclude(name, other)
+      :freeze => volume.freeze(name, "copy {step}")
+    } catch _ {}
+
+    affected = if volume.peek_size(name) == size { [] } else { volume.where_used(name) }
+    marked = volume.stale_files().filter(file => names.has(file) and not stale.has(file))
+    expect marked.all(file => file == name or affected.has(file))
+    _ = volume.size(other)
+  }
+}
+
 test "rewriting a notice over and over leaves little garbage on the disk" {
   var volume = manuals()
   for edition in 0..1000 {
