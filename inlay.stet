@@ -121,8 +121,8 @@ pub fn Volume.write(edit self, name: Str, parts: [Part]) fails Problem {
 
   file = @find(name)
   proof block_map.counts_agree(@maps[file].extents, @disk.bytes())
-  size = @admit(file, parts, kept: 0, freed: stored_size(@maps[file].extents))
-  is_resized = @maps[file].is_stale() or @maps[file].size() != size
+  @admit(file, parts, kept: 0, freed: stored_size(@maps[file].extents))
+  old_size = @maps[file].size_if_known()
   spec before = self
   extents = store(edit @disk, edit @links, @directory, file, parts)
   proof block_map.longer_log_keeps_all(
@@ -138,7 +138,7 @@ pub fn Volume.write(edit self, name: Str, parts: [Part]) fails Problem {
     edit @maps,
     @links,
     file,
-    is_resized,
+    old_size,
     proof_only(before.maps),
     @contents,
   )
@@ -164,7 +164,7 @@ pub fn Volume.replace(edit self, name: Str, offset: Offset, count: Offset, parts
   }
 
   proof cut_makes_room(self, name, cut, offset, offset + count, [])
-  new_size = @admit(file, parts, kept: old_size - count, freed: stored_size(cut.removed))
+  @admit(file, parts, kept: old_size - count, freed: stored_size(cut.removed))
   spec before = self
   spec head = @maps[file].before(cut)
   spec tail = @maps[file].after(cut)
@@ -193,13 +193,11 @@ pub fn Volume.replace(edit self, name: Str, offset: Offset, count: Offset, parts
   prove all_spell(@maps, @disk.bytes(), @contents.sources)
   proof maps_follow_contents(@maps, @disk.bytes(), @links, @contents)
   prove @source(name) == source and @document(name) == before.expand(source)
-  prove @contents.documents[file].size == new_size
-  is_resized = new_size != old_size
   offset_tables.finish_change(
     edit @maps,
     @links,
     file,
-    is_resized,
+    old_size,
     proof_only(before.maps),
     @contents,
   )
@@ -243,6 +241,7 @@ pub fn Volume.exclude(edit self, name: Str, target: Str) -> ignorable Size fails
 
   file = @find(name)
   excluded = @find(target)
+  old_size = @maps[file].size_if_known()
   proof block_map.excluding_keeps_the_rest(@maps[file].extents, excluded, @disk.bytes())
   proof block_map.counts_agree(@maps[file].extents, @disk.bytes())
   removed = @maps[file].exclude(excluded)
@@ -251,8 +250,7 @@ pub fn Volume.exclude(edit self, name: Str, target: Str) -> ignorable Size fails
   @contents =
     proof_only(rewritten(@contents, @links, file, cells_of(@maps[file].extents, @disk.bytes())))
   proof maps_follow_contents(@maps, @disk.bytes(), @links, @contents)
-  proof offset_tables.one_map_changes(old @maps, @maps, file)
-  if not removed.is_empty() { offset_tables.mark_users_stale(edit @maps, @links, file) }
+  offset_tables.finish_change(edit @maps, @links, file, old_size, proof_only(old @maps), @contents)
   removed.size
 }
 

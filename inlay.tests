@@ -32,6 +32,13 @@ test "taking out the inclusions of an empty file marks no table" {
   expect volume.stale_files().is_empty()
 }
 
+test "excluding from a stale file recalculates no table" {
+  var volume = manuals()
+  volume.write("notice", [:bytes("Very hot!")])
+  volume.exclude("drill", "notice")
+  expect volume.stale_files() == ["chapter", "drill", "pump"]
+}
+
 type Change = write | replace | exclude | freeze
 
 // It asks a copy, since asking recalculates offset tables.

@@ -48,10 +48,9 @@ fn Volume.measure(edit self, file: FileId) -> Int fails Problem {
   offset_tables.measure(edit @maps, file, @contents) else fail :too_large(@directory.names[file])
 }
 
-// Makes every check on a change before any of it is done, and returns the file's new size. The
-// change adds the parts, keeps this many expanded bytes, and frees this many stored ones.
-fn Volume.admit(edit self, file: FileId, parts: [Part], kept: Int, freed: Size) -> Int
-    fails Problem {
+// Makes every check on a change before any of it is done. The change adds the parts, keeps this
+// many expanded bytes, and frees this many stored ones.
+fn Volume.admit(edit self, file: FileId, parts: [Part], kept: Int, freed: Size) fails Problem {
   spec was = old self
   spec name = was.directory.names[file]
 
@@ -70,8 +69,6 @@ fn Volume.admit(edit self, file: FileId, parts: [Part], kept: Int, freed: Size) 
     and identical(@disk, old @disk)
   claim have_same_extents(@maps, old @maps) and keeps_current_tables(old @maps, @maps)
   claim identical(@links.users, old @links.users)
-
-  claim if succeeds { result == kept + @expand(@source_of(parts)).size }
 
   (targets, stored) = @resolve(parts)
   proof maps_follow_contents(@maps, @disk.bytes(), @links, @contents)
@@ -100,7 +97,7 @@ fn Volume.admit(edit self, file: FileId, parts: [Part], kept: Int, freed: Size) 
     size += @measure(target)
   }
 
-  Int.of(size) else fail :too_large(@directory.names[file])
+  if size > Int.max_value() { fail :too_large(@directory.names[file]) }
 }
 
 // Returns the files that these parts include, and how many bytes of their own they have.

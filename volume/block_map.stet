@@ -57,6 +57,10 @@ pub fn BlockMap.size(self) -> Int {
   @start_of(@extents.size)
 }
 
+pub fn BlockMap.size_if_known(self) -> Int? {
+  if @is_stale() { none } else { @size() }
+}
+
 pub spec fn BlockMap.known_size(self) -> Int? {
   if @ends.size < @extents.size { none } else { end_before(@ends, @ends.size) }
 }

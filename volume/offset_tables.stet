@@ -78,7 +78,7 @@ fn fill_tables(edit maps: [BlockMap], file: FileId, contents: ProofOnly<Contents
 }
 
 // This stops at a user that's stale already, since no table counts on that one's size.
-pub fn mark_users_stale(edit maps: [BlockMap], links: Links, file: FileId) {
+fn mark_users_stale(edit maps: [BlockMap], links: Links, file: FileId) {
   proved require are_linked(maps, links) and file < maps.size and tables_agree(maps, [file])
 
   claim have_same_extents(maps, old maps) and tables_agree(maps, [])
@@ -121,7 +121,7 @@ pub fn finish_change(
   edit maps: [BlockMap],
   links: Links,
   file: FileId,
-  is_resized: Bool,
+  old_size: Int?,
   before: ProofOnly<List<BlockMap>>,
   contents: ProofOnly<Contents>,
 ) {
@@ -129,15 +129,16 @@ pub fn finish_change(
   proved require tables_agree(before, [])
     and differ_only_at(before, maps, file)
     and maps[file].agrees_with(before, [])
-  proved require contents.documents[file].size <= Int.max_value()
-  proved require is_resized or before[file].known_size() == contents.documents[file].size
+  proved require old_size == before[file].known_size()
 
   claim have_same_extents(maps, old maps) and tables_agree(maps, [])
 
+  // No table counts on a file that was stale, so it can stay so.
+  if old_size is none { return }
+
   // Only the inclusions of this file can have the wrong size now.
   proof one_map_changes(before, maps, file)
-  _ = fill_tables(edit maps, file, contents) else never
-  if is_resized { mark_users_stale(edit maps, links, file) }
+  if fill_tables(edit maps, file, contents) != old_size { mark_users_stale(edit maps, links, file) }
 }
 
 // Whether this is a document's size, or none for one that's too large.
