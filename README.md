@@ -64,21 +64,21 @@ A file's *source* is the list of its own bytes and its inclusions. Its *document
 
 - **Reading.** `read`, `read_all` and `read_into` give exactly the document's bytes in the range asked for, and `size` gives its size. They succeed just when the file exists and is under 2^63 bytes, and they change no file.
 - **Corrections.** A document always shows what its included files hold now. No offset table counts on a file that's stale, or on a size that has changed.
-- **Changes.** `create` and `write` give a file just the parts that you pass. An edit replaces just its range, and the inclusions on each side stay live. `exclude` takes out just the inclusions that it names. No other file's source changes, even when runs are joined or the disk is compacted, and nor does the document of a file that doesn't include the changed one.
+- **Changes.** `create` and `write` give a file just the parts that you pass. An edit replaces just its range, and the inclusions on each side stay live. `exclude` takes out just the inclusions that it names, and returns their number. No other file's source changes, even when runs are joined or the disk is compacted, and nor does the document of a file that doesn't include the changed one.
 - **Freezing.** A frozen copy holds the original's document and includes nothing, so no change to another file reaches it.
-- **Loops.** No file includes itself, however indirectly. A change that would make a loop is refused, and the names in a `:would_loop` do form a loop that the change would close.
-- **Destroying.** `destroy` succeeds just when the file exists and no file includes it. The back references always match the inclusions, so `:in_use`, `included_by` and `where_used` name all the right files and no others.
+- **Loops.** No file includes itself, however indirectly. A change that would make a loop is refused. If it's a `write` or an edit whose names and range are good, it fails with `:would_loop`, and those names do form a loop that the change would close.
+- **Destroying.** `destroy` succeeds just when the file exists and no file includes it, and fails with `:in_use` if one does. The back references always match the inclusions, so `:in_use`, `included_by` and `where_used` name all the right files and no others.
 - **Seeking.** A read that succeeds adds to `bytes_read()` just as many bytes as it returns. Only volume/disk.stet can read the disk, and the proof trusts it to count what it reads.
 - **Refusals.** A refused call changes no file. `create`, `write`, `exclude` and `freeze` are refused only if a name is missing or taken, there would be a loop, or the result wouldn't fit. An edit is also refused if its file is too large, or its range is past the end or splits an inclusion, and otherwise accepted if its new bytes fit in the free space.
-- **Space.** `bytes_used()` is the total of the files' own bytes, and is never over the capacity.
+- **Space.** `bytes_used()` is the total of the files' own bytes, and is never over the capacity that you gave.
 - **Panics and ending.** Every call ends, and no index, sum or lookup can fail, apart from the three counters below.
 
 ### Only tested
 - That the loop shown is the shortest, through the first inclusion at fault.
-- Which `Problem` a refusal gives, and what it holds, apart from the names in a loop or in `:in_use`. Only `write` is proved to report a loop as `:would_loop`.
+- Which `Problem` any other refusal gives, and what it holds. That includes the `:would_loop` for a new file that includes itself.
 - That a nearly full volume accepts an edit that needs the space which it frees.
 - Whether an edit keeps an empty inclusion at the very edge of its range, and on which side.
-- What `inclusions`, `list` and `exclude` return, and that lists of names are sorted and have no repeats.
+- What `inclusions` and `list` return, and that lists of names are sorted and have no repeats.
 - That a change marks no more tables than it has to, that maps stay short, and that dead bytes are reclaimed. Nothing is proved about time or memory.
 
 The tests compare long runs of random calls with a plain version that expands everything afresh (tests/model.tests), with runs of bytes that are short enough to join and ones that aren't. They also try a chain of 100,000 inclusions, a file of 2^63 - 1 bytes, and a file that has outgrown that.

@@ -62,13 +62,18 @@ pub type Volume {
   claim tables_agree(@maps, [])
   // The space in use is just the files' own bytes, and they fit in the capacity.
   claim @disk.used == @contents.own_size() and @disk.used <= @capacity
+  claim every pub method { @capacity == old @capacity }
   // A call that's refused changes no file.
   claim every pub method {
     if fails { @keeps_all(old self) }
   }
 
 // Memory is taken as it's needed, so a generous capacity costs nothing.
-pub fn Volume.new(capacity: Size) -> Volume { Volume { capacity } }
+pub fn Volume.new(capacity: Size) -> Volume {
+  claim result.capacity == capacity and every name: Text { not result.has(name) }
+
+  Volume { capacity }
+}
 
 pub fn Volume.has(self, name: Str) -> Bool { @directory.ids.has(name) }
 
@@ -151,6 +156,7 @@ pub fn Volume.replace(edit self, name: Str, offset: Offset, count: Offset, parts
     fails Problem {
   claim if (old self).can_replace(name, offset, count, parts) { succeeds }
   claim if succeeds { @has_replaced(old self, name, offset, count, parts) }
+  claim if (old self).edit_would_loop(name, offset, count, parts) { fails :would_loop(_) }
   claim if fails :would_loop(shown) { (old self).is_loop(shown, name, parts) }
 
   file = @find(name)
@@ -207,6 +213,7 @@ pub fn Volume.replace(edit self, name: Str, offset: Offset, count: Offset, parts
 pub fn Volume.insert(edit self, name: Str, offset: Offset, parts: [Part]) fails Problem {
   claim if (old self).can_replace(name, offset, 0, parts) { succeeds }
   claim if succeeds { @has_replaced(old self, name, offset, 0, parts) }
+  claim if (old self).edit_would_loop(name, offset, 0, parts) { fails :would_loop(_) }
   claim if fails :would_loop(shown) { (old self).is_loop(shown, name, parts) }
 
   @replace(name, offset, 0, parts)
@@ -217,6 +224,7 @@ pub fn Volume.append(edit self, name: Str, parts: [Part]) fails Problem {
 
   claim if (old self).can_replace(name, end, 0, parts) { succeeds }
   claim if succeeds { @has_replaced(old self, name, end, 0, parts) }
+  claim if (old self).edit_would_loop(name, end, 0, parts) { fails :would_loop(_) }
   claim if fails :would_loop(shown) { (old self).is_loop(shown, name, parts) }
 
   @insert(name, @size(name), parts)
@@ -237,6 +245,7 @@ pub fn Volume.exclude(edit self, name: Str, target: Str) -> ignorable Size fails
   claim if succeeds {
     @directory.ids.get(target) is some(gone)
       and @source(name) == (old self).source(name).filter(cell => cell != :inclusion(gone))
+      and result == times_included((old self).source(name), gone)
   }
 
   file = @find(name)
@@ -296,6 +305,7 @@ pub fn Volume.destroy(edit self, name: Str) fails Problem {
   spec is_unused = every user: Text { not (old self).includes(user, name) }
 
   claim succeeds == ((old self).has(name) and is_unused)
+  claim if (old self).has(name) and not is_unused { fails :in_use(_) }
   claim if fails :in_use(users) {
     every user: Text { users.has(user) == @includes(user, name) }
   }
@@ -395,6 +405,7 @@ pub fn Volume.read(edit self, name: Str, offset: Offset, count: Offset) -> List<
 pub fn Volume.read_all(edit self, name: Str) -> List<u8> fails Problem {
   claim succeeds == @is_readable(name) and @keeps_contents(old self)
   claim if succeeds { result == @document(name) }
+  claim if succeeds { @bytes_read() == (old self).bytes_read() + result.size }
 
   @read(name, 0, Int.max_value())
 }

@@ -91,12 +91,28 @@ pub spec fn Volume.is_inside_inclusion(self, name: Str, offset: Int) -> Bool {
   }
 }
 
-// An edit that meets this is accepted. It leaves out one that needs the space that it frees.
-pub spec fn Volume.can_replace(self, name: Str, offset: Int, count: Int, parts: [Part]) -> Bool {
+// Whether a range is inside a file, and splits no inclusion.
+pub spec fn Volume.is_editable(self, name: Str, offset: Int, count: Int) -> Bool {
   @is_readable(name)
     and offset + count <= @document(name).size
     and not @is_inside_inclusion(name, offset)
     and not @is_inside_inclusion(name, offset + count)
+}
+
+// Whether an edit has a good range and good names, but would close a loop.
+pub spec fn Volume.edit_would_loop(
+  self,
+  name: Str,
+  offset: Int,
+  count: Int,
+  parts: [Part],
+) -> Bool {
+  @is_editable(name, offset, count) and @has_targets(parts) and @would_loop(name, parts)
+}
+
+// An edit that meets this is accepted. It leaves out one that needs the space that it frees.
+pub spec fn Volume.can_replace(self, name: Str, offset: Int, count: Int, parts: [Part]) -> Bool {
+  @is_editable(name, offset, count)
     and @has_targets(parts)
     and not @would_loop(name, parts)
     and @has_room(parts, kept: @document(name).size - count, freed: 0)
