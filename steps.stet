@@ -233,9 +233,7 @@ fn store_expanded(
       == (old disk).bytes() + contents.documents[file]
     invariant content.address == (old disk).bytes().size
       and content.address + content.size == disk.bytes().size
-    invariant disk.used == old disk.used + content.size
 
-    prove run.bytes(disk.bytes()) == run.bytes((old disk).bytes())
     disk.extend_run(edit content, run)
   }
 

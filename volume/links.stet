@@ -62,7 +62,6 @@ pub fn Links.rank_above(edit self, file: FileId, targets: [FileId], maps: [Block
 
   var raised = routes.keys()
   raised.push(file)
-  prove every other: FileId { raised.has(other) == (other == file or routes.has(other)) }
   raised.sort_by_int(each => @ranks[each])
   prove every other: FileId { raised.has(other) == (other == file or routes.has(other)) }
   @raise(raised)
@@ -181,7 +180,6 @@ fn Links.lower(edit self, files: [FileId], floor: Int, ceiling: Int) {
 
   low_count = files.partition_point(file => @ranks[file] < ceiling)
   for at, file in files {
-    invariant @ranks.size == old @ranks.size
     invariant every other, rank in @ranks {
       rank == (old @ranks)[other] or (rank < (old @ranks)[other] and files.has(u32(other)))
     }
@@ -190,22 +188,7 @@ fn Links.lower(edit self, files: [FileId], floor: Int, ceiling: Int) {
       @ranks[files[i]] < if at <= low_count { floor + at } else { ceiling - files.size + at }
     }
 
-    invariant every inner, users in @users {
-      every user, _ in users { @ranks[user] > @ranks[inner] }
-    }
-
     place = if at < low_count { floor + at } else { ceiling - files.size + at }
-    prove every inner, users in @users {
-      if users.has(file) { @ranks[inner] < place }
-    } by {
-      if users.has(file) {
-        prove (old self).includes(file, u32(inner))
-        prove (old @ranks)[inner] < (old @ranks)[file]
-        prove files.has(u32(inner)) or (old @ranks)[inner] < floor
-        prove not files[at..].has(u32(inner))
-      }
-    }
-
     @ranks[file] = min(@ranks[file], place)
   }
 }
@@ -287,11 +270,7 @@ pub fn Links.remove(edit self, file: FileId, targets: [FileId]) {
     @count(file, target) == (old self).count(file, target) - targets.count_of(target)
   }
 
-  for at, target in targets {
-    invariant every other: FileId {
-      @count(file, other) == (old self).count(file, other) - targets[..at].count_of(other)
-    }
-
+  for target in targets {
     edit users = @users[target]
     times = users[file]
     if times > 1 { users[file] = times - 1 } else { users.swap_remove(file) }
@@ -315,7 +294,6 @@ pub fn Links.routes_to(self, file: FileId) -> Map<FileId, FileId> {
   var routes = Map<FileId, FileId>(), current = file, searched = 0
   loop {
     decreases (1 << 32) - searched
-    invariant @are_routes_to(routes, file) and 0 <= searched <= routes.size
     invariant current == if searched == 0 { file } else { routes.key_at(searched - 1) }
     invariant searched == 0 or @has_all_users(routes, file)
     invariant every i in 0..searched - 1 { @has_all_users(routes, routes.key_at(i)) }

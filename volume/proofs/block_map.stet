@@ -5,10 +5,6 @@ part of block_map
 pub proof fn longer_log_keeps(extents: [Extent], log: [u8], longer: [u8]) {
   require log.is_prefix_of(longer)
   claim if are_in(extents, log) { spell(extents, longer, cells_of(extents, log)) }
-
-  if are_in(extents, log) {
-    flat_map_same(extents, extent => extent.cells(log), extents, extent => extent.cells(longer))
-  }
 }
 
 pub proof fn spellings_join(a: [Extent], b: [Extent], log: [u8]) {
