@@ -4,6 +4,8 @@
 - **What is a frozen copy?** Here it's a new, ordinary file that holds the expanded bytes and includes nothing. Later corrections don't reach it, but it isn't read-only.
 - **May a notice be edited through a manual that includes it?** Here it may not, since that would change every other manual by surprise. The edit is refused, and names the notice.
 - **Does a simulated volume outlive the program?** Here it doesn't. Its disk is in memory, and has the capacity that the caller gives it.
+- **Should a read that can't fit in memory be refused?** Here it isn't, and the calling program ends. One stored byte in 41 files that each include the one before twice expands to a terabyte, so `read_all` of someone else's file is a risk. The alternative is a limit that the caller sets, and a `Problem` beyond it. `read_into` is always safe.
+- **May an edit remove an inclusion that the writer can't see?** Here it may: erasing the text around a notice that's empty for now takes the notice out, so its later wording never reaches that manual. The alternative is to keep empty inclusions until they're excluded by name.
 
 ## Rules that must always hold
 1. Reading any range gives exactly the bytes of the fully expanded document.

@@ -30,7 +30,7 @@ A file is written as a list of parts, each `:bytes(…)` or `:include(name)`. Of
 | `create(name, parts)`, `write(name, parts)` | Make a file, or replace all of its content. |
 | `append(name, parts)`, `insert(name, offset, parts)`, `erase(name, offset, count)`, `replace(name, offset, count, parts)` | Edit a file. A range may cover a whole inclusion, which takes it out, but not part of one. |
 | `exclude(name, target)` | Take every direct inclusion of `target` out of a file. |
-| `read(name, offset, count)`, `read_all(name)` | Return a range, cut short at the file's end, or the whole file. The result has to fit in memory. |
+| `read(name, offset, count)`, `read_all(name)` | Return a range, cut short at the file's end, or the whole file. A result that doesn't fit in memory ends the program, so check `size` first if you didn't write the file. |
 | `read_into(name, offset, edit buffer)` | Fill your buffer, and return how many bytes it got. This streams a file of any size. |
 | `included_by(name)`, `where_used(name)` | List the files that include this one directly, or at any depth. |
 | `inclusions(name)` | List what a file includes, with each one's offset and size. |
@@ -57,7 +57,10 @@ bench/main.stet times 500 manuals of 800 kB, each with 400 inclusions that lead 
 | Freeze a manual | 1 ms |
 | Insert a byte at random in a file of 1 MB | 3 µs |
 
-An edit's time grows with the number of runs and inclusions that come after it in its own file.
+Some costs grow with the volume:
+- An edit's time grows with the runs and inclusions that come after it in its own file. `exclude` goes over all of them.
+- A change of length visits each file that includes the changed one, and their tables are then recalculated whole. So adding 20,000 empty sections to one book, and filling each as you go, takes 0.4 s, and twice as many take four times as long. It's quicker to fill a section and then include it.
+- A read follows every level of an inclusion each time that it appears.
 
 ## What's proved
 A file's *source* is the list of its own bytes and its inclusions. Its *document* is that source with each inclusion replaced by the included file's document. volume/contents.stet defines both without a disk, offset tables or back references, and terms.stet has the other words that the claims use. These hold after any sequence of calls:
@@ -79,7 +82,7 @@ A file's *source* is the list of its own bytes and its inclusions. Its *document
 - That a nearly full volume accepts an edit that needs the space which it frees.
 - Whether an edit keeps an empty inclusion at the very edge of its range, and on which side.
 - What `inclusions` and `list` return, and that lists of names are sorted and have no repeats.
-- That a change marks no more tables than it has to, that maps stay short, and that dead bytes are reclaimed. Nothing is proved about time or memory.
+- That a change marks no more tables than it has to, that a long chain is quick to link in any order, that maps stay short, and that dead bytes are reclaimed. Nothing is proved about time or memory.
 
 The tests compare long runs of random calls with a plain version that expands everything afresh (tests/model.tests), with runs of bytes that are short enough to join and ones that aren't. They also try a chain of 100,000 inclusions, a file of 2^63 - 1 bytes, and a file that has outgrown that.
 
