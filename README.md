@@ -34,11 +34,11 @@ A file is written as a list of parts, each `:bytes(…)` or `:include(name)`. Of
 | `read_into(name, offset, edit buffer)` | Fill your buffer, and return how many bytes it got. This streams a file of any size. |
 | `included_by(name)`, `where_used(name)` | List the files that include this one directly, or at any depth. |
 | `inclusions(name)` | List what a file includes, with each one's offset and size. |
-| `freeze(name, copy_name)` | Copy the expanded bytes to a new file that includes nothing. |
+| `freeze(name, copy_name)` | Copy the expanded bytes to a new, read-only file that includes nothing. It can still be read, included, frozen and destroyed. |
 | `destroy(name)` | Destroy a file that nothing includes. |
 | `size(name)`, `has(name)`, `list()`, `bytes_used()`, `bytes_read()` | Ask about a file or the volume. |
 
-A refused call fails with a `Problem`, and changes no file. Its cases are `:would_loop(names)`, `:in_use(users)`, `:inside_inclusion(name)`, `:past_end(size)`, `:not_found(name)`, `:already_exists(name)`, `:full(missing_bytes)` and `:too_large(name)`.
+A refused call fails with a `Problem`, and changes no file. Its cases are `:would_loop(names)`, `:in_use(users)`, `:inside_inclusion(name)`, `:past_end(size)`, `:not_found(name)`, `:already_exists(name)`, `:full(missing_bytes)`, `:too_large(name)` and `:frozen(name)`.
 
 ## How it works
 - A file's **block map** lists runs of bytes on the disk and inclusions of other files. Its **offset table** says where each of those ends, so a seek is one binary search for each level of inclusion, to any depth.

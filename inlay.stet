@@ -62,6 +62,17 @@ pub type Volume {
   claim tables_agree(@maps, [])
   // The space in use is just the files' own bytes, and they fit in the capacity.
   claim @disk.used == @contents.own_size() and @disk.used <= @capacity
+  // A frozen copy includes nothing, and reads the same for as long as it exists.
+  claim every file, source in @contents.sources {
+    if @directory.frozen[file] { model.is_plain(source) }
+  }
+  claim every pub method {
+    every name: Text {
+      if (old self).is_frozen(name) and @has(name) {
+        @keeps(old self, name) and @document(name) == (old self).document(name)
+      }
+    }
+  }
   claim every pub method { @capacity == old @capacity }
   // A call that's refused changes no file.
   claim every pub method {
@@ -93,12 +104,14 @@ pub fn Volume.create(edit self, name: Str, parts: [Part] = []) fails Problem {
     == (not was.has(name) and was.has_targets(parts) and was.has_room(parts, kept: 0, freed: 0))
   claim if fails :would_loop(shown) { shown == [name, name] and was.is_loop(shown, name, parts) }
   claim @keeps_all_but(old self, name)
-  claim if succeeds { @has(name) and @source(name) == @source_of(parts) }
+  claim if succeeds {
+    @has(name) and not @is_frozen(name) and @source(name) == @source_of(parts)
+  }
 
   if @has(name) { fail :already_exists(name) }
 
   // The file is added first, so that including itself is reported as the loop that it is.
-  file = @add_file(name)
+  file = @add_file(name, is_frozen: false)
   proof new_file_admits(was, self, name, parts)
   @write(name, parts) catch refusal {
     @remove_file(file)
@@ -109,13 +122,14 @@ pub fn Volume.create(edit self, name: Str, parts: [Part] = []) fails Problem {
 // Replaces all of a file's content. The files that include it go on doing so.
 pub fn Volume.write(edit self, name: Str, parts: [Part]) fails Problem {
   spec was = old self
-  spec are_found = was.has(name) and was.has_targets(parts)
+  spec are_names_good = was.has(name) and not was.is_frozen(name) and was.has_targets(parts)
 
+  claim if (old self).is_frozen(name) { fails Problem.frozen(name) }
   claim succeeds
-    == (are_found
+    == (are_names_good
       and not was.would_loop(name, parts)
       and was.has_room(parts, kept: 0, freed: own_size(was.source(name))))
-  claim if are_found and was.would_loop(name, parts) { fails :would_loop(_) }
+  claim if are_names_good and was.would_loop(name, parts) { fails :would_loop(_) }
   claim if fails :would_loop(shown) { was.is_loop(shown, name, parts) }
   claim @keeps_all_but(old self, name) and identical(@directory, old @directory)
   claim if succeeds {
@@ -124,7 +138,7 @@ pub fn Volume.write(edit self, name: Str, parts: [Part]) fails Problem {
     @contents == old @contents and identical(@links.users, old @links.users)
   }
 
-  file = @find(name)
+  file = @find_writable(name)
   proof block_map.counts_agree(@maps[file].extents, @disk.bytes())
   @admit(file, parts, kept: 0, freed: stored_size(@maps[file].extents))
   old_size = @maps[file].size_if_known()
@@ -154,12 +168,13 @@ pub fn Volume.write(edit self, name: Str, parts: [Part]) fails Problem {
 // whole inclusion, which takes it out of this file, but not part of one.
 pub fn Volume.replace(edit self, name: Str, offset: Offset, count: Offset, parts: [Part])
     fails Problem {
+  claim if (old self).is_frozen(name) { fails Problem.frozen(name) }
   claim if (old self).can_replace(name, offset, count, parts) { succeeds }
   claim if succeeds { @has_replaced(old self, name, offset, count, parts) }
   claim if (old self).edit_would_loop(name, offset, count, parts) { fails :would_loop(_) }
   claim if fails :would_loop(shown) { (old self).is_loop(shown, name, parts) }
 
-  file = @find(name)
+  file = @find_writable(name)
   old_size = @measure(file)
   if offset > old_size - count { fail :past_end(old_size) }
   cut = @maps[file].plan_cut(offset, offset + count, proof_only(@disk)) catch split {
@@ -211,6 +226,7 @@ pub fn Volume.replace(edit self, name: Str, offset: Offset, count: Offset, parts
 }
 
 pub fn Volume.insert(edit self, name: Str, offset: Offset, parts: [Part]) fails Problem {
+  claim if (old self).is_frozen(name) { fails Problem.frozen(name) }
   claim if (old self).can_replace(name, offset, 0, parts) { succeeds }
   claim if succeeds { @has_replaced(old self, name, offset, 0, parts) }
   claim if (old self).edit_would_loop(name, offset, 0, parts) { fails :would_loop(_) }
@@ -222,6 +238,7 @@ pub fn Volume.insert(edit self, name: Str, offset: Offset, parts: [Part]) fails 
 pub fn Volume.append(edit self, name: Str, parts: [Part]) fails Problem {
   spec end = (old self).document(name).size
 
+  claim if (old self).is_frozen(name) { fails Problem.frozen(name) }
   claim if (old self).can_replace(name, end, 0, parts) { succeeds }
   claim if succeeds { @has_replaced(old self, name, end, 0, parts) }
   claim if (old self).edit_would_loop(name, end, 0, parts) { fails :would_loop(_) }
@@ -231,6 +248,7 @@ pub fn Volume.append(edit self, name: Str, parts: [Part]) fails Problem {
 }
 
 pub fn Volume.erase(edit self, name: Str, offset: Offset, count: Offset) fails Problem {
+  claim if (old self).is_frozen(name) { fails Problem.frozen(name) }
   claim if (old self).can_replace(name, offset, count, []) { succeeds }
   claim if succeeds { @has_replaced(old self, name, offset, count, []) }
 
@@ -240,7 +258,8 @@ pub fn Volume.erase(edit self, name: Str, offset: Offset, count: Offset) fails P
 // Takes every direct inclusion of target out of a file, and returns how many there were. Unlike
 // erase, it can single out an empty file, and it works on a file that's too large to read.
 pub fn Volume.exclude(edit self, name: Str, target: Str) -> ignorable Size fails Problem {
-  claim succeeds == (@has(name) and @has(target))
+  claim if (old self).is_frozen(name) { fails Problem.frozen(name) }
+  claim succeeds == (@has(name) and not @is_frozen(name) and @has(target))
   claim @keeps_all_but(old self, name) and identical(@directory, old @directory)
   claim if succeeds {
     @directory.ids.get(target) is some(gone)
@@ -248,7 +267,7 @@ pub fn Volume.exclude(edit self, name: Str, target: Str) -> ignorable Size fails
       and result == times_included((old self).source(name), gone)
   }
 
-  file = @find(name)
+  file = @find_writable(name)
   excluded = @find(target)
   old_size = @maps[file].size_if_known()
   proof block_map.excluding_keeps_the_rest(@maps[file].extents, excluded, @disk.bytes())
@@ -263,8 +282,8 @@ pub fn Volume.exclude(edit self, name: Str, target: Str) -> ignorable Size fails
   removed.size
 }
 
-// Creates a file that holds what another expands to now. The copy includes nothing, so no change to
-// another file reaches it, and it keeps no file from being destroyed.
+// Creates a read-only file that holds what another expands to now. The copy includes nothing, so no
+// change to another file reaches it, and it keeps no file from being destroyed.
 pub fn Volume.freeze(edit self, name: Str, copy_name: Str) fails Problem {
   spec document = (old self).document(name)
 
@@ -273,7 +292,7 @@ pub fn Volume.freeze(edit self, name: Str, copy_name: Str) fails Problem {
       and not (old self).has(copy_name)
       and old @disk.used + document.size <= @capacity)
   claim if succeeds {
-    @has(copy_name) and @source(copy_name) == byte_cells(document)
+    @is_frozen(copy_name) and @source(copy_name) == byte_cells(document)
   }
 
   claim @keeps_all_but(old self, copy_name)
@@ -283,7 +302,7 @@ pub fn Volume.freeze(edit self, name: Str, copy_name: Str) fails Problem {
   size = @measure(original)
   @check_space(size)
 
-  file = @add_file(copy_name)
+  file = @add_file(copy_name, is_frozen: true)
   spec before = self
   content = store_expanded(edit @disk, @maps, original, @contents)
   prove content.bytes(@disk.bytes()) == (old self).document(name)

@@ -7,6 +7,13 @@ fn Volume.find(self, name: Str) -> FileId fails Problem {
   @directory.ids.get(name) else fail :not_found(name)
 }
 
+// Finds a file that's about to be changed. This comes before any other check on the change.
+fn Volume.find_writable(self, name: Str) -> FileId fails Problem {
+  file = @find(name)
+  if @directory.frozen[file] { fail :frozen(name) }
+  file
+}
+
 fn Volume.names_of(self, files: [FileId]) -> List<Text> {
   proved require every file in files { file < @maps.size }
 
@@ -294,16 +301,16 @@ fn move_all_runs(
 }
 
 // Adds an empty file.
-fn Volume.add_file(edit self, name: Str) -> FileId {
+fn Volume.add_file(edit self, name: Str, is_frozen: Bool) -> FileId {
   proved require not @has(name)
 
   claim @keeps_all_but(old self, name)
-  claim @directory.ids.get(name) == result and @source(name) == []
+  claim @directory.ids.get(name) == result and @source(name) == [] and @is_frozen(name) == is_frozen
   claim identical(@disk, old @disk) and (old @contents.documents).is_prefix_of(@contents.documents)
   claim (old @maps).is_prefix_of(@maps)
   claim every user: FileId { @links.count(user, result) == 0 }
 
-  file = @directory.add(name)
+  file = @directory.add(name, is_frozen)
   if file == @maps.size {
     @maps.push(BlockMap())
     @links.add_file()

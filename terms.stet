@@ -12,6 +12,11 @@ pub spec fn Volume.document(self, name: Str) -> [u8] {
   if @directory.ids.get(name) is some(file) { @contents.documents[file] } else { [] }
 }
 
+// Whether a file exists, and is a frozen copy.
+pub spec fn Volume.is_frozen(self, name: Str) -> Bool {
+  @directory.ids.get(name) is some(file) and @directory.frozen[file]
+}
+
 // Whether a file exists, and its size fits in an Int.
 pub spec fn Volume.is_readable(self, name: Str) -> Bool {
   @has(name) and @document(name).size <= Int.max_value()
@@ -91,9 +96,10 @@ pub spec fn Volume.is_inside_inclusion(self, name: Str, offset: Int) -> Bool {
   }
 }
 
-// Whether a range is inside a file, and splits no inclusion.
+// Whether a range is inside a file that isn't frozen, and splits no inclusion.
 pub spec fn Volume.is_editable(self, name: Str, offset: Int, count: Int) -> Bool {
   @is_readable(name)
+    and not @is_frozen(name)
     and offset + count <= @document(name).size
     and not @is_inside_inclusion(name, offset)
     and not @is_inside_inclusion(name, offset + count)
@@ -168,9 +174,11 @@ spec fn is_spliced(
 }
 
 // Whether a name stands for the same file as before, or still for none, and has the same source.
+// It's also frozen just if it was before.
 pub spec fn Volume.keeps(self, before: Volume, name: Str) -> Bool {
   @directory.ids.get(name) == before.directory.ids.get(name)
     and @source(name) == before.source(name)
+    and @is_frozen(name) == before.is_frozen(name)
 }
 
 pub spec fn Volume.keeps_contents(self, before: Volume) -> Bool {

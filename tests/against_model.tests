@@ -5,7 +5,8 @@ import random
 import ./model { Cell, Model }
 
 // Few names and little space, so that loops and full disks are common.
-const names: List<Text> = ["a", "b", "c", "d", "e", "f"]
+// Copies get only the last two names, or else half the files would be frozen and refuse every edit.
+const names: List<Text> = ["a", "b", "c", "d", "e", "f", "g", "h"]
 const parts_that_fit = 10
 
 // Reading is a step of its own. Reading after every change would never leave a table stale.
@@ -63,6 +64,7 @@ test "the loop shown is the shortest through the first inclusion at fault" (seed
 fn Trial.take_step(edit self, parts: [Part]) {
   name = pick_name(edit @rng)
   other = pick_name(edit @rng)
+  copy_name = names.last_items(2)[@rng.below(2)]
   cells = parts.flat_map(cells_of)
   step = Step.all[@rng.below(Step.all.size)]
   if step == :read { @compare_read(name) }
@@ -78,7 +80,7 @@ fn Trial.take_step(edit self, parts: [Part]) {
     :append => @volume.append(name, parts)
     :erase => @volume.erase(name, offset, count)
     :exclude => @volume.exclude(name, other)
-    :freeze => @volume.freeze(name, other)
+    :freeze => @volume.freeze(name, copy_name)
     :destroy => @volume.destroy(name)
     :read => _ = @volume.size(name)
   })
@@ -91,7 +93,7 @@ fn Trial.take_step(edit self, parts: [Part]) {
     :append => @model.replace(name, size, 0, cells)
     :erase => @model.replace(name, offset, count, [])
     :exclude => @model.exclude(name, other)
-    :freeze => @model.freeze(name, other)
+    :freeze => @model.freeze(name, copy_name)
     :destroy => @model.destroy(name)
     :read => _ = @model.expand(name)
   })

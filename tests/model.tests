@@ -5,7 +5,7 @@ import inlay { Problem }
 
 pub type Cell = byte(u8) | include(Text)
 
-pub data Model { capacity: Int, files: Map<Text, List<Cell>> = Map() }
+pub data Model { capacity: Int, files: Map<Text, List<Cell>> = Map(), frozen: Set<Text> = Set() }
 
 pub fn Model.cells(self, name: Str) -> List<Cell> fails Problem {
   @files.get(name) else fail :not_found(name)
@@ -65,11 +65,13 @@ pub fn Model.create(edit self, name: Str, cells: [Cell]) fails Problem {
 }
 
 pub fn Model.write(edit self, name: Str, cells: [Cell]) fails Problem {
+  @refuse_if_frozen(name)
   _ = @cells(name)
   @set(name, cells)
 }
 
 pub fn Model.replace(edit self, name: Str, start: Int, count: Int, cells: [Cell]) fails Problem {
+  @refuse_if_frozen(name)
   end = start + count
   size = @expand(name).size
   if end > size { fail :past_end(size) }
@@ -89,6 +91,7 @@ pub fn Model.replace(edit self, name: Str, start: Int, count: Int, cells: [Cell]
 }
 
 pub fn Model.exclude(edit self, name: Str, target: Str) fails Problem {
+  @refuse_if_frozen(name)
   kept = @cells(name).filter(cell => cell != :include(target))
   _ = @cells(target)
   @set(name, kept)
@@ -96,12 +99,18 @@ pub fn Model.exclude(edit self, name: Str, target: Str) fails Problem {
 
 pub fn Model.freeze(edit self, name: Str, copy_name: Str) fails Problem {
   @create(copy_name, @expand(name).map(byte => Cell.byte(byte)))
+  @frozen.add(copy_name)
 }
 
 pub fn Model.destroy(edit self, name: Str) fails Problem {
   _ = @cells(name)
   if not @included_by(name).is_empty() { fail :in_use(@included_by(name)) }
   @files.swap_remove(name)
+  @frozen.swap_remove(name)
+}
+
+fn Model.refuse_if_frozen(self, name: Str) fails Problem {
+  if @frozen.has(name) { fail :frozen(name) }
 }
 
 // Tries the change on a copy, and keeps it if it breaks no rule.

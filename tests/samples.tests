@@ -12,6 +12,17 @@ pub fn manuals() -> Volume {
   volume
 }
 
+// Two manuals share a notice, and one has a frozen edition. The files have 47 bytes of their own.
+pub fn shelf() -> Volume {
+  var volume = Volume(1000)
+  volume.create("notice", [:bytes("Wait 5 min.")])
+  volume.create("cleaning", [:bytes("Unplug. "), :include("notice")])
+  volume.create("kettle", [:bytes("K: "), :include("cleaning")])
+  volume.create("iron", [:bytes("I: "), :include("notice")])
+  volume.freeze("kettle", "kettle-v1")
+  volume
+}
+
 // File "0" holds the seed, and each later one includes the one before it twice.
 pub fn doublings(seed: Str, levels: Int) -> Volume {
   var volume = Volume(1000)

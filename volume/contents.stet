@@ -17,6 +17,11 @@ pub spec fn times_included(source: [Cell], file: FileId) -> Int {
 // How many of a source's cells are bytes of its own.
 pub spec fn own_size(source: [Cell]) -> Int { source.count(cell => cell is :byte(_)) }
 
+// Whether a source includes nothing.
+pub spec fn is_plain(source: [Cell]) -> Bool {
+  every cell in source { cell is :byte(_) }
+}
+
 // A source with each inclusion replaced by that file's document.
 pub spec fn expand(source: [Cell], documents: [[u8]]) -> [u8] {
   source.flat_map(cell => cell.expand(documents))

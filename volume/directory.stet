@@ -1,12 +1,14 @@
-// The files' names, and the FileId that each one stands for.
+// The files' names, the FileId that each one stands for, and which of them are frozen copies.
 
 import ./block_map { FileId }
 
 pub type Directory {
   pub readonly ids: Map<Text, FileId> = Map(),
   pub readonly names: List<Text> = [],
+  pub readonly frozen: List<Bool> = [],
   vacant: List<FileId> = [],
 }
+  claim @frozen.size == @names.size
   // No two names lead to one file.
   claim every name, file in @ids { file < @names.size and @names[file] == name }
   claim @ids.size + @vacant.size == @names.size <= 1 << 32
@@ -22,7 +24,7 @@ pub spec fn Directory.is_named(self, file: Int) -> Bool {
 }
 
 // Gives a new name a vacant FileId, or else the next one.
-pub fn Directory.add(edit self, name: Str) -> FileId {
+pub fn Directory.add(edit self, name: Str, is_frozen: Bool) -> FileId {
   proved require not @ids.has(name)
 
   claim @ids.get(name) == result and not (old self).is_named(result)
@@ -31,10 +33,19 @@ pub fn Directory.add(edit self, name: Str) -> FileId {
     @is_named(other) == (other == result or (old self).is_named(other))
   }
 
+  claim @frozen[result] == is_frozen
+  claim every other, was_frozen in old @frozen { other == result or @frozen[other] == was_frozen }
   claim result <= old @names.size and @names.size == max(old @names.size, result + 1)
 
   file = @vacant.pop() else u32(@names.size)
-  if file == @names.size { @names.push(name) } else { @names[file] = name }
+  if file == @names.size {
+    @names.push(name)
+    @frozen.push(is_frozen)
+  } else {
+    @names[file] = name
+    @frozen[file] = is_frozen
+  }
+
   @ids[name] = file
   file
 }
@@ -42,7 +53,7 @@ pub fn Directory.add(edit self, name: Str) -> FileId {
 pub fn Directory.remove(edit self, file: FileId) {
   proved require @is_named(file)
 
-  claim @names == old @names and not @ids.has(@names[file])
+  claim @names == old @names and @frozen == old @frozen and not @ids.has(@names[file])
   claim every other: Text {
     other == @names[file] or @ids.get(other) == (old @ids).get(other)
   }

@@ -16,6 +16,8 @@ pub type Problem =
   // This file's expanded size doesn't fit in an Int. Files that each include the one before twice
   // can get there with a single stored byte.
   | too_large(Text)
+  // This file is a frozen copy, which can't be changed.
+  | frozen(Text)
 
 pub Problem is Shown {
   fn text(self) -> Text {
@@ -28,6 +30,7 @@ pub Problem is Shown {
       :past_end(size) => "the file ends after {size.with_noun("byte", "bytes")}"
       :full(missing) => "the volume is {missing.with_noun("byte", "bytes")} short of space"
       :too_large(name) => "{name} would expand to 2^63 bytes or more"
+      :frozen(name) => "{name} is a frozen copy, and can't be changed"
     }
   }
 }
