@@ -36,9 +36,48 @@ A file is written as a list of parts, each `:bytes(…)` or `:include(name)`. Of
 | `inclusions(name)` | List what a file includes, with each one's offset and size. |
 | `freeze(name, copy_name)` | Copy the expanded bytes to a new, read-only file that includes nothing. It can still be read, included, frozen and destroyed. |
 | `destroy(name)` | Destroy a file that nothing includes. |
+| `save()`, `save_only(names)` | Return an image of the whole volume, or of the named files and all that they include. |
 | `size(name)`, `has(name)`, `list()`, `bytes_used()`, `bytes_read()` | Ask about a file or the volume. |
 
 A refused call fails with a `Problem`, and changes no file. Its cases are `:would_loop(names)`, `:in_use(users)`, `:inside_inclusion(name)`, `:past_end(size)`, `:not_found(name)`, `:already_exists(name)`, `:full(missing_bytes)`, `:too_large(name)` and `:frozen(name)`.
+
+## Images
+An image is bytes to keep wherever you like. It holds each file's name, own bytes and inclusions, and nothing of the volume's past or its capacity, so the same files always give the same image.
+
+This is version 1 of the layout. A *number* is 8 bytes, unsigned and little-endian. There's no padding.
+
+| Field | Bytes |
+|-|-|
+| Signature | The 8 ASCII bytes `INLAYVOL` |
+| Version | A number, which is 1 |
+| Files | A number, and then that many files |
+| Check value | 4 bytes, little-endian: the CRC-32 of all the bytes before it, as zlib, gzip and PNG compute it. Nothing follows it. |
+
+Each file is:
+
+| Field | Bytes |
+|-|-|
+| Name | A number, and then that many bytes of UTF-8. It may be empty. No two files have the same name. |
+| Kind | 1 byte: 0 for an ordinary file, or 1 for a frozen copy |
+| Own bytes | A number, and then that many bytes |
+| Inclusions | A number, and then that many inclusions, in the order that a reader meets them. A frozen copy has none. |
+
+Each inclusion is:
+
+| Field | Bytes |
+|-|-|
+| Offset | A number: how many of the file's own bytes come before it. It's at least the offset of the inclusion before it, and at most the size of the own bytes. |
+| Target | A number: the included file's position among the image's files, counted from 0 |
+
+Saving sorts the files by name, byte by byte. If b is "!", and a is "x", an inclusion of b and "y", the image is, in hex:
+
+```text
+494e4c4159564f4c 0100000000000000 0200000000000000              INLAYVOL, version 1, 2 files
+0100000000000000 61 00 0200000000000000 7879 0100000000000000   a, ordinary, "xy", 1 inclusion:
+0100000000000000 0100000000000000                                 after 1 byte, of file 1
+0100000000000000 62 00 0100000000000000 21 0000000000000000     b, ordinary, "!", no inclusions
+f193ed34                                                        the check value
+```
 
 ## How it works
 - A file's **block map** lists runs of bytes on the disk and inclusions of other files. Its **offset table** says where each of those ends, so a seek is one binary search for each level of inclusion, to any depth.

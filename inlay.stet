@@ -5,7 +5,7 @@ pub module
 must only panic explicitly
 must terminate
 
-part steps, terms, volume/proofs/volume
+part saving, steps, terms, volume/proofs/volume
 
 import ./volume/block_map {
   BlockMap, Extent, FileId, all_spell, are_in, cells_of, have_same_extents, inclusions_of,
@@ -15,6 +15,7 @@ import ./volume/contents as model { Contents, byte_cells, expand, own_size, time
 import ./volume/directory { Directory }
 import ./volume/disk { Disk, OldLog, Run }
 import ./volume/expansion { Runs }
+import ./volume/image as images { Anchor, SavedFile }
 import ./volume/links as back { Links }
 import ./volume/offset_tables { keeps_current_tables }
 import ./volume/problem
@@ -462,4 +463,12 @@ pub fn Volume.read_into(edit self, name: Str, offset: Offset, edit buffer: [u8])
   }
 
   filled
+}
+
+// Returns an image of the whole volume. It edits the volume only to count the bytes that it reads.
+pub fn Volume.save(edit self) -> List<u8> { @image_of(@directory.ids.values()) }
+
+// Returns an image of just these files and all that they include, however indirectly.
+pub fn Volume.save_only(edit self, names: [Text]) -> List<u8> fails Problem {
+  @image_of(@with_included(names.map(name => @find(name))))
 }

@@ -2,6 +2,7 @@
 
 import inlay { Part, Problem, Volume }
 import random
+import ./layout { plain_image }
 import ./model { Cell, Model }
 
 // Few names and little space, so that loops and full disks are common.
@@ -10,7 +11,18 @@ const names: List<Text> = ["a", "b", "c", "d", "e", "f", "g", "h"]
 const parts_that_fit = 10
 
 // Reading is a step of its own. Reading after every change would never leave a table stale.
-type Step = create | write | replace | insert | append | erase | exclude | freeze | destroy | read
+type Step =
+  | create
+  | write
+  | replace
+  | insert
+  | append
+  | erase
+  | exclude
+  | freeze
+  | destroy
+  | read
+  | save
 
 type Trial { volume: Volume, model: Model, rng: random.Rng }
 
@@ -68,6 +80,7 @@ fn Trial.take_step(edit self, parts: [Part]) {
   cells = parts.flat_map(cells_of)
   step = Step.all[@rng.below(Step.all.size)]
   if step == :read { @compare_read(name) }
+  if step == :save { @compare_images([name, other]) }
 
   size = if @model.files.has(name) { @model.expand(name).size } else { 0 }
   offset = @rng.below(size + 2)
@@ -83,6 +96,7 @@ fn Trial.take_step(edit self, parts: [Part]) {
     :freeze => @volume.freeze(name, copy_name)
     :destroy => @volume.destroy(name)
     :read => _ = @volume.size(name)
+    :save => _ = @volume.save_only([name, other])
   })
 
   expected = refusal(() => match step {
@@ -96,6 +110,7 @@ fn Trial.take_step(edit self, parts: [Part]) {
     :freeze => @model.freeze(name, copy_name)
     :destroy => @model.destroy(name)
     :read => _ = @model.expand(name)
+    :save => _ = @model.with_included([name, other])
   })
 
   @compare_refusals(actual, expected)
@@ -127,6 +142,12 @@ fn Trial.compare_read(edit self, name: Str) {
   var buffer = List.filled(count, u8(0))
   filled = @volume.read_into(name, offset, edit buffer)
   expect buffer[..filled] == expected
+}
+
+fn Trial.compare_images(edit self, chosen: [Text]) {
+  expect @volume.save() == plain_image(@model, @model.files.keys().sorted())
+  found = chosen.filter(name => @model.files.has(name))
+  expect @volume.save_only(found) == plain_image(@model, @model.with_included(found))
 }
 
 fn Trial.compare_references(self) {

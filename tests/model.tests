@@ -43,6 +43,13 @@ pub fn Model.where_used(self, name: Str) -> List<Text> {
   @files.filter((_, cells) => @shows(cells, name)).keys().sorted()
 }
 
+// These files and all that they include, sorted.
+pub fn Model.with_included(self, names: [Text]) -> List<Text> fails Problem {
+  for name in names { _ = @cells(name) }
+  inclusions = names.map(name => Cell.include(name))
+  @files.keys().filter(name => @shows(inclusions, name)).sorted()
+}
+
 // Each inclusion's name, offset and size.
 pub fn Model.inclusions(self, name: Str) -> List<(Text, Int, Int)> fails Problem {
   var found = List<(Text, Int, Int)>(), at = 0
