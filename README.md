@@ -37,13 +37,25 @@ A file is written as a list of parts, each `:bytes(…)` or `:include(name)`. Of
 | `freeze(name, copy_name)` | Copy the expanded bytes to a new, read-only file that includes nothing. It can still be read, included, frozen and destroyed. |
 | `destroy(name)` | Destroy a file that nothing includes. |
 | `save()`, `save_only(names)` | Return an image of the whole volume, or of the named files and all that they include. |
+| `Volume.load(image, capacity)` | Return a new volume that has an image's files, with their live inclusions and frozen copies. |
 | `size(name)`, `has(name)`, `list()`, `bytes_used()`, `bytes_read()` | Ask about a file or the volume. |
 
-A refused call fails with a `Problem`, and changes no file. Its cases are `:would_loop(names)`, `:in_use(users)`, `:inside_inclusion(name)`, `:past_end(size)`, `:not_found(name)`, `:already_exists(name)`, `:full(missing_bytes)`, `:too_large(name)` and `:frozen(name)`.
+A refused call fails with a `Problem`, and changes no file. Its cases are `:would_loop(names)`, `:in_use(users)`, `:inside_inclusion(name)`, `:past_end(size)`, `:not_found(name)`, `:already_exists(name)`, `:full(missing_bytes)`, `:too_large(name)`, `:frozen(name)` and `:damaged`.
 
 ## Images
 An image is bytes to keep wherever you like. It holds each file's name, own bytes and inclusions, and nothing of the volume's past or its capacity, so the same files always give the same image.
 
+```stet
+image = volume.save_only(["kettle"])
+var translation = Volume.load(image, capacity: 1 << 20)
+```
+
+`load` refuses an image, in this order:
+1. As `:damaged`, if it departs in any way from the layout below. The check value catches accidents, and not someone who means to alter an image.
+2. As `:would_loop(names)`, with one of its loops, whose first name is repeated at the end.
+3. As `:full(missing_bytes)`, if the files' own bytes don't fit in the capacity.
+
+### The layout
 This is version 1 of the layout. A *number* is 8 bytes, unsigned and little-endian. There's no padding.
 
 | Field | Bytes |
@@ -69,7 +81,7 @@ Each inclusion is:
 | Offset | A number: how many of the file's own bytes come before it. It's at least the offset of the inclusion before it, and at most the size of the own bytes. |
 | Target | A number: the included file's position among the image's files, counted from 0 |
 
-Saving sorts the files by name, byte by byte. If b is "!", and a is "x", an inclusion of b and "y", the image is, in hex:
+Saving sorts the files by name, byte by byte, but they load in any order. If b is "!", and a is "x", an inclusion of b and "y", the image is, in hex:
 
 ```text
 494e4c4159564f4c 0100000000000000 0200000000000000              INLAYVOL, version 1, 2 files

@@ -5,7 +5,7 @@ pub module
 must only panic explicitly
 must terminate
 
-part saving, steps, terms, volume/proofs/volume
+part loading, saving, steps, terms, volume/proofs/volume
 
 import ./volume/block_map {
   BlockMap, Extent, FileId, all_spell, are_in, cells_of, have_same_extents, inclusions_of,
@@ -471,4 +471,17 @@ pub fn Volume.save(edit self) -> List<u8> { @image_of(@directory.ids.values()) }
 // Returns an image of just these files and all that they include, however indirectly.
 pub fn Volume.save_only(edit self, names: [Text]) -> List<u8> fails Problem {
   @image_of(@with_included(names.map(name => @find(name))))
+}
+
+// Returns a new volume that has an image's files. Any bytes at all are safe to pass.
+pub fn Volume.load(image: [u8], capacity: Size) -> Volume fails Problem {
+  files = images.decode(image) else fail :damaged
+  directory = directory_of(files) else fail :damaged
+  (disk, maps) = store_all(files)
+  links = Links.of(maps.map(map => targets_of(map.extents))) catch found {
+    fail :would_loop(found.files.map(file => directory.names[file]))
+  }
+
+  if disk.used > capacity { fail :full(disk.used - capacity) }
+  Volume { capacity, disk, directory, maps, links }
 }

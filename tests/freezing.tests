@@ -1,4 +1,10 @@
+import inlay { Volume }
 import ./samples { doublings, manuals, shelf }
+
+fn shelf_or_its_loaded_copy() -> Volume {
+  var volume = shelf()
+  if each(false, true) { Volume.load(volume.save(), capacity: 100) } else { volume }
+}
 
 test "a frozen copy outlasts changes to its sources, and their destruction" {
   var volume = manuals()
@@ -22,7 +28,7 @@ test "a copy that won't fit is refused before anything is read" {
 }
 
 test "any change to a frozen copy is refused as frozen, ahead of any other refusal" {
-  var volume = shelf()
+  var volume = shelf_or_its_loaded_copy()
   expect volume.append("kettle-v1", [:bytes("x")]) fails :frozen("kettle-v1")
   expect volume.erase("kettle-v1", 0, 0) fails :frozen("kettle-v1")
   expect volume.insert("kettle-v1", 99, [:bytes("x")]) fails :frozen("kettle-v1")
@@ -33,7 +39,7 @@ test "any change to a frozen copy is refused as frozen, ahead of any other refus
 }
 
 test "a frozen copy can be included and destroyed, which frees its name for an ordinary file" {
-  var volume = shelf()
+  var volume = shelf_or_its_loaded_copy()
   volume.create("box", [:include("kettle-v1")])
   expect volume.destroy("kettle-v1") fails :in_use(["box"])
   volume.destroy("box")
@@ -44,7 +50,7 @@ test "a frozen copy can be included and destroyed, which frees its name for an o
 }
 
 test "a copy of a frozen copy or of an empty file is frozen too" {
-  var volume = shelf()
+  var volume = shelf_or_its_loaded_copy()
   volume.create("blank")
   original = each("kettle-v1", "blank")
   volume.freeze(original, "copy")

@@ -4,6 +4,7 @@ part proofs/links
 
 import ./block_map { BlockMap, FileId }
 import ./contents { Cell, Contents, is_layered, times_included }
+import ./ranking
 
 pub type Links {
   // How many times each user includes the file.
@@ -26,6 +27,15 @@ pub type Links {
 pub data Loop { files: List<FileId> }
 
 pub fn Links.new() -> Links { Links {} }
+
+// Links a whole volume, given the targets that each file includes. Adding them one by one could
+// take a search for each.
+pub fn Links.of(targets: [List<FileId>]) -> Links fails Loop {
+  ranks = ranking.rank_all(targets)
+  var links = Links { users: List.filled(targets.size, Map()), ranks, top_rank: targets.size }
+  for file, included in targets { links.add(u32(file), included) }
+  links
+}
 
 // Makes room for the next FileId. It starts low, since raising a file with no users is cheap.
 pub fn Links.add_file(edit self) {

@@ -3,7 +3,8 @@
 pub type Problem =
   | not_found(Text)
   | already_exists(Text)
-  // Each of these files would include the next. The first and last are the file being changed.
+  // Each of these files would include the next. The first and last are the same file, which in a
+  // change is the one being changed.
   | would_loop(List<Text>)
   // The file can't be destroyed, since these files include it directly.
   | in_use(List<Text>)
@@ -18,6 +19,8 @@ pub type Problem =
   | too_large(Text)
   // This file is a frozen copy, which can't be changed.
   | frozen(Text)
+  // The bytes to load aren't an image, by the layout in README.md.
+  | damaged
 
 pub Problem is Shown {
   fn text(self) -> Text {
@@ -31,6 +34,7 @@ pub Problem is Shown {
       :full(missing) => "the volume is {missing.with_noun("byte", "bytes")} short of space"
       :too_large(name) => "{name} would expand to 2^63 bytes or more"
       :frozen(name) => "{name} is a frozen copy, and can't be changed"
+      :damaged => "the image is damaged, or has an unknown version"
     }
   }
 }
