@@ -52,6 +52,7 @@ fn time_manuals() {
   time("lengthen the notice", 1, _ => volume.append("notice", [:bytes("!")]))
   time("recalculate a manual's offset table", manual_count, n => { _ = volume.size(manuals[n]) })
   time("ask where the notice is used", 100, _ => { _ = volume.where_used("notice") })
+  time_images(edit volume)
   time("freeze a manual", manual_count, n => volume.freeze(manuals[n], "frozen {n}"))
 }
 
@@ -74,4 +75,11 @@ fn time_chain() {
   })
 
   time("read that chain", 1, _ => { _ = volume.read_all("0") })
+  time_images(edit volume)
+}
+
+fn time_images(edit volume: Volume) {
+  var image = List<u8>()
+  time("save that volume", 1, _ => { image = volume.save() })
+  time("load its {image.size} bytes", 1, _ => { _ = Volume.load(image, volume.capacity) })
 }

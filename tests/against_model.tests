@@ -23,6 +23,7 @@ type Step =
   | destroy
   | read
   | save
+  | load
 
 type Trial { volume: Volume, model: Model, rng: random.Rng }
 
@@ -73,6 +74,28 @@ test "the loop shown is the shortest through the first inclusion at fault" (seed
   }
 }
 
+test "an image is refused as a loop just when it has one, and the loop shown is real" (seed: u64) {
+  var rng = random.new(seed), model = Model { capacity: 0 }
+  for name in names {
+    model.files[name] = List.filled_by(rng.below(3), _ => Cell.include(pick_name(edit rng)))
+  }
+
+  // Each loop that's shown is broken, until the image loads.
+  while refusal(() => { _ = Volume.load(plain_image(model, names), capacity: 0) })
+      is some(problem) {
+    :would_loop(shown) = problem else panic("{problem}")
+    expect shown.size >= 2 and shown.first() == shown.last()
+    for i in 1..shown.size { expect model.files[shown[i - 1]].has(:include(shown[i])) }
+    model.files[shown[0]].retain(cell => cell != :include(shown[1]))
+  }
+
+  volume = Volume.load(plain_image(model, names), capacity: 0)
+  for name in names {
+    expect volume.where_used(name) == model.where_used(name)
+      and not volume.where_used(name).has(name)
+  }
+}
+
 fn Trial.take_step(edit self, parts: [Part]) {
   name = pick_name(edit @rng)
   other = pick_name(edit @rng)
@@ -81,6 +104,7 @@ fn Trial.take_step(edit self, parts: [Part]) {
   step = Step.all[@rng.below(Step.all.size)]
   if step == :read { @compare_read(name) }
   if step == :save { @compare_images([name, other]) }
+  if step == :load { @reload() }
 
   size = if @model.files.has(name) { @model.expand(name).size } else { 0 }
   offset = @rng.below(size + 2)
@@ -95,7 +119,7 @@ fn Trial.take_step(edit self, parts: [Part]) {
     :exclude => @volume.exclude(name, other)
     :freeze => @volume.freeze(name, copy_name)
     :destroy => @volume.destroy(name)
-    :read => _ = @volume.size(name)
+    :read | :load => _ = @volume.size(name)
     :save => _ = @volume.save_only([name, other])
   })
 
@@ -109,7 +133,7 @@ fn Trial.take_step(edit self, parts: [Part]) {
     :exclude => @model.exclude(name, other)
     :freeze => @model.freeze(name, copy_name)
     :destroy => @model.destroy(name)
-    :read => _ = @model.expand(name)
+    :read | :load => _ = @model.expand(name)
     :save => _ = @model.with_included([name, other])
   })
 
@@ -148,6 +172,15 @@ fn Trial.compare_images(edit self, chosen: [Text]) {
   expect @volume.save() == plain_image(@model, @model.files.keys().sorted())
   found = chosen.filter(name => @model.files.has(name))
   expect @volume.save_only(found) == plain_image(@model, @model.with_included(found))
+}
+
+// Goes on with a volume that's loaded from the plain version's files, in any order.
+fn Trial.reload(edit self) {
+  var order = @model.files.keys()
+  @rng.shuffle(edit order)
+  image = @volume.save()
+  @volume = Volume.load(plain_image(@model, order), @volume.capacity)
+  expect @volume.bytes_read() == 0 and @volume.save() == image
 }
 
 fn Trial.compare_references(self) {
