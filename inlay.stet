@@ -5,25 +5,32 @@ pub module
 must only panic explicitly
 must terminate
 
-part loading, saving, steps, terms, volume/proofs/volume
+part loading, saving, steps, terms, volume/proofs/saving, volume/proofs/volume
 
 import ./volume/block_map {
   BlockMap, Extent, FileId, all_spell, are_in, cells_of, have_same_extents, inclusions_of,
   run_bytes, spell, stored_size, tables_agree, targets_of, width_of,
 }
-import ./volume/contents as model { Contents, byte_cells, expand, own_size, times_included }
+import ./volume/contents as model {
+  Contents, byte_cells, expand, own_size, times_included, with_names,
+}
 import ./volume/directory { Directory }
 import ./volume/disk { Disk, OldLog, Run }
 import ./volume/expansion { Runs }
-import ./volume/image as images { Anchor, SavedFile }
+import ./volume/image as images {
+  Anchor, SavedFile, are_inside, are_sound, have_distinct_names, have_loop, names_in, own_bytes_in,
+  sources_in, weave,
+}
 import ./volume/links as back { Links }
 import ./volume/offset_tables { keeps_current_tables }
 import ./volume/problem
+import ./volume/ranking
 
 pub type Problem = problem.Problem
 
-// One byte or inclusion in a file's source. Only claims use it.
+// One byte or inclusion in a file's source. Only claims use these.
 pub type Cell = model.Cell
+pub type NamedCell = model.NamedCell
 
 // A position in an expanded file, or a number of its bytes. It can be far beyond the disk's size.
 pub type Offset = Int where it >= 0
@@ -63,15 +70,13 @@ pub type Volume {
   claim tables_agree(@maps, [])
   // The space in use is just the files' own bytes, and they fit in the capacity.
   claim @disk.used == @contents.own_size() and @disk.used <= @capacity
-  // A frozen copy includes nothing, and reads the same for as long as it exists.
+  // A frozen copy includes nothing, and keeps its source for as long as it exists.
   claim every file, source in @contents.sources {
     if @directory.frozen[file] { model.is_plain(source) }
   }
   claim every pub method {
     every name: Text {
-      if (old self).is_frozen(name) and @has(name) {
-        @keeps(old self, name) and @document(name) == (old self).document(name)
-      }
+      if (old self).is_frozen(name) and @has(name) { @keeps(old self, name) }
     }
   }
   claim every pub method { @capacity == old @capacity }
@@ -245,6 +250,7 @@ pub fn Volume.append(edit self, name: Str, parts: [Part]) fails Problem {
   claim if (old self).edit_would_loop(name, end, 0, parts) { fails :would_loop(_) }
   claim if fails :would_loop(shown) { (old self).is_loop(shown, name, parts) }
 
+  proof frozen_copy_is_readable(self, name)
   @insert(name, @size(name), parts)
 }
 
@@ -466,22 +472,56 @@ pub fn Volume.read_into(edit self, name: Str, offset: Offset, edit buffer: [u8])
 }
 
 // Returns an image of the whole volume. It edits the volume only to count the bytes that it reads.
-pub fn Volume.save(edit self) -> List<u8> { @image_of(@directory.ids.values()) }
+pub fn Volume.save(edit self) -> List<u8> {
+  claim @keeps_contents(old self)
+  claim images.decode(result) is some(files)
+    and @is_saved_in(files)
+    and every name: Text { names_in(files).has(name) == @has(name) }
+
+  @image_of(@directory.ids.values())
+}
 
 // Returns an image of just these files and all that they include, however indirectly.
 pub fn Volume.save_only(edit self, names: [Text]) -> List<u8> fails Problem {
+  claim @keeps_contents(old self)
+  claim succeeds == every name in names { @has(name) }
+  claim if succeeds {
+    images.decode(result) is some(files) and @is_saved_in(files) and every name: Text {
+      names_in(files).has(name) == any chosen in names { @leads_to(chosen, name) }
+    }
+  }
+
   @image_of(@with_included(names.map(name => @find(name))))
 }
 
 // Returns a new volume that has an image's files. Any bytes at all are safe to pass.
 pub fn Volume.load(image: [u8], capacity: Size) -> Volume fails Problem {
+  claim if images.decode(image) is some(files) and have_distinct_names(files) {
+    if succeeds {
+      result.holds(files) and every name: Text { result.has(name) == names_in(files).has(name) }
+    } else {
+      (fails :would_loop(shown) and have_loop(files, shown))
+        or (fails :full(missing) and missing == own_bytes_in(files) - capacity and missing > 0)
+    }
+  } else {
+    fails :damaged
+  }
+
+  claim if succeeds { result.capacity == capacity and result.bytes_read() == 0 }
+
   files = images.decode(image) else fail :damaged
   directory = directory_of(files) else fail :damaged
   (disk, maps) = store_all(files)
-  links = Links.of(maps.map(map => targets_of(map.extents))) catch found {
-    fail :would_loop(found.files.map(file => directory.names[file]))
+  targets = maps.map(map => targets_of(map.extents))
+  proof targets_are_anchors(files, maps, disk.bytes(), targets)
+  links = Links.of(targets) catch found {
+    shown = found.files.map(file => directory.names[file])
+    proof saved_loop_is_real(files, targets, found.files, shown)
+    fail :would_loop(shown)
   }
 
   if disk.used > capacity { fail :full(disk.used - capacity) }
-  Volume { capacity, disk, directory, maps, links }
+  proof back.mirrored_sources_are_layered(links, sources_in(files))
+  spec contents = Contents.of(sources_in(files), links.heights())
+  Volume { capacity, disk, directory, maps, links, contents: proof_only(contents) }
 }

@@ -5,8 +5,13 @@ part of inlay
 
 // Returns none if a name is used twice.
 fn directory_of(files: [SavedFile]) -> Directory? {
+  claim (result is not none) == have_distinct_names(files)
+  claim if result is some(directory) { is_directory_of(directory, files) }
+
   var directory = Directory()
-  for file in files {
+  for at, file in files {
+    invariant is_directory_of(directory, files[..at])
+
     if directory.ids.has(file.name) { return none }
     _ = directory.add(file.name, file.is_frozen)
   }
@@ -14,25 +19,59 @@ fn directory_of(files: [SavedFile]) -> Directory? {
   directory
 }
 
+spec fn is_directory_of(directory: Directory, files: [SavedFile]) -> Bool {
+  directory.names.size == files.size and every at, file in files {
+    directory.is_named(at)
+      and directory.names[at] == file.name
+      and directory.frozen[at] == file.is_frozen
+  }
+}
+
 // The offset tables are left for the first reader, so a file may be too large to have one.
 fn store_all(files: [SavedFile]) -> (Disk, List<BlockMap>) {
+  proved require every file in files { are_inside(file.anchors, file.bytes.size) }
+
+  claim all_spell(result.1, result.0.bytes(), sources_in(files))
+  claim every map in result.1 { map.ends.is_empty() }
+  claim result.0.used == own_bytes_in(files) and result.0.bytes_read == 0
+
   var disk = Disk(), maps = List<BlockMap>()
-  for file in files {
-    maps.push(BlockMap(extents_of(disk.store(file.bytes), file.anchors)))
+  for at, file in files {
+    invariant all_spell(maps, disk.bytes(), sources_in(files[..at]))
+    invariant every map in maps { map.ends.is_empty() }
+    invariant disk.used == own_bytes_in(files[..at]) and disk.bytes_read == 0
+
+    spec log = disk.bytes()
+    own = disk.store(file.bytes)
+    proof block_map.longer_log_keeps_all(maps, log, disk.bytes(), sources_in(files[..at]))
+    maps.push(BlockMap(extents_of(own, file.anchors, proof_only(disk))))
   }
 
   (disk, maps)
 }
 
 // Cuts the run of a file's own bytes where its inclusions go.
-fn extents_of(own: Run, anchors: [Anchor]) -> List<Extent> {
+fn extents_of(own: Run, anchors: [Anchor], disk: ProofOnly<Disk>) -> List<Extent> {
+  spec log = disk.bytes()
+  spec bytes = own.bytes(log)
+
+  proved require own.is_in(log) and are_inside(anchors, own.size)
+
+  claim spell(result, log, weave(bytes, anchors))
+
   var extents = List<Extent>(), done = 0
-  for anchor in anchors {
+  for at, anchor in anchors {
+    invariant done == (anchors[..at].last()?.offset else 0) and 0 <= done <= own.size
+    invariant spell(extents, log, weave(bytes[..done], anchors[..at]))
+
+    proof images.more_bytes_come_last(bytes[..done], bytes[done..anchor.offset], anchors[..at])
     if done < anchor.offset { extents.push(:run(own.part(done, anchor.offset))) }
+    prove spell(extents, log, weave(bytes[..anchor.offset], anchors[..at]))
     extents.push(:inclusion(anchor.target))
     done = anchor.offset
   }
 
+  proof images.more_bytes_come_last(bytes[..done], bytes[done..], anchors)
   if done < own.size { extents.push(:run(own.part(done, own.size))) }
   extents
 }

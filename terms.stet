@@ -7,6 +7,25 @@ pub spec fn Volume.source(self, name: Str) -> [Cell] {
   if @directory.ids.get(name) is some(file) { @contents.sources[file] } else { [] }
 }
 
+// A file's source, with each inclusion given by name, so that two volumes can be compared.
+pub spec fn Volume.named_source(self, name: Str) -> [NamedCell] {
+  with_names(@source(name), @directory.names)
+}
+
+// Whether each of an image's files is on this volume, just as the image has it.
+spec fn Volume.holds(self, files: [SavedFile]) -> Bool {
+  every file in files {
+    @has(file.name)
+      and @is_frozen(file.name) == file.is_frozen
+      and @named_source(file.name) == with_names(file.source(), names_in(files))
+  }
+}
+
+// Whether these files could be an image of some part of this volume.
+spec fn Volume.is_saved_in(self, files: [SavedFile]) -> Bool {
+  @holds(files) and have_distinct_names(files) and own_bytes_in(files) <= @bytes_used()
+}
+
 // A file's fully expanded document. It's empty if there's no such file.
 pub spec fn Volume.document(self, name: Str) -> [u8] {
   if @directory.ids.get(name) is some(file) { @contents.documents[file] } else { [] }
@@ -204,6 +223,15 @@ pub proof fn inclusions_are_live(volume: Volume, name: Str) {
 pub proof fn plain_files_stand_alone(volume: Volume, name: Str, bytes: [u8]) {
   require volume.source(name) == byte_cells(bytes)
   claim volume.document(name) == bytes
+}
+
+// Every call keeps each frozen copy that it doesn't destroy, so a copy always reads the same.
+pub proof fn frozen_copies_read_the_same(volume: Volume, before: Volume, name: Str) {
+  require before.is_frozen(name) and volume.keeps(before, name)
+  claim volume.is_readable(name) and volume.document(name) == before.document(name)
+
+  frozen_copy_is_readable(volume, name)
+  model.expands_alike(volume.source(name), volume.contents.documents, before.contents.documents)
 }
 
 // If no source has changed, no document has.

@@ -8,6 +8,20 @@ import ./block_map { FileId }
 // A file's source is the list of its own bytes and its inclusions.
 pub spec type Cell = byte(u8) | inclusion(FileId)
 
+// A cell that gives its included file's name, which means the same on any volume.
+pub spec type NamedCell = byte(u8) | inclusion(Text)
+
+pub spec fn with_names(source: [Cell], names: [Text]) -> [NamedCell] {
+  source.map(cell => cell.with_name(names))
+}
+
+pub spec fn Cell.with_name(self, names: [Text]) -> NamedCell {
+  match self {
+    :byte(byte) => :byte(byte)
+    :inclusion(file) => :inclusion(names.get(file) else "")
+  }
+}
+
 pub spec fn byte_cells(bytes: [u8]) -> [Cell] { bytes.map(byte => Cell.byte(byte)) }
 
 pub spec fn times_included(source: [Cell], file: FileId) -> Int {
@@ -89,7 +103,20 @@ pub spec fn Contents.with_empty_file(self) -> Contents {
   Contents { sources: @sources + [[]], documents: @documents + [[]], heights: @heights + [0] }
 }
 
-// Changes one source, and expands every document afresh.
+// Expands every document afresh.
+pub spec fn Contents.of(sources: [[Cell]], heights: [Int]) -> Contents {
+  opaque
+
+  require is_layered(sources, heights)
+  claim result.sources == sources and result.heights == heights
+
+  depth = heights.sum() + 1
+  prove depth >= 0 and every height in heights { height < depth }
+  expansion_settles(sources, heights, depth)
+  Contents { sources, documents: expand_all(sources, depth), heights }
+}
+
+// Changes one source.
 pub spec fn Contents.with_source(self, file: Int, source: [Cell], heights: [Int]) -> Contents {
   opaque
 
@@ -98,10 +125,7 @@ pub spec fn Contents.with_source(self, file: Int, source: [Cell], heights: [Int]
   claim result.documents[file] == expand(source, @documents)
 
   sources = @sources.with_item_at(file, source)
-  depth = heights.sum() + 1
-  prove depth >= 0 and every height in heights { height < depth }
-  expansion_settles(sources, heights, depth)
-  changed = Contents { sources, documents: expand_all(sources, depth), heights }
+  changed = Contents.of(sources, heights)
   same_below(changed, self, heights[file])
   prove sources[file] == source
   expands_alike(source, changed.documents, @documents)

@@ -31,9 +31,33 @@ pub fn Links.new() -> Links { Links {} }
 // Links a whole volume, given the targets that each file includes. Adding them one by one could
 // take a search for each.
 pub fn Links.of(targets: [List<FileId>]) -> Links fails Loop {
+  proved require targets.size <= 1 << 32 and ranking.are_in_range(targets)
+
+  claim if succeeds {
+    result.users.size == targets.size and every user: FileId {
+      every file: FileId {
+        result.count(user, file)
+          == if user < targets.size { targets[user].count_of(file) } else { 0 }
+      }
+    }
+  }
+
+  claim if fails Loop { files } { ranking.is_loop_in(targets, files) }
+
   ranks = ranking.rank_all(targets)
+  spec settled = ranks
   var links = Links { users: List.filled(targets.size, Map()), ranks, top_rank: targets.size }
-  for file, included in targets { links.add(u32(file), included) }
+  for at, included in targets {
+    invariant links.ranks == settled
+    invariant every user: FileId {
+      every file: FileId {
+        links.count(user, file) == if user < at { targets[user].count_of(file) } else { 0 }
+      }
+    }
+
+    links.add(u32(at), included)
+  }
+
   links
 }
 

@@ -30,6 +30,10 @@ pub proof fn bytes_expand_to_themselves(bytes: [u8], documents: [[u8]]) {
   claim expand(byte_cells(bytes), documents) == bytes
 }
 
+pub proof fn plain_source_keeps_its_size(source: [Cell], documents: [[u8]]) {
+  claim if is_plain(source) { expand(source, documents).size == own_size(source) }
+}
+
 // A source's expansion depends only on the files that it includes.
 pub proof fn expands_alike(source: [Cell], documents: [[u8]], others: [[u8]]) {
   require every cell in source { cell.expand(documents) == cell.expand(others) }
@@ -76,5 +80,18 @@ pub proof fn same_below(a: Contents, b: Contents, limit: Int) {
     } by {
       expands_alike(source, a.documents, b.documents)
     }
+  }
+}
+
+pub proof fn leads_one_further(contents: Contents, from: FileId, user: FileId, to: FileId) {
+  require from < contents.sources.size and user < contents.sources.size
+  require contents.sources[user].has(:inclusion(to))
+  decreases contents.heights[from]
+  claim if contents.leads_to(from, user) { contents.leads_to(from, to) }
+
+  prove every cell in contents.sources[from] {
+    if cell is :inclusion(next) and contents.leads_to(next, user) { contents.leads_to(next, to) }
+  } by {
+    if cell is :inclusion(next) { leads_one_further(contents, next, user, to) }
   }
 }

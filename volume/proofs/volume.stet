@@ -243,3 +243,9 @@ proof fn parts_mean_the_same(before: Volume, volume: Volume, parts: [Part]) {
     model.expands_alike(cells, before.contents.documents, volume.contents.documents)
   }
 }
+
+proof fn frozen_copy_is_readable(volume: Volume, name: Str) {
+  claim if volume.is_frozen(name) { volume.is_readable(name) }
+
+  model.plain_source_keeps_its_size(volume.source(name), volume.contents.documents)
+}

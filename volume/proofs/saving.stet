@@ -1,0 +1,137 @@
+// Lemmas about saving a volume and loading it.
+
+part of inlay
+
+proof fn targets_are_under(volume: Volume, tops: [FileId], user: FileId, target: FileId) {
+  require volume.is_under(tops, user) and volume.links.includes(user, target)
+  claim volume.is_under(tops, target)
+
+  back.mirrored_inclusions(volume.links, volume.contents.sources, user)
+  prove volume.links.count(user, target) > 0
+  prove every top in tops {
+    if top < volume.maps.size and volume.contents.leads_to(top, user) {
+      volume.contents.leads_to(top, target)
+    }
+  } by {
+    model.leads_one_further(volume.contents, top, user, target)
+  }
+}
+
+proof fn complete_list_has_all(volume: Volume, files: [FileId], top: FileId, file: FileId) {
+  require volume.is_complete(files) and files.has(top)
+  decreases volume.contents.heights[top]
+  claim if volume.contents.leads_to(top, file) { files.has(file) }
+
+  back.mirrored_inclusions(volume.links, volume.contents.sources, top)
+  prove every cell in volume.contents.sources[top] {
+    if cell is :inclusion(next) and volume.contents.leads_to(next, file) { files.has(file) }
+  } by {
+    if cell is :inclusion(next) {
+      prove volume.links.includes(top, next)
+      complete_list_has_all(volume, files, next, file)
+    }
+  }
+}
+
+proof fn saved_files_are_held(volume: Volume, files: [FileId], saved: [SavedFile]) {
+  require volume.is_complete(files) and saved.size == files.size
+  require every i, file in files { volume.is_saved_as(file, saved[i], files) }
+  claim are_sound(saved) and volume.is_saved_in(saved)
+  claim names_in(saved) == files.map(file => volume.directory.names[file])
+
+  sizes = volume.contents.sources.map(source => own_size(source))
+  prove every i, file in saved {
+    file.fits_among(saved.size)
+      and file.bytes.size == sizes[files[i]]
+      and volume.named_source(file.name) == with_names(file.source(), names_in(saved))
+  } by {
+    saved_file_is_held(volume, files, saved, i)
+  }
+
+  some_are_no_more_than_all(sizes, files, saved)
+}
+
+proof fn saved_file_is_held(volume: Volume, files: [FileId], saved: [SavedFile], at: Int) {
+  spec file = saved[at]
+
+  require 0 <= at < saved.size and saved.size == files.size
+  require every i, id in files { volume.directory.names.get(id) == saved[i].name }
+  require volume.directory.is_named(files[at]) and volume.is_saved_as(files[at], file, files)
+
+  claim file.fits_among(saved.size)
+    and file.bytes.size == own_size(volume.contents.sources[files[at]])
+  claim volume.named_source(file.name) == with_names(file.source(), names_in(saved))
+
+  source = volume.contents.sources[files[at]]
+  images.weave_keeps_counts(file.bytes, file.anchors)
+  prove own_size(renumbered(file.source(), files)) == own_size(file.source())
+  prove every i, cell in file.source() {
+    source[i].with_name(volume.directory.names) == cell.with_name(names_in(saved))
+      and (source[i] is :byte(_)) == (cell is :byte(_))
+  } by {
+    if cell is :inclusion(target) { prove file.source().has(:inclusion(target)) }
+  }
+
+  if file.anchors.size > 0 { prove file.source().has(:inclusion(file.anchors[0].target)) }
+}
+
+proof fn some_are_no_more_than_all(sizes: [Int], files: [FileId], saved: [SavedFile]) {
+  require saved.size == files.size and every size in sizes { size >= 0 }
+  require every at, file in files {
+    sizes.get(file) == saved[at].bytes.size and every earlier in 0..at { files[earlier] != file }
+  }
+
+  decreases files.size
+  claim own_bytes_in(saved) <= sizes.sum()
+
+  if files.last() is some(last) {
+    some_are_no_more_than_all(
+      sizes.with_item_at(last, 0),
+      files[..files.size - 1],
+      saved[..files.size - 1],
+    )
+  }
+}
+
+proof fn targets_are_anchors(files: [SavedFile], maps: [BlockMap], log: [u8], targets: [[FileId]]) {
+  require are_sound(files)
+    and all_spell(maps, log, sources_in(files))
+    and targets.size == files.size
+  require every user, map in maps {
+    every target: FileId {
+      targets[user].count_of(target) == inclusions_of(map.extents, target)
+    }
+  }
+
+  claim every user, file in files {
+    own_size(file.source()) == file.bytes.size
+      and (if file.is_frozen { model.is_plain(file.source()) })
+      and every target: FileId {
+        targets[user].count_of(target) == times_included(file.source(), target)
+          and targets[user].has(target) == any anchor in file.anchors { anchor.target == target }
+      }
+  } by {
+    block_map.counts_agree(maps[user].extents, log)
+    images.weave_keeps_counts(file.bytes, file.anchors)
+  }
+
+  claim ranking.are_in_range(targets)
+  claim sources_in(files).sum(source => own_size(source)) == own_bytes_in(files)
+}
+
+proof fn saved_loop_is_real(
+  files: [SavedFile],
+  targets: [[FileId]],
+  found: [FileId],
+  shown: [Text],
+) {
+  require targets.size == files.size and ranking.is_loop_in(targets, found)
+  require every user, file in files {
+    every target: FileId {
+      targets[user].has(target) == any anchor in file.anchors { anchor.target == target }
+    }
+  }
+
+  require shown.size == found.size and every i, file in found { shown[i] == files[file].name }
+  claim have_loop(files, shown)
+}
