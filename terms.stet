@@ -12,6 +12,16 @@ pub spec fn Volume.named_source(self, name: Str) -> [NamedCell] {
   with_names(@source(name), @directory.names)
 }
 
+// Whether both volumes have this file, with the same own bytes, inclusions and document, and it's
+// frozen on both or neither.
+pub spec fn Volume.has_same_file(self, other: Volume, name: Str) -> Bool {
+  @has(name)
+    and other.has(name)
+    and @is_frozen(name) == other.is_frozen(name)
+    and @named_source(name) == other.named_source(name)
+    and @document(name) == other.document(name)
+}
+
 // Whether each of an image's files is on this volume, just as the image has it.
 spec fn Volume.holds(self, files: [SavedFile]) -> Bool {
   every file in files {
@@ -22,7 +32,7 @@ spec fn Volume.holds(self, files: [SavedFile]) -> Bool {
 }
 
 // Whether these files could be an image of some part of this volume.
-spec fn Volume.is_saved_in(self, files: [SavedFile]) -> Bool {
+internal spec fn Volume.is_saved_in(self, files: [SavedFile]) -> Bool {
   @holds(files) and have_distinct_names(files) and own_bytes_in(files) <= @bytes_used()
 }
 

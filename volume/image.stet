@@ -64,6 +64,13 @@ pub fn decode(image: [u8]) -> List<SavedFile>? {
     if image == encoding(files) and are_sound(files) { result == files }
   }
 
+  // The files say where they end, so a cut or an addition is noticed whatever the check value is.
+  claim if result is some(found) {
+    every files: List<SavedFile> {
+      if (header() + file_list(files)).is_prefix_of(image[..image.size - 4]) { found == files }
+    }
+  }
+
   check_value = try image.le32(image.size - 4)
   body = image[..image.size - 4]
   if check_value != crc.crc32(0, body) { return none }

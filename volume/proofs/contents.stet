@@ -95,3 +95,13 @@ pub proof fn leads_one_further(contents: Contents, from: FileId, user: FileId, t
     if cell is :inclusion(next) { leads_one_further(contents, next, user, to) }
   }
 }
+
+pub proof fn cells_expand_alike(a: [Cell], documents: [[u8]], b: [Cell], others: [[u8]]) {
+  require a.size == b.size and every i, cell in a { cell.expand(documents) == b[i].expand(others) }
+  decreases a.size
+  claim expand(a, documents) == expand(b, others)
+
+  if a.size > 0 {
+    cells_expand_alike(a[..a.size - 1], documents, b[..a.size - 1], others)
+  }
+}

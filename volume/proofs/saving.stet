@@ -135,3 +135,100 @@ proof fn saved_loop_is_real(
   require shown.size == found.size and every i, file in found { shown[i] == files[file].name }
   claim have_loop(files, shown)
 }
+
+internal proof fn saved_files_have_no_loop(volume: Volume, files: [SavedFile]) {
+  require volume.is_saved_in(files)
+  claim every shown: List<Text> { not have_loop(files, shown) } by {
+    if have_loop(files, shown) { ranks_fall_along(volume, files, shown) }
+  }
+}
+
+proof fn ranks_fall_along(volume: Volume, files: [SavedFile], shown: [Text]) {
+  require volume.holds(files) and shown.size >= 2
+  require every i in 1..shown.size { images.have_inclusion(files, shown[i - 1], shown[i]) }
+  decreases shown.size
+  claim volume.outranks(shown[0], shown[shown.size - 1])
+
+  (user, name) = (shown[shown.size - 2], shown[shown.size - 1])
+  prove images.have_inclusion(files, user, name)
+  prove every at, file in files {
+    every anchor in file.anchors {
+      if anchor.target < files.size { volume.outranks(file.name, files[anchor.target].name) }
+    }
+  } by {
+    saved_inclusion_is_real(volume, files, at, anchor.target)
+  }
+
+  if shown.size > 2 { ranks_fall_along(volume, files, shown[..shown.size - 1]) }
+}
+
+spec fn Volume.outranks(self, user: Str, name: Str) -> Bool {
+  @directory.ids.get(user) is some(high)
+    and @directory.ids.get(name) is some(low)
+    and @contents.heights[high] > @contents.heights[low]
+}
+
+proof fn saved_inclusion_is_real(volume: Volume, files: [SavedFile], at: Int, target: FileId) {
+  require volume.holds(files) and 0 <= at < files.size and target < files.size
+  require any anchor in files[at].anchors { anchor.target == target }
+  claim volume.outranks(files[at].name, files[target].name)
+
+  file = files[at]
+  images.weave_keeps_counts(file.bytes, file.anchors)
+  prove file.source().has(:inclusion(target))
+  if file.source().find(:inclusion(target)) is some(i) {
+    prove volume.named_source(file.name)[i] == :inclusion(files[target].name)
+    inclusion_has_its_name(volume, file.name, i)
+  }
+}
+
+proof fn inclusion_has_its_name(volume: Volume, name: Str, at: Int) {
+  require 0 <= at < volume.source(name).size
+  claim match volume.source(name)[at] {
+    :byte(byte) => volume.named_source(name)[at] == :byte(byte)
+    :inclusion(target) => volume.directory.is_named(target)
+      and volume.named_source(name)[at] == :inclusion(volume.directory.names[target])
+      and volume.outranks(name, volume.directory.names[target])
+  }
+
+  user = volume.directory.ids[name]
+  back.mirrored_inclusions(volume.links, volume.contents.sources, user)
+  if volume.source(name)[at] is :inclusion(target) {
+    prove volume.links.includes(user, target) and volume.links.count(user, target) > 0
+  }
+}
+
+internal proof fn loaded_files_read_the_same(loaded: Volume, volume: Volume) {
+  require every name: Text {
+    if loaded.has(name) { loaded.named_source(name) == volume.named_source(name) }
+  }
+
+  claim every name: Text {
+    if loaded.has(name) { loaded.document(name) == volume.document(name) }
+  } by {
+    loaded_file_reads_the_same(loaded, volume, name)
+  }
+}
+
+proof fn loaded_file_reads_the_same(loaded: Volume, volume: Volume, name: Str) {
+  require loaded.has(name) and every other: Text {
+    if loaded.has(other) { loaded.named_source(other) == volume.named_source(other) }
+  }
+
+  decreases loaded.contents.heights[loaded.directory.ids[name]]
+  claim loaded.document(name) == volume.document(name)
+
+  (ours, theirs) = (loaded.contents.documents, volume.contents.documents)
+  prove loaded.named_source(name) == volume.named_source(name)
+  prove every at, cell in loaded.source(name) {
+    cell.expand(ours) == volume.source(name)[at].expand(theirs)
+  } by {
+    inclusion_has_its_name(loaded, name, at)
+    inclusion_has_its_name(volume, name, at)
+    if cell is :inclusion(target) {
+      loaded_file_reads_the_same(loaded, volume, loaded.directory.names[target])
+    }
+  }
+
+  model.cells_expand_alike(loaded.source(name), ours, volume.source(name), theirs)
+}
