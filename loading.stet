@@ -37,10 +37,6 @@ fn store_all(files: [SavedFile]) -> (Disk, List<BlockMap>) {
 
   var disk = Disk(), maps = List<BlockMap>()
   for at, file in files {
-    invariant all_spell(maps, disk.bytes(), sources_in(files[..at]))
-    invariant every map in maps { map.ends.is_empty() }
-    invariant disk.used == own_bytes_in(files[..at]) and disk.bytes_read == 0
-
     spec log = disk.bytes()
     own = disk.store(file.bytes)
     proof block_map.longer_log_keeps_all(maps, log, disk.bytes(), sources_in(files[..at]))

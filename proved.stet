@@ -48,10 +48,7 @@ pub proof fn changed_byte_is_noticed(image: [u8], changed: [u8], at: Int, byte: 
   require 0 <= at < image.size and byte != image[at] and changed == image.with_item_at(at, byte)
   claim images.decode(image) is none or images.decode(changed) is none
 
-  if at < image.size - 4 {
-    crc.crc32_shows_change(0, image[..image.size - 4], at, byte)
-    prove changed[..image.size - 4] == image[..image.size - 4].with_item_at(at, byte)
-  }
+  if at < image.size - 4 { crc.crc32_shows_change(0, image[..image.size - 4], at, byte) }
 }
 
 // So is one that's cut short or added to, whatever its last four bytes then are.

@@ -170,9 +170,6 @@ fn read_source(
 
   var bytes = List<u8>(), anchors = List<Anchor>()
   for at, extent in extents {
-    invariant disk.bytes() == log and disk.used == old disk.used
-    invariant are_inside(anchors, bytes.size)
-      and every anchor in anchors { anchor.target < listed.size }
     invariant renumbered(weave(bytes, anchors), listed) == cells_of(extents[..at], log)
 
     spec done = weave(bytes, anchors)
@@ -181,7 +178,6 @@ fn read_source(
       :run(run) => {
         proof images.more_bytes_come_last(bytes, run.bytes(log), anchors)
         disk.read(run, edit bytes)
-        prove renumbered(byte_cells(run.bytes(log)), listed) == byte_cells(run.bytes(log))
       }
       :inclusion(target) => {
         anchors.push(Anchor { offset: bytes.size, target: positions[target] })

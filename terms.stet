@@ -241,7 +241,6 @@ pub proof fn frozen_copies_read_the_same(volume: Volume, before: Volume, name: S
   claim volume.is_readable(name) and volume.document(name) == before.document(name)
 
   frozen_copy_is_readable(volume, name)
-  model.expands_alike(volume.source(name), volume.contents.documents, before.contents.documents)
 }
 
 // If no source has changed, no document has.

@@ -88,7 +88,6 @@ fn SavedFile.is_sound(self, file_count: Size) -> Bool {
   var done = 0
   for at, anchor in @anchors {
     invariant done == (@anchors[..at].last()?.offset else 0) and are_inside(@anchors[..at], done)
-    invariant every earlier in @anchors[..at] { earlier.target < file_count }
 
     if anchor.offset < done or anchor.target >= file_count { return false }
     done = anchor.offset
@@ -109,7 +108,6 @@ fn Reader.files(edit self) -> List<SavedFile>? {
   count = try @number()
   var files = List<SavedFile>()
   for at in 0..count {
-    invariant files.size == at
     invariant old @rest == number_bytes(count) + files.flat_map(file => file.encoding()) + @rest
     invariant every all: List<SavedFile> {
       if file_list(all).is_prefix_of(old @rest) { count == all.size and files == all[..at] }
@@ -117,8 +115,6 @@ fn Reader.files(edit self) -> List<SavedFile>? {
 
     prove every all: List<SavedFile> {
       if file_list(all).is_prefix_of(old @rest) { all[at].encoding().is_prefix_of(@rest) }
-    } by {
-      next_file(all, at)
     }
 
     files.push(try @file())
@@ -157,8 +153,6 @@ fn Reader.anchors(edit self) -> List<Anchor>? {
 
     prove every all: List<Anchor> {
       if anchor_list(all).is_prefix_of(old @rest) { all[at].encoding().is_prefix_of(@rest) }
-    } by {
-      next_anchor(all, at)
     }
 
     anchors.push(try @anchor())
@@ -202,7 +196,6 @@ fn Reader.number(edit self) -> Size? {
     if number_bytes(n).is_prefix_of(old @rest) { result == n }
   }
 
-  proof number_reads_back(@rest)
   number = try @rest.le64(0)
   @rest = @rest[8..]
   Size.of(number)

@@ -45,10 +45,8 @@ pub fn Links.of(targets: [List<FileId>]) -> Links fails Loop {
   claim if fails Loop { files } { ranking.is_loop_in(targets, files) }
 
   ranks = ranking.rank_all(targets)
-  spec settled = ranks
   var links = Links { users: List.filled(targets.size, Map()), ranks, top_rank: targets.size }
   for at, included in targets {
-    invariant links.ranks == settled
     invariant every user: FileId {
       every file: FileId {
         links.count(user, file) == if user < at { targets[user].count_of(file) } else { 0 }

@@ -6,8 +6,6 @@ proof fn targets_are_under(volume: Volume, tops: [FileId], user: FileId, target:
   require volume.is_under(tops, user) and volume.links.includes(user, target)
   claim volume.is_under(tops, target)
 
-  back.mirrored_inclusions(volume.links, volume.contents.sources, user)
-  prove volume.links.count(user, target) > 0
   prove every top in tops {
     if top < volume.maps.size and volume.contents.leads_to(top, user) {
       volume.contents.leads_to(top, target)
@@ -26,10 +24,7 @@ proof fn complete_list_has_all(volume: Volume, files: [FileId], top: FileId, fil
   prove every cell in volume.contents.sources[top] {
     if cell is :inclusion(next) and volume.contents.leads_to(next, file) { files.has(file) }
   } by {
-    if cell is :inclusion(next) {
-      prove volume.links.includes(top, next)
-      complete_list_has_all(volume, files, next, file)
-    }
+    if cell is :inclusion(next) { complete_list_has_all(volume, files, next, file) }
   }
 }
 
@@ -149,8 +144,6 @@ proof fn ranks_fall_along(volume: Volume, files: [SavedFile], shown: [Text]) {
   decreases shown.size
   claim volume.outranks(shown[0], shown[shown.size - 1])
 
-  (user, name) = (shown[shown.size - 2], shown[shown.size - 1])
-  prove images.have_inclusion(files, user, name)
   prove every at, file in files {
     every anchor in file.anchors {
       if anchor.target < files.size { volume.outranks(file.name, files[anchor.target].name) }
@@ -192,7 +185,6 @@ proof fn inclusion_has_its_name(volume: Volume, name: Str, at: Int) {
   }
 
   user = volume.directory.ids[name]
-  back.mirrored_inclusions(volume.links, volume.contents.sources, user)
   if volume.source(name)[at] is :inclusion(target) {
     prove volume.links.includes(user, target) and volume.links.count(user, target) > 0
   }
@@ -219,7 +211,6 @@ proof fn loaded_file_reads_the_same(loaded: Volume, volume: Volume, name: Str) {
   claim loaded.document(name) == volume.document(name)
 
   (ours, theirs) = (loaded.contents.documents, volume.contents.documents)
-  prove loaded.named_source(name) == volume.named_source(name)
   prove every at, cell in loaded.source(name) {
     cell.expand(ours) == volume.source(name)[at].expand(theirs)
   } by {
