@@ -95,9 +95,10 @@ f193ed34                                                        the check value
 - A file's **block map** lists runs of bytes on the disk and inclusions of other files. Its **offset table** says where each of those ends, so a seek is one binary search for each level of inclusion, to any depth.
 - When a file changes length, **back references** mark the tables above it as stale. A table is recalculated from sizes alone when it's next needed, which is why reading takes a volume that can be edited.
 - Every file has a higher **rank** than those that it includes, so most inclusions need no search for a loop. One that goes against the ranks searches and moves either the files above it or those below it, whichever is less work.
+- **Loading** ranks all the files in one pass, and leaves each offset table for its first reader. Saving and loading each hold one more copy of the files while they work, beside the volume and the image.
 - The **disk** is a log in memory. It's compacted once about half of it is dead, and for that moment holds a second copy of the live bytes.
 
-bench/main.stet times 500 manuals of 800 kB, each with 400 inclusions that lead to one notice. On one core, with a peak of 620 MB for 600 MB stored:
+bench/main.stet times 500 manuals of 800 kB, each with 400 inclusions that lead to one notice. On one core, with 200 MB stored before the manuals are frozen and 600 MB after:
 
 | Job | Time |
 |-|-:|
@@ -105,8 +106,12 @@ bench/main.stet times 500 manuals of 800 kB, each with 400 inclusions that lead 
 | Read a whole manual | 110 µs |
 | Lengthen the notice, marking 600 tables | 300 µs |
 | Recalculate one manual's table | 5 µs |
+| Save the volume, as 200 MB | 0.3 s |
+| Load it | 0.3 s |
 | Freeze a manual | 1 ms |
 | Insert a byte at random in a file of 1 MB | 3 µs |
+
+Saving and loading take time and memory in proportion to the image, apart from sorting the names. A chain of 100,000 files with shuffled names takes 0.1 s each way, and one of a million takes 1 s.
 
 Some costs grow with the volume:
 - An edit's time grows with the runs and inclusions that come after it in its own file. `exclude` goes over all of them.
@@ -114,30 +119,34 @@ Some costs grow with the volume:
 - A read follows every level of an inclusion each time that it appears.
 
 ## What's proved
-A file's *source* is the list of its own bytes and its inclusions. Its *document* is that source with each inclusion replaced by the included file's document. volume/contents.stet defines both without a disk, offset tables or back references, and terms.stet has the other words that the claims use. These hold after any sequence of calls:
+A file's *source* is the list of its own bytes and its inclusions. Its *document* is that source with each inclusion replaced by the included file's document. volume/contents.stet defines both without a disk, offset tables or back references, and terms.stet has the other words that the claims use. These hold after any sequence of calls, on a new volume or a loaded one:
 
 - **Reading.** `read`, `read_all` and `read_into` give exactly the document's bytes in the range asked for, and `size` gives its size. They succeed just when the file exists and is under 2^63 bytes, and they change no file.
 - **Corrections.** A document always shows what its included files hold now. No offset table counts on a file that's stale, or on a size that has changed.
 - **Changes.** `create` and `write` give a file just the parts that you pass. An edit replaces just its range, and the inclusions on each side stay live. `exclude` takes out just the inclusions that it names, and returns their number. No other file's source changes, even when runs are joined or the disk is compacted, and nor does the document of a file that doesn't include the changed one.
-- **Freezing.** A frozen copy holds the original's document and includes nothing, so no change to another file reaches it.
-- **Loops.** No file includes itself, however indirectly. A change that would make a loop is refused. If it's a `write` or an edit whose names and range are good, it fails with `:would_loop`, and those names do form a loop that the change would close.
+- **Freezing.** A frozen copy holds the original's document and includes nothing. It stays frozen and reads the same until it's destroyed. Any write, edit or exclusion on it fails with `:frozen` and its name, and a file that `create` makes isn't frozen.
+- **Saving.** `save` and `save_only` change no file, and `save_only` succeeds just when all of its names exist. The image has just the files asked for and all that they include, each once. Given a capacity of at least `bytes_used()`, it loads, as just those files, with the same names, sources, documents and frozen copies (proved.stet).
+- **Loading.** `load` fails with `:damaged` just when the bytes aren't in the layout, which volume/image.stet restates for the claims. So does a good image that's cut short, added to or changed in one byte. Its only other refusals are `:would_loop`, with a loop that the image really has, and `:full`, with just the bytes that are missing. Otherwise the new volume has just the image's files, and has read nothing. The proofs rely on the claims of std's CRC-32.
+- **Loops.** No file includes itself, however indirectly. A change that would make a loop is refused. If it's a `write` or an edit whose names and range are good, on a file that isn't frozen, it fails with `:would_loop`, and those names do form a loop that the change would close.
 - **Destroying.** `destroy` succeeds just when the file exists and no file includes it, and fails with `:in_use` if one does. The back references always match the inclusions, so `:in_use`, `included_by` and `where_used` name all the right files and no others.
 - **Seeking.** A read that succeeds adds to `bytes_read()` just as many bytes as it returns. Only volume/disk.stet can read the disk, and the proof trusts it to count what it reads.
-- **Refusals.** A refused call changes no file. `create`, `write`, `exclude` and `freeze` are refused only if a name is missing or taken, there would be a loop, or the result wouldn't fit. An edit is also refused if its file is too large, or its range is past the end or splits an inclusion, and otherwise accepted if its new bytes fit in the free space.
+- **Refusals.** A refused call changes no file. `create`, `write`, `exclude` and `freeze` are refused only if a name is missing or taken, the file to change is frozen, there would be a loop, or the result wouldn't fit. An edit is also refused if its file is frozen or too large, or its range is past the end or splits an inclusion, and otherwise accepted if its new bytes fit in the free space.
 - **Space.** `bytes_used()` is the total of the files' own bytes, and is never over the capacity that you gave.
-- **Panics and ending.** Every call ends, and no index, sum or lookup can fail, apart from the three counters below.
+- **Panics and ending.** Every call ends, and no index, sum or lookup can fail, apart from the three counters below. That covers loading any bytes at all.
 
 ### Only tested
 - That the loop shown is the shortest, through the first inclusion at fault.
 - Which `Problem` any other refusal gives, and what it holds. That includes the `:would_loop` for a new file that includes itself.
+- That the same files always give the same image, in order of name, and that the layout above is the one in the claims.
+- That an image which has a loop and doesn't fit is refused for its loop.
 - That a nearly full volume accepts an edit that needs the space which it frees.
 - Whether an edit keeps an empty inclusion at the very edge of its range, and on which side.
 - What `inclusions` and `list` return, and that lists of names are sorted and have no repeats.
-- That a change marks no more tables than it has to, that a long chain is quick to link in any order, that maps stay short, and that dead bytes are reclaimed. Nothing is proved about time or memory.
+- That a change marks no more tables than it has to, that a long chain is quick to link in any order, that saving and loading are quick, that maps stay short, and that dead bytes are reclaimed. Nothing is proved about time or memory.
 
-The tests compare long runs of random calls with a plain version that expands everything afresh (tests/model.tests), with runs of bytes that are short enough to join and ones that aren't. They also try a chain of 100,000 inclusions, a file of 2^63 - 1 bytes, and a file that has outgrown that.
+The tests compare long runs of random calls with a plain version that expands everything afresh (tests/model.tests), with runs of bytes that are short enough to join and ones that aren't. Those runs compare each image with one that's written from the layout above (tests/layout.tests), and go on with a loaded volume. The tests also try a chain of 100,000 inclusions, a file of 2^63 - 1 bytes, and a file that has outgrown that.
 
 ### Checked at run time
 A negative offset or count is a caller's mistake that panics. The volume would also panic if its count of bytes read or its highest rank ever reached 2^63, or its lowest rank -2^63. Running out of memory isn't covered.
 
-`stet add` doesn't use the claims, so it still reports a few guards and five loops that may not end. `stet prove deps` checks the package's proofs in your project. A function of yours that calls the package can have `claim terminates`, but a program that says `must terminate` is refused.
+`stet add` doesn't use the claims, so it still reports a few guards and six loops that may not end. `stet prove deps` checks the package's proofs in your project. A function of yours that calls the package can have `claim terminates`, but a program that says `must terminate` is refused.
