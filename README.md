@@ -98,7 +98,7 @@ f193ed34                                                        the check value
 - **Loading** ranks all the files in one pass, and leaves each offset table for its first reader. Saving and loading each hold one more copy of the files while they work, beside the volume and the image.
 - The **disk** is a log in memory. It's compacted once about half of it is dead, and for that moment holds a second copy of the live bytes.
 
-bench/main.stet times 500 manuals of 800 kB, each with 400 inclusions that lead to one notice. On one core, with 200 MB stored before the manuals are frozen and 600 MB after:
+bench/main.stet times 500 manuals of 800 kB, each with 400 inclusions that lead to one notice. On one core, with a peak of 820 MB for 200 MB of manuals, their image and 400 MB of frozen copies:
 
 | Job | Time |
 |-|-:|
