@@ -289,6 +289,23 @@ pub fn Volume.exclude(edit self, name: Str, target: Str) -> ignorable Size fails
   removed.size
 }
 
+// Turns every direct inclusion of one file into an inclusion of another, and returns the names of
+// the files that it changed, sorted. If the new file includes the old one, however indirectly,
+// that's refused as a loop.
+pub fn Volume.supersede(edit self, old_name: Str, new_name: Str) -> ignorable List<Text>
+    fails Problem {
+  from = @find(old_name)
+  to = @find(new_name)
+  if from == to { return [] }
+  @admit_successor(from, to)
+
+  users = @links.users_of(from)
+  offset_tables.prepare_redirect(edit @maps, @links, from, to, @contents)
+  for user in users { @maps[user].redirect(from, to) }
+  @links.redirect(from, to)
+  @sorted_names(users)
+}
+
 // Creates a read-only file that holds what another expands to now. The copy includes nothing, so no
 // change to another file reaches it, and it keeps no file from being destroyed.
 pub fn Volume.freeze(edit self, name: Str, copy_name: Str) fails Problem {

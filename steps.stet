@@ -107,6 +107,16 @@ fn Volume.admit(edit self, file: FileId, parts: [Part], kept: Int, freed: Size) 
   if size > Int.max_value() { fail :too_large(@directory.names[file]) }
 }
 
+// Checks that all of one file's users can include another. Ranking the first file above the second
+// settles that in one search, where asking for each user could take a search apiece.
+fn Volume.admit_successor(edit self, from: FileId, to: FileId) fails Problem {
+  @links.rank_above(from, [to], @maps) catch found {
+    // The old file is at both ends of what was found. The real loop closes at its user instead.
+    route = found.files[1..found.files.size - 1]
+    fail :would_loop(@names_of([route[route.size - 1]] + route))
+  }
+}
+
 // Returns the files that these parts include, and how many bytes of their own they have.
 fn Volume.resolve(self, parts: [Part]) -> (List<FileId>, i128) fails Problem {
   claim if @has_targets(parts) { succeeds } else { fails :not_found(_) }

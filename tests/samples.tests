@@ -13,8 +13,8 @@ pub fn manuals() -> Volume {
 }
 
 // Two manuals share a notice, and one has a frozen edition. The files have 47 bytes of their own.
-pub fn shelf() -> Volume {
-  var volume = Volume(1000)
+pub fn shelf(capacity: Size = 1000) -> Volume {
+  var volume = Volume(capacity)
   volume.create("notice", [:bytes("Wait 5 min.")])
   volume.create("cleaning", [:bytes("Unplug. "), :include("notice")])
   volume.create("kettle", [:bytes("K: "), :include("cleaning")])

@@ -314,6 +314,13 @@ pub fn BlockMap.exclude(edit self, target: FileId) -> List<Extent> {
   removed
 }
 
+// Turns every inclusion of one file into an inclusion of another. The offset table stays as it is.
+pub fn BlockMap.redirect(edit self, from: FileId, to: FileId) {
+  for edit extent in @extents {
+    if extent == :inclusion(from) { extent = :inclusion(to) }
+  }
+}
+
 // Moves each run to the disk's new log, and joins those that end up next to each other. A map
 // that's up to date stays so.
 pub fn BlockMap.move_runs(

@@ -309,6 +309,14 @@ pub fn Links.remove(edit self, file: FileId, targets: [FileId]) {
   }
 }
 
+// Records that every inclusion of one file has become an inclusion of another.
+pub fn Links.redirect(edit self, from: FileId, to: FileId) {
+  proved require @may_include(from, to)
+
+  moved = replace(edit @users[from], Map())
+  for user, times in moved { @users[to].get_or_insert(user, 0) += times }
+}
+
 pub fn Links.users_of(self, file: FileId) -> List<FileId> {
   proved require file < @users.size
 

@@ -141,6 +141,20 @@ pub fn finish_change(
   if fill_tables(edit maps, file, contents) != old_size { mark_users_stale(edit maps, links, file) }
 }
 
+// Marks the tables that will be wrong once one file is included in place of another. Recalculating
+// each user's here could go all the way down a file that's too large, once for every user.
+pub fn prepare_redirect(
+  edit maps: [BlockMap],
+  links: Links,
+  from: FileId,
+  to: FileId,
+  contents: ProofOnly<Contents>,
+) {
+  // No table counts on a file that's stale.
+  old_size = maps[from].size_if_known() else return
+  if measure(edit maps, to, contents) != old_size { mark_users_stale(edit maps, links, from) }
+}
+
 // Whether this is a document's size, or none for one that's too large.
 pub spec fn is_size_of(size: Int?, document: [u8]) -> Bool {
   if size is some(known) { known == document.size } else { document.size > Int.max_value() }
