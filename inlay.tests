@@ -39,6 +39,17 @@ test "excluding from a stale file recalculates no table" {
   expect volume.stale_files() == ["chapter", "drill", "pump"]
 }
 
+test "superseding marks only the tables above the old file, and none if the length is the same" {
+  var volume = manuals()
+  volume.create("icy", [:bytes("Icy!")])
+  volume.create("sharp", [:bytes("Sharp!")])
+  volume.create("saw", [:include("sharp")])
+  volume.supersede("notice", "icy")
+  expect volume.stale_files().is_empty() and volume.read_all("pump") == "Pump <Icy!>".bytes
+  volume.supersede("icy", "sharp")
+  expect volume.stale_files() == ["chapter", "drill", "pump"]
+}
+
 type Change = write | replace | exclude | freeze
 
 // It asks a copy, since asking recalculates offset tables.

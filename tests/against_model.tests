@@ -19,6 +19,7 @@ type Step =
   | append
   | erase
   | exclude
+  | supersede
   | freeze
   | destroy
   | read
@@ -74,6 +75,30 @@ test "the loop shown is the shortest through the first inclusion at fault" (seed
   }
 }
 
+test "superseding agrees with the plain version when files have many routes between them" (
+  seed: u64,
+) {
+  var trial = Trial(seed, capacity: 100)
+  for name in names {
+    part = Part.bytes(name.bytes.first_items(trial.rng.below(2)))
+    trial.volume.create(name, [part])
+    trial.model.create(name, cells_of(part))
+  }
+
+  for _ in 0..30 {
+    (name, part) = (pick_name(edit trial.rng), Part.include(pick_name(edit trial.rng)))
+    actual = refusal(() => trial.volume.insert(name, 0, [part]))
+    expected = refusal(() => trial.model.replace(name, 0, 0, cells_of(part)))
+    trial.compare_refusals(actual, expected)
+
+    trial.compare_superseding(pick_name(edit trial.rng), pick_name(edit trial.rng))
+    trial.compare_references()
+    trial.compare_read(pick_name(edit trial.rng))
+  }
+
+  trial.compare_images(names)
+}
+
 test "an image is refused as a loop just when it has one, and the loop shown is real" (seed: u64) {
   var rng = random.new(seed), model = Model { capacity: 0 }
   for name in names {
@@ -102,6 +127,7 @@ fn Trial.take_step(edit self, parts: [Part]) {
   copy_name = names.last_items(2)[@rng.below(2)]
   cells = parts.flat_map(cells_of)
   step = Step.all[@rng.below(Step.all.size)]
+  if step == :supersede { @compare_superseding(name, other) }
   if step == :read { @compare_read(name) }
   if step == :save { @compare_images([name, other]) }
   if step == :load { @reload() }
@@ -119,7 +145,7 @@ fn Trial.take_step(edit self, parts: [Part]) {
     :exclude => @volume.exclude(name, other)
     :freeze => @volume.freeze(name, copy_name)
     :destroy => @volume.destroy(name)
-    :read | :load => _ = @volume.size(name)
+    :supersede | :read | :load => _ = @volume.size(name)
     :save => _ = @volume.save_only([name, other])
   })
 
@@ -133,7 +159,7 @@ fn Trial.take_step(edit self, parts: [Part]) {
     :exclude => @model.exclude(name, other)
     :freeze => @model.freeze(name, copy_name)
     :destroy => @model.destroy(name)
-    :read | :load => _ = @model.expand(name)
+    :supersede | :read | :load => _ = @model.expand(name)
     :save => _ = @model.with_included([name, other])
   })
 
@@ -145,6 +171,21 @@ fn Trial.compare_refusals(self, actual: Problem?, expected: Problem?) {
   if actual is some(:would_loop(shown)) and expected is some(:would_loop(shortest)) {
     expect shown.size == shortest.size and shown[..2] == shortest[..2]
     expect shown.last() == shortest.last()
+    for i in 2..shown.size { expect @model.files[shown[i - 1]].has(:include(shown[i])) }
+  } else {
+    expect actual == expected
+  }
+}
+
+// Of several loops that are equally short, any may be shown.
+fn Trial.compare_superseding(edit self, old_name: Str, new_name: Str) {
+  var changed = List<Text>(), expected_names = List<Text>()
+  actual = refusal(() => { changed = @volume.supersede(old_name, new_name) })
+  expected = refusal(() => { expected_names = @model.supersede(old_name, new_name) })
+  expect changed == expected_names
+  if actual is some(:would_loop(shown)) and expected is some(:would_loop(shortest)) {
+    expect shown.size == shortest.size and shown.first() == shown.last()
+    expect @model.files[shown[0]].has(:include(old_name)) and shown[1] == new_name
     for i in 2..shown.size { expect @model.files[shown[i - 1]].has(:include(shown[i])) }
   } else {
     expect actual == expected

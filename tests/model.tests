@@ -104,6 +104,24 @@ pub fn Model.exclude(edit self, name: Str, target: Str) fails Problem {
   @set(name, kept)
 }
 
+pub fn Model.supersede(edit self, old_name: Str, new_name: Str) -> List<Text> fails Problem {
+  _ = @cells(old_name)
+  _ = @cells(new_name)
+  if old_name == new_name { return [] }
+
+  users = @included_by(old_name)
+  loops = users.filter_map(user => [user] + (try @route(new_name, user)))
+  if loops.min_by(names => names.size) is some(shortest) { fail :would_loop(shortest) }
+
+  for user in users {
+    for edit cell in @files[user] {
+      if cell == :include(old_name) { cell = :include(new_name) }
+    }
+  }
+
+  users
+}
+
 pub fn Model.freeze(edit self, name: Str, copy_name: Str) fails Problem {
   @create(copy_name, @expand(name).map(byte => Cell.byte(byte)))
   @frozen.add(copy_name)
