@@ -12,7 +12,7 @@ import ./volume/block_map {
   run_bytes, spell, stored_size, tables_agree, targets_of, width_of,
 }
 import ./volume/contents as model {
-  Contents, byte_cells, expand, own_size, times_included, with_names,
+  Contents, all_redirected, byte_cells, expand, own_size, times_included, with_names,
 }
 import ./volume/directory { Directory }
 import ./volume/disk { Disk, OldLog, Run }
@@ -294,15 +294,49 @@ pub fn Volume.exclude(edit self, name: Str, target: Str) -> ignorable Size fails
 // that's refused as a loop.
 pub fn Volume.supersede(edit self, old_name: Str, new_name: Str) -> ignorable List<Text>
     fails Problem {
+  spec was = old self
+
+  claim if not was.has(old_name) {
+    fails Problem.not_found(old_name)
+  } else if not was.has(new_name) {
+    fails Problem.not_found(new_name)
+  } else if old_name != new_name and was.leads_to(new_name, old_name) {
+    fails :would_loop(shown) and was.is_superseding_loop(shown, old_name, new_name)
+  } else {
+    succeeds
+  }
+
+  claim if succeeds { @has_superseded(was, old_name, new_name) }
+  claim if succeeds {
+    every user: Text {
+      result.has(user) == (old_name != new_name and was.includes(user, old_name))
+    }
+  }
+
+  // No file is left with the retired notice, or without its successor.
+  claim if succeeds and old_name != new_name {
+    every user: Text {
+      not @includes(user, old_name)
+        and @includes(user, new_name)
+          == (was.includes(user, old_name) or was.includes(user, new_name))
+    }
+  }
+
+  // The old file reads as it did.
+  claim @document(old_name) == was.document(old_name)
+
+  // Nothing is read or stored, and no file is added, removed or thawed.
+  claim identical(@disk, was.disk) and identical(@directory, was.directory)
+
   from = @find(old_name)
   to = @find(new_name)
   if from == to { return [] }
   @admit_successor(from, to)
 
   users = @links.users_of(from)
-  offset_tables.prepare_redirect(edit @maps, @links, from, to, @contents)
-  for user in users { @maps[user].redirect(from, to) }
-  @links.redirect(from, to)
+  proof users_are_includers(self, from)
+  @redirect(users, from, to)
+  proof model.redirected_file_stays(was.contents, @contents, from, to)
   @sorted_names(users)
 }
 

@@ -110,11 +110,65 @@ fn Volume.admit(edit self, file: FileId, parts: [Part], kept: Int, freed: Size) 
 // Checks that all of one file's users can include another. Ranking the first file above the second
 // settles that in one search, where asking for each user could take a search apiece.
 fn Volume.admit_successor(edit self, from: FileId, to: FileId) fails Problem {
+  spec was = old self
+
+  proved require @directory.is_named(from) and @directory.is_named(to) and from != to
+
+  claim if was.contents.leads_to(to, from) {
+    fails :would_loop(shown)
+      and was.is_superseding_loop(shown, was.directory.names[from], was.directory.names[to])
+  } else {
+    succeeds and @links.may_include(from, to)
+  }
+
+  claim @keeps_contents(was) and identical(@disk, was.disk)
+
+  proof maps_follow_contents(@maps, @disk.bytes(), @links, @contents)
   @links.rank_above(from, [to], @maps) catch found {
     // The old file is at both ends of what was found. The real loop closes at its user instead.
     route = found.files[1..found.files.size - 1]
-    fail :would_loop(@names_of([route[route.size - 1]] + route))
+    proof back.chain_is_in_range(@links, found.files[1..])
+    proof back.chain_leads_to_its_end(@links, @contents, found.files[1..])
+    shown = @names_of([route[route.size - 1]] + route)
+    proof superseding_loop_is_real(was, from, route, shown)
+    fail :would_loop(shown)
   }
+
+  proof back.only_higher_ranks_lead_to(@links, @contents, to, from)
+}
+
+// Has all of a file's users include its admitted successor instead.
+fn Volume.redirect(edit self, users: [FileId], from: FileId, to: FileId) {
+  proved require @links.may_include(from, to) and @directory.is_named(to)
+  proved require every user: FileId { users.has(user) == @links.includes(user, from) }
+
+  claim @contents.sources == all_redirected(old @contents.sources, from, to)
+  claim identical(@disk, old @disk) and identical(@directory, old @directory)
+
+  spec sources = all_redirected(@contents.sources, from, to)
+  proof maps_follow_contents(@maps, @disk.bytes(), @links, @contents)
+  proof counts_are_small(self, from)
+  proof counts_are_small(self, to)
+  offset_tables.prepare_redirect(edit @maps, @links, from, to, @contents)
+  spec before = @maps
+  for at, user in users {
+    invariant @maps.size == before.size and every file, map in @maps {
+      map.ends == before[file].ends
+        and if users[..at].has(u32(file)) {
+          map.extents == block_map.redirected(before[file].extents, from, to)
+        } else {
+          map.extents == before[file].extents
+        }
+    }
+
+    @maps[user].redirect(from, to)
+  }
+
+  proof block_map.redirected_maps_agree(before, @maps, from, to, @disk.bytes(), @contents.sources)
+  @links.redirect(from, to)
+  proof model.redirecting_keeps_all_counts(@contents.sources, from, to)
+  proof back.mirrored_sources_are_layered(@links, sources)
+  @contents = proof_only(Contents.of(sources, @links.heights()))
 }
 
 // Returns the files that these parts include, and how many bytes of their own they have.

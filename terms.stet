@@ -202,6 +202,25 @@ spec fn is_spliced(
   }
 }
 
+// Whether each inclusion of the old file has become one of the new file, and every other byte and
+// inclusion of every file is as it was, and where it was.
+pub spec fn Volume.has_superseded(self, before: Volume, old_name: Str, new_name: Str) -> Bool {
+  before.directory.ids.get(old_name) is some(from)
+    and before.directory.ids.get(new_name) is some(to)
+    and every name: Text {
+      @source(name) == model.redirected(before.source(name), from, to)
+    }
+}
+
+// Whether superseding would close the loop that's shown. Its first file includes the old one, and
+// the rest of it doesn't go through that one, so it would still be there.
+pub spec fn Volume.is_superseding_loop(self, shown: [Text], old_name: Str, new_name: Str) -> Bool {
+  shown.first() is some(user)
+    and @includes(user, old_name)
+    and @is_loop(shown, user, [:include(new_name)])
+    and not shown.has(old_name)
+}
+
 // Whether a name stands for the same file as before, or still for none, and has the same source.
 // It's also frozen just if it was before.
 pub spec fn Volume.keeps(self, before: Volume, name: Str) -> Bool {

@@ -316,6 +316,8 @@ pub fn BlockMap.exclude(edit self, target: FileId) -> List<Extent> {
 
 // Turns every inclusion of one file into an inclusion of another. The offset table stays as it is.
 pub fn BlockMap.redirect(edit self, from: FileId, to: FileId) {
+  claim @extents == redirected(old @extents, from, to) and @ends == old @ends
+
   for edit extent in @extents {
     if extent == :inclusion(from) { extent = :inclusion(to) }
   }
@@ -429,6 +431,22 @@ pub spec fn run_bytes(extents: [Extent]) -> Int {
 
 pub spec fn inclusions_of(extents: [Extent], target: FileId) -> Int {
   extents.count(extent => extent == :inclusion(target))
+}
+
+pub spec fn redirected(extents: [Extent], from: FileId, to: FileId) -> [Extent] {
+  extents.map(extent => if extent == :inclusion(from) { Extent.inclusion(to) } else { extent })
+}
+
+// Whether two files have the same size, or else no offset table counts on the first one's.
+pub spec fn may_redirect(maps: [BlockMap], from: FileId, to: FileId) -> Bool {
+  require from < maps.size and to < maps.size
+
+  size = maps[from].known_size()
+  size == maps[to].known_size() or size is none or are_users_marked(maps, from)
+}
+
+pub spec fn are_users_marked(maps: [BlockMap], file: FileId) -> Bool {
+  every map in maps { map.ends.is_empty() or not map.extents.has(:inclusion(file)) }
 }
 
 pub spec fn Extent.is_in(self, log: [u8]) -> Bool {

@@ -36,6 +36,15 @@ pub spec fn is_plain(source: [Cell]) -> Bool {
   every cell in source { cell is :byte(_) }
 }
 
+// A source with each inclusion of one file turned into an inclusion of another.
+pub spec fn redirected(source: [Cell], from: FileId, to: FileId) -> [Cell] {
+  source.map(cell => if cell == :inclusion(from) { Cell.inclusion(to) } else { cell })
+}
+
+pub spec fn all_redirected(sources: [[Cell]], from: FileId, to: FileId) -> [[Cell]] {
+  sources.map(source => redirected(source, from, to))
+}
+
 // A source with each inclusion replaced by that file's document.
 pub spec fn expand(source: [Cell], documents: [[u8]]) -> [u8] {
   source.flat_map(cell => cell.expand(documents))

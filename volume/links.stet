@@ -312,9 +312,37 @@ pub fn Links.remove(edit self, file: FileId, targets: [FileId]) {
 // Records that every inclusion of one file has become an inclusion of another.
 pub fn Links.redirect(edit self, from: FileId, to: FileId) {
   proved require @may_include(from, to)
+  proved require every user: FileId {
+    max(@count(user, from), @count(user, to)) <= Size.max_items()
+  }
+
+  claim @ranks == old @ranks
+  claim every user: FileId {
+    every file: FileId {
+      @count(user, file)
+        == if file == from {
+          0
+        } else {
+          (old self).count(user, file) + if file == to { (old self).count(user, from) } else { 0 }
+        }
+    }
+  }
 
   moved = replace(edit @users[from], Map())
-  for user, times in moved { @users[to].get_or_insert(user, 0) += times }
+  edit users = @users[to]
+  for user, times in moved {
+    invariant every other: FileId {
+      users.get(other)
+        == if moved.has(other) and not _rest.has(other) {
+          some((old self).count(other, to) + moved[other])
+        } else {
+          (old @users)[to].get(other)
+        }
+    }
+
+    prove (old self).count(user, to) + (old self).count(user, from) <= Int.max_value()
+    users.get_or_insert(user, 0) += times
+  }
 }
 
 pub fn Links.users_of(self, file: FileId) -> List<FileId> {

@@ -4,7 +4,8 @@
 part proofs/offset_tables
 
 import ./block_map {
-  BlockMap, FileId, end_before, have_same_extents, have_shape_of, tables_agree, width_of,
+  BlockMap, FileId, are_users_marked, end_before, have_same_extents, have_shape_of, may_redirect,
+  tables_agree, width_of,
 }
 import ./contents { Contents }
 import ./links { Links, are_linked }
@@ -82,10 +83,12 @@ fn mark_users_stale(edit maps: [BlockMap], links: Links, file: FileId) {
   proved require are_linked(maps, links) and file < maps.size and tables_agree(maps, [file])
 
   claim have_same_extents(maps, old maps) and tables_agree(maps, [])
+  claim are_users_marked(maps, file)
 
   var current = file, waiting = List<FileId>()
   loop {
     decreases current_tables(maps) + waiting.size
+    invariant current == file or are_users_marked(maps, file)
     invariant have_same_extents(maps, old maps) and are_linked(maps, links)
     invariant tables_agree(maps, waiting + [current])
     invariant current < maps.size and every other in waiting { other < maps.size }
@@ -94,6 +97,7 @@ fn mark_users_stale(edit maps: [BlockMap], links: Links, file: FileId) {
     spec work = current_tables(maps) + waiting.size
     for user, _ in users {
       invariant current_tables(maps) + waiting.size == work
+      invariant current == file or are_users_marked(maps, file)
       invariant tables_agree(maps, waiting + [current])
       invariant every other in waiting { other < maps.size }
       invariant every done, _ in users { _rest.has(done) or maps[done].ends.is_empty() }
@@ -150,6 +154,15 @@ pub fn prepare_redirect(
   to: FileId,
   contents: ProofOnly<Contents>,
 ) {
+  proved require have_shape_of(maps, contents)
+    and are_linked(maps, links)
+    and tables_agree(maps, [])
+  proved require from < maps.size and to < maps.size
+
+  claim have_same_extents(maps, old maps)
+    and tables_agree(maps, [])
+    and may_redirect(maps, from, to)
+
   // No table counts on a file that's stale.
   old_size = maps[from].size_if_known() else return
   if measure(edit maps, to, contents) != old_size { mark_users_stale(edit maps, links, from) }

@@ -41,6 +41,41 @@ pub proof fn excluding_keeps_the_rest(extents: [Extent], target: FileId, log: [u
   }
 }
 
+proof fn redirecting_keeps_the_rest(extents: [Extent], from: FileId, to: FileId, log: [u8]) {
+  claim cells_of(redirected(extents, from, to), log)
+    == model.redirected(cells_of(extents, log), from, to)
+
+  if extents.last() is some(last) {
+    redirecting_keeps_the_rest(extents[..extents.size - 1], from, to, log)
+    prove model.redirected(last.cells(log), from, to)
+      == if last == :inclusion(from) { [Cell.inclusion(to)] } else { last.cells(log) }
+  }
+}
+
+pub proof fn redirected_maps_agree(
+  before: [BlockMap],
+  maps: [BlockMap],
+  from: FileId,
+  to: FileId,
+  log: [u8],
+  sources: [[Cell]],
+) {
+  require all_spell(before, log, sources)
+    and tables_agree(before, [])
+    and may_redirect(before, from, to)
+  require maps.size == before.size and every file, map in maps {
+    map.ends == before[file].ends and map.extents == redirected(before[file].extents, from, to)
+  }
+
+  claim all_spell(maps, log, model.all_redirected(sources, from, to)) and tables_agree(maps, [])
+
+  prove every file, map in maps {
+    spell(map.extents, log, model.redirected(sources[file], from, to))
+  } by {
+    redirecting_keeps_the_rest(before[file].extents, from, to, log)
+  }
+}
+
 pub proof fn longer_log_keeps_all(maps: [BlockMap], log: [u8], longer: [u8], sources: [[Cell]]) {
   require log.is_prefix_of(longer), all_spell(maps, log, sources)
   claim all_spell(maps, longer, sources)

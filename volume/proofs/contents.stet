@@ -105,3 +105,49 @@ pub proof fn cells_expand_alike(a: [Cell], documents: [[u8]], b: [Cell], others:
     cells_expand_alike(a[..a.size - 1], documents, b[..a.size - 1], others)
   }
 }
+
+proof fn redirecting_keeps_counts(source: [Cell], from: FileId, to: FileId) {
+  require from != to
+  claim own_size(redirected(source, from, to)) == own_size(source)
+  claim every file: FileId {
+    times_included(redirected(source, from, to), file)
+      == if file == from {
+        0
+      } else {
+        times_included(source, file) + if file == to { times_included(source, from) } else { 0 }
+      }
+  }
+
+  if source.size > 0 {
+    redirecting_keeps_counts(source[..source.size - 1], from, to)
+  }
+}
+
+pub proof fn redirecting_keeps_all_counts(sources: [[Cell]], from: FileId, to: FileId) {
+  require from != to
+  claim all_redirected(sources, from, to).sum(source => own_size(source))
+    == sources.sum(source => own_size(source))
+  claim every source in sources {
+    every file: FileId {
+      times_included(redirected(source, from, to), file)
+        == if file == from {
+          0
+        } else {
+          times_included(source, file) + if file == to { times_included(source, from) } else { 0 }
+        }
+    }
+  }
+
+  if sources.last() is some(last) {
+    redirecting_keeps_all_counts(sources[..sources.size - 1], from, to)
+    redirecting_keeps_counts(last, from, to)
+  }
+}
+
+// Nothing under a file includes it, so redirecting its inclusions can't reach its own document.
+pub proof fn redirected_file_stays(before: Contents, after: Contents, from: FileId, to: FileId) {
+  require from < before.sources.size and after.sources == all_redirected(before.sources, from, to)
+  claim after.documents[from] == before.documents[from]
+
+  same_below(before, after, before.heights[from] + 1)
+}

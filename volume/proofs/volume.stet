@@ -16,6 +16,14 @@ proof fn users_are_includers(volume: Volume, file: FileId) {
   }
 }
 
+proof fn counts_are_small(volume: Volume, file: FileId) {
+  claim every user: FileId { volume.links.count(user, file) <= Size.max_items() } by {
+    if user < volume.maps.size {
+      block_map.counts_agree(volume.maps[user].extents, volume.disk.bytes())
+    }
+  }
+}
+
 proof fn maps_follow_contents(maps: [BlockMap], log: [u8], links: Links, contents: Contents) {
   require all_spell(maps, log, contents.sources)
     and links.mirror(contents.sources)
@@ -198,6 +206,33 @@ proof fn loop_is_real(volume: Volume, files: [FileId], shown: [Text], parts: [Pa
   back.chain_leads_to_its_end(volume.links, volume.contents, files[1..])
   prove every i in 2..shown.size { volume.includes(shown[i - 1], shown[i]) } by {
     prove volume.links.count(files[i - 1], files[i]) > 0
+  }
+}
+
+// The route leads from the new file down to one that includes the old file.
+proof fn superseding_loop_is_real(volume: Volume, from: FileId, route: [FileId], shown: [Text]) {
+  spec names = volume.directory.names
+  spec user = route[route.size - 1]
+
+  require route.size > 0 and volume.links.is_chain(route) and volume.links.includes(user, from)
+  require volume.directory.is_named(from) and volume.directory.is_named(route[0])
+  require shown.size == route.size + 1
+    and every i, file in [user] + route { names.get(file) == shown[i] }
+
+  claim volume.is_superseding_loop(shown, names[from], names[route[0]])
+
+  users_are_includers(volume, from)
+  loop_is_real(volume, [user] + route, shown, [:include(names[route[0]])])
+  prove every i, file in route { file != from } by {
+    back.no_loops(volume.links, route[i..] + [from])
+  }
+
+  prove every i, file in route { volume.directory.is_named(file) } by {
+    if i > 0 { prove volume.links.count(route[i - 1], file) > 0 }
+  }
+
+  prove every i, name in shown { name != names[from] } by {
+    prove name == names[if i == 0 { user } else { route[i - 1] }]
   }
 }
 
