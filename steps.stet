@@ -80,7 +80,6 @@ fn Volume.admit(edit self, file: FileId, parts: [Part], kept: Int, freed: Size) 
   (targets, stored) = @resolve(parts)
   proof maps_follow_contents(@maps, @disk.bytes(), @links, @contents)
   @links.rank_above(file, targets, @maps) catch found {
-    proof back.chain_is_in_range(@links, found.files[1..])
     shown = @names_of(found.files)
     proof loop_is_real(was, found.files, shown, parts)
     fail :would_loop(shown)
@@ -94,13 +93,8 @@ fn Volume.admit(edit self, file: FileId, parts: [Part], kept: Int, freed: Size) 
 
   var size = i128(kept) + stored
   for at, target in targets {
-    invariant @contents == old @contents
-      and identical(@directory, old @directory)
-      and identical(@disk, old @disk)
-    invariant have_same_extents(@maps, old @maps) and keeps_current_tables(old @maps, @maps)
     invariant size == kept + stored + @contents.total_size(targets[..at])
 
-    prove @contents.total_size(targets[..at + 1]) <= @contents.total_size(targets)
     size += @measure(target)
   }
 
@@ -127,7 +121,6 @@ fn Volume.admit_successor(edit self, from: FileId, to: FileId) fails Problem {
   @links.rank_above(from, [to], @maps) catch found {
     // The old file is at both ends of what was found. The real loop closes at its user instead.
     route = found.files[1..found.files.size - 1]
-    proof back.chain_is_in_range(@links, found.files[1..])
     proof back.chain_leads_to_its_end(@links, @contents, found.files[1..])
     shown = @names_of([route[route.size - 1]] + route)
     proof superseding_loop_is_real(was, from, route, shown)

@@ -144,7 +144,6 @@ fn Reader.anchors(edit self) -> List<Anchor>? {
   count = try @number()
   var anchors = List<Anchor>()
   for at in 0..count {
-    invariant anchors.size == at
     invariant old @rest
       == number_bytes(count) + anchors.flat_map(anchor => anchor.encoding()) + @rest
     invariant every all: List<Anchor> {

@@ -84,8 +84,3 @@ pub proof fn routes_are_complete(
     }
   }
 }
-
-pub proof fn chain_is_in_range(links: Links, files: [FileId]) {
-  require links.is_chain(files)
-  claim every i in 1..files.size { files[i] < links.users.size }
-}
