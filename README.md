@@ -30,6 +30,7 @@ A file is written as a list of parts, each `:bytes(…)` or `:include(name)`. Of
 | `create(name, parts)`, `write(name, parts)` | Make a file, or replace all of its content. |
 | `append(name, parts)`, `insert(name, offset, parts)`, `erase(name, offset, count)`, `replace(name, offset, count, parts)` | Edit a file. A range may cover a whole inclusion, which takes it out, but not part of one. |
 | `exclude(name, target)` | Take every direct inclusion of `target` out of a file. |
+| `supersede(old_name, new_name)` | Turn every direct inclusion of the old file into one of the new file, and return the names of the files that changed, sorted. The old file stays. If the new file includes the old one, however indirectly, that's refused as a loop. |
 | `read(name, offset, count)`, `read_all(name)` | Return a range, cut short at the file's end, or the whole file. A result that doesn't fit in memory ends the program, so check `size` first if you didn't write the file. |
 | `read_into(name, offset, edit buffer)` | Fill your buffer, and return how many bytes it got. This streams a file of any size. |
 | `included_by(name)`, `where_used(name)` | List the files that include this one directly, or at any depth. |
@@ -109,12 +110,14 @@ bench/main.stet times 500 manuals of 800 kB, each with 400 inclusions that lead 
 | Save the volume, as 200 MB | 0.3 s |
 | Load it | 0.3 s |
 | Freeze a manual | 1 ms |
+| Supersede a file that the manuals include 2,000 times | 1 ms |
 | Insert a byte at random in a file of 1 MB | 3 µs |
 
 Saving and loading take time and memory in proportion to the image, apart from sorting the names. A chain of 100,000 files with shuffled names takes 0.1 s each way, and one of a million takes 1 s.
 
 Some costs grow with the volume:
 - An edit's time grows with the runs and inclusions that come after it in its own file. `exclude` goes over all of them.
+- `supersede` searches for a loop at most once, goes once over the map of each file that it changes, and sorts their names. That takes 20 ms for 100,000 files, and 0.25 s for a million.
 - A change of length visits each file that includes the changed one, and their tables are then recalculated whole. So adding 20,000 empty sections to one book, and filling each as you go, takes 0.4 s, and twice as many take four times as long. It's quicker to fill a section and then include it.
 - A read follows every level of an inclusion each time that it appears.
 
@@ -124,6 +127,7 @@ A file's *source* is the list of its own bytes and its inclusions. Its *document
 - **Reading.** `read`, `read_all` and `read_into` give exactly the document's bytes in the range asked for, and `size` gives its size. They succeed just when the file exists and is under 2^63 bytes, and they change no file.
 - **Corrections.** A document always shows what its included files hold now. No offset table counts on a file that's stale, or on a size that has changed.
 - **Changes.** `create` and `write` give a file just the parts that you pass. An edit replaces just its range, and the inclusions on each side stay live. `exclude` takes out just the inclusions that it names, and returns their number. No other file's source changes, even when runs are joined or the disk is compacted, and nor does the document of a file that doesn't include the changed one.
+- **Superseding.** After `supersede` of one file with another, the new one is included wherever the old one was, and nothing includes the old one, which reads as it did. Every other byte and inclusion of every source stays in its place, and the disk is neither read nor changed. It names just the files that included the old one. Superseding a file with itself changes no file, and names none. It's refused only as `:not_found`, for the old name first, or as `:would_loop` if the new file includes the old one, with a loop that the change would close.
 - **Freezing.** A frozen copy holds the original's document and includes nothing. It stays frozen and reads the same until it's destroyed. Any write, edit or exclusion on it fails with `:frozen` and its name, and a file that `create` makes isn't frozen.
 - **Saving.** `save` and `save_only` change no file, and `save_only` succeeds just when all of its names exist. The image has just the files asked for and all that they include, each once. Given a capacity of at least `bytes_used()`, it loads, as just those files, with the same names, sources, documents and frozen copies (proved.stet).
 - **Loading.** `load` fails with `:damaged` just when the bytes aren't in the layout, which volume/image.stet restates for the claims. So does a good image that's cut short, added to or changed in one byte. Its only other refusals are `:would_loop`, with a loop that the image really has, and `:full`, with just the bytes that are missing. Otherwise the new volume has just the image's files, and has read nothing. The proofs rely on the claims of std's CRC-32.
@@ -135,14 +139,14 @@ A file's *source* is the list of its own bytes and its inclusions. Its *document
 - **Panics and ending.** Every call ends, and no index, sum or lookup can fail, apart from the three counters below. That covers loading any bytes at all.
 
 ### Only tested
-- That the loop shown is the shortest, through the first inclusion at fault.
+- That the loop shown is the shortest through the first inclusion at fault, or for `supersede` the shortest of all.
 - Which `Problem` any other refusal gives, and what it holds. That includes the `:would_loop` for a new file that includes itself.
 - That the same files always give the same image, in order of name, and that the layout above is the one in the claims.
 - That an image which has a loop and doesn't fit is refused for its loop.
 - That a nearly full volume accepts an edit that needs the space which it frees.
 - Whether an edit keeps an empty inclusion at the very edge of its range, and on which side.
 - What `inclusions` and `list` return, and that lists of names are sorted and have no repeats.
-- That a change marks no more tables than it has to, that a long chain is quick to link in any order, that saving and loading are quick, that maps stay short, and that dead bytes are reclaimed. Nothing is proved about time or memory.
+- That a change marks no more tables than it has to, that a long chain is quick to link in any order, that superseding, saving and loading are quick, that maps stay short, and that dead bytes are reclaimed. Nothing is proved about time or memory.
 
 The tests compare long runs of random calls with a plain version that expands everything afresh (tests/model.tests), with runs of bytes that are short enough to join and ones that aren't. Those runs compare each image with one that's written from the layout above (tests/layout.tests), and go on with a loaded volume. The tests also try a chain of 100,000 inclusions, a file of 2^63 - 1 bytes, and a file that has outgrown that.
 

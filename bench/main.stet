@@ -54,6 +54,7 @@ fn time_manuals() {
   time("ask where the notice is used", 100, _ => { _ = volume.where_used("notice") })
   time_images(edit volume)
   time("freeze a manual", manual_count, n => volume.freeze(manuals[n], "frozen {n}"))
+  time("supersede a procedure", 1, _ => volume.supersede(procedures[0], "notice"))
 }
 
 fn time_typing() {
