@@ -122,35 +122,42 @@ Some costs grow with the volume:
 - A read follows every level of an inclusion each time that it appears.
 
 ## What's proved
-A file's *source* is the list of its own bytes and its inclusions. Its *document* is that source with each inclusion replaced by the included file's document. volume/contents.stet defines both without a disk, offset tables or back references, and terms.stet has the other words that the claims use. These hold after any sequence of calls, on a new volume or a loaded one:
+A file's *source* is the list of its own bytes and its inclusions. Its *document* is what a reader sees: the source, with each inclusion replaced by the included file's document. An *edit* is an `append`, `insert`, `erase` or `replace`. A file is *too large* if its document has 2^63 bytes or more. volume/contents.stet and terms.stet define the words that the claims use.
 
-- **Reading.** `read`, `read_all` and `read_into` give exactly the document's bytes in the range asked for, and `size` gives its size. They succeed just when the file exists and is under 2^63 bytes, and they change no file.
-- **Corrections.** A document always shows what its included files hold now. No offset table counts on a file that's stale, or on a size that has changed.
-- **Changes.** `create` and `write` give a file just the parts that you pass. An edit replaces just its range, and the inclusions on each side stay live. `exclude` takes out just the inclusions that it names, and returns their number. No other file's source changes, even when runs are joined or the disk is compacted, and nor does the document of a file that doesn't include the changed one.
-- **Superseding.** After `supersede` of one file with another, the new one is included wherever the old one was, and nothing includes the old one, which reads as it did. Every other byte and inclusion of every source stays in its place, and the disk is neither read nor changed. It names just the files that included the old one. Superseding a file with itself changes no file, and names none. It's refused only as `:not_found`, for the old name first, or as `:would_loop` if the new file includes the old one, with a loop that the change would close.
-- **Freezing.** A frozen copy holds the original's document and includes nothing. It stays frozen and reads the same until it's destroyed. Any write, edit or exclusion on it fails with `:frozen` and its name, and a file that `create` makes isn't frozen.
-- **Saving.** `save` and `save_only` change no file, and `save_only` succeeds just when all of its names exist. The image has just the files asked for and all that they include, each once. Given a capacity of at least `bytes_used()`, it loads, as just those files, with the same names, sources, documents and frozen copies (proved.stet).
-- **Loading.** `load` fails with `:damaged` just when the bytes aren't in the layout, which volume/image.stet restates for the claims. So does a good image that's cut short, added to or changed in one byte. Its only other refusals are `:would_loop`, with a loop that the image really has, and `:full`, with just the bytes that are missing. Otherwise the new volume has just the image's files, and has read nothing. The proofs rely on the claims of std's CRC-32.
-- **Loops.** No file includes itself, however indirectly. A change that would make a loop is refused. If it's a `write` or an edit whose names and range are good, on a file that isn't frozen, it fails with `:would_loop`, and those names do form a loop that the change would close.
-- **Destroying.** `destroy` succeeds just when the file exists and no file includes it, and fails with `:in_use` if one does. The back references always match the inclusions, so `:in_use`, `included_by` and `where_used` name all the right files and no others.
+These rules hold after any sequence of calls, on a new volume or a loaded one. Nothing is proved about time or memory, so a call can still be very slow, or run out of memory and end the program.
+
+- **Reading.** `read`, `read_all` and `read_into` give exactly the document's bytes in the range asked for, and `size` gives its size. They're refused just when the file is missing or too large, and they change no file.
+- **Corrections.** A document always shows what its included files hold now.
+- **Changes.** `create` and `write` give a file just the parts that you pass. An edit replaces just its range, and the inclusions on each side stay live. `exclude` takes out just the inclusions that it names, and returns their number. Every other file keeps its source, and reads as it did unless it includes the changed file, at any depth.
+- **Superseding.** Once you've superseded one file with another, the new one is included wherever the old one was, and nothing includes the old one, which reads as it did. Every other byte and inclusion stays in its place, and no content is read or stored. The call returns just the files that included the old one. Superseding a file with itself changes nothing, and returns no names.
+- **Freezing.** A frozen copy holds the original's document and includes nothing. It stays frozen and reads the same until it's destroyed. Any write, edit or exclusion on it fails with `:frozen` and its name. A file that `create` makes isn't frozen.
+- **Saving.** An image has just the files asked for and all that they include, each once. Given a capacity of at least the saved volume's `bytes_used()`, it loads back as just those files, with the same names, sources, documents and frozen copies (proved.stet). Saving changes no file, and is refused just when a name is missing.
+- **Loading.** `load` fails with `:damaged` just when the bytes aren't in the layout. A good image is always damaged once it's cut short, added to or changed in one byte. The only other refusals are `:would_loop`, with a loop that the image really has, and `:full`, with the exact number of bytes missing. Otherwise the new volume has just the image's files, and has read nothing. These proofs rely on the claims of std's CRC-32.
+- **Loops.** No file includes itself, however indirectly. A `write`, edit or `supersede` that would make a loop fails with `:would_loop`, and shows a loop that it would really close. Another refusal may come first, if a name is missing, the file is frozen, or an edit's range is bad or its file is too large.
+- **Destroying.** `destroy` succeeds just when the file exists and no file includes it, and fails with `:in_use` if one does. `:in_use`, `included_by` and `where_used` name all the right files and no others.
 - **Seeking.** A read that succeeds adds to `bytes_read()` just as many bytes as it returns. Only volume/disk.stet can read the disk, and the proof trusts it to count what it reads.
-- **Refusals.** A refused call changes no file. `create`, `write`, `exclude` and `freeze` are refused only if a name is missing or taken, the file to change is frozen, there would be a loop, or the result wouldn't fit. An edit is also refused if its file is frozen or too large, or its range is past the end or splits an inclusion, and otherwise accepted if its new bytes fit in the free space.
+- **Refusals.** A refused call changes no file.
+  - `create`, `write`, `exclude` and `freeze` are refused only if a name is missing or taken, the file to change is frozen, there would be a loop, or the result would be over the capacity or too large.
+  - An edit is refused if its range is past the end or splits an inclusion. Beyond that, it's refused only for the reasons above, or because its file is too large already. The proof doesn't count the space that the edit frees.
+  - `supersede` is refused only for a loop, or as `:not_found`, for the old name first.
 - **Space.** `bytes_used()` is the total of the files' own bytes, and is never over the capacity that you gave.
-- **Panics and ending.** Every call ends, and no index, sum or lookup can fail, apart from the three counters below. That covers loading any bytes at all.
+- **Panics and ending.** Every call ends, even loading any bytes at all, and none panics except as "Checked at run time" says below.
 
 ### Only tested
-- That the loop shown is the shortest through the first inclusion at fault, or for `supersede` the shortest of all.
-- Which `Problem` any other refusal gives, and what it holds. That includes the `:would_loop` for a new file that includes itself.
-- That the same files always give the same image, in order of name, and that the layout above is the one in the claims.
-- That an image which has a loop and doesn't fit is refused for its loop.
+- That an edit is refused if its file is too large, or if it would make it so.
 - That a nearly full volume accepts an edit that needs the space which it frees.
 - Whether an edit keeps an empty inclusion at the very edge of its range, and on which side.
+- That the loop shown is the shortest through the first inclusion at fault, or for `supersede` the shortest of all.
+- Which `Problem` a refusal gives, and what it holds, wherever the rules above don't say. That includes the `:would_loop` for a new file that includes itself.
+- That the same files always give the same image, in order of name.
+- That the layout on this page is the one that the claims use, in volume/image.stet.
+- That an image which has a loop and doesn't fit is refused for its loop.
 - What `inclusions` and `list` return, and that lists of names are sorted and have no repeats.
-- That a change marks no more tables than it has to, that a long chain is quick to link in any order, that superseding, saving and loading are quick, that maps stay short, and that dead bytes are reclaimed. Nothing is proved about time or memory.
+- That a change marks no more tables than it has to, that a long chain is quick to link in any order, that superseding, saving and loading are quick, that maps stay short, and that dead bytes are reclaimed.
 
 The tests compare long runs of random calls with a plain version that expands everything afresh (tests/model.tests), with runs of bytes that are short enough to join and ones that aren't. Those runs compare each image with one that's written from the layout above (tests/layout.tests), and go on with a loaded volume. The tests also try a chain of 100,000 inclusions, a file of 2^63 - 1 bytes, and a file that has outgrown that.
 
 ### Checked at run time
-A negative offset or count is a caller's mistake that panics. The volume would also panic if its count of bytes read or its highest rank ever reached 2^63, or its lowest rank -2^63. Running out of memory isn't covered.
+A negative offset or count is a caller's mistake that panics. The volume would also panic if its count of bytes read or its highest rank ever reached 2^63, or its lowest rank -2^63.
 
 `stet add` doesn't use the claims, so it still reports a few guards and six loops that may not end. `stet prove deps` checks the package's proofs in your project. A function of yours that calls the package can have `claim terminates`, but a program that says `must terminate` is refused.
