@@ -2,8 +2,11 @@
 // limit, so code that is that slow runs out of steps on any machine.
 
 import inlay { Part, Volume }
+import random
+import ./samples { add_library, add_many }
 
 const depth = 100_000
+const width = 40_000
 
 // Each file starts with these parts, and is then included by the one before it.
 fn build_chain(edit volume: Volume, parts: [Part]) {
@@ -58,4 +61,27 @@ test "a file at the bottom of one long chain is quick to fill with sections that
   }
 
   expect volume.size("0") == depth
+}
+
+test "a large glossary is quick to add to each section of a book that many manuals include" {
+  var volume = Volume(1 << 20), rng = random.new(1)
+  var sections = add_many(edit volume, "s", width, [:bytes("x")])
+  add_library(edit volume, sections, entry_count: width, manual_count: width)
+  if each(false, true) { rng.shuffle(edit sections) }
+  for section in sections { volume.append(section, [:include("glossary")]) }
+  expect volume.size("m0") == 1_600_040_000 and volume.read("m0", 40_000, 3) == "yxy".bytes
+  expect volume.append("e0", [:include("s0")]) fails :would_loop(["e0", "s0", "glossary", "e0"])
+}
+
+test "each section's own notice is quick to supersede with a large glossary" {
+  var volume = Volume(1 << 20)
+  notices = add_many(edit volume, "n", width, [:bytes("x")])
+  sections = List.filled_by(width, number => "s{number}")
+  for number, section in sections { volume.create(section, [:include(notices[number])]) }
+  add_library(edit volume, sections, entry_count: width, manual_count: width)
+  for number, notice in notices {
+    expect volume.supersede(notice, "glossary") == [sections[number]]
+  }
+
+  expect volume.size("m0") == 1_600_000_000 and volume.read("m0", 0, 1) == "y".bytes
 }

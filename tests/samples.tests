@@ -1,6 +1,6 @@
 // Volumes that several tests start from.
 
-import inlay { Volume }
+import inlay { Part, Volume }
 
 // The drill's manual includes the notice both directly and through a chapter.
 pub fn manuals() -> Volume {
@@ -33,4 +33,21 @@ pub fn doublings(seed: Str, levels: Int) -> Volume {
   }
 
   volume
+}
+
+// Adds files that all have these parts, and returns their names, which are numbered from 0.
+pub fn add_many(edit volume: Volume, prefix: Str, count: Size, parts: [Part])
+    -> ignorable List<Text> {
+  names = List.filled_by(count, number => "{prefix}{number}")
+  for name in names { volume.create(name, parts) }
+  names
+}
+
+// Adds a book of these sections, a glossary of entries from e0, and manuals from m0, which include
+// the book.
+pub fn add_library(edit volume: Volume, sections: [Text], entry_count: Size, manual_count: Size) {
+  volume.create("book", sections.map(name => Part.include(name)))
+  entries = add_many(edit volume, "e", entry_count, [:bytes("y")])
+  volume.create("glossary", entries.map(name => Part.include(name)))
+  add_many(edit volume, "m", manual_count, [:include("book")])
 }
