@@ -1,7 +1,7 @@
 // These tests look inside the volume. Those in tests/ see only what a caller does.
 
 import random
-import ./tests/samples { manuals }
+import ./tests/samples { add_many, manuals }
 
 fn Volume.stale_files(self) -> List<Text> {
   @list().filter(name => @maps[@directory.ids[name]].is_stale())
@@ -164,4 +164,73 @@ test "a chain linked in any order moves each file's rank only a few times" (
   // pairs.
   expect moves <= 16 * count
   expect volume.size("0") == if has_notice { count } else { 0 }
+}
+
+type Shape = wide | deep
+type Sharing = directly | through_a_new_file | by_superseding
+
+// Adds a file that leads to this many others.
+fn Volume.add_above_many(edit self, name: Str, count: Size, shape: Shape) {
+  files = add_many(edit self, "under {name} ", count, [])
+  if shape == :deep {
+    for level in 1..count { @append(files[level], [:include(files[level - 1])]) }
+  }
+
+  included = if shape == :deep { files.last_items(1) } else { files[..] }
+  @create(name, included.map(file => Part.include(file)))
+}
+
+// Adds this many files that lead to one.
+fn Volume.add_many_above(edit self, name: Str, count: Size, shape: Shape) {
+  files = add_many(edit self, "over {name} ", count, [:include(name)])
+  if shape == :deep {
+    for level in 1..count { @write(files[level], [:include(files[level - 1])]) }
+  }
+}
+
+// A file can only go up once its users have been looked at, or down once its extents have.
+fn Volume.work_to_move_from(self, ranks: [Int]) -> Int {
+  var work = 0
+  for file, rank in ranks {
+    if @links.ranks[file] > rank { work += 1 + @links.users[file].size }
+    if @links.ranks[file] < rank { work += 1 + @maps[file].extents.size }
+  }
+
+  work
+}
+
+test "sharing a file among a book's sections moves what's above and below only a few times" (
+  above: Shape,
+  below: Shape,
+  sharing: Sharing,
+  seed: u64,
+) {
+  count = 512
+  var volume = Volume(0), rng = random.new(seed), work = 0
+  var notices = add_many(edit volume, "notice ", count, [])
+  sections = notices.map(notice => "section of {notice}")
+  for at, section in sections { volume.create(section, [:include(notices[at])]) }
+  volume.create("book", sections.map(section => Part.include(section)))
+  volume.add_above_many("glossary", 1 + rng.below(count), below)
+  volume.add_many_above("book", rng.below(count), above)
+  if rng.chance(0.3) { volume = Volume.load(volume.save(), 0) }
+
+  if rng.chance(0.5) { notices.reverse() }
+  if rng.chance(0.3) { rng.shuffle(edit notices) }
+  for notice in notices {
+    before = volume.links.ranks
+    match sharing {
+      :directly => volume.append("section of {notice}", [:include("glossary")])
+      :through_a_new_file => {
+        volume.create("note on {notice}", [:include("glossary")])
+        volume.append(notice, [:include("note on {notice}")])
+      }
+      :by_superseding => volume.supersede(notice, "glossary")
+    }
+
+    work += volume.work_to_move_from(before)
+  }
+
+  // Going over either side for each section would average about count / 2 for each.
+  expect work <= 32 * count
 }
