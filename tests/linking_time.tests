@@ -1,7 +1,7 @@
 // The time to link files mustn't grow with the square of their number. These tests set no time
 // limit, so code that is that slow runs out of steps on any machine.
 
-import inlay { Part, Volume }
+import inlay { Part, Problem, Volume }
 import random
 import ./samples { add_library, add_many }
 
@@ -84,4 +84,23 @@ test "each section's own notice is quick to supersede with a large glossary" {
   }
 
   expect volume.size("m0") == 1_600_000_000 and volume.read("m0", 0, 1) == "y".bytes
+}
+
+test "a book that many manuals include is quick to refuse in each of its sections" {
+  var volume = Volume(1 << 20)
+  sections = add_many(edit volume, "s", width, [:bytes("x")])
+  add_library(edit volume, sections, entry_count: each(0, width), manual_count: width)
+  image = volume.save()
+  for section in sections {
+    expect volume.append(section, [:include("book")]) fails Problem.would_loop([
+      section,
+      "book",
+      section,
+    ])
+  }
+
+  expect volume.append("s3", [:include("m7"), :include("book")]) fails :would_loop([
+    "s3", "m7", "book", "s3",
+  ])
+  expect volume.save() == image
 }
