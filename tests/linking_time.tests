@@ -104,3 +104,31 @@ test "a book that many manuals include is quick to refuse in each of its section
   ])
   expect volume.save() == image
 }
+
+// Each file in the spine includes the next. Down to its waist, each has a crowd of other users, and
+// from there on, each includes a crowd of other files.
+test "a short loop is quick to refuse beside crowds of files that aren't in it" {
+  var volume = Volume(0)
+  spine = add_many(edit volume, "spine ", 4, [])
+  crowd = add_many(edit volume, "entry ", 10_000, [])
+  volume.create("glossary", crowd.map(name => Part.include(name)))
+  for level in 1..spine.size { volume.append(spine[level - 1], [:include(spine[level])]) }
+
+  waist = each(0..4)
+  for name in spine[waist..] {
+    volume.insert(name, 0, crowd.map(entry => Part.include(entry)))
+  }
+
+  add_many(edit volume, "manual ", crowd.size, spine[..waist + 1].map(name => Part.include(name)))
+
+  (top, bottom) = (spine[0], spine[3])
+  (whole_loop, superseding_loop) = ([bottom] + spine, [spine[2]] + spine[..3])
+  for _ in crowd {
+    expect volume.insert(bottom, 0, [:include(top)]) fails Problem.would_loop(whole_loop)
+    expect volume.append(bottom, [:include("glossary"), :include(top)]) fails Problem.would_loop(
+      whole_loop
+    )
+    expect volume.append(top, [:include(top)]) fails Problem.would_loop([top, top])
+    expect volume.supersede(bottom, top) fails Problem.would_loop(superseding_loop)
+  }
+}
