@@ -95,7 +95,7 @@ f193ed34                                                        the check value
 ## How it works
 - A file's **block map** lists runs of bytes on the disk and inclusions of other files. Its **offset table** says where each of those ends, so a seek is one binary search for each level of inclusion, to any depth.
 - When a file changes length, **back references** mark the tables above it as stale. A table is recalculated from sizes alone when it's next needed, which is why reading takes a volume that can be edited.
-- Every file has a higher **rank** than those that it includes, so most inclusions need no search for a loop. One that goes against the ranks searches and moves either the files above it or those below it, whichever is less work.
+- Every file has a higher **rank** than those that it includes, so most inclusions need no search for a loop. One that goes against the ranks searches both up and down. If the searches meet, that's the loop. Otherwise it moves the files that are in its way, on whichever side is less work, and the more work that is, the further it moves them.
 - **Loading** ranks all the files in one pass, and leaves each offset table for its first reader. Saving and loading each hold one more copy of the files while they work, beside the volume and the image.
 - The **disk** is a log in memory. It's compacted once about half of it is dead, and for that moment holds a second copy of the live bytes.
 
@@ -117,6 +117,8 @@ Saving and loading take time and memory in proportion to the image, apart from s
 
 Some costs grow with the volume:
 - An edit's time grows with the runs and inclusions that come after it in its own file. `exclude` goes over all of them.
+- An inclusion that goes against the ranks takes time for the files and parts in its way, above or below, whichever are fewer. Sharing one file among many others pays that only a few times, but linking a deep tangle in no order pays it often: 300,000 such inclusions among 100,000 files can take 4 s.
+- Refusing a loop goes over the files and parts that are near each of its ends, until the two searches meet, and nothing is remembered for the next refusal. So a long loop costs more, and so does a short one that has many files beside both ends, as when a book is appended to a notice that all of its sections include.
 - `supersede` searches for a loop at most once, goes once over the map of each file that it changes, and sorts their names. That takes 20 ms for 100,000 files, and 0.25 s for a million.
 - A change of length visits each file that includes the changed one, and their tables are then recalculated whole. So adding 20,000 empty sections to one book, and filling each as you go, takes 0.4 s, and twice as many take four times as long. It's quicker to fill a section and then include it.
 - A read follows every level of an inclusion each time that it appears.
@@ -158,6 +160,6 @@ These rules hold after any sequence of calls, on a new volume or a loaded one. N
 The tests compare long runs of random calls with a plain version that expands everything afresh (tests/model.tests), with runs of bytes that are short enough to join and ones that aren't. Those runs compare each image with one that's written from the layout above (tests/layout.tests), and go on with a loaded volume. The tests also try a chain of 100,000 inclusions, a file of 2^63 - 1 bytes, and a file that has outgrown that.
 
 ### Checked at run time
-A negative offset or count is a caller's mistake that panics. The volume would also panic if its count of bytes read or its highest rank ever reached 2^63, or its lowest rank -2^63.
+A negative offset or count is a caller's mistake that panics. The volume would also panic if its count of bytes read ever reached 2^63, or if it had to look for a rank beyond 2^63 or -2^63.
 
 `stet add` doesn't use the claims, so it still reports a few guards and six loops that may not end. `stet prove deps` checks the package's proofs in your project. A function of yours that calls the package can have `claim terminates`, but a program that says `must terminate` is refused.

@@ -36,8 +36,12 @@ pub fn doublings(seed: Str, levels: Int) -> Volume {
 }
 
 // Adds files that all have these parts, and returns their names, which are numbered from 0.
-pub fn add_many(edit volume: Volume, prefix: Str, count: Size, parts: [Part])
-    -> ignorable List<Text> {
+pub fn add_many(
+  edit volume: Volume,
+  prefix: Str,
+  count: Size,
+  parts: [Part],
+) -> ignorable List<Text> {
   names = List.filled_by(count, number => "{prefix}{number}")
   for name in names { volume.create(name, parts) }
   names

@@ -1,6 +1,6 @@
 // Back references: for each file, the files that include it. Those are called its users.
 
-part proofs/links
+part proofs/links, reordering
 
 import ./block_map { BlockMap, FileId }
 import ./contents { Cell, Contents, is_layered, times_included }
@@ -13,10 +13,8 @@ pub type Links {
   // A file always outranks those that it includes, so a loop can't exist, and including a file of
   // lower rank needs no search.
   pub readonly ranks: List<Int> = [],
-  top_rank: Int = 0,
 }
   claim @ranks.size == @users.size
-  claim @top_rank >= 0 and every rank in @ranks { rank <= @top_rank }
   claim every file, users in @users {
     every user, times in users {
       times > 0 and user < @ranks.size and @ranks[user] > @ranks[file]
@@ -45,7 +43,7 @@ pub fn Links.of(targets: [List<FileId>]) -> Links fails Loop {
   claim if fails Loop { files } { ranking.is_loop_in(targets, files) }
 
   ranks = ranking.rank_all(targets)
-  var links = Links { users: List.filled(targets.size, Map()), ranks, top_rank: targets.size }
+  var links = Links { users: List.filled(targets.size, Map()), ranks }
   for at, included in targets {
     invariant every user: FileId {
       every file: FileId {
@@ -76,202 +74,14 @@ pub fn Links.rank_above(edit self, file: FileId, targets: [FileId], maps: [Block
     every target in targets { @ranks[target] < @ranks[file] }
   }
 
-  claim if fails Loop { files } {
-    files.size >= 2
-      and files[0] == file
-      and targets.has(files[1])
-      and files.last() == file
-      and @is_chain(files[1..])
+  claim if fails Loop { files } { @is_loop(files, file) and targets.has(files[1]) }
+
+  for at, target in targets {
+    invariant identical(@users, old @users)
+    invariant every done in targets[..at] { @ranks[done] < @ranks[file] }
+
+    if @ranks[target] >= @ranks[file] { @reorder(file, target, maps) }
   }
-
-  too_high = targets.filter(target => @ranks[target] >= @ranks[file])
-  if too_high.is_empty() or @lower_if_cheaper(too_high, file, maps) { return }
-
-  routes = @routes_to(file)
-  for target in targets {
-    if target == file or routes.has(target) { fail @loop_through(file, target, routes) }
-  }
-
-  var raised = routes.keys()
-  raised.push(file)
-  raised.sort_by_int(each => @ranks[each])
-  prove every other: FileId { raised.has(other) == (other == file or routes.has(other)) }
-  @raise(raised)
-}
-
-// Either the targets can go down with what they include, or the file can go up with its users. This
-// looks both ways, twice as far each time, so that the work follows the smaller side. It returns
-// false, and leaves the ranks alone, if that's the users' side or there's a loop.
-fn Links.lower_if_cheaper(edit self, targets: [FileId], file: FileId, maps: [BlockMap]) -> Bool {
-  proved require file < @ranks.size and every target in targets { target < @ranks.size }
-  proved require are_linked(maps, self)
-
-  claim identical(@users, old @users) and @ranks[file] == (old @ranks)[file]
-  claim every other, rank in @ranks { rank <= (old @ranks)[other] }
-  claim if result {
-    every target in targets { @ranks[target] < @ranks[file] }
-  }
-
-  for doublings in 2..32 {
-    limit = 1 << doublings
-    if @has_few_users(file, limit) { return false }
-
-    ceiling = @ranks[file]
-    floor = ceiling.checked_sub(2 * limit) else panic("lowering this far would take decades")
-    var lowered = @files_below(targets, floor, limit, maps) else continue
-    if lowered.has(file) { return false }
-    lowered.sort_by_int(each => @ranks[each])
-    @lower(lowered, floor, ceiling)
-    return true
-  }
-
-  false
-}
-
-// Whether all of a file's users, however indirect, can be found in this many steps.
-fn Links.has_few_users(self, file: FileId, limit: Size) -> Bool {
-  proved require file < @users.size
-
-  var found = Set.of([file]), searched = 0, steps = 0
-  while searched < found.size {
-    decreases limit - steps
-    invariant 0 <= searched <= steps <= limit and every user in found { user < @users.size }
-
-    users = @users[found.key_at(searched)]
-    steps += 1 + users.size
-    if steps > limit { return false }
-    for user, _ in users { found.add(user) }
-    searched += 1
-  }
-
-  true
-}
-
-// Finds these files and all that they include, apart from those ranked below the floor. It returns
-// none if that would take more than this many steps.
-fn Links.files_below(
-  self,
-  files: [FileId],
-  floor: Int,
-  limit: Size,
-  maps: [BlockMap],
-) -> List<FileId>? {
-  proved require are_linked(maps, self) and every file in files { file < @ranks.size }
-
-  claim if result is some(below) {
-    below.size <= limit
-      and @is_closed_above(below, floor)
-      and every file in files { below.has(file) }
-  }
-
-  var found = Set.of(files), searched = 0, steps = 0
-  while searched < found.size {
-    decreases limit - steps
-    invariant 0 <= searched <= steps <= limit and searched <= found.size
-    invariant (every file in files { found.has(file) }) and every file in found { file < maps.size }
-    invariant every i in 0..searched {
-      every file: FileId {
-        if @includes(found.key_at(i), file) { found.has(file) or @ranks[file] < floor }
-      }
-    }
-
-    spec before = found
-    map = maps[found.key_at(searched)]
-    steps += 1 + map.extents.size
-    if steps > limit { return none }
-    for at, extent in map.extents {
-      invariant before.size <= found.size
-      invariant every i in 0..before.size { found.key_at(i) == before.key_at(i) }
-      invariant (every file in before { found.has(file) })
-        and every file in found { file < maps.size }
-      invariant every done in map.extents[..at] {
-        if done is :inclusion(target) { found.has(target) or @ranks[target] < floor }
-      }
-
-      if extent is :inclusion(target) and @ranks[target] >= floor { found.add(target) }
-    }
-
-    searched += 1
-  }
-
-  found.keys()
-}
-
-// Moves files, which have to be in order of rank, to between a floor and a ceiling. Those that were
-// under the ceiling already go right down to the floor. That leaves a gap, so a file that many
-// others share isn't in the way again at once.
-fn Links.lower(edit self, files: [FileId], floor: Int, ceiling: Int) {
-  proved require @is_closed_above(files, floor) and floor + files.size <= ceiling
-  proved require @are_in_order(files) and @ranks.size <= 1 << 32
-
-  claim identical(@users, old @users)
-  claim every file in files { @ranks[file] < ceiling }
-  claim every other, rank in @ranks {
-    rank == (old @ranks)[other] or (rank < (old @ranks)[other] and files.has(u32(other)))
-  }
-
-  low_count = files.partition_point(file => @ranks[file] < ceiling)
-  for at, file in files {
-    invariant every other, rank in @ranks {
-      rank == (old @ranks)[other] or (rank < (old @ranks)[other] and files.has(u32(other)))
-    }
-
-    invariant every i in 0..at {
-      @ranks[files[i]] < if at <= low_count { floor + at } else { ceiling - files.size + at }
-    }
-
-    place = if at < low_count { floor + at } else { ceiling - files.size + at }
-    @ranks[file] = min(@ranks[file], place)
-  }
-}
-
-// Moves files to the top. They have to be in order of rank, and come with all of their users.
-fn Links.raise(edit self, files: [FileId]) {
-  proved require @are_in_order(files)
-  proved require every file in files {
-    every user, _ in @users[file] { files.has(user) }
-  }
-
-  claim identical(@users, old @users)
-  claim every file in files { @ranks[file] > old @top_rank }
-  claim every other: FileId {
-    files.has(other) or @ranks.get(other) == (old @ranks).get(other)
-  }
-
-  for at, file in files {
-    invariant @top_rank == old @top_rank + at and @ranks.size == old @ranks.size
-    invariant every done in files[..at] { @ranks[done] > old @top_rank }
-    invariant every other, rank in @ranks {
-      rank == (old @ranks)[other]
-        or (old @top_rank < rank <= @top_rank and files[rank - old @top_rank - 1] == other)
-    }
-
-    @top_rank += 1
-    @ranks[file] = @top_rank
-  }
-}
-
-fn Links.loop_through(self, file: FileId, target: FileId, routes: Map<FileId, FileId>) -> Loop {
-  spec shown = result.files
-
-  proved require @are_routes_to(routes, file) and (target == file or routes.has(target))
-
-  claim shown.size >= 2 and shown[0] == file and shown[1] == target and shown.last() == file
-  claim every i in 2..shown.size { routes.get(shown[i - 1]) == shown[i] }
-
-  var files: List<FileId> = [file, target], current = target
-  while current != file {
-    decreases @heights().get(current) else 0
-    invariant files.size >= 2
-      and files[0] == file
-      and files[1] == target
-      and files.last() == current
-
-    current = routes[current]
-    files.push(current)
-  }
-
-  Loop { files }
 }
 
 // Records that a file includes each of the targets once more.
@@ -431,19 +241,9 @@ pub spec fn Links.is_chain(self, files: [FileId]) -> Bool {
   every i in 1..files.size { @includes(files[i - 1], files[i]) }
 }
 
-spec fn Links.are_in_order(self, files: [FileId]) -> Bool {
-  (every file in files { file < @ranks.size }) and every i in 0..files.size {
-    every j in 0..i { @ranks[files[j]] <= @ranks[files[i]] }
-  }
-}
-
-// Whether all that these files include is among them, or else ranked below the floor.
-spec fn Links.is_closed_above(self, files: [FileId], floor: Int) -> Bool {
-  every user in files {
-    user < @ranks.size and every file: FileId {
-      if @includes(user, file) { files.has(file) or @ranks[file] < floor }
-    }
-  }
+// Whether a file would close this loop by including the second one in it.
+pub spec fn Links.is_loop(self, files: [FileId], file: FileId) -> Bool {
+  files.size >= 2 and files[0] == file and files.last() == file and @is_chain(files[1..])
 }
 
 spec fn Links.are_routes_to(self, routes: Map<FileId, FileId>, file: FileId) -> Bool {
