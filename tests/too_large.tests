@@ -1,6 +1,6 @@
 // What can still be done with a file that another's change has pushed to 2^63 bytes or more.
 
-import inlay { Volume }
+import inlay { Problem, Volume }
 import ./samples { doublings }
 
 // File "62" is too large, and so is "top", which includes it.
@@ -61,4 +61,49 @@ test "a notice that's corrected meanwhile appears once the file has shrunk" {
   volume.write("notice", [:bytes("Very hot!")])
   volume.write("0", [])
   expect volume.read("top", 0, 100) == "<Very hot!>".bytes
+}
+
+// File "62" is too large, and so is each later one, which includes the one before it.
+fn overgrown_chain(count: Int) -> Volume {
+  var volume = doublings("a", 62)
+  for level in 63..count { volume.create("{level}", [:include("{level - 1}")]) }
+  volume.write("0", [:bytes("ab")])
+  volume
+}
+
+test "every size is quick to ask for, in a long chain of files that are too large" {
+  count = 100_000
+  var built = overgrown_chain(count)
+  var volume = Volume.load(built.save(), capacity: 2)
+  names = if each(false, true) {
+    volume.list()
+  } else {
+    List.filled_by(count, n => "{count - 1 - n}")
+  }
+
+  for name in names {
+    if name.to_int() is some(level) and level < 62 {
+      expect volume.size(name) == 2 << level
+    } else {
+      expect volume.size(name) fails Problem.too_large(name)
+    }
+  }
+}
+
+test "a file is refused only for as long as it's too large" {
+  var volume = overgrown_chain(100)
+  volume.create("z", [:bytes("z")])
+  expect volume.size("99") fails :too_large("99")
+  volume.erase("0", 0, 1)
+  expect volume.size("99") == 1 << 62
+  volume.append("0", [:bytes("c")])
+  expect volume.size("99") fails :too_large("99")
+  volume.supersede("0", "z")
+  expect volume.size("99") == 1 << 62
+  volume.supersede("z", "0")
+  expect volume.size("99") fails :too_large("99")
+  volume.exclude("62", "61")
+  expect volume.size("99") == 0
+  volume.append("62", [:include("60"), :include("60")])
+  expect volume.size("99") == 1 << 62
 }
