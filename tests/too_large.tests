@@ -107,3 +107,26 @@ test "a file is refused only for as long as it's too large" {
   volume.append("62", [:include("60"), :include("60")])
   expect volume.size("99") == 1 << 62
 }
+
+type Asking = size | read | edit | freeze | include | supersede
+
+test "any call that needs a size is quick on each file of such a chain, while other files change" {
+  count = 100_000
+  var volume = overgrown_chain(count)
+  asking = each(Asking.all)
+  for level in reverse 62..count {
+    name = "{level}"
+    volume.create("note", [:bytes(name)])
+    match asking {
+      :size => expect volume.size(name) fails Problem.too_large(name)
+      :read => expect volume.read(name, 0, 1) fails Problem.too_large(name)
+      :edit => expect volume.erase(name, 0, 1) fails Problem.too_large(name)
+      :freeze => expect volume.freeze(name, "copy") fails Problem.too_large(name)
+      :include => expect volume.create("copy", [:include(name)]) fails Problem.too_large(name)
+      :supersede => expect volume.supersede("note", name).is_empty()
+    }
+
+    volume.destroy("note")
+    volume.destroy(name)
+  }
+}
