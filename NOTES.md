@@ -15,6 +15,8 @@
 9. No bytes that are loaded can crash or hang the program, or give a volume that breaks a rule.
 10. Once a file has been superseded with another, the new one is included wherever the old one was, and nothing includes the old one.
 11. Superseding changes no file's own bytes, and no other inclusion.
+12. Asking for every file's size, with no change in between, takes time roughly in proportion to the volume's files and their parts, even if some are too large.
+13. A file is refused as too large only for as long as it is too large.
 
 ## Other rules
 - A name is any text, compared byte for byte. There are no folders.

@@ -22,7 +22,7 @@ import ./volume/image as images {
   sources_in, weave,
 }
 import ./volume/links as back { Links }
-import ./volume/offset_tables { keeps_current_tables }
+import ./volume/offset_tables { keeps_measured_maps }
 import ./volume/problem
 import ./volume/ranking
 
@@ -66,7 +66,7 @@ pub type Volume {
   claim every user: FileId {
     every file: FileId { @links.count(user, file) == 0 or @directory.is_named(file) }
   }
-  // No offset table counts on a file that's stale, or on a size that has changed.
+  // No offset table counts on a file that's unmeasured, or on a size that has changed.
   claim tables_agree(@maps, [])
   // The space in use is just the files' own bytes, and they fit in the capacity.
   claim @disk.used == @contents.own_size() and @disk.used <= @capacity
@@ -147,7 +147,7 @@ pub fn Volume.write(edit self, name: Str, parts: [Part]) fails Problem {
   file = @find_writable(name)
   proof block_map.counts_agree(@maps[file].extents, @disk.bytes())
   @admit(file, parts, kept: 0, freed: stored_size(@maps[file].extents))
-  old_size = @maps[file].size_if_known()
+  old_size = @maps[file].measurement()
   spec before = self
   extents = store(edit @disk, edit @links, @directory, file, parts)
   proof block_map.longer_log_keeps_all(
@@ -224,7 +224,7 @@ pub fn Volume.replace(edit self, name: Str, offset: Offset, count: Offset, parts
     edit @maps,
     @links,
     file,
-    old_size,
+    :fits(old_size),
     proof_only(before.maps),
     @contents,
   )
@@ -276,7 +276,7 @@ pub fn Volume.exclude(edit self, name: Str, target: Str) -> ignorable Size fails
 
   file = @find_writable(name)
   excluded = @find(target)
-  old_size = @maps[file].size_if_known()
+  old_size = @maps[file].measurement()
   proof block_map.excluding_keeps_the_rest(@maps[file].extents, excluded, @disk.bytes())
   proof block_map.counts_agree(@maps[file].extents, @disk.bytes())
   removed = @maps[file].exclude(excluded)

@@ -45,7 +45,7 @@ fn Volume.measure(edit self, file: FileId) -> Int fails Problem {
     and identical(@directory, old @directory)
     and identical(@disk, old @disk)
     and have_same_extents(@maps, old @maps)
-  claim identical(@links, old @links) and keeps_current_tables(old @maps, @maps)
+  claim identical(@links, old @links) and keeps_measured_maps(old @maps, @maps)
   claim fails == (@contents.documents[file].size > Int.max_value())
   claim if succeeds {
     @maps[file].known_size() == result and result == @contents.documents[file].size
@@ -74,7 +74,7 @@ fn Volume.admit(edit self, file: FileId, parts: [Part], kept: Int, freed: Size) 
   claim @contents == old @contents
     and identical(@directory, old @directory)
     and identical(@disk, old @disk)
-  claim have_same_extents(@maps, old @maps) and keeps_current_tables(old @maps, @maps)
+  claim have_same_extents(@maps, old @maps) and keeps_measured_maps(old @maps, @maps)
   claim identical(@links.users, old @links.users)
 
   (targets, stored) = @resolve(parts)
@@ -146,7 +146,7 @@ fn Volume.redirect(edit self, users: [FileId], from: FileId, to: FileId) {
   spec before = @maps
   for at, user in users {
     invariant @maps.size == before.size and every file, map in @maps {
-      map.ends == before[file].ends
+      map.has_table_of(before[file])
         and if users[..at].has(u32(file)) {
           map.extents == block_map.redirected(before[file].extents, from, to)
         } else {

@@ -16,11 +16,18 @@ pub type BlockMap {
   // The offset table: where each extent ends in the expanded file. It holds only the entries that
   // are up to date, so the map is stale when this is shorter than extents.
   pub readonly ends: List<Int> = [],
+
+  // The table stops where it does because the next end was found not to fit in an Int.
+  pub readonly is_too_large: Bool = false,
 }
+  claim if @is_too_large { @ends.size < @extents.size }
   claim @ends.is_sorted() and @ends.size <= @extents.size and every end in @ends { end >= 0 }
   claim every index, end in @ends {
     if @extents[index] is :run(run) { end == end_before(@ends, index) + run.size }
   }
+
+// What's known of a file's size. No other map counts on a file that's unmeasured.
+pub type Measurement = unmeasured | fits(Int) | too_large
 
 pub spec fn end_before(ends: [Int], index: Int) -> Int { ends.get(index - 1) else 0 }
 
@@ -43,12 +50,17 @@ pub fn BlockMap.new(take extents: List<Extent> = []) -> BlockMap { BlockMap { ex
 
 pub fn BlockMap.is_stale(self) -> Bool { @ends.size < @extents.size }
 
-// Marks the whole offset table for recalculation, and says whether it had been up to date.
-pub fn BlockMap.mark_stale(edit self) -> Bool {
-  was_current = not @is_stale()
+pub fn BlockMap.is_measured(self) -> Bool { @is_too_large or not @is_stale() }
+
+// Marks the whole offset table for recalculation, and says whether the file had been measured.
+pub fn BlockMap.mark_stale(edit self) -> ignorable Bool {
+  was_measured = @is_measured()
   @ends.clear()
-  was_current
+  @is_too_large = false
+  was_measured
 }
+
+pub spec fn BlockMap.is_marked(self) -> Bool { @ends.is_empty() and not @is_too_large }
 
 // The size of the expanded file.
 pub fn BlockMap.size(self) -> Int {
@@ -61,17 +73,34 @@ pub fn BlockMap.size_if_known(self) -> Int? {
   if @is_stale() { none } else { @size() }
 }
 
+pub fn BlockMap.measurement(self) -> Measurement {
+  if @is_too_large { :too_large } else if @is_stale() { :unmeasured } else { :fits(@size()) }
+}
+
 pub spec fn BlockMap.known_size(self) -> Int? {
   if @ends.size < @extents.size { none } else { end_before(@ends, @ends.size) }
 }
 
 // Whether each inclusion in the offset table has the size that its file's own table gives, which
-// then isn't stale. Inclusions of the doubted files may have any size.
+// then isn't stale, and a map that's too large still has its reason. Inclusions of the doubted
+// files may have any size.
 pub spec fn BlockMap.agrees_with(self, maps: [BlockMap], doubted: [FileId]) -> Bool {
-  every index, end in @ends {
+  (not @is_too_large or @overflows_next(maps, doubted)) and every index, end in @ends {
     if @extents[index] is :inclusion(target) and not doubted.has(target) {
       target < maps.size and maps[target].known_size() == end - end_before(@ends, index)
     }
+  }
+}
+
+pub spec fn BlockMap.overflows_next(self, maps: [BlockMap], doubted: [FileId]) -> Bool {
+  room = Int.max_value() - end_before(@ends, @ends.size)
+  next = @extents.get(@ends.size) else return false
+  match next {
+    :run(run) => run.size > room
+    :inclusion(target) => doubted.has(target)
+      or (target < maps.size
+        and (maps[target].is_too_large
+          or (maps[target].known_size() is some(size) and size > room)))
   }
 }
 
@@ -104,17 +133,26 @@ pub fn BlockMap.next_to_measure(self) -> Extent {
   @extents[@ends.size]
 }
 
-// Adds that extent to the offset table and returns its end, unless that doesn't fit in an Int.
-pub fn BlockMap.measure_next(edit self, size: Int) -> Int? {
-  require @is_stale(), size >= 0
+// Adds that extent to the offset table, or else records that its end doesn't fit in an Int. The
+// size is none for an inclusion that's too large itself.
+pub fn BlockMap.measure_next(edit self, size: Int?) {
+  spec start = end_before(old @ends, old @ends.size)
+
+  require not @is_measured(), if size is some(known) { known >= 0 }
   proved require if @next_to_measure() is :run(run) { size == run.size }
 
   claim @extents == old @extents
-  claim @ends == if result is some(end) { old @ends + [end] } else { old @ends }
+  claim if size is some(known) and start + known <= Int.max_value() {
+    @ends == old @ends + [start + known] and not @is_too_large
+  } else {
+    @ends == old @ends and @is_too_large
+  }
 
-  end = try @start_of(@ends.size).checked_add(size)
-  @ends.push(end)
-  end
+  if size is some(known) and @start_of(@ends.size).checked_add(known) is some(end) {
+    @ends.push(end)
+  } else {
+    @is_too_large = true
+  }
 }
 
 // An empty inclusion is part of the cut only if it's strictly inside the range.
@@ -214,7 +252,7 @@ spec fn as_extents(run: Run?) -> [Extent] {
 // Makes a cut and puts other extents in its place. The disk may join the runs around it, so that
 // small edits don't splinter the map. The offset table is stale from there on.
 pub fn BlockMap.splice(edit self, cut: Cut, added: [Extent], edit disk: Disk) {
-  proved require 0 <= cut.first <= cut.last <= @extents.size
+  proved require 0 <= cut.first <= cut.last <= @extents.size and not @is_too_large
   proved require are_in(@before(cut) + added + @after(cut), disk.bytes())
 
   claim (old disk).bytes().is_prefix_of(disk.bytes()) and disk.used == old disk.used
@@ -306,21 +344,25 @@ pub fn BlockMap.exclude(edit self, target: FileId) -> List<Extent> {
     inclusions_of(@extents, file) + inclusions_of(result, file) == inclusions_of(old @extents, file)
   }
 
-  claim if result.is_empty() { identical(self, old self) } else { @ends.is_empty() }
+  claim if result.is_empty() { identical(self, old self) } else { @is_marked() }
 
   removed = @extents.filter(extent => extent == :inclusion(target))
+  if not removed.is_empty() { @mark_stale() }
   @extents.retain(extent => extent != :inclusion(target))
-  if not removed.is_empty() { @ends.clear() }
   removed
 }
 
 // Turns every inclusion of one file into an inclusion of another. The offset table stays as it is.
 pub fn BlockMap.redirect(edit self, from: FileId, to: FileId) {
-  claim @extents == redirected(old @extents, from, to) and @ends == old @ends
+  claim @extents == redirected(old @extents, from, to) and @has_table_of(old self)
 
   for edit extent in @extents {
     if extent == :inclusion(from) { extent = :inclusion(to) }
   }
+}
+
+pub spec fn BlockMap.has_table_of(self, other: BlockMap) -> Bool {
+  @ends == other.ends and @is_too_large == other.is_too_large
 }
 
 // Moves each run to the disk's new log, and joins those that end up next to each other. A map
@@ -334,6 +376,7 @@ pub fn BlockMap.move_runs(
   proved require are_in(@extents, old_log.bytes()) and @agrees_with(maps, [])
 
   claim @agrees_with(maps, []) and @known_size() == (old self).known_size()
+  claim not @is_too_large
   claim (old disk).bytes().is_prefix_of(disk.bytes())
     and disk.used == old disk.used + run_bytes(old @extents)
   claim spell(@extents, disk.bytes(), cells_of(old @extents, old_log.bytes()))
@@ -341,6 +384,7 @@ pub fn BlockMap.move_runs(
   unmoved = replace(edit self, BlockMap())
   for index, extent in unmoved.extents {
     invariant spell(@extents, disk.bytes(), cells_of(unmoved.extents[..index], old_log.bytes()))
+    invariant not @is_too_large
     invariant @is_stale() or @size() == unmoved.start_of(index)
 
     spec log = disk.bytes()
@@ -352,7 +396,7 @@ pub fn BlockMap.move_runs(
 
 // Adds an extent, and its end if that's known.
 fn BlockMap.push(edit self, next: Extent, end: Int?, edit disk: Disk) {
-  proved require are_in(@extents, disk.bytes()) and next.is_in(disk.bytes())
+  proved require are_in(@extents, disk.bytes()) and next.is_in(disk.bytes()) and not @is_too_large
   proved require if end is some(known) {
     not @is_stale() and known >= @size() and if next is :run(run) { known == @size() + run.size }
   }
@@ -441,12 +485,13 @@ pub spec fn redirected(extents: [Extent], from: FileId, to: FileId) -> [Extent] 
 pub spec fn may_redirect(maps: [BlockMap], from: FileId, to: FileId) -> Bool {
   require from < maps.size and to < maps.size
 
-  size = maps[from].known_size()
-  size == maps[to].known_size() or size is none or are_users_marked(maps, from)
+  maps[from].measurement() == maps[to].measurement()
+    or not maps[from].is_measured()
+    or are_users_marked(maps, from)
 }
 
 pub spec fn are_users_marked(maps: [BlockMap], file: FileId) -> Bool {
-  every map in maps { map.ends.is_empty() or not map.extents.has(:inclusion(file)) }
+  every map in maps { map.is_marked() or not map.extents.has(:inclusion(file)) }
 }
 
 pub spec fn Extent.is_in(self, log: [u8]) -> Bool {

@@ -4,20 +4,21 @@
 part proofs/offset_tables
 
 import ./block_map {
-  BlockMap, FileId, are_users_marked, end_before, have_same_extents, have_shape_of, may_redirect,
-  tables_agree, width_of,
+  BlockMap, FileId, Measurement, are_users_marked, end_before, have_same_extents, have_shape_of,
+  may_redirect, tables_agree, width_of,
 }
 import ./contents { Contents }
 import ./links { Links, are_linked }
 
 // Brings a file's offset table up to date, along with those of the files that it includes, and
-// returns its size. If that doesn't fit in an Int, it returns none, and the file stays stale.
+// returns its size. If that doesn't fit in an Int, it returns none, and the maps remember that.
 pub fn measure(edit maps: [BlockMap], file: FileId, contents: ProofOnly<Contents>) -> Int? {
   proved require have_shape_of(maps, contents) and file < maps.size and tables_agree(maps, [])
 
   claim have_same_extents(maps, old maps) and tables_agree(maps, [])
-  claim keeps_current_tables(old maps, maps)
+  claim keeps_measured_maps(old maps, maps)
   claim result == maps[file].known_size() and is_size_of(result, contents.documents[file])
+  claim maps[file].is_measured()
 
   fill_tables(edit maps, file, contents)
 }
@@ -28,8 +29,9 @@ fn fill_tables(edit maps: [BlockMap], file: FileId, contents: ProofOnly<Contents
   proved require have_shape_of(maps, contents) and file < maps.size and tables_agree(maps, [file])
 
   claim have_same_extents(maps, old maps) and tables_agree(maps, [file])
-  claim keeps_current_tables(old maps, maps) and are_same_above(old maps, maps, contents, file)
+  claim keeps_measured_maps(old maps, maps) and are_same_above(old maps, maps, contents, file)
   claim result == maps[file].known_size() and is_size_of(result, contents.documents[file])
+  claim maps[file].is_measured()
 
   var current = file, waiting = List<FileId>()
   loop {
@@ -38,11 +40,11 @@ fn fill_tables(edit maps: [BlockMap], file: FileId, contents: ProofOnly<Contents
     decreases (missing_entries(maps), height)
     invariant have_same_extents(maps, old maps) and have_shape_of(maps, contents)
     invariant tables_agree(maps, [file])
-    invariant keeps_current_tables(old maps, maps)
-      and are_same_above(old maps, maps, contents, file)
+    invariant keeps_measured_maps(old maps, maps) and are_same_above(old maps, maps, contents, file)
     invariant (waiting.first() else current) == file and could_be_in(contents, current, file)
     invariant every at, user in waiting {
       could_be_in(contents, user, file)
+        and not maps[user].is_too_large
         and maps[user].extents.get(maps[user].ends.size)
           == :inclusion(waiting.get(at + 1) else current)
         and contents.heights[user] > contents.heights[current]
@@ -52,33 +54,29 @@ fn fill_tables(edit maps: [BlockMap], file: FileId, contents: ProofOnly<Contents
       every earlier in 0..at { contents.heights[waiting[earlier]] > contents.heights[user] }
     }
 
-    if not maps[current].is_stale() {
+    if maps[current].is_measured() {
       proof table_is_right(maps, contents, [file], file)
-      current = waiting.pop() else return maps[file].size()
+      proof overflow_is_real(maps, contents, [file], file)
+      current = waiting.pop() else return maps[file].size_if_known()
     }
 
-    proof block_map.next_width(maps[current].extents, maps[current].ends.size, contents.documents)
-    size = match maps[current].next_to_measure() {
+    size: Int? = match maps[current].next_to_measure() {
       :run(run) => run.size
-      :inclusion(target) if maps[target].is_stale() => {
+      :inclusion(target) if maps[target].is_measured() => maps[target].size_if_known()
+      :inclusion(target) => {
         waiting.push(current)
         current = target
         continue
       }
-      :inclusion(target) => {
-        proof table_is_right(maps, contents, [file], target)
-        maps[target].size()
-      }
     }
 
-    proof entry_is_right(maps, contents, [file], current, maps[current].ends.size)
     spec missing = missing_entries(maps)
-    _ = try maps[current].measure_next(size)
-    prove missing_entries(maps) == missing - 1
+    maps[current].measure_next(size)
+    prove missing_entries(maps) < missing
   }
 }
 
-// This stops at a user that's stale already, since no table counts on that one's size.
+// This stops at a user that's unmeasured already, since no table counts on that one's size.
 fn mark_users_stale(edit maps: [BlockMap], links: Links, file: FileId) {
   proved require are_linked(maps, links) and file < maps.size and tables_agree(maps, [file])
 
@@ -87,32 +85,28 @@ fn mark_users_stale(edit maps: [BlockMap], links: Links, file: FileId) {
 
   var current = file, waiting = List<FileId>()
   loop {
-    decreases current_tables(maps) + waiting.size
+    decreases measured_files(maps) + waiting.size
     invariant current == file or are_users_marked(maps, file)
     invariant have_same_extents(maps, old maps) and are_linked(maps, links)
     invariant tables_agree(maps, waiting + [current])
     invariant current < maps.size and every other in waiting { other < maps.size }
 
     users = links.users[current]
-    spec work = current_tables(maps) + waiting.size
+    spec work = measured_files(maps) + waiting.size
     for user, _ in users {
-      invariant current_tables(maps) + waiting.size == work
+      invariant measured_files(maps) + waiting.size == work
       invariant current == file or are_users_marked(maps, file)
       invariant tables_agree(maps, waiting + [current])
       invariant every other in waiting { other < maps.size }
-      invariant every done, _ in users { _rest.has(done) or maps[done].ends.is_empty() }
+      invariant every done, _ in users { _rest.has(done) or maps[done].is_marked() }
 
       prove links.includes(user, current) and maps[user].extents.has(:inclusion(current))
       if maps[user].mark_stale() { waiting.push(user) }
     }
 
-    prove every user, map in maps {
-      map.ends.is_empty() or not links.includes(u32(user), current)
-    }
+    prove every user, map in maps { map.is_marked() or not links.includes(u32(user), current) }
 
-    prove every map in maps {
-      map.ends.is_empty() or not map.extents.has(:inclusion(current))
-    }
+    prove every map in maps { map.is_marked() or not map.extents.has(:inclusion(current)) }
 
     prove tables_agree(maps, waiting)
     current = waiting.pop() else return
@@ -125,7 +119,7 @@ pub fn finish_change(
   edit maps: [BlockMap],
   links: Links,
   file: FileId,
-  old_size: Int?,
+  old_size: Measurement,
   before: ProofOnly<List<BlockMap>>,
   contents: ProofOnly<Contents>,
 ) {
@@ -133,16 +127,17 @@ pub fn finish_change(
   proved require tables_agree(before, [])
     and differ_only_at(before, maps, file)
     and maps[file].agrees_with(before, [])
-  proved require old_size == before[file].known_size()
+  proved require old_size == before[file].measurement()
 
   claim have_same_extents(maps, old maps) and tables_agree(maps, [])
 
-  // No table counts on a file that was stale, so it can stay so.
-  if old_size is none { return }
+  // No table counts on a file that was unmeasured, so it can stay so.
+  if old_size == :unmeasured { return }
 
   // Only the inclusions of this file can have the wrong size now.
   proof one_map_changes(before, maps, file)
-  if fill_tables(edit maps, file, contents) != old_size { mark_users_stale(edit maps, links, file) }
+  _ = fill_tables(edit maps, file, contents)
+  if maps[file].measurement() != old_size { mark_users_stale(edit maps, links, file) }
 }
 
 // Marks the tables that will be wrong once one file is included in place of another. Recalculating
@@ -163,9 +158,10 @@ pub fn prepare_redirect(
     and tables_agree(maps, [])
     and may_redirect(maps, from, to)
 
-  // No table counts on a file that's stale.
-  old_size = maps[from].size_if_known() else return
-  if measure(edit maps, to, contents) != old_size { mark_users_stale(edit maps, links, from) }
+  // No table counts on a file that's unmeasured.
+  if not maps[from].is_measured() { return }
+  _ = measure(edit maps, to, contents)
+  if maps[to].measurement() != maps[from].measurement() { mark_users_stale(edit maps, links, from) }
 }
 
 // Whether this is a document's size, or none for one that's too large.
@@ -173,9 +169,9 @@ pub spec fn is_size_of(size: Int?, document: [u8]) -> Bool {
   if size is some(known) { known == document.size } else { document.size > Int.max_value() }
 }
 
-pub spec fn keeps_current_tables(before: [BlockMap], maps: [BlockMap]) -> Bool {
+pub spec fn keeps_measured_maps(before: [BlockMap], maps: [BlockMap]) -> Bool {
   before.size == maps.size
-    and every file, map in before { map.is_stale() or identical(maps[file], map) }
+    and every file, map in before { not map.is_measured() or identical(maps[file], map) }
 }
 
 pub spec fn differ_only_at(before: [BlockMap], maps: [BlockMap], changed: FileId) -> Bool {
@@ -198,18 +194,17 @@ spec fn are_same_above(
     }
 }
 
-// Whether one file is no higher and no longer than another.
+// Whether one file is no higher than another.
 spec fn could_be_in(contents: Contents, inner: FileId, outer: FileId) -> Bool {
   inner < contents.sources.size
     and outer < contents.sources.size
     and contents.heights[inner] <= contents.heights[outer]
-    and contents.documents[inner].size <= contents.documents[outer].size
 }
 
 spec fn missing_entries(maps: [BlockMap]) -> Int {
   claim result >= 0
 
-  maps.sum(map => map.extents.size - map.ends.size)
+  maps.sum(map => if map.is_too_large { 0 } else { map.extents.size - map.ends.size })
 }
 
-spec fn current_tables(maps: [BlockMap]) -> Int { maps.count(map => not map.is_stale()) }
+spec fn measured_files(maps: [BlockMap]) -> Int { maps.count(map => map.is_measured()) }

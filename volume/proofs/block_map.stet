@@ -64,7 +64,7 @@ pub proof fn redirected_maps_agree(
     and tables_agree(before, [])
     and may_redirect(before, from, to)
   require maps.size == before.size and every file, map in maps {
-    map.ends == before[file].ends and map.extents == redirected(before[file].extents, from, to)
+    map.has_table_of(before[file]) and map.extents == redirected(before[file].extents, from, to)
   }
 
   claim all_spell(maps, log, model.all_redirected(sources, from, to)) and tables_agree(maps, [])

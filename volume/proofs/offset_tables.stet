@@ -40,6 +40,27 @@ pub proof fn entry_is_right(
   }
 }
 
+// A file that's remembered as too large really is.
+proof fn overflow_is_real(maps: [BlockMap], contents: Contents, doubted: [FileId], file: Int) {
+  require have_shape_of(maps, contents) and tables_agree(maps, doubted) and 0 <= file < maps.size
+  require every other in doubted {
+    other < maps.size and contents.heights[other] >= contents.heights[file]
+  }
+
+  decreases contents.heights[file]
+  claim if maps[file].is_too_large { contents.documents[file].size > Int.max_value() }
+
+  map = maps[file]
+  if map.is_too_large {
+    entry_is_right(maps, contents, doubted, file, map.ends.size)
+    block_map.next_width(map.extents, map.ends.size, contents.documents)
+    if map.extents[map.ends.size] is :inclusion(target) {
+      table_is_right(maps, contents, doubted, target)
+      overflow_is_real(maps, contents, doubted, target)
+    }
+  }
+}
+
 // A change to one map casts doubt on the inclusions of that file alone.
 pub proof fn one_map_changes(before: [BlockMap], maps: [BlockMap], file: FileId) {
   require tables_agree(before, [])
