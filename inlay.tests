@@ -234,3 +234,40 @@ test "sharing a file among a book's sections moves what's above and below only a
   // Going over either side for each section would average about count / 2 for each.
   expect work <= 32 * count
 }
+
+// Returns how many bytes the changes copied, and how many dead ones they left.
+fn Volume.work_on_a_draft(edit self, seed: u64) -> (Int, Int) {
+  var rng = random.new(seed)
+  (bytes_read, garbage) = (@bytes_read(), @disk.garbage())
+  @create("draft")
+  for _ in 0..100 {
+    bytes = rng.bytes(rng.below(2000))
+    size = @size("draft")
+    offset = rng.below(size + 1)
+    match rng.below(10) {
+      0 => @write("draft", [:bytes(bytes)])
+      1 => {
+        @destroy("draft")
+        @create("draft", [:bytes(bytes)])
+      }
+      else => @replace("draft", offset, rng.below(size - offset + 1), [:bytes(bytes)])
+    }
+
+    expect @disk.garbage() - garbage <= @size("draft") + 1000
+  }
+
+  (@bytes_read() - bytes_read, @disk.garbage() - garbage)
+}
+
+test "a file's dead bytes are reclaimed with the same work, whatever other files there are" (
+  seed: u64,
+) {
+  var alone = Volume(1 << 20), crowded = Volume(1 << 20), rng = random.new(seed)
+  crowded.create("notice", [:bytes(rng.bytes(rng.below(100)))])
+  choices = [Part.bytes("ab"), :include("notice"), :bytes("c")]
+  for name in add_many(edit crowded, "manual ", rng.below(200), choices[rng.below(4)..]) {
+    if rng.chance(0.5) { crowded.destroy(name) }
+  }
+
+  expect crowded.work_on_a_draft(seed) == alone.work_on_a_draft(seed)
+}
