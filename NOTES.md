@@ -17,6 +17,7 @@
 11. Superseding changes no file's own bytes, and no other inclusion.
 12. Asking for every file's size, with no change in between, takes time roughly in proportion to the volume's files and their parts, even if some are too large.
 13. A file is refused as too large only for as long as it is too large.
+14. Over many rewrites of a file that has no inclusions and no users, the time for each doesn't grow with the number of other files, present or destroyed.
 
 ## Other rules
 - A name is any text, compared byte for byte. There are no folders.

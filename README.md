@@ -97,9 +97,9 @@ f193ed34                                                        the check value
 - When a file changes length, **back references** mark the tables above it as stale. A table is recalculated from sizes alone when it's next needed, which is why reading takes a volume that can be edited. A file that's found to be too large is remembered as such, until its table is next marked.
 - Every file has a higher **rank** than those that it includes, so most inclusions need no search for a loop. One that goes against the ranks searches both up and down. If the searches meet, that's the loop. Otherwise it moves the files that are in its way, on whichever side is less work, and the more work that is, the further it moves them.
 - **Loading** ranks all the files in one pass, and leaves each offset table for its first reader. Saving and loading each hold one more copy of the files while they work, beside the volume and the image.
-- The **disk** is a log in memory. It's compacted once about half of it is dead, and for that moment holds a second copy of the live bytes.
+- The **disk** is in memory, with a log for each file, so reclaiming one file's dead bytes never involves another. `write` and `destroy` drop the old log at once. An edit compacts it once about half of it is dead, and for that moment holds a second copy of the file's live bytes.
 
-bench/main.stet times 500 manuals of 800 kB, each with 400 inclusions that lead to one notice. On one core, with a peak of 820 MB for 200 MB of manuals, their image and 400 MB of frozen copies:
+bench/main.stet times 500 manuals of 800 kB, each with 400 inclusions that lead to one notice. On one core, with a peak of 860 MB for 200 MB of manuals, their image and 400 MB of frozen copies:
 
 | Job | Time |
 |-|-:|
@@ -160,6 +160,6 @@ These rules hold after any sequence of calls, on a new volume or a loaded one. N
 The tests compare long runs of random calls with a plain version that expands everything afresh (tests/model.tests), with runs of bytes that are short enough to join and ones that aren't. Those runs compare each image with one that's written from the layout above (tests/layout.tests), and go on with a loaded volume. The tests also try a chain of 100,000 inclusions, a file of 2^63 - 1 bytes, and a file that has outgrown that.
 
 ### Checked at run time
-A negative offset or count is a caller's mistake that panics. The volume would also panic if its count of bytes read ever reached 2^63, or if it had to look for a rank beyond 2^63 or -2^63.
+A negative offset or count is a caller's mistake that panics. The volume would also panic if its count of bytes read ever reached 2^63, if it had to look for a rank beyond 2^63 or -2^63, or if it held over 2^56 bytes in memory.
 
 `stet add` doesn't use the claims, so it still reports a few guards and six loops that may not end. `stet prove deps` checks the package's proofs in your project. A function of yours that calls the package can have `claim terminates`, but a program that says `must terminate` is refused.

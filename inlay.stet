@@ -15,7 +15,7 @@ import ./volume/contents as model {
   Contents, all_redirected, byte_cells, expand, own_size, times_included, with_names,
 }
 import ./volume/directory { Directory }
-import ./volume/disk { Disk, OldLog, Run }
+import ./volume/disk { Disk, Log, Run }
 import ./volume/expansion { Runs }
 import ./volume/image as images {
   Anchor, SavedFile, are_inside, are_sound, have_distinct_names, have_loop, names_in, own_bytes_in,
@@ -52,14 +52,11 @@ pub type Volume {
 
   links: Links = Links(),
 
-  // How many files and extents there were after the disk was last compacted.
-  entries_compacted: i128 = 0,
-
   contents: ProofOnly<Contents> = proof_only(Contents.empty()),
 }
   claim @directory.names.size == @maps.size
   // The block maps and the disk hold each file's source.
-  claim all_spell(@maps, @disk.bytes(), @contents.sources)
+  claim all_spell(@maps, @disk.logs, @contents.sources)
   claim every file, source in @contents.sources { @directory.is_named(file) or source == [] }
   // The back references match the inclusions, and every file that's included exists.
   claim @links.mirror(@contents.sources)
@@ -70,6 +67,7 @@ pub type Volume {
   claim tables_agree(@maps, [])
   // The space in use is just the files' own bytes, and they fit in the capacity.
   claim @disk.used == @contents.own_size() and @disk.used <= @capacity
+  claim every file, source in @contents.sources { @disk.logs[file].used == own_size(source) }
   // A frozen copy includes nothing, and keeps its source for as long as it exists.
   claim every file, source in @contents.sources {
     if @directory.frozen[file] { model.is_plain(source) }
@@ -145,20 +143,15 @@ pub fn Volume.write(edit self, name: Str, parts: [Part]) fails Problem {
   }
 
   file = @find_writable(name)
-  proof block_map.counts_agree(@maps[file].extents, @disk.bytes())
+  proof block_map.counts_agree(@maps[file].extents, @disk.bytes(file))
   @admit(file, parts, kept: 0, freed: stored_size(@maps[file].extents))
   old_size = @maps[file].measurement()
   spec before = self
-  extents = store(edit @disk, edit @links, @directory, file, parts)
-  proof block_map.longer_log_keeps_all(
-    before.maps,
-    before.disk.bytes(),
-    @disk.bytes(),
-    @contents.sources,
-  )
-  discard(edit @disk, edit @links, file, replace(edit @maps[file], BlockMap(extents)).extents)
+  discard(edit @disk, edit @links, file, @maps[file].extents)
+  @disk.start_log(file)
+  @maps[file] = BlockMap(store(edit @disk, edit @links, @directory, file, parts))
   @contents = proof_only(rewritten(@contents, @links, file, before.source_of(parts)))
-  proof maps_follow_contents(@maps, @disk.bytes(), @links, @contents)
+  proof maps_follow_contents(@maps, @disk.logs, @links, @contents)
   offset_tables.finish_change(
     edit @maps,
     @links,
@@ -167,7 +160,6 @@ pub fn Volume.write(edit self, name: Str, parts: [Part]) fails Problem {
     proof_only(before.maps),
     @contents,
   )
-  @compact_if_due()
 }
 
 // Replaces count bytes from an offset, both as a reader would count them. The range can cover a
@@ -183,10 +175,10 @@ pub fn Volume.replace(edit self, name: Str, offset: Offset, count: Offset, parts
   file = @find_writable(name)
   old_size = @measure(file)
   if offset > old_size - count { fail :past_end(old_size) }
-  cut = @maps[file].plan_cut(offset, offset + count, proof_only(@disk)) catch split {
+  cut = @maps[file].plan_cut(offset, offset + count, proof_only(@disk.logs[file])) catch split {
     proof split_inclusion_is_real(self, name, offset)
     proof split_inclusion_is_real(self, name, offset + count)
-    proof block_map.shapes_agree(@maps, @disk.bytes(), @contents)
+    proof block_map.shapes_agree(@maps, @disk.logs, @contents)
     fail :inside_inclusion(@directory.names[split.target])
   }
 
@@ -195,30 +187,27 @@ pub fn Volume.replace(edit self, name: Str, offset: Offset, count: Offset, parts
   spec before = self
   spec head = @maps[file].before(cut)
   spec tail = @maps[file].after(cut)
-  spec source = cells_of(head, @disk.bytes()) + @source_of(parts) + cells_of(tail, @disk.bytes())
+  spec source =
+    cells_of(head, @disk.bytes(file)) + @source_of(parts) + cells_of(tail, @disk.bytes(file))
   proof cut_makes_room(self, name, cut, offset, offset + count, @source_of(parts))
 
-  proof block_map.counts_agree(@maps[file].extents, @disk.bytes())
+  proof block_map.counts_agree(@maps[file].extents, @disk.bytes(file))
   added = store(edit @disk, edit @links, @directory, file, parts)
-  prove spell(head + added + tail, @disk.bytes(), source) by {
-    block_map.longer_log_keeps(head, before.disk.bytes(), @disk.bytes())
-    block_map.longer_log_keeps(tail, before.disk.bytes(), @disk.bytes())
-    block_map.three_spellings_join(head, added, tail, @disk.bytes())
+  prove spell(head + added + tail, @disk.bytes(file), source) by {
+    block_map.longer_log_keeps(head, before.disk.bytes(file), @disk.bytes(file))
+    block_map.longer_log_keeps(tail, before.disk.bytes(file), @disk.bytes(file))
+    block_map.three_spellings_join(head, added, tail, @disk.bytes(file))
   }
 
-  @maps[file].splice(cut, added, edit @disk)
-  proof block_map.longer_log_keeps_all(
-    before.maps,
-    before.disk.bytes(),
-    @disk.bytes(),
-    @contents.sources,
-  )
+  @maps[file].splice(cut, added, edit @disk, file)
   discard(edit @disk, edit @links, file, cut.removed)
+  proof block_map.counts_agree(@maps[file].extents, @disk.bytes(file))
+  @maps[file].compact_if_due(edit @disk, file)
   @contents =
-    proof_only(rewritten(@contents, @links, file, cells_of(@maps[file].extents, @disk.bytes())))
-  prove spell(@maps[file].extents, @disk.bytes(), source)
-  prove all_spell(@maps, @disk.bytes(), @contents.sources)
-  proof maps_follow_contents(@maps, @disk.bytes(), @links, @contents)
+    proof_only(rewritten(@contents, @links, file, cells_of(@maps[file].extents, @disk.bytes(file))))
+  prove spell(@maps[file].extents, @disk.bytes(file), source)
+  prove all_spell(@maps, @disk.logs, @contents.sources)
+  proof maps_follow_contents(@maps, @disk.logs, @links, @contents)
   prove @source(name) == source and @document(name) == before.expand(source)
   offset_tables.finish_change(
     edit @maps,
@@ -228,7 +217,6 @@ pub fn Volume.replace(edit self, name: Str, offset: Offset, count: Offset, parts
     proof_only(before.maps),
     @contents,
   )
-  @compact_if_due()
 }
 
 pub fn Volume.insert(edit self, name: Str, offset: Offset, parts: [Part]) fails Problem {
@@ -277,14 +265,14 @@ pub fn Volume.exclude(edit self, name: Str, target: Str) -> ignorable Size fails
   file = @find_writable(name)
   excluded = @find(target)
   old_size = @maps[file].measurement()
-  proof block_map.excluding_keeps_the_rest(@maps[file].extents, excluded, @disk.bytes())
-  proof block_map.counts_agree(@maps[file].extents, @disk.bytes())
+  proof block_map.excluding_keeps_the_rest(@maps[file].extents, excluded, @disk.bytes(file))
+  proof block_map.counts_agree(@maps[file].extents, @disk.bytes(file))
   removed = @maps[file].exclude(excluded)
-  proof block_map.counts_agree(@maps[file].extents, @disk.bytes())
+  proof block_map.counts_agree(@maps[file].extents, @disk.bytes(file))
   discard(edit @disk, edit @links, file, removed)
   @contents =
-    proof_only(rewritten(@contents, @links, file, cells_of(@maps[file].extents, @disk.bytes())))
-  proof maps_follow_contents(@maps, @disk.bytes(), @links, @contents)
+    proof_only(rewritten(@contents, @links, file, cells_of(@maps[file].extents, @disk.bytes(file))))
+  proof maps_follow_contents(@maps, @disk.logs, @links, @contents)
   offset_tables.finish_change(edit @maps, @links, file, old_size, proof_only(old @maps), @contents)
   removed.size
 }
@@ -360,21 +348,19 @@ pub fn Volume.freeze(edit self, name: Str, copy_name: Str) fails Problem {
   size = @measure(original)
   @check_space(size)
 
+  bytes = @read_all(name)
   file = @add_file(copy_name, is_frozen: true)
   spec before = self
-  content = store_expanded(edit @disk, @maps, original, @contents)
-  prove content.bytes(@disk.bytes()) == (old self).document(name)
-  proof block_map.longer_log_keeps_all(
-    before.maps,
-    before.disk.bytes(),
-    @disk.bytes(),
-    @contents.sources,
-  )
-  if content.size > 0 { @maps[file] = BlockMap([:run(content)]) }
-  proof if content.size > 0 { unused_file_may_change(before, @maps, file) }
-  proof block_map.counts_agree(@maps[file].extents, @disk.bytes())
+  if size > 0 {
+    @disk.start_log(file, bytes)
+    prove @disk.bytes(file) == document and size == document.size
+    @maps[file] = BlockMap([:run(Run { address: 0, size })])
+    proof unused_file_may_change(before, @maps, file)
+  }
+
+  proof block_map.counts_agree(@maps[file].extents, @disk.bytes(file))
   @contents =
-    proof_only(rewritten(@contents, @links, file, cells_of(@maps[file].extents, @disk.bytes())))
+    proof_only(rewritten(@contents, @links, file, cells_of(@maps[file].extents, @disk.bytes(file))))
 }
 
 // Destroys a file, unless another still includes it.
@@ -394,7 +380,6 @@ pub fn Volume.destroy(edit self, name: Str) fails Problem {
   proof users_are_includers(self, @directory.ids[name])
   if not users.is_empty() { fail :in_use(users) }
   @remove_file(@directory.ids[name])
-  @compact_if_due()
 }
 
 // Returns the names of the files that include this one directly, sorted.
@@ -466,13 +451,13 @@ pub fn Volume.read(edit self, name: Str, offset: Offset, count: Offset) -> List<
   available = @maps[file].available(offset, count)
   var runs = Runs(@maps, file, offset, offset + available), bytes = List<u8>()
   bytes.reserve_exact(available)
-  while runs.next(@maps, proof_only(old @disk), @contents) is some(run) {
+  while runs.next(@maps, proof_only(@disk.logs), @contents) is some((owner, run)) {
     decreases runs.remaining(@contents).size
     invariant runs.fit(@maps) and @disk.bytes_read == old @disk.bytes_read + bytes.size
     invariant bytes + runs.remaining(@contents)
       == range_of(@contents.documents[file], offset, count)
 
-    @disk.read(run, edit bytes)
+    @disk.read(owner, run, edit bytes)
   }
 
   bytes
@@ -505,7 +490,7 @@ pub fn Volume.read_into(edit self, name: Str, offset: Offset, edit buffer: [u8])
   file = @open(name)
   available = @maps[file].available(offset, buffer.size)
   var runs = Runs(@maps, file, offset, offset + available), filled = 0
-  while runs.next(@maps, proof_only(old @disk), @contents) is some(run) {
+  while runs.next(@maps, proof_only(@disk.logs), @contents) is some((owner, run)) {
     decreases runs.remaining(@contents).size
     invariant runs.fit(@maps) and @disk.bytes_read == old @disk.bytes_read + filled
     invariant 0 <= filled <= buffer.size and buffer[filled..] == (old buffer)[filled..]
@@ -514,9 +499,9 @@ pub fn Volume.read_into(edit self, name: Str, offset: Offset, edit buffer: [u8])
 
     spec done = buffer[..filled]
     prove filled + run.size <= buffer.size
-    @disk.read_into(run, edit buffer[filled..filled + run.size])
+    @disk.read_into(owner, run, edit buffer[filled..filled + run.size])
     filled += run.size
-    prove buffer[..filled] == done + run.bytes(@disk.bytes())
+    prove buffer[..filled] == done + run.bytes(@disk.bytes(owner))
   }
 
   filled
@@ -564,7 +549,7 @@ pub fn Volume.load(image: [u8], capacity: Size) -> Volume fails Problem {
   directory = directory_of(files) else fail :damaged
   (disk, maps) = store_all(files)
   targets = maps.map(map => targets_of(map.extents))
-  proof targets_are_anchors(files, maps, disk.bytes(), targets)
+  proof targets_are_anchors(files, maps, disk.logs, targets)
   links = Links.of(targets) catch found {
     shown = found.files.map(file => directory.names[file])
     proof saved_loop_is_real(files, targets, found.files, shown)

@@ -80,11 +80,13 @@ test "any change marks only tables above a file whose length it changes" (seed: 
   }
 }
 
+fn Volume.garbage(self) -> Int { @disk.logs.sum(log => log.garbage()) }
+
 test "rewriting a notice over and over leaves little garbage on the disk" {
   var volume = manuals()
   for edition in 0..1000 {
     volume.write("notice", [:bytes("Edition {edition}")])
-    expect 0 <= volume.disk.garbage() < 50
+    expect 0 <= volume.garbage() < 50
   }
 
   expect volume.read_all("pump") == "Pump <Edition 999>".bytes
@@ -94,7 +96,7 @@ test "compacting joins a file's runs, and marks no table" {
   var volume = manuals()
   volume.create("saw", [:bytes("a".repeat(400)), :bytes("b".repeat(400)), :include("notice")])
   volume.erase("saw", 1, 798)
-  expect volume.disk.garbage() == 0 and volume.stale_files().is_empty()
+  expect volume.garbage() == 0 and volume.stale_files().is_empty()
   expect volume.maps[volume.directory.ids["saw"]].extents.size == 2
   expect volume.read_all("saw") == "abHot!".bytes
 }
@@ -238,7 +240,7 @@ test "sharing a file among a book's sections moves what's above and below only a
 // Returns how many bytes the changes copied, and how many dead ones they left.
 fn Volume.work_on_a_draft(edit self, seed: u64) -> (Int, Int) {
   var rng = random.new(seed)
-  (bytes_read, garbage) = (@bytes_read(), @disk.garbage())
+  (bytes_read, garbage) = (@bytes_read(), @garbage())
   @create("draft")
   for _ in 0..100 {
     bytes = rng.bytes(rng.below(2000))
@@ -253,10 +255,10 @@ fn Volume.work_on_a_draft(edit self, seed: u64) -> (Int, Int) {
       else => @replace("draft", offset, rng.below(size - offset + 1), [:bytes(bytes)])
     }
 
-    expect @disk.garbage() - garbage <= @size("draft") + 1000
+    expect @garbage() - garbage <= @size("draft") + 1000
   }
 
-  (@bytes_read() - bytes_read, @disk.garbage() - garbage)
+  (@bytes_read() - bytes_read, @garbage() - garbage)
 }
 
 test "a file's dead bytes are reclaimed with the same work, whatever other files there are" (

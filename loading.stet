@@ -29,26 +29,29 @@ spec fn is_directory_of(directory: Directory, files: [SavedFile]) -> Bool {
 
 // The offset tables are left for the first reader, so a file may be too large to have one.
 fn store_all(files: [SavedFile]) -> (Disk, List<BlockMap>) {
+  proved require files.size <= 1 << 32
   proved require every file in files { are_inside(file.anchors, file.bytes.size) }
 
-  claim all_spell(result.1, result.0.bytes(), sources_in(files))
+  claim all_spell(result.1, result.0.logs, sources_in(files))
   claim every map in result.1 { map.is_marked() }
+  claim every at, file in files { result.0.logs[at].used == file.bytes.size }
   claim result.0.used == own_bytes_in(files) and result.0.bytes_read == 0
 
   var disk = Disk(), maps = List<BlockMap>()
   for at, file in files {
-    spec log = disk.bytes()
-    own = disk.store(file.bytes)
-    proof block_map.longer_log_keeps_all(maps, log, disk.bytes(), sources_in(files[..at]))
-    maps.push(BlockMap(extents_of(own, file.anchors, proof_only(disk))))
+    invariant disk.logs.size == at and every i in 0..at { disk.logs[i].used == files[i].bytes.size }
+
+    disk.add_file()
+    own = disk.store(u32(at), file.bytes)
+    maps.push(BlockMap(extents_of(own, file.anchors, proof_only(disk.logs[at]))))
   }
 
   (disk, maps)
 }
 
 // Cuts the run of a file's own bytes where its inclusions go.
-fn extents_of(own: Run, anchors: [Anchor], disk: ProofOnly<Disk>) -> List<Extent> {
-  spec log = disk.bytes()
+fn extents_of(own: Run, anchors: [Anchor], own_log: ProofOnly<Log>) -> List<Extent> {
+  spec log = own_log.bytes()
   spec bytes = own.bytes(log)
 
   proved require own.is_in(log) and are_inside(anchors, own.size)

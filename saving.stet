@@ -25,7 +25,7 @@ fn Volume.with_included(self, files: [FileId]) -> List<FileId> {
     spec before = found
     user = found.key_at(searched)
     map = @maps[user]
-    proof maps_follow_contents(@maps, @disk.bytes(), @links, @contents)
+    proof maps_follow_contents(@maps, @disk.logs, @links, @contents)
     for at, extent in map.extents {
       invariant before.size <= found.size
       invariant every i in 0..before.size { found.key_at(i) == before.key_at(i) }
@@ -101,13 +101,14 @@ fn Volume.read_files(edit self, files: [FileId]) -> List<SavedFile> {
 
   proof pigeonhole_in_range(files, file => file, 0, @maps.size)
   positions = positions_in(files)
-  proof maps_follow_contents(@maps, @disk.bytes(), @links, @contents)
+  proof maps_follow_contents(@maps, @disk.logs, @links, @contents)
   var saved = List<SavedFile>()
   for at, file in files {
-    invariant @disk.bytes() == was.disk.bytes() and @disk.used == was.disk.used
+    invariant identical(@disk.logs, was.disk.logs) and @disk.used == was.disk.used
     invariant saved.size == at and every i in 0..at { was.is_saved_as(files[i], saved[i], files) }
 
-    (bytes, anchors) = read_source(edit @disk, @maps[file].extents, positions, proof_only(files))
+    (bytes, anchors) =
+      read_source(edit @disk, file, @maps[file].extents, positions, proof_only(files))
     saved.push(SavedFile {
       name: @directory.names[file],
       is_frozen: @directory.frozen[file],
@@ -152,18 +153,19 @@ fn positions_in(files: [FileId]) -> Map<FileId, FileId> {
 // Returns a file's own bytes, and where its inclusions come among them.
 fn read_source(
   edit disk: Disk,
+  owner: FileId,
   extents: [Extent],
   positions: Map<FileId, FileId>,
   listed: ProofOnly<List<FileId>>,
 ) -> (List<u8>, List<Anchor>) {
-  spec log = (old disk).bytes()
+  spec log = (old disk).bytes(owner)
 
-  proved require are_in(extents, disk.bytes())
+  proved require owner < disk.logs.size and are_in(extents, disk.bytes(owner))
   proved require every extent in extents {
     if extent is :inclusion(file) { positions.get(file) is some(at) and listed.get(at) == file }
   }
 
-  claim disk.bytes() == log and disk.used == old disk.used
+  claim identical(disk.logs, old disk.logs) and disk.used == old disk.used
   claim are_inside(result.1, result.0.size)
     and every anchor in result.1 { anchor.target < listed.size }
   claim renumbered(weave(result.0, result.1), listed) == cells_of(extents, log)
@@ -177,7 +179,7 @@ fn read_source(
     match extent {
       :run(run) => {
         proof images.more_bytes_come_last(bytes, run.bytes(log), anchors)
-        disk.read(run, edit bytes)
+        disk.read(owner, run, edit bytes)
       }
       :inclusion(target) => {
         anchors.push(Anchor { offset: bytes.size, target: positions[target] })

@@ -51,7 +51,7 @@ fn Volume.measure(edit self, file: FileId) -> Int fails Problem {
     @maps[file].known_size() == result and result == @contents.documents[file].size
   }
 
-  proof block_map.shapes_agree(@maps, @disk.bytes(), @contents)
+  proof block_map.shapes_agree(@maps, @disk.logs, @contents)
   offset_tables.measure(edit @maps, file, @contents) else fail :too_large(@directory.names[file])
 }
 
@@ -78,7 +78,7 @@ fn Volume.admit(edit self, file: FileId, parts: [Part], kept: Int, freed: Size) 
   claim identical(@links.users, old @links.users)
 
   (targets, stored) = @resolve(parts)
-  proof maps_follow_contents(@maps, @disk.bytes(), @links, @contents)
+  proof maps_follow_contents(@maps, @disk.logs, @links, @contents)
   @links.rank_above(file, targets, @maps) catch found {
     shown = @names_of(found.files)
     proof loop_is_real(was, found.files, shown, parts)
@@ -117,7 +117,7 @@ fn Volume.admit_successor(edit self, from: FileId, to: FileId) fails Problem {
 
   claim @keeps_contents(was) and identical(@disk, was.disk)
 
-  proof maps_follow_contents(@maps, @disk.bytes(), @links, @contents)
+  proof maps_follow_contents(@maps, @disk.logs, @links, @contents)
   @links.rank_above(from, [to], @maps) catch found {
     // The old file is at both ends of what was found. The real loop closes at its user instead.
     route = found.files[1..found.files.size - 1]
@@ -139,7 +139,7 @@ fn Volume.redirect(edit self, users: [FileId], from: FileId, to: FileId) {
   claim identical(@disk, old @disk) and identical(@directory, old @directory)
 
   spec sources = all_redirected(@contents.sources, from, to)
-  proof maps_follow_contents(@maps, @disk.bytes(), @links, @contents)
+  proof maps_follow_contents(@maps, @disk.logs, @links, @contents)
   proof counts_are_small(self, from)
   proof counts_are_small(self, to)
   offset_tables.prepare_redirect(edit @maps, @links, from, to, @contents)
@@ -157,7 +157,7 @@ fn Volume.redirect(edit self, users: [FileId], from: FileId, to: FileId) {
     @maps[user].redirect(from, to)
   }
 
-  proof block_map.redirected_maps_agree(before, @maps, from, to, @disk.bytes(), @contents.sources)
+  proof block_map.redirected_maps_agree(before, @maps, from, to, @disk.logs, @contents.sources)
   @links.redirect(from, to)
   proof model.redirecting_keeps_all_counts(@contents.sources, from, to)
   proof back.mirrored_sources_are_layered(@links, sources)
@@ -234,11 +234,11 @@ fn store(
   file: FileId,
   parts: [Part],
 ) -> List<Extent> {
-  proved require may_hold(links, directory, file, parts)
+  proved require file < disk.logs.size and may_hold(links, directory, file, parts)
   proved require every target: FileId { links.count(file, target) <= Size.max_items() }
 
-  claim (old disk).bytes().is_prefix_of(disk.bytes())
-  claim spell(result, disk.bytes(), cells_of_parts(parts, directory))
+  claim disk.extends(old disk, file)
+  claim spell(result, disk.bytes(file), cells_of_parts(parts, directory))
   claim disk.used == old disk.used + own_size(cells_of_parts(parts, directory))
   claim links.keeps_others(old links, file)
   claim every target: FileId {
@@ -252,109 +252,46 @@ fn store(
 
   var extents = List<Extent>()
   for at, part in parts {
-    invariant (old disk).bytes().is_prefix_of(disk.bytes())
-    invariant spell(extents, disk.bytes(), cells_of_parts(parts[..at], directory))
+    invariant disk.extends(old disk, file)
+    invariant spell(extents, disk.bytes(file), cells_of_parts(parts[..at], directory))
     invariant disk.used == old disk.used + run_bytes(extents)
     invariant every target: FileId {
       inclusions_of(extents, target) == 0
         or (directory.is_named(target) and links.may_include(file, target))
     }
 
-    spec (done, log) = (extents, disk.bytes())
+    spec (done, log) = (extents, disk.bytes(file))
     match part {
-      :bytes(bytes) => if not bytes.is_empty() { extents.push(:run(disk.store(bytes))) }
+      :bytes(bytes) => if not bytes.is_empty() { extents.push(:run(disk.store(file, bytes))) }
       :include(target) => extents.push(:inclusion(directory.ids[target]))
     }
 
-    proof block_map.longer_log_keeps(done, log, disk.bytes())
-    prove cells_of(extents, disk.bytes())
-      == cells_of(done, disk.bytes()) + cells_of_part(part, directory)
+    proof block_map.longer_log_keeps(done, log, disk.bytes(file))
+    prove cells_of(extents, disk.bytes(file))
+      == cells_of(done, disk.bytes(file)) + cells_of_part(part, directory)
   }
 
-  proof block_map.counts_agree(extents, disk.bytes())
+  proof block_map.counts_agree(extents, disk.bytes(file))
   links.add(file, targets_of(extents))
   extents
 }
 
-// Copies all of a measured file's bytes to one new run.
-fn store_expanded(
-  edit disk: Disk,
-  maps: [BlockMap],
-  file: FileId,
-  contents: ProofOnly<Contents>,
-) -> Run {
-  proved require all_spell(maps, disk.bytes(), contents.sources) and tables_agree(maps, [])
-  proved require file < maps.size and maps[file].known_size() == contents.documents[file].size
-
-  claim disk.bytes() == (old disk).bytes() + contents.documents[file]
-  claim result.address == (old disk).bytes().size and result.size == contents.documents[file].size
-  claim disk.used == old disk.used + result.size
-
-  var runs = Runs(maps, file, 0, maps[file].size()), content = disk.store([])
-  while runs.next(maps, proof_only(old disk), contents) is some(run) {
-    decreases runs.remaining(contents).size
-    invariant disk.bytes() + runs.remaining(contents)
-      == (old disk).bytes() + contents.documents[file]
-    invariant content.address == (old disk).bytes().size
-      and content.address + content.size == disk.bytes().size
-
-    disk.extend_run(edit content, run)
-  }
-
-  content
-}
-
 // Gives up the disk space and the back references of extents that have left a file.
 fn discard(edit disk: Disk, edit links: Links, file: FileId, extents: [Extent]) {
-  proved require run_bytes(extents) <= disk.used
+  proved require file < disk.logs.size and run_bytes(extents) <= disk.logs[file].used
   proved require every target: FileId {
     inclusions_of(extents, target) <= links.count(file, target)
   }
 
-  claim disk.bytes() == (old disk).bytes() and disk.used == old disk.used - run_bytes(extents)
+  claim disk.keeps_others(old disk, file) and disk.bytes(file) == (old disk).bytes(file)
+  claim disk.used == old disk.used - run_bytes(extents)
   claim links.keeps_others(old links, file)
   claim every target: FileId {
     links.count(file, target) == (old links).count(file, target) - inclusions_of(extents, target)
   }
 
-  disk.release(stored_size(extents))
+  disk.release(file, stored_size(extents))
   links.remove(file, targets_of(extents))
-}
-
-// Drops the disk's garbage, and lays each file's runs out in order. Waiting until the garbage
-// outweighs that work keeps its cost constant for each byte written.
-fn Volume.compact_if_due(edit self) {
-  claim identical(@directory, old @directory) and @contents == old @contents
-
-  if @disk.garbage() - @disk.used <= @entries_compacted { return }
-
-  old_log = @disk.start_new_log()
-  move_all_runs(edit @maps, old_log, edit @disk, @contents)
-  @entries_compacted = @maps.sum(map => i128(1 + map.extents.size))
-}
-
-fn move_all_runs(
-  edit maps: [BlockMap],
-  old_log: OldLog,
-  edit disk: Disk,
-  contents: ProofOnly<Contents>,
-) {
-  proved require all_spell(maps, old_log.bytes(), contents.sources) and tables_agree(maps, [])
-
-  claim tables_agree(maps, [])
-  claim all_spell(maps, disk.bytes(), contents.sources)
-  claim disk.used == old disk.used + contents.own_size()
-
-  for file in 0..maps.size {
-    // The maps that have moved spell the same sources from the new log.
-    invariant all_spell(maps[..file], disk.bytes(), contents.sources[..file])
-    invariant disk.used == old disk.used + contents.sources[..file].sum(source => own_size(source))
-
-    spec (done, log) = (maps[..file], disk.bytes())
-    proof block_map.counts_agree(maps[file].extents, old_log.bytes())
-    maps[file].move_runs(old_log, edit disk, proof_only(old maps))
-    proof block_map.longer_log_keeps_all(done, log, disk.bytes(), contents.sources[..file])
-  }
 }
 
 // Adds an empty file.
@@ -363,13 +300,15 @@ fn Volume.add_file(edit self, name: Str, is_frozen: Bool) -> FileId {
 
   claim @keeps_all_but(old self, name)
   claim @directory.ids.get(name) == result and @source(name) == [] and @is_frozen(name) == is_frozen
-  claim identical(@disk, old @disk) and (old @contents.documents).is_prefix_of(@contents.documents)
+  claim @disk.used == old @disk.used and (old @disk.logs).is_prefix_of(@disk.logs)
+  claim (old @contents.documents).is_prefix_of(@contents.documents)
   claim (old @maps).is_prefix_of(@maps)
   claim every user: FileId { @links.count(user, result) == 0 }
 
   file = @directory.add(name, is_frozen)
   if file == @maps.size {
     @maps.push(BlockMap())
+    @disk.add_file()
     @links.add_file()
     @contents = proof_only(@contents.with_empty_file())
   }
@@ -384,8 +323,9 @@ fn Volume.remove_file(edit self, file: FileId) {
   claim @keeps_all_but(old self, (old @directory.names)[file])
     and not @has((old @directory.names)[file])
 
-  proof block_map.counts_agree(@maps[file].extents, @disk.bytes())
+  proof block_map.counts_agree(@maps[file].extents, @disk.bytes(file))
   discard(edit @disk, edit @links, file, replace(edit @maps[file], BlockMap()).extents)
+  @disk.start_log(file)
   proof unused_file_may_change(old self, @maps, file)
   @contents = proof_only(rewritten(@contents, @links, file, []))
   @directory.remove(file)

@@ -3,7 +3,10 @@
 part proofs/block_map
 
 import ./contents as model { Cell, Contents, byte_cells, expand, own_size, times_included }
-import ./disk { Disk, OldLog, Run }
+import ./disk { Disk, Log, Run }
+
+// Moving an extent to a new log takes about as long as copying this many bytes.
+const bytes_per_extent = 64
 
 // A file's position in each of the volume's lists. It's reused after the file is destroyed.
 pub type FileId = u32
@@ -156,12 +159,12 @@ pub fn BlockMap.measure_next(edit self, size: Int?) {
 }
 
 // An empty inclusion is part of the cut only if it's strictly inside the range.
-pub fn BlockMap.plan_cut(self, start: Int, end: Int, disk: ProofOnly<Disk>) -> Cut
+pub fn BlockMap.plan_cut(self, start: Int, end: Int, log: ProofOnly<Log>) -> Cut
     fails SplitInclusion {
   require not @is_stale(), 0 <= start <= end <= @size()
-  proved require are_in(@extents, disk.bytes())
+  proved require are_in(@extents, log.bytes())
 
-  claim if succeeds { @is_cut(result, start, end, disk.bytes()) }
+  claim if succeeds { @is_cut(result, start, end, log.bytes()) }
   claim if fails SplitInclusion { target } { @extents.has(:inclusion(target)) }
   claim if fails { @is_inside_inclusion(start) or @is_inside_inclusion(end) }
 
@@ -175,8 +178,8 @@ pub fn BlockMap.plan_cut(self, start: Int, end: Int, disk: ProofOnly<Disk>) -> C
     invariant run_bytes(as_extents(cut.tail)) == max(@start_of(cut.last) - end, 0)
     invariant spell(
       @before(cut) + cut.removed + as_extents(cut.tail),
-      disk.bytes(),
-      cells_of(@extents[..cut.last], disk.bytes()),
+      log.bytes(),
+      cells_of(@extents[..cut.last], log.bytes()),
     )
 
     spec done = @before(cut) + cut.removed
@@ -192,11 +195,11 @@ pub fn BlockMap.plan_cut(self, start: Int, end: Int, disk: ProofOnly<Disk>) -> C
           + [Extent.run(run.part(low, high))]
           + as_extents(cut.tail)
         prove @before(cut) + cut.removed + as_extents(cut.tail) == done + pieces
-        prove spell(pieces, disk.bytes(), Extent.run(run).cells(disk.bytes())) by {
-          run_splits(run, low, high, disk.bytes())
+        prove spell(pieces, log.bytes(), Extent.run(run).cells(log.bytes())) by {
+          run_splits(run, low, high, log.bytes())
         }
 
-        proof spellings_join(done, pieces, disk.bytes())
+        proof spellings_join(done, pieces, log.bytes())
       }
       :inclusion(target) => {
         if low > 0 or high < size { fail SplitInclusion { target } }
@@ -204,16 +207,16 @@ pub fn BlockMap.plan_cut(self, start: Int, end: Int, disk: ProofOnly<Disk>) -> C
       }
     }
 
-    proof next_extent(@extents, cut.last, disk.bytes())
+    proof next_extent(@extents, cut.last, log.bytes())
     cut.last += 1
   }
 
   proof spellings_join(
     @before(cut) + cut.removed + as_extents(cut.tail),
     @extents[cut.last..],
-    disk.bytes(),
+    log.bytes(),
   )
-  proof spellings_join(@extents[..cut.last], @extents[cut.last..], disk.bytes())
+  proof spellings_join(@extents[..cut.last], @extents[cut.last..], log.bytes())
   cut
 }
 
@@ -251,15 +254,16 @@ spec fn as_extents(run: Run?) -> [Extent] {
 
 // Makes a cut and puts other extents in its place. The disk may join the runs around it, so that
 // small edits don't splinter the map. The offset table is stale from there on.
-pub fn BlockMap.splice(edit self, cut: Cut, added: [Extent], edit disk: Disk) {
+pub fn BlockMap.splice(edit self, cut: Cut, added: [Extent], edit disk: Disk, file: FileId) {
   proved require 0 <= cut.first <= cut.last <= @extents.size and not @is_too_large
-  proved require are_in(@before(cut) + added + @after(cut), disk.bytes())
+  proved require file < disk.logs.size
+    and are_in(@before(cut) + added + @after(cut), disk.bytes(file))
 
-  claim (old disk).bytes().is_prefix_of(disk.bytes()) and disk.used == old disk.used
+  claim disk.extends(old disk, file) and disk.used == old disk.used
   claim spell(
     @extents,
-    disk.bytes(),
-    cells_of((old self).before(cut) + added + (old self).after(cut), (old disk).bytes()),
+    disk.bytes(file),
+    cells_of((old self).before(cut) + added + (old self).after(cut), (old disk).bytes(file)),
   )
 
   claim @ends.is_prefix_of(old @ends)
@@ -271,7 +275,7 @@ pub fn BlockMap.splice(edit self, cut: Cut, added: [Extent], edit disk: Disk) {
     + added
     + as_extents(cut.tail)
     + @extents[cut.last..last]
-  proof three_spellings_join(@extents[..first], middle, @extents[last..], disk.bytes())
+  proof three_spellings_join(@extents[..first], middle, @extents[last..], disk.bytes(file))
 
   patch = join_patch(
     @extents[first..cut.first],
@@ -280,8 +284,9 @@ pub fn BlockMap.splice(edit self, cut: Cut, added: [Extent], edit disk: Disk) {
     cut.tail,
     @extents[cut.last..last],
     edit disk,
+    file,
   )
-  proof longer_log_keeps(@extents[..first], (old disk).bytes(), disk.bytes())
+  proof longer_log_keeps(@extents[..first], (old disk).bytes(file), disk.bytes(file))
 
   @extents.replace_range(first, last, patch)
   @ends.truncate(first)
@@ -294,20 +299,21 @@ fn join_patch(
   tail: Run?,
   right: [Extent],
   edit disk: Disk,
+  file: FileId,
 ) -> List<Extent> {
   spec pieces = left + as_extents(head) + added + as_extents(tail) + right
 
-  proved require are_in(pieces, disk.bytes())
+  proved require file < disk.logs.size and are_in(pieces, disk.bytes(file))
 
-  claim (old disk).bytes().is_prefix_of(disk.bytes()) and disk.used == old disk.used
-  claim spell(result, disk.bytes(), cells_of(pieces, (old disk).bytes()))
+  claim disk.extends(old disk, file) and disk.used == old disk.used
+  claim spell(result, disk.bytes(file), cells_of(pieces, (old disk).bytes(file)))
 
-  log: ProofOnly<List<u8>> = proof_only(disk.bytes())
+  log: ProofOnly<List<u8>> = proof_only(disk.bytes(file))
   var patch = copy left
-  if head is some(run) { extend_joined(edit patch, [:run(run)], edit disk, log) }
-  extend_joined(edit patch, added, edit disk, log)
-  if tail is some(run) { extend_joined(edit patch, [:run(run)], edit disk, log) }
-  extend_joined(edit patch, right, edit disk, log)
+  if head is some(run) { extend_joined(edit patch, [:run(run)], edit disk, file, log) }
+  extend_joined(edit patch, added, edit disk, file, log)
+  if tail is some(run) { extend_joined(edit patch, [:run(run)], edit disk, file, log) }
+  extend_joined(edit patch, right, edit disk, file, log)
   patch
 }
 
@@ -316,22 +322,28 @@ fn extend_joined(
   edit extents: List<Extent>,
   more: [Extent],
   edit disk: Disk,
+  file: FileId,
   log: ProofOnly<List<u8>>,
 ) {
-  spec start = cells_of(old extents, (old disk).bytes())
+  spec start = cells_of(old extents, (old disk).bytes(file))
 
-  proved require are_in(extents, disk.bytes())
+  proved require file < disk.logs.size
+    and are_in(extents, disk.bytes(file))
     and are_in(more, log)
-    and log.is_prefix_of(disk.bytes())
+    and log.is_prefix_of(disk.bytes(file))
 
-  claim log.is_prefix_of(disk.bytes()) and disk.used == old disk.used
-  claim spell(extents, disk.bytes(), start + cells_of(more, log))
+  claim disk.extends(old disk, file)
+    and log.is_prefix_of(disk.bytes(file))
+    and disk.used == old disk.used
+  claim spell(extents, disk.bytes(file), start + cells_of(more, log))
 
   for at, extent in more {
-    invariant log.is_prefix_of(disk.bytes()) and disk.used == old disk.used
-    invariant spell(extents, disk.bytes(), start + cells_of(more[..at], log))
+    invariant disk.extends(old disk, file)
+      and log.is_prefix_of(disk.bytes(file))
+      and disk.used == old disk.used
+    invariant spell(extents, disk.bytes(file), start + cells_of(more[..at], log))
 
-    push_joined(edit extents, extent, edit disk)
+    push_joined(edit extents, extent, edit disk, file)
   }
 }
 
@@ -365,86 +377,66 @@ pub spec fn BlockMap.has_table_of(self, other: BlockMap) -> Bool {
   @ends == other.ends and @is_too_large == other.is_too_large
 }
 
-// Moves each run to the disk's new log, and joins those that end up next to each other. A map
-// that's up to date stays so.
-pub fn BlockMap.move_runs(
-  edit self,
-  old_log: OldLog,
-  edit disk: Disk,
-  maps: ProofOnly<List<BlockMap>>,
-) {
-  proved require are_in(@extents, old_log.bytes()) and @agrees_with(maps, [])
+// Drops the garbage in a file's log, lays its runs out in order, and joins those that end up next
+// to each other. Waiting until the garbage outweighs that work keeps its cost constant for each
+// byte written. If it does the work, the whole offset table is stale.
+pub fn BlockMap.compact_if_due(edit self, edit disk: Disk, file: FileId) {
+  spec old_bytes = (old disk).bytes(file)
 
-  claim @agrees_with(maps, []) and @known_size() == (old self).known_size()
-  claim not @is_too_large
-  claim (old disk).bytes().is_prefix_of(disk.bytes())
-    and disk.used == old disk.used + run_bytes(old @extents)
-  claim spell(@extents, disk.bytes(), cells_of(old @extents, old_log.bytes()))
+  proved require file < disk.logs.size and are_in(@extents, disk.bytes(file))
+  proved require disk.logs[file].used == run_bytes(@extents)
 
-  unmoved = replace(edit self, BlockMap())
-  for index, extent in unmoved.extents {
-    invariant spell(@extents, disk.bytes(), cells_of(unmoved.extents[..index], old_log.bytes()))
-    invariant not @is_too_large
-    invariant @is_stale() or @size() == unmoved.start_of(index)
+  claim identical(self, old self) or @is_marked()
+  claim disk.keeps_others(old disk, file) and disk.used == old disk.used
+  claim spell(@extents, disk.bytes(file), cells_of(old @extents, old_bytes))
 
-    spec log = disk.bytes()
-    moved = if extent is :run(run) { Extent.run(disk.carry_over(old_log, run)) } else { extent }
-    proof longer_log_keeps(@extents, log, disk.bytes())
-    @push(moved, unmoved.ends.get(index), edit disk)
-  }
-}
+  used = disk.logs[file].used
+  if disk.logs[file].garbage() <= max(used, bytes_per_extent * @extents.size) { return }
 
-// Adds an extent, and its end if that's known.
-fn BlockMap.push(edit self, next: Extent, end: Int?, edit disk: Disk) {
-  proved require are_in(@extents, disk.bytes()) and next.is_in(disk.bytes()) and not @is_too_large
-  proved require if end is some(known) {
-    not @is_stale() and known >= @size() and if next is :run(run) { known == @size() + run.size }
-  }
+  var room = List<u8>()
+  room.reserve(used)
+  old_log = disk.start_log(file, room)
+  var extents = List<Extent>()
+  for at, extent in @extents {
+    invariant disk.keeps_others(old disk, file)
+      and disk.logs[file].used == run_bytes(@extents[..at])
+    invariant spell(extents, disk.bytes(file), cells_of(@extents[..at], old_bytes))
 
-  claim (old disk).bytes().is_prefix_of(disk.bytes()) and disk.used == old disk.used
-  claim spell(
-    @extents,
-    disk.bytes(),
-    cells_of(old @extents, (old disk).bytes()) + next.cells((old disk).bytes()),
-  )
-  claim if end is some(known) { not @is_stale() and @size() == known } else { @is_stale() }
-  claim every index, at in @ends {
-    @extents[index] is :run(_)
-      or if index < old @ends.size {
-        @extents[index] == (old @extents)[index]
-          and at == (old @ends)[index]
-          and end_before(@ends, index) == end_before(old @ends, index)
-      } else {
-        @extents[index] == next
-          and end == at
-          and (old self).known_size() == end_before(@ends, index)
-      }
+    spec log = disk.bytes(file)
+    moved = if extent is :run(run) {
+      Extent.run(disk.carry_over(file, old_log, run))
+    } else {
+      extent
+    }
+
+    proof longer_log_keeps(extents, log, disk.bytes(file))
+    push_joined(edit extents, moved, edit disk, file)
   }
 
-  push_joined(edit @extents, next, edit disk)
-  @ends.truncate(@extents.size - 1)
-  if end is some(known) { @ends.push(known) }
+  self = BlockMap(extents)
 }
 
 // Adds an extent to a list. A run that follows another is merged with it, if that's cheap.
-fn push_joined(edit extents: List<Extent>, next: Extent, edit disk: Disk) {
-  proved require are_in(extents, disk.bytes()) and next.is_in(disk.bytes())
+fn push_joined(edit extents: List<Extent>, next: Extent, edit disk: Disk, file: FileId) {
+  proved require file < disk.logs.size
+    and are_in(extents, disk.bytes(file))
+    and next.is_in(disk.bytes(file))
 
-  claim (old disk).bytes().is_prefix_of(disk.bytes()) and disk.used == old disk.used
+  claim disk.extends(old disk, file) and disk.used == old disk.used
   claim spell(
     extents,
-    disk.bytes(),
-    cells_of(old extents, (old disk).bytes()) + next.cells((old disk).bytes()),
+    disk.bytes(file),
+    cells_of(old extents, (old disk).bytes(file)) + next.cells((old disk).bytes(file)),
   )
 
   if next is :run(right)
       and extents.last() is some(:run(left))
-      and disk.join(left, right) is some(both) {
-    proof longer_log_keeps(extents[..extents.size - 1], (old disk).bytes(), disk.bytes())
+      and disk.join(file, left, right) is some(both) {
+    proof longer_log_keeps(extents[..extents.size - 1], (old disk).bytes(file), disk.bytes(file))
     extents[extents.size - 1] = :run(both)
   } else {
     extents.push(next)
-    proof longer_log_keeps(extents, (old disk).bytes(), disk.bytes())
+    proof longer_log_keeps(extents, (old disk).bytes(file), disk.bytes(file))
   }
 }
 
@@ -518,8 +510,10 @@ pub spec fn spell(extents: [Extent], log: [u8], source: [Cell]) -> Bool {
   are_in(extents, log) and cells_of(extents, log) == source
 }
 
-pub spec fn all_spell(maps: [BlockMap], log: [u8], sources: [[Cell]]) -> Bool {
-  maps.size == sources.size and every file, map in maps { spell(map.extents, log, sources[file]) }
+pub spec fn all_spell(maps: [BlockMap], logs: [Log], sources: [[Cell]]) -> Bool {
+  maps.size == sources.size
+    and maps.size == logs.size
+    and every file, map in maps { spell(map.extents, logs[file].bytes(), sources[file]) }
 }
 
 pub spec fn have_same_extents(maps: [BlockMap], others: [BlockMap]) -> Bool {

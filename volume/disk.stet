@@ -1,22 +1,29 @@
-// The simulated disk. It's a log: new bytes always go at the end, and are never overwritten.
-// Space is reclaimed by moving the bytes that are still in use to a new log.
+// The simulated disk. It has a log for each file: new bytes always go at the end, and are never
+// overwritten. Space is reclaimed by starting a new log, so that never involves another file.
+
+import ./block_map { FileId }
 
 // Copying this much costs less than the extra extent would in every later edit and read.
 const max_copied_join = 512
 
-// Consecutive bytes on the disk. Each stored byte belongs to one run of one file.
+// Consecutive bytes in a file's log. Each stored byte belongs to one run.
 pub data Run { address: Size, size: Size }
 
-pub type Disk {
+pub type Log {
   // This is private, so that no code can read it without being counted.
-  log: List<u8> = [],
+  stored: List<u8> = [],
 
-  // The bytes that some file still owns.
+  // The bytes that the file still owns.
   pub readonly used: Size = 0,
+}
+  claim @used <= @stored.size
 
+pub type Disk {
+  pub readonly logs: List<Log> = [],
+  pub readonly used: Size = 0,
   pub readonly bytes_read: Int = 0,
 }
-  claim @used <= @log.size
+  claim @used == @logs.sum(log => log.used)
 
 // Returns the part of a run between two offsets in it.
 pub fn Run.part(self, start: Int, end: Int) -> Run {
@@ -40,63 +47,109 @@ pub spec fn Run.bytes(self, log: [u8]) -> [u8] {
   if @is_in(log) { log[@address..@address + @size] } else { [] }
 }
 
-pub spec fn Disk.bytes(self) -> [u8] { @log }
+pub spec fn Log.bytes(self) -> [u8] { @stored }
+
+// The bytes that the file doesn't own any more.
+pub fn Log.garbage(self) -> Int { @stored.size - @used }
+
+pub spec fn Disk.bytes(self, file: FileId) -> [u8] {
+  if file < @logs.size { @logs[file].stored } else { [] }
+}
+
+// Whether just this file's log has changed.
+pub spec fn Disk.keeps_others(self, before: Disk, file: FileId) -> Bool {
+  file < @logs.size
+    and @logs.size == before.logs.size
+    and @used - @logs[file].used == before.used - before.logs[file].used
+    and every other, log in @logs { other == file or identical(log, before.logs[other]) }
+}
+
+// Whether that log also still has all of its bytes.
+pub spec fn Disk.extends(self, before: Disk, file: FileId) -> Bool {
+  @keeps_others(before, file) and before.bytes(file).is_prefix_of(@bytes(file))
+}
 
 pub fn Disk.new() -> Disk { Disk {} }
 
-pub fn Disk.store(edit self, bytes: [u8]) -> Run {
-  run = Run { address: @log.size, size: bytes.size }
-  @log.extend(bytes)
-  @used += bytes.size
+// Makes room for the next FileId.
+pub fn Disk.add_file(edit self) { @logs.push(Log {}) }
+
+pub fn Disk.store(edit self, file: FileId, bytes: [u8]) -> Run {
+  proved require file < @logs.size
+
+  edit log = @logs[file]
+  run = Run { address: log.stored.size, size: bytes.size }
+  log.stored.extend(bytes)
+  log.used += bytes.size
+  @used = total_of(@used, bytes.size)
   run
 }
 
-// Lengthens the run that was stored last, by a copy of another run's bytes.
-pub fn Disk.extend_run(edit self, edit run: Run, more: Run) {
-  require run.end() == @log.size
-  proved require more.is_in(@log)
+// Gives a file a new log that has just these bytes, and returns its old one.
+pub fn Disk.start_log(edit self, file: FileId, take bytes: List<u8> = []) -> ignorable Log {
+  proved require file < @logs.size
 
-  claim @log == old @log + more.bytes(old @log) and @used == old @used + more.size
+  @used = total_of(@used - @logs[file].used, bytes.size)
+  replace(edit @logs[file], Log { used: bytes.size, stored: bytes })
+}
 
-  @log.grow_by(more.size, 0)
-  @log.copy_items(more.address, run.end(), more.size)
-  @used += more.size
-  @count_read(more.size)
-  run.size += more.size
+fn total_of(used: Size, more: Size) -> Size {
+  Size.of(used + more) else panic("memory would run out long before it held 2^56 bytes")
+}
+
+// Copies a run from a file's old log to its new one.
+pub fn Disk.carry_over(edit self, file: FileId, old_log: Log, run: Run) -> Run {
+  proved require file < @logs.size and run.is_in(old_log.stored)
+
+  @count_read(run.size)
+  @store(file, old_log.stored[run.address..run.end()])
 }
 
 // Replaces two runs with one that has the bytes of both, if that's cheap.
-pub fn Disk.join(edit self, left: Run, right: Run) -> Run? {
-  proved require left.is_in(@log) and right.is_in(@log)
+pub fn Disk.join(edit self, file: FileId, left: Run, right: Run) -> Run? {
+  spec log = (old self).bytes(file)
 
-  claim (old @log).is_prefix_of(@log) and @used == old @used
+  proved require file < @logs.size and left.is_in(@bytes(file)) and right.is_in(@bytes(file))
+
+  claim @extends(old self, file) and @used == old @used
   claim if result is some(both) {
-    both.is_in(@log) and both.bytes(@log) == left.bytes(old @log) + right.bytes(old @log)
+    both.is_in(@bytes(file)) and both.bytes(@bytes(file)) == left.bytes(log) + right.bytes(log)
   }
 
   if left.followed_by(right) is some(adjacent) { return adjacent }
   if left.size + right.size > max_copied_join { return none }
 
-  var both = @store([])
-  @extend_run(edit both, left)
-  @extend_run(edit both, right)
-  @release(both.size)
+  both = Run { address: @logs[file].stored.size, size: left.size + right.size }
+  @logs[file].repeat(left)
+  @logs[file].repeat(right)
+  @count_read(both.size)
   both
 }
 
-// Adds a run's bytes to the end of a list.
-pub inline fn Disk.read(edit self, run: Run, edit bytes: List<u8>) {
-  proved require run.is_in(@log)
+// Adds a copy of a run's bytes at the end.
+fn Log.repeat(edit self, run: Run) {
+  proved require run.is_in(@stored)
 
-  @count_read(run.size)
-  bytes.extend(@log[run.address..run.end()])
+  claim @stored == old @stored + run.bytes(old @stored) and @used == old @used
+
+  end = @stored.size
+  @stored.grow_by(run.size, 0)
+  @stored.copy_items(run.address, end, run.size)
 }
 
-pub inline fn Disk.read_into(edit self, run: Run, edit buffer: [u8]) {
-  proved require run.is_in(@log) and buffer.size == run.size
+// Adds a run's bytes to the end of a list.
+pub inline fn Disk.read(edit self, file: FileId, run: Run, edit bytes: List<u8>) {
+  proved require file < @logs.size and run.is_in(@bytes(file))
 
   @count_read(run.size)
-  buffer.copy_from(@log[run.address..run.end()])
+  bytes.extend(@logs[file].stored[run.address..run.end()])
+}
+
+pub inline fn Disk.read_into(edit self, file: FileId, run: Run, edit buffer: [u8]) {
+  proved require file < @logs.size and run.is_in(@bytes(file)) and buffer.size == run.size
+
+  @count_read(run.size)
+  buffer.copy_from(@logs[file].stored[run.address..run.end()])
 }
 
 inline fn Disk.count_read(edit self, size: Size) {
@@ -104,31 +157,9 @@ inline fn Disk.count_read(edit self, size: Size) {
 }
 
 // Records that this many bytes no longer belong to a file.
-pub fn Disk.release(edit self, size: Size) {
-  proved require size <= @used
+pub fn Disk.release(edit self, file: FileId, size: Size) {
+  proved require file < @logs.size and size <= @logs[file].used
 
   @used -= size
-}
-
-// The bytes in the log that no file owns any more.
-pub fn Disk.garbage(self) -> Int { @log.size - @used }
-
-// What a disk held before it started a new log.
-pub type OldLog { log: List<u8> }
-
-pub spec fn OldLog.bytes(self) -> [u8] { @log }
-
-// Every run that's in use then has to be carried over.
-pub fn Disk.start_new_log(edit self) -> OldLog {
-  old_log = OldLog { log: @log.take() }
-  @log.reserve(@used)
-  @used = 0
-  old_log
-}
-
-pub fn Disk.carry_over(edit self, old_log: OldLog, run: Run) -> Run {
-  proved require run.is_in(old_log.log)
-
-  @count_read(run.size)
-  @store(old_log.log[run.address..run.end()])
+  @logs[file].used -= size
 }

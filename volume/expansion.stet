@@ -5,7 +5,7 @@ part proofs/expansion
 
 import ./block_map { BlockMap, FileId, all_spell, cells_of, end_before, tables_agree }
 import ./contents as model { Contents, expand }
-import ./disk { Disk, Run }
+import ./disk { Log, Run }
 import ./offset_tables
 
 // A range of an expanded file, and the index of the extent where it starts.
@@ -24,26 +24,28 @@ pub inline fn Runs.new(maps: [BlockMap], file: FileId, start: Int, end: Int) -> 
   Runs { span: Span { file, index: maps[file].seek(start), start, end } }
 }
 
+// Returns the next run, with the file whose log has it.
 pub inline fn Runs.next(
   edit self,
   maps: [BlockMap],
-  disk: ProofOnly<Disk>,
+  logs: ProofOnly<List<Log>>,
   contents: ProofOnly<Contents>,
-) -> Run? {
-  proved require all_spell(maps, disk.bytes(), contents.sources) and tables_agree(maps, [])
+) -> (FileId, Run)? {
+  proved require all_spell(maps, logs, contents.sources) and tables_agree(maps, [])
   proved require @fit(maps)
 
   claim @fit(maps)
-  claim if result is some(run) {
-    run.is_in(disk.bytes())
+  claim if result is some((owner, run)) {
+    owner < logs.size
+      and run.is_in(logs[owner].bytes())
       and run.size > 0
-      and (old self).remaining(contents) == run.bytes(disk.bytes()) + @remaining(contents)
+      and (old self).remaining(contents) == run.bytes(logs[owner].bytes()) + @remaining(contents)
   } else {
     (old self).remaining(contents) == []
   }
 
   if @span.start == @span.end { @span = try @suspended.pop() }
-  proof block_map.shapes_agree(maps, disk.bytes(), contents)
+  proof block_map.shapes_agree(maps, logs, contents)
   loop {
     spec height = contents.heights[@span.file]
 
@@ -60,11 +62,11 @@ pub inline fn Runs.next(
     base = map.start_of(@span.index)
     stop = min(@span.end, map.ends[@span.index])
     (low, high) = (@span.start - base, stop - base)
-    proof span_splits(@span, stop, maps, disk.bytes(), contents)
+    proof span_splits(@span, stop, maps, logs, contents)
     @span.index += 1
     @span.start = stop
     match extent {
-      :run(run) => return run.part(low, high)
+      :run(run) => return (@span.file, run.part(low, high))
       :inclusion(target) => {
         if @span.start < @span.end { @suspended.push(@span) }
         index = if low == 0 { 0 } else { maps[target].seek(low) }

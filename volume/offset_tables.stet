@@ -8,6 +8,7 @@ import ./block_map {
   may_redirect, tables_agree, width_of,
 }
 import ./contents { Contents }
+import ./disk { Log }
 import ./links { Links, are_linked }
 
 // Brings a file's offset table up to date, along with those of the files that it includes, and

@@ -57,31 +57,22 @@ pub proof fn redirected_maps_agree(
   maps: [BlockMap],
   from: FileId,
   to: FileId,
-  log: [u8],
+  logs: [Log],
   sources: [[Cell]],
 ) {
-  require all_spell(before, log, sources)
+  require all_spell(before, logs, sources)
     and tables_agree(before, [])
     and may_redirect(before, from, to)
   require maps.size == before.size and every file, map in maps {
     map.has_table_of(before[file]) and map.extents == redirected(before[file].extents, from, to)
   }
 
-  claim all_spell(maps, log, model.all_redirected(sources, from, to)) and tables_agree(maps, [])
+  claim all_spell(maps, logs, model.all_redirected(sources, from, to)) and tables_agree(maps, [])
 
   prove every file, map in maps {
-    spell(map.extents, log, model.redirected(sources[file], from, to))
+    spell(map.extents, logs[file].bytes(), model.redirected(sources[file], from, to))
   } by {
-    redirecting_keeps_the_rest(before[file].extents, from, to, log)
-  }
-}
-
-pub proof fn longer_log_keeps_all(maps: [BlockMap], log: [u8], longer: [u8], sources: [[Cell]]) {
-  require log.is_prefix_of(longer), all_spell(maps, log, sources)
-  claim all_spell(maps, longer, sources)
-
-  prove every file, map in maps { spell(map.extents, longer, sources[file]) } by {
-    longer_log_keeps(map.extents, log, longer)
+    redirecting_keeps_the_rest(before[file].extents, from, to, logs[file].bytes())
   }
 }
 
@@ -112,14 +103,14 @@ pub proof fn widths_agree(extents: [Extent], log: [u8], documents: [[u8]]) {
   }
 }
 
-pub proof fn shapes_agree(maps: [BlockMap], log: [u8], contents: Contents) {
-  require all_spell(maps, log, contents.sources)
+pub proof fn shapes_agree(maps: [BlockMap], logs: [Log], contents: Contents) {
+  require all_spell(maps, logs, contents.sources)
   claim have_shape_of(maps, contents)
 
   prove every file, map in maps {
     contents.documents[file].size == width_of(map.extents, contents.documents)
   } by {
-    widths_agree(map.extents, log, contents.documents)
+    widths_agree(map.extents, logs[file].bytes(), contents.documents)
   }
 
   prove every file, map in maps {

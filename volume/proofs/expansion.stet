@@ -2,11 +2,18 @@
 
 part of expansion
 
-proof fn extent_appears(maps: [BlockMap], log: [u8], contents: Contents, file: FileId, index: Int) {
+proof fn extent_appears(
+  maps: [BlockMap],
+  logs: [Log],
+  contents: Contents,
+  file: FileId,
+  index: Int,
+) {
   spec map = maps[file]
+  spec log = logs[file].bytes()
   spec start = end_before(map.ends, index)
 
-  require all_spell(maps, log, contents.sources) and tables_agree(maps, [])
+  require all_spell(maps, logs, contents.sources) and tables_agree(maps, [])
   require file < maps.size and 0 <= index < map.ends.size
 
   claim 0 <= start <= map.ends[index] <= contents.documents[file].size
@@ -23,18 +30,19 @@ proof fn extent_appears(maps: [BlockMap], log: [u8], contents: Contents, file: F
   )
   block_map.widths_agree(before, log, contents.documents)
   block_map.widths_agree([extent], log, contents.documents)
-  block_map.shapes_agree(maps, log, contents)
+  block_map.shapes_agree(maps, logs, contents)
   offset_tables.entry_is_right(maps, contents, [], file, index + 1)
 }
 
 // A span's bytes are some from the extent where it starts, and then the rest.
-proof fn span_splits(span: Span, stop: Int, maps: [BlockMap], log: [u8], contents: Contents) {
+proof fn span_splits(span: Span, stop: Int, maps: [BlockMap], logs: [Log], contents: Contents) {
   spec map = maps[span.file]
+  spec log = logs[span.file].bytes()
   spec low = span.start - end_before(map.ends, span.index)
   spec high = stop - end_before(map.ends, span.index)
   spec rest = between(contents, span.file, stop, span.end)
 
-  require all_spell(maps, log, contents.sources) and tables_agree(maps, [])
+  require all_spell(maps, logs, contents.sources) and tables_agree(maps, [])
   require span.fits(maps) and span.start <= stop <= min(span.end, map.ends[span.index])
 
   claim match map.extents[span.index] {
@@ -44,8 +52,8 @@ proof fn span_splits(span: Span, stop: Int, maps: [BlockMap], log: [u8], content
     :inclusion(target) => span.bytes(contents) == between(contents, target, low, high) + rest
   }
 
-  extent_appears(maps, log, contents, span.file, span.index)
-  extent_appears(maps, log, contents, span.file, map.ends.size - 1)
+  extent_appears(maps, logs, contents, span.file, span.index)
+  extent_appears(maps, logs, contents, span.file, map.ends.size - 1)
   if map.extents[span.index] is :run(run) {
     model.bytes_expand_to_themselves(run.bytes(log), contents.documents)
   }

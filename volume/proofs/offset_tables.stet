@@ -70,8 +70,8 @@ pub proof fn one_map_changes(before: [BlockMap], maps: [BlockMap], file: FileId)
   claim if every map in maps { not map.extents.has(:inclusion(file)) } { tables_agree(maps, []) }
 }
 
-pub proof fn links_lead_to_users(maps: [BlockMap], log: [u8], links: Links, contents: Contents) {
-  require block_map.all_spell(maps, log, contents.sources)
+pub proof fn links_lead_to_users(maps: [BlockMap], logs: [Log], links: Links, contents: Contents) {
+  require block_map.all_spell(maps, logs, contents.sources)
     and links.mirror(contents.sources)
     and maps.size <= 1 << 32
   claim are_linked(maps, links)
@@ -81,6 +81,6 @@ pub proof fn links_lead_to_users(maps: [BlockMap], log: [u8], links: Links, cont
       map.extents.has(:inclusion(file)) == (links.count(u32(user), file) > 0)
     }
   } by {
-    block_map.inclusions_agree(map.extents, log)
+    block_map.inclusions_agree(map.extents, logs[user].bytes())
   }
 }

@@ -88,9 +88,14 @@ proof fn some_are_no_more_than_all(sizes: [Int], files: [FileId], saved: [SavedF
   }
 }
 
-proof fn targets_are_anchors(files: [SavedFile], maps: [BlockMap], log: [u8], targets: [[FileId]]) {
+proof fn targets_are_anchors(
+  files: [SavedFile],
+  maps: [BlockMap],
+  logs: [Log],
+  targets: [[FileId]],
+) {
   require are_sound(files)
-    and all_spell(maps, log, sources_in(files))
+    and all_spell(maps, logs, sources_in(files))
     and targets.size == files.size
   require every user, map in maps {
     every target: FileId {
@@ -106,7 +111,7 @@ proof fn targets_are_anchors(files: [SavedFile], maps: [BlockMap], log: [u8], ta
           and targets[user].has(target) == any anchor in file.anchors { anchor.target == target }
       }
   } by {
-    block_map.counts_agree(maps[user].extents, log)
+    block_map.counts_agree(maps[user].extents, logs[user].bytes())
     images.weave_keeps_counts(file.bytes, file.anchors)
   }
 

@@ -19,19 +19,19 @@ proof fn users_are_includers(volume: Volume, file: FileId) {
 proof fn counts_are_small(volume: Volume, file: FileId) {
   claim every user: FileId { volume.links.count(user, file) <= Size.max_items() } by {
     if user < volume.maps.size {
-      block_map.counts_agree(volume.maps[user].extents, volume.disk.bytes())
+      block_map.counts_agree(volume.maps[user].extents, volume.disk.bytes(user))
     }
   }
 }
 
-proof fn maps_follow_contents(maps: [BlockMap], log: [u8], links: Links, contents: Contents) {
-  require all_spell(maps, log, contents.sources)
+proof fn maps_follow_contents(maps: [BlockMap], logs: [Log], links: Links, contents: Contents) {
+  require all_spell(maps, logs, contents.sources)
     and links.mirror(contents.sources)
     and maps.size <= 1 << 32
   claim block_map.have_shape_of(maps, contents) and back.are_linked(maps, links)
 
-  block_map.shapes_agree(maps, log, contents)
-  offset_tables.links_lead_to_users(maps, log, links, contents)
+  block_map.shapes_agree(maps, logs, contents)
+  offset_tables.links_lead_to_users(maps, logs, links, contents)
 }
 
 proof fn unused_file_may_change(before: Volume, maps: [BlockMap], file: FileId) {
@@ -39,7 +39,7 @@ proof fn unused_file_may_change(before: Volume, maps: [BlockMap], file: FileId) 
   require every user: FileId { before.links.count(user, file) == 0 }
   claim tables_agree(maps, [])
 
-  maps_follow_contents(before.maps, before.disk.bytes(), before.links, before.contents)
+  maps_follow_contents(before.maps, before.disk.logs, before.links, before.contents)
 }
 
 // What a cut leaves on each side expands to the document's bytes on that side.
@@ -51,7 +51,7 @@ proof fn cut_splits_document(
   end: Int,
 ) {
   spec map = volume.maps[file]
-  spec log = volume.disk.bytes()
+  spec log = volume.disk.bytes(file)
   spec documents = volume.contents.documents
 
   require file < volume.maps.size
@@ -61,7 +61,7 @@ proof fn cut_splits_document(
   claim volume.expand(cells_of(map.before(cut), log)) == documents[file][..start]
   claim volume.expand(cells_of(map.after(cut), log)) == documents[file][end..]
 
-  block_map.shapes_agree(volume.maps, log, volume.contents)
+  block_map.shapes_agree(volume.maps, volume.disk.logs, volume.contents)
   offset_tables.entry_is_right(volume.maps, volume.contents, [], file, cut.first)
   offset_tables.entry_is_right(volume.maps, volume.contents, [], file, cut.last)
   prove width_of(map.before(cut), documents) == start
@@ -88,7 +88,7 @@ proof fn cut_makes_room(
 ) {
   spec file = volume.directory.ids[name]
   spec map = volume.maps[file]
-  spec log = volume.disk.bytes()
+  spec log = volume.disk.bytes(file)
   spec source = volume.contents.sources[file]
   spec document = volume.contents.documents[file]
   spec head = cells_of(map.before(cut), log)
@@ -160,7 +160,7 @@ proof fn split_inclusion_is_real(volume: Volume, name: Str, offset: Int) {
 proof fn inclusion_is_one_cell(volume: Volume, name: Str, index: Int) {
   spec file = volume.directory.ids[name]
   spec map = volume.maps[file]
-  spec log = volume.disk.bytes()
+  spec log = volume.disk.bytes(file)
   spec at = cells_of(map.extents[..index], log).size
 
   require volume.has(name) and 0 <= index < map.ends.size and map.extents[index] is :inclusion(_)
@@ -176,7 +176,7 @@ proof fn inclusion_is_one_cell(volume: Volume, name: Str, index: Int) {
 proof fn entry_is_offset(volume: Volume, name: Str, index: Int) {
   spec file = volume.directory.ids[name]
   spec map = volume.maps[file]
-  spec log = volume.disk.bytes()
+  spec log = volume.disk.bytes(file)
   spec at = cells_of(map.extents[..index], log).size
 
   require volume.has(name) and 0 <= index <= map.ends.size
@@ -186,7 +186,7 @@ proof fn entry_is_offset(volume: Volume, name: Str, index: Int) {
 
   block_map.spellings_join(map.extents[..index], map.extents[index..], log)
   block_map.widths_agree(map.extents[..index], log, volume.contents.documents)
-  block_map.shapes_agree(volume.maps, log, volume.contents)
+  block_map.shapes_agree(volume.maps, volume.disk.logs, volume.contents)
   offset_tables.entry_is_right(volume.maps, volume.contents, [], file, index)
 }
 
