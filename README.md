@@ -27,6 +27,7 @@ A file is written as a list of parts, each `:bytes(…)` or `:include(name)`. Of
 
 | Call | What it does |
 |-|-|
+| `Volume(capacity)` | Return an empty volume with room for that many of the files' own bytes. A capacity is from 0 to 2^56, so for no limit, give `1 << 56`. Memory is taken only as it's needed. |
 | `create(name, parts)`, `write(name, parts)` | Make a file, or replace all of its content. |
 | `append(name, parts)`, `insert(name, offset, parts)`, `erase(name, offset, count)`, `replace(name, offset, count, parts)` | Edit a file. A range may cover a whole inclusion, which takes it out, but not part of one. |
 | `exclude(name, target)` | Take every direct inclusion of `target` out of a file. |
@@ -38,7 +39,7 @@ A file is written as a list of parts, each `:bytes(…)` or `:include(name)`. Of
 | `freeze(name, copy_name)` | Copy the expanded bytes to a new, read-only file that includes nothing. It can still be read, included, frozen and destroyed. |
 | `destroy(name)` | Destroy a file that nothing includes. |
 | `save()`, `save_only(names)` | Return an image of the whole volume, or of the named files and all that they include. |
-| `Volume.load(image, capacity)` | Return a new volume that has an image's files, with their live inclusions and frozen copies. |
+| `Volume.load(image, capacity)` | Return a new volume that has an image's files, with their live inclusions and frozen copies. Its capacity has the same limits. |
 | `size(name)`, `has(name)`, `list()`, `bytes_used()`, `bytes_read()` | Ask about a file or the volume. |
 
 A refused call fails with a `Problem`, and changes no file. Its cases are `:would_loop(names)`, `:in_use(users)`, `:inside_inclusion(name)`, `:past_end(size)`, `:not_found(name)`, `:already_exists(name)`, `:full(missing_bytes)`, `:too_large(name)`, `:frozen(name)` and `:damaged`.
@@ -160,6 +161,6 @@ These rules hold after any sequence of calls, on a new volume or a loaded one. N
 The tests compare long runs of random calls with a plain version that expands everything afresh (tests/model.tests), with runs of bytes that are short enough to join and ones that aren't. Those runs compare each image with one that's written from the layout above (tests/layout.tests), and go on with a loaded volume. The tests also try a chain of 100,000 inclusions, a file of 2^63 - 1 bytes, and a file that has outgrown that.
 
 ### Checked at run time
-A negative offset or count is a caller's mistake that panics. The volume would also panic if its count of bytes read ever reached 2^63, if it had to look for a rank beyond 2^63 or -2^63, or if it held over 2^56 bytes in memory.
+A negative offset or count is a caller's mistake that panics. So is a capacity below 0 or above 2^56, for a new volume or a loaded one. The volume would also panic if its count of bytes read ever reached 2^63, if it had to look for a rank beyond 2^63 or -2^63, or if it held over 2^56 bytes in memory.
 
 `stet add` doesn't use the claims, so it still reports a few guards and six loops that may not end. `stet prove deps` checks the package's proofs in your project. A function of yours that calls the package can have `claim terminates`, but a program that says `must terminate` is refused.

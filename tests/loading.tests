@@ -61,3 +61,12 @@ test "another tool may write the files in any order, and with any names" {
   var volume = Volume.load(image_of(files), capacity: 4)
   expect volume.list() == ["", "z", "é\n"] and volume.read_all("z") == "<121>".bytes
 }
+
+test "a capacity can be anything from 0 to 2^56" {
+  var first = Volume(1 << 56)
+  first.create("a", [:bytes("x")])
+  image = first.save()
+  var volume = Volume.load(image, capacity: 1 << 56)
+  expect volume.read_all("a") == "x".bytes
+  expect Volume.load(image, capacity: 0) fails :full(1)
+}
