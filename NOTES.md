@@ -1,7 +1,7 @@
 # Notes
 
 ## Open questions
-- Should a file be able to supersede one that it includes, as when a new warning wraps the old notice? Changing *every* inclusion would make the new file include itself, so rule 3 refuses the whole call. Sparing the inclusions under the new file would allow it, but would break rule 10.
+None.
 
 ## Rules that must always hold
 1. Reading any range gives exactly the bytes of the fully expanded document.
@@ -12,7 +12,7 @@
 6. A frozen copy reads the same for as long as it exists.
 7. A change that's refused changes no file.
 8. Whatever is saved loads back as the same files, with the same live inclusions and frozen copies.
-9. No bytes that are loaded can crash or hang the program, or give a volume that breaks a rule.
+9. No bytes that are loaded can crash or hang the program, or give a volume that breaks a rule. Reading what was loaded has no limit of its own, and costs what it would if the files were built by hand.
 10. Once a file has been superseded with another, the new one is included wherever the old one was, and nothing includes the old one.
 11. Superseding changes no file's own bytes, and no other inclusion.
 12. Asking for every file's size, with no change in between, takes time roughly in proportion to the volume's files and their parts, even if some are too large.

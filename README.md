@@ -44,6 +44,14 @@ A file is written as a list of parts, each `:bytes(…)` or `:include(name)`. Of
 
 A refused call fails with a `Problem`, and changes no file. Its cases are `:would_loop(names)`, `:in_use(users)`, `:inside_inclusion(name)`, `:past_end(size)`, `:not_found(name)`, `:already_exists(name)`, `:full(missing_bytes)`, `:too_large(name)`, `:frozen(name)` and `:damaged`.
 
+To wrap an old notice in a new one, supersede it first, and then include it in the new file. The other order is refused as a loop.
+
+```stet
+volume.create("warning", [:bytes("Hot. ")])
+volume.supersede("notice", "warning")
+volume.append("warning", [:include("notice")])
+```
+
 ## Images
 An image is bytes to keep wherever you like. It holds each file's name, own bytes and inclusions, and nothing of the volume's past or its capacity, so the same files always give the same image.
 
@@ -56,6 +64,8 @@ var translation = Volume.load(image, capacity: 1 << 20)
 1. As `:damaged`, if it departs in any way from the layout below. The check value catches accidents, and not someone who means to alter an image.
 2. As `:would_loop(names)`, with one of its loops, whose first name is repeated at the end.
 3. As `:full(missing_bytes)`, if the files' own bytes don't fit in the capacity.
+
+Any bytes are safe to load, but reading what was loaded has no limit of its own. It costs what reading the same files would if they were built by hand.
 
 ### The layout
 This is version 1 of the layout. A *number* is 8 bytes, unsigned and little-endian. There's no padding.

@@ -125,3 +125,15 @@ test "a file can be superseded with one that it includes" {
   expect volume.read_all("kettle") == "K: Wait 5 min.".bytes
   expect volume.read_all("cleaning") == "Unplug. Wait 5 min.".bytes
 }
+
+test "a notice is wrapped by superseding it first, and then including it" {
+  var volume = Volume(100)
+  volume.create("n", [:bytes("Wait")])
+  volume.create("m", [:bytes("K:"), :include("n")])
+  volume.create("w", [:bytes("Hot."), :include("n")])
+  expect volume.supersede("n", "w") fails :would_loop(["w", "w"])
+  volume.exclude("w", "n")
+  expect volume.supersede("n", "w") == ["m"]
+  volume.append("w", [:include("n")])
+  expect volume.read_all("m") == "K:Hot.Wait".bytes
+}
