@@ -128,7 +128,7 @@ Saving and loading take time and memory in proportion to the image, apart from s
 
 Some costs grow with the volume:
 - An edit's time grows with the runs and inclusions that come after it in its own file. `exclude` goes over all of them.
-- An inclusion that goes against the ranks takes time for the files and parts in its way, above or below, whichever are fewer. Sharing one file among many others pays that only a few times, but linking a deep tangle in no order pays it often: 300,000 such inclusions among 100,000 files can take 4 s.
+- An inclusion that goes against the ranks takes time for the files and parts in its way, above or below, whichever are fewer. Sharing one file among a book's sections pays that only a few times, but some arrangements pay it often. Adding 300,000 inclusions in no order to a deep tangle of 100,000 files can take 4 s. Appending each of 1,000 files that have 100 inclusions to each of 1,000 that have 200 users can take 10 s, and it's far quicker to add a file's inclusions in one call.
 - Refusing a loop goes over the files and parts that are near each of its ends, until the two searches meet, and nothing is remembered for the next refusal. So a long loop costs more, and so does a short one that has many files beside both ends, as when a book is appended to a notice that all of its sections include.
 - `supersede` searches for a loop at most once, goes once over the map of each file that it changes, and sorts their names. That takes 20 ms for 100,000 files, and 0.25 s for a million.
 - A change of length visits each file that includes the changed one, and their tables are then recalculated whole. So adding 20,000 empty sections to one book, and filling each as you go, takes 0.4 s, and twice as many take four times as long. It's quicker to fill a section and then include it.

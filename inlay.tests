@@ -237,6 +237,18 @@ test "sharing a file among a book's sections moves what's above and below only a
   expect work <= 32 * count
 }
 
+test "a file that's given many inclusions at once goes up, though each alone would go down" {
+  var volume = Volume(0)
+  procedures = List.filled_by(500, number => "procedure {number}")
+  for name in procedures { volume.add_above_many(name, 10, :wide) }
+  volume.create("chapter")
+  volume.add_many_above("chapter", 100, :wide)
+
+  before = volume.links.ranks
+  volume.write("chapter", procedures.map(name => Part.include(name)))
+  expect volume.work_to_move_from(before) <= 1000
+}
+
 // Returns how many bytes the changes copied, and how many dead ones they left.
 fn Volume.work_on_a_draft(edit self, seed: u64) -> (Int, Int) {
   var rng = random.new(seed)

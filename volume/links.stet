@@ -76,11 +76,21 @@ pub fn Links.rank_above(edit self, file: FileId, targets: [FileId], maps: [Block
 
   claim if fails Loop { files } { @is_loop(files, file) and targets.has(files[1]) }
 
+  highest = targets.max_by(target => @ranks[target]) else return
+  top_rank = @ranks[highest]
+  var spent = i128(0), tried = i128(0)
   for at, target in targets {
-    invariant identical(@users, old @users)
+    invariant identical(@users, old @users) and 0 <= tried <= spent <= at * Int.max_value()
     invariant every done in targets[..at] { @ranks[done] < @ranks[file] }
 
-    if @ranks[target] >= @ranks[file] { @reorder(file, target, maps) }
+    // Many small moves can cost more than one large one, so that's tried whenever their cost
+    // doubles.
+    if @ranks[target] >= @ranks[file] and spent > 2 * tried {
+      @try_raising(file, top_rank, spent, maps)
+      tried = spent
+    }
+
+    if @ranks[target] >= @ranks[file] { spent += @reorder(file, target, maps) }
   }
 }
 

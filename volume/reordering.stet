@@ -17,7 +17,7 @@ data Move { file: FileId, direction: Direction, obstacle: Int, limit: Int, horiz
   where limit > 0 and horizon == obstacle + 3 * limit
 
 fn Move.new(file: FileId, direction: Direction, past_rank: Int, limit: i128) -> Move {
-  proved require 0 < limit <= 1 << 64
+  proved require 0 < limit <= 1 << 120
 
   obstacle = direction.orient(past_rank)
   horizon = Int.of(obstacle + 3 * limit) else panic("moving this far would take decades")
@@ -30,16 +30,13 @@ data Search { routes: Map<FileId, FileId>, is_complete: Bool }
 
 // Either the file can go up with its users, or the target can go down with what it includes. This
 // looks both ways, twice as far each time, so that the work follows the smaller side. If the two
-// searches meet, there's a loop.
-fn Links.reorder(edit self, file: FileId, target: FileId, maps: [BlockMap]) fails Loop {
+// searches meet, there's a loop. It returns the limit that it needed, as a measure of its work.
+fn Links.reorder(edit self, file: FileId, target: FileId, maps: [BlockMap]) -> Int fails Loop {
   proved require file < @ranks.size and target < @ranks.size and are_linked(maps, self)
 
   claim identical(@users, old @users)
-  claim if succeeds { @ranks[target] < @ranks[file] }
-  claim every other, rank in old @ranks {
-    if rank < (old @ranks)[file] { @ranks[other] < @ranks[file] }
-  }
-
+  claim if succeeds { @ranks[target] < @ranks[file] and result > 0 }
+  claim stays_above(old @ranks, @ranks, file)
   claim if fails Loop { files } { @is_loop(files, file) and files[1] == target }
 
   var limit = i128(4)
@@ -50,7 +47,8 @@ fn Links.reorder(edit self, file: FileId, target: FileId, maps: [BlockMap]) fail
     raising = Move(file, :up, @ranks[target], limit)
     above = @search(raising, maps)
     if above.is_complete and not above.routes.has(target) {
-      return @carry_out(raising, above.routes)
+      @carry_out(raising, above.routes)
+      return raising.limit
     }
 
     lowering = Move(target, :down, @ranks[file], limit)
@@ -64,9 +62,24 @@ fn Links.reorder(edit self, file: FileId, target: FileId, maps: [BlockMap]) fail
       fail Loop { files: [file] + upper.reversed() + lower[1..] }
     }
 
-    if below.is_complete { return @carry_out(lowering, below.routes) }
+    if below.is_complete {
+      @carry_out(lowering, below.routes)
+      return lowering.limit
+    }
+
     limit *= 2
   }
+}
+
+// Raises a file past a rank, unless that would take more than this many steps.
+fn Links.try_raising(edit self, file: FileId, past_rank: Int, limit: i128, maps: [BlockMap]) {
+  proved require file < @ranks.size and 0 < limit <= 1 << 120 and are_linked(maps, self)
+
+  claim identical(@users, old @users) and stays_above(old @ranks, @ranks, file)
+
+  raising = Move(file, :up, past_rank, limit)
+  above = @search(raising, maps)
+  if above.is_complete { @carry_out(raising, above.routes) }
 }
 
 // Goes out a whole level at a time, and stops short of one that would take it over the limit.
@@ -208,6 +221,13 @@ fn Links.route_back(self, move: Move, routes: Map<FileId, FileId>, from: FileId)
   }
 
   files
+}
+
+// Whether a file still outranks all those that it did.
+spec fn stays_above(before: [Int], ranks: [Int], file: FileId) -> Bool {
+  file < ranks.size and ranks.size == before.size and every other, rank in before {
+    if rank < before[file] { ranks[other] < ranks[file] }
+  }
 }
 
 spec fn Links.position(self, file: FileId, move: Move) -> Int {
