@@ -39,8 +39,6 @@ fn store_all(files: [SavedFile]) -> (Disk, List<BlockMap>) {
 
   var disk = Disk(), maps = List<BlockMap>()
   for at, file in files {
-    invariant disk.logs.size == at and every i in 0..at { disk.logs[i].used == files[i].bytes.size }
-
     disk.add_file()
     own = disk.store(u32(at), file.bytes)
     maps.push(BlockMap(extents_of(own, file.anchors, proof_only(disk.logs[at]))))

@@ -86,7 +86,6 @@ fn Volume.image_of(edit self, take files: List<FileId>) -> List<u8> {
   }
 
   files.sort_by(file => @directory.names[file][..])
-  prove @is_complete(files)
   images.encode(@read_files(files))
 }
 

@@ -81,6 +81,8 @@ pub fn Links.rank_above(edit self, file: FileId, targets: [FileId], maps: [Block
   var spent = i128(0), tried = i128(0)
   for at, target in targets {
     invariant identical(@users, old @users) and 0 <= tried <= spent <= at * Int.max_value()
+
+    // Making room for one target never undoes that for an earlier one.
     invariant every done in targets[..at] { @ranks[done] < @ranks[file] }
 
     // Many small moves can cost more than one large one, so that's tried whenever their cost

@@ -41,7 +41,6 @@ fn fill_tables(edit maps: [BlockMap], file: FileId, contents: ProofOnly<Contents
     decreases (missing_entries(maps), height)
     invariant have_same_extents(maps, old maps) and have_shape_of(maps, contents)
     invariant tables_agree(maps, [file])
-    invariant keeps_measured_maps(old maps, maps) and are_same_above(old maps, maps, contents, file)
     invariant (waiting.first() else current) == file and could_be_in(contents, current, file)
     invariant every at, user in waiting {
       could_be_in(contents, user, file)

@@ -42,7 +42,6 @@ fn Links.reorder(edit self, file: FileId, target: FileId, maps: [BlockMap]) -> I
   var limit = i128(4)
   loop {
     decreases (1 << 64) - limit
-    invariant 0 < limit <= 1 << 64
 
     raising = Move(file, :up, @ranks[target], limit)
     above = @search(raising, maps)

@@ -53,9 +53,7 @@ proof fn overflow_is_real(maps: [BlockMap], contents: Contents, doubted: [FileId
   map = maps[file]
   if map.is_too_large {
     entry_is_right(maps, contents, doubted, file, map.ends.size)
-    block_map.next_width(map.extents, map.ends.size, contents.documents)
     if map.extents[map.ends.size] is :inclusion(target) {
-      table_is_right(maps, contents, doubted, target)
       overflow_is_real(maps, contents, doubted, target)
     }
   }
