@@ -131,7 +131,7 @@ Some costs grow with the volume:
 - An inclusion that goes against the ranks takes time for the files and parts in its way, above or below, whichever are fewer. Sharing one file among a book's sections pays that only a few times, but some arrangements pay it often. Adding 300,000 inclusions in no order to a deep tangle of 100,000 files can take 4 s. Appending each of 1,000 files that have 100 inclusions to each of 1,000 that have 200 users can take 10 s, and it's far quicker to add a file's inclusions in one call.
 - Refusing a loop goes over the files and parts that are near each of its ends, until the two searches meet, and nothing is remembered for the next refusal. So a long loop costs more, and so does a short one that has many files beside both ends, as when a book is appended to a notice that all of its sections include.
 - `supersede` searches for a loop at most once, goes once over the map of each file that it changes, and sorts their names. That takes 20 ms for 100,000 files, and 0.25 s for a million.
-- A change of length visits each file that includes the changed one, and their tables are then recalculated whole. So adding 20,000 empty sections to one book, and filling each as you go, takes 0.4 s, and twice as many take four times as long. It's quicker to fill a section and then include it.
+- A change of length visits each file that includes the changed one, even one that's too large, and their tables are then recalculated whole. So adding 20,000 empty sections to one book, and filling each as you go, takes 0.4 s, and twice as many take four times as long. It's quicker to fill a section and then include it.
 - A read follows every level of an inclusion each time that it appears.
 
 ## What's proved
@@ -139,7 +139,7 @@ A file's *source* is the list of its own bytes and its inclusions. Its *document
 
 These rules hold after any sequence of calls, on a new volume or a loaded one. Nothing is proved about time or memory, so a call can still be very slow, or run out of memory and end the program.
 
-- **Reading.** `read`, `read_all` and `read_into` give exactly the document's bytes in the range asked for, and `size` gives its size. They're refused just when the file is missing or too large, and they change no file.
+- **Reading.** `read`, `read_all` and `read_into` give exactly the document's bytes in the range asked for, and `size` gives its size. They're refused just when the file is missing or too large at the time, and they change no file.
 - **Corrections.** A document always shows what its included files hold now.
 - **Changes.** `create` and `write` give a file just the parts that you pass. An edit replaces just its range, and the inclusions on each side stay live. `exclude` takes out just the inclusions that it names, and returns their number. Every other file keeps its source, and reads as it did unless it includes the changed file, at any depth.
 - **Superseding.** Once you've superseded one file with another, the new one is included wherever the old one was, and nothing includes the old one, which reads as it did. Every other byte and inclusion stays in its place, and no content is read or stored. The call returns just the files that included the old one. Superseding a file with itself changes nothing, and returns no names.
@@ -166,7 +166,8 @@ These rules hold after any sequence of calls, on a new volume or a loaded one. N
 - That the layout on this page is the one that the claims use, in volume/image.stet.
 - That an image which has a loop and doesn't fit is refused for its loop.
 - What `inclusions` and `list` return, and that lists of names are sorted and have no repeats.
-- That a change marks no more tables than it has to, that a long chain is quick to link in any order, that superseding, saving and loading are quick, that maps stay short, and that dead bytes are reclaimed.
+- That a change marks no more tables than it has to, that maps stay short, and that a file's dead bytes are reclaimed with the same work whatever other files there are.
+- That these are quick: linking a long chain in any order, sharing a file among a book's sections, being refused a short loop, asking for many sizes that are too large, rewriting a file beside many others, superseding, saving and loading.
 
 The tests compare long runs of random calls with a plain version that expands everything afresh (tests/model.tests), with runs of bytes that are short enough to join and ones that aren't. Those runs compare each image with one that's written from the layout above (tests/layout.tests), and go on with a loaded volume. The tests also try a chain of 100,000 inclusions, a file of 2^63 - 1 bytes, and a file that has outgrown that.
 
