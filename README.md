@@ -143,7 +143,7 @@ These rules hold after any sequence of calls, on a new volume or a loaded one. N
 - **Corrections.** A document always shows what its included files hold now.
 - **Changes.** `create` and `write` give a file just the parts that you pass. An edit replaces just its range, and the inclusions on each side stay live. `exclude` takes out just the inclusions that it names, and returns their number. Every other file keeps its source, and reads as it did unless it includes the changed file, at any depth.
 - **Superseding.** Once you've superseded one file with another, the new one is included wherever the old one was, and nothing includes the old one, which reads as it did. Every other byte and inclusion stays in its place, and no content is read or stored. The call returns just the files that included the old one. Superseding a file with itself changes nothing, and returns no names.
-- **Freezing.** A frozen copy holds the original's document and includes nothing. It stays frozen and reads the same until it's destroyed. Any write, edit or exclusion on it fails with `:frozen` and its name. A file that `create` makes isn't frozen.
+- **Freezing.** A frozen copy holds the original's document and includes nothing. It stays frozen and reads the same until it's destroyed. Any write, edit or exclusion on it fails with `:frozen` and its name, ahead of any other refusal, and even if it would change nothing. A file that `create` makes isn't frozen.
 - **Saving.** An image has just the files asked for and all that they include, each once. Given a capacity of at least the saved volume's `bytes_used()`, it loads back as just those files, with the same names, sources, documents and frozen copies (proved.stet). Saving changes no file, and is refused just when a name is missing.
 - **Loading.** `load` fails with `:damaged` just when the bytes aren't in the layout. A good image is always damaged once it's cut short, added to or changed in one byte. The only other refusals are `:would_loop`, with a loop that the image really has, and `:full`, with the exact number of bytes missing. Otherwise the new volume has just the image's files, and has read nothing. These proofs rely on the claims of std's CRC-32.
 - **Loops.** No file includes itself, however indirectly. A `write`, edit or `supersede` that would make a loop fails with `:would_loop`, and shows a loop that it would really close. Another refusal may come first, if a name is missing, the file is frozen, or an edit's range is bad or its file is too large.
