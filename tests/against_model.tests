@@ -4,6 +4,7 @@ import inlay { Part, Problem, Volume }
 import random
 import ./layout { plain_image }
 import ./model { Cell, Model }
+import ./samples { refusal }
 
 // Few names and little space, so that loops and full disks are common.
 // Copies get only the last two names, or else half the files would be frozen and refuse every edit.
@@ -231,11 +232,6 @@ fn Trial.compare_references(self) {
     expect @volume.included_by(name) == @model.included_by(name)
     expect @volume.where_used(name) == @model.where_used(name)
   }
-}
-
-fn refusal(call: fn() fails Problem) -> Problem? {
-  call() catch problem { return problem }
-  none
 }
 
 fn pick_name(edit rng: random.Rng) -> Str { names[rng.below(names.size)] }

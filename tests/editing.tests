@@ -1,4 +1,4 @@
-import inlay { Volume }
+import inlay { Inclusion, Part, Volume }
 import ./samples { doublings, manuals }
 
 test "edits use the offsets that a reader sees" {
@@ -55,4 +55,31 @@ test "a file can grow to the largest Int, and no further" {
   expect volume.size("62") == Int.max_value()
   expect volume.append("62", [:bytes("b")]) fails :too_large("62")
   expect volume.read("62", Int.max_value() - 2, Int.max_value()) == "aa".bytes
+}
+
+test "an edit is refused for its range, then a missing name, then a loop, and then for space" {
+  var volume = Volume(6)
+  volume.create("n", [:bytes("Hot!")])
+  volume.create("m", [:bytes("<"), :include("n"), :bytes(">")])
+  parts = [Part.bytes("xyz"), :include("m"), :include("gone")]
+  expect volume.insert("m", 7, parts) fails :past_end(6)
+  expect volume.insert("m", 2, parts) fails :inside_inclusion("n")
+  expect volume.insert("m", 1, parts) fails :not_found("gone")
+  expect volume.insert("m", 1, parts[..2]) fails :would_loop(["m", "m"])
+  expect volume.insert("m", 1, parts[..1]) fails :full(3)
+  expect volume.read_all("m") == "<Hot!>".bytes
+
+  volume.insert("m", 1, [:include("n")])
+  expect volume.read_all("m") == "<Hot!Hot!>".bytes
+}
+
+test "an erase takes out an empty inclusion inside its range, and keeps those at its edges" {
+  var volume = Volume(100)
+  volume.create("e")
+  volume.create("m", [:include("e"), :bytes("a"), :include("e"), :bytes("b"), :include("e")])
+  volume.erase("m", 0, 2)
+  expect volume.inclusions("m") == List.filled(2, Inclusion { name: "e", offset: 0, size: 0 })
+  expect volume.destroy("e") fails :in_use(["m"])
+  volume.write("e", [:bytes("!")])
+  expect volume.read_all("m") == "!!".bytes
 }

@@ -31,3 +31,12 @@ test "a full volume has room again once a file is destroyed" {
   volume.create("drill", [:bytes("Unplug it.")])
   expect volume.bytes_used() == 10
 }
+
+test "names are compared and sorted byte for byte, and there are no folders" {
+  var volume = Volume(100)
+  volume.create("n", [:bytes("!")])
+  for name in ["\u{e9}", "a/b", "e\u{301}", "a", "B", "b"] { volume.create(name, [:include("n")]) }
+  expect volume.where_used("n") == ["B", "a", "a/b", "b", "e\u{301}", "\u{e9}"]
+  volume.destroy("a")
+  expect volume.read_all("a/b") == "!".bytes
+}

@@ -58,3 +58,18 @@ test "a copy of a frozen copy or of an empty file is frozen too" {
   expect volume.create("copy") fails :already_exists("copy")
   expect volume.read_all("copy") == volume.read_all(original)
 }
+
+test "a frozen copy takes capacity for every byte that it shows" {
+  var volume = Volume(13)
+  volume.create("n", [:bytes("Hot!")])
+  volume.create("m", [:include("n"), :bytes("-"), :include("n")])
+  expect volume.freeze("m", "v1") fails :full(1)
+  expect not volume.has("v1")
+
+  volume.erase("m", 4, 1)
+  volume.freeze("m", "v1")
+  expect volume.bytes_used() == 12
+  volume.write("n", [:bytes("Cold!")])
+  expect volume.bytes_used() == 13
+  expect volume.read_all("m") == "Cold!Cold!".bytes and volume.read_all("v1") == "Hot!Hot!".bytes
+}

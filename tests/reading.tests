@@ -20,6 +20,23 @@ test "read_into leaves the rest of the buffer alone" {
   expect buffer[..] == "t!>---".bytes
 }
 
+test "a file streams through one buffer, and each read counts just the bytes that it got" {
+  var volume = Volume(100)
+  volume.create("n", [:bytes("Hot!")])
+  volume.create("m", [:bytes("<"), :include("n"), :include("n"), :bytes(">")])
+  reads = [(0, 4, "<Hot"), (4, 4, "!Hot"), (8, 2, "!>--"), (10, 0, "----"), (99, 0, "----")]
+  for (offset, count, held) in reads {
+    var buffer = [u8('-'); 4]
+    before = volume.bytes_read()
+    expect volume.read_into("m", offset, edit buffer) == count
+    expect buffer[..] == held.bytes and volume.bytes_read() == before + count
+  }
+
+  var empty = List<u8>()
+  expect volume.read_into("m", 0, edit empty) == 0
+  expect volume.bytes_read() == 10
+}
+
 test "seeking exabytes into a file reads only the bytes asked for" {
   var volume = doublings("abcd", 60)
   expect volume.size("60") == 1 << 62

@@ -1,6 +1,6 @@
-// Volumes that several tests start from.
+// Volumes that several tests start from, and the helpers that they share.
 
-import inlay { Part, Volume }
+import inlay { Part, Problem, Volume }
 
 // The drill's manual includes the notice both directly and through a chapter.
 pub fn manuals() -> Volume {
@@ -54,4 +54,10 @@ pub fn add_library(edit volume: Volume, sections: [Text], entry_count: Size, man
   entries = add_many(edit volume, "e", entry_count, [:bytes("y")])
   volume.create("glossary", entries.map(name => Part.include(name)))
   add_many(edit volume, "m", manual_count, [:include("book")])
+}
+
+// Returns the problem that a call fails with, or none if it succeeds.
+pub fn refusal(call: fn() fails Problem) -> Problem? {
+  call() catch problem { return problem }
+  none
 }

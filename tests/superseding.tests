@@ -137,3 +137,15 @@ test "a notice is wrapped by superseding it first, and then including it" {
   volume.append("w", [:include("n")])
   expect volume.read_all("m") == "K:Hot.Wait".bytes
 }
+
+test "superseding back moves all of the new file's users, and not just those that it gained" {
+  var volume = Volume(100)
+  volume.create("old", [:bytes("O")])
+  volume.create("new", [:bytes("N")])
+  volume.create("a", [:include("old")])
+  volume.create("b", [:include("new")])
+  expect volume.supersede("old", "new") == ["a"]
+  expect volume.supersede("new", "old") == ["a", "b"]
+  expect volume.read_all("a") == "O".bytes and volume.read_all("b") == "O".bytes
+  volume.destroy("new")
+}
