@@ -105,7 +105,7 @@ f193ed34                                                        the check value
 
 ## How it works
 - A file's **block map** lists runs of bytes on the disk and inclusions of other files. Its **offset table** says where each of those ends, so a seek is one binary search for each level of inclusion, to any depth.
-- When a file changes length, **back references** mark the tables above it as stale. A table is recalculated from sizes alone when it's next needed, which is why reading takes a volume that can be edited. A file that's found to be too large is remembered as such, until its table is next marked.
+- When a file changes length, **back references** mark the tables above it for recalculation, by clearing them. A table is recalculated from sizes alone when it's next needed, which is why reading takes a volume that can be edited. A file that's found to be too large is remembered as such, until its table is next marked.
 - Every file has a higher **rank** than those that it includes, so most inclusions need no search for a loop. One that goes against the ranks searches both up and down. If the searches meet, that's the loop. Otherwise it moves the files that are in its way, on whichever side is less work, and the more work that is, the further it moves them.
 - **Loading** ranks all the files in one pass, and leaves each offset table for its first reader. Saving and loading each hold one more copy of the files while they work, beside the volume and the image.
 - The **disk** is in memory, with a log for each file, so reclaiming one file's dead bytes never involves another. `write` and `destroy` drop the old log at once. An edit compacts it once about half of it is dead, and for that moment holds a second copy of the file's live bytes.

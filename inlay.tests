@@ -3,17 +3,17 @@
 import random
 import ./tests/samples { add_many, manuals }
 
-fn Volume.stale_files(self) -> List<Text> {
-  @list().filter(name => @maps[@directory.ids[name]].is_stale())
+fn Volume.unmeasured_files(self) -> List<Text> {
+  @list().filter(name => @maps[@directory.ids[name]].measurement() == :unmeasured)
 }
 
 test "a change of length marks only the affected tables, and a read mends only those it needs" {
   var volume = manuals()
   volume.create("saw", [:bytes("Saw")])
   volume.write("notice", [:bytes("Very hot!")])
-  expect volume.stale_files() == ["chapter", "drill", "pump"]
+  expect volume.unmeasured_files() == ["chapter", "drill", "pump"]
   expect volume.size("pump") == 16
-  expect volume.stale_files() == ["drill"] and volume.bytes_read() == 0
+  expect volume.unmeasured_files() == ["drill"] and volume.bytes_read() == 0
 }
 
 test "a change that keeps the length marks no table" {
@@ -21,7 +21,7 @@ test "a change that keeps the length marks no table" {
   volume.write("notice", [:bytes("Icy!")])
   volume.replace("chapter", 0, 1, [:bytes("[")])
   volume.exclude("chapter", "pump")
-  expect volume.stale_files().is_empty()
+  expect volume.unmeasured_files().is_empty()
 }
 
 test "taking out the inclusions of an empty file marks no table" {
@@ -29,14 +29,14 @@ test "taking out the inclusions of an empty file marks no table" {
   volume.create("blank")
   volume.append("chapter", [:include("blank")])
   expect volume.exclude("chapter", "blank") == 1
-  expect volume.stale_files().is_empty()
+  expect volume.unmeasured_files().is_empty()
 }
 
-test "excluding from a stale file recalculates no table" {
+test "excluding from an unmeasured file recalculates no table" {
   var volume = manuals()
   volume.write("notice", [:bytes("Very hot!")])
   volume.exclude("drill", "notice")
-  expect volume.stale_files() == ["chapter", "drill", "pump"]
+  expect volume.unmeasured_files() == ["chapter", "drill", "pump"]
 }
 
 test "superseding marks only the tables above the old file, and none if the length is the same" {
@@ -45,9 +45,9 @@ test "superseding marks only the tables above the old file, and none if the leng
   volume.create("sharp", [:bytes("Sharp!")])
   volume.create("saw", [:include("sharp")])
   volume.supersede("notice", "icy")
-  expect volume.stale_files().is_empty() and volume.read_all("pump") == "Pump <Icy!>".bytes
+  expect volume.unmeasured_files().is_empty() and volume.read_all("pump") == "Pump <Icy!>".bytes
   volume.supersede("icy", "sharp")
-  expect volume.stale_files() == ["chapter", "drill", "pump"]
+  expect volume.unmeasured_files() == ["chapter", "drill", "pump"]
 }
 
 type Change = write | replace | exclude | freeze
@@ -65,7 +65,7 @@ test "any change marks only tables above a file whose length it changes" (seed: 
     (name, other) = (names[rng.below(names.size)], names[rng.below(names.size)])
     choices = [Part.bytes("ab"), :include(other), :bytes("c")]
     parts = choices[rng.below(4)..].first_items(rng.below(3))
-    (size, stale) = (volume.peek_size(name), volume.stale_files())
+    (size, unmeasured) = (volume.peek_size(name), volume.unmeasured_files())
     match Change.all[rng.below(Change.all.size)] {
       :write => volume.write(name, parts)
       :replace => volume.replace(name, rng.below(size + 1), rng.below(3), parts)
@@ -74,7 +74,7 @@ test "any change marks only tables above a file whose length it changes" (seed: 
     } catch _ {}
 
     affected = if volume.peek_size(name) == size { [] } else { volume.where_used(name) }
-    marked = volume.stale_files().filter(file => names.has(file) and not stale.has(file))
+    marked = volume.unmeasured_files().filter(file => names.has(file) and not unmeasured.has(file))
     expect marked.all(file => file == name or affected.has(file))
     _ = volume.size(other)
   }
@@ -96,7 +96,7 @@ test "compacting joins a file's runs, and marks no table" {
   var volume = manuals()
   volume.create("saw", [:bytes("a".repeat(400)), :bytes("b".repeat(400)), :include("notice")])
   volume.erase("saw", 1, 798)
-  expect volume.garbage() == 0 and volume.stale_files().is_empty()
+  expect volume.garbage() == 0 and volume.unmeasured_files().is_empty()
   expect volume.maps[volume.directory.ids["saw"]].extents.size == 2
   expect volume.read_all("saw") == "abHot!".bytes
 }

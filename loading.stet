@@ -33,7 +33,7 @@ fn store_all(files: [SavedFile]) -> (Disk, List<BlockMap>) {
   proved require every file in files { are_inside(file.anchors, file.bytes.size) }
 
   claim all_spell(result.1, result.0.logs, sources_in(files))
-  claim every map in result.1 { map.is_marked() }
+  claim every map in result.1 { map.is_cleared() }
   claim every at, file in files { result.0.logs[at].used == file.bytes.size }
   claim result.0.used == own_bytes_in(files) and result.0.bytes_read == 0
 

@@ -52,7 +52,9 @@ fn Volume.measure(edit self, file: FileId) -> Int fails Problem {
   }
 
   proof block_map.shapes_agree(@maps, @disk.logs, @contents)
-  offset_tables.measure(edit @maps, file, @contents) else fail :too_large(@directory.names[file])
+  measurement = offset_tables.measure(edit @maps, file, @contents)
+  :fits(size) = measurement else fail :too_large(@directory.names[file])
+  size
 }
 
 // Makes every check on a change before any of it is done. The change adds the parts, keeps this

@@ -11,7 +11,7 @@ import ./samples { refusal }
 const names: List<Text> = ["a", "b", "c", "d", "e", "f", "g", "h"]
 const parts_that_fit = 10
 
-// Reading is a step of its own. Reading after every change would never leave a table stale.
+// Reading is a step of its own. Reading after every change would never leave a file unmeasured.
 type Step =
   | create
   | write

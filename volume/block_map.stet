@@ -17,7 +17,7 @@ pub type BlockMap {
   pub readonly extents: List<Extent>,
 
   // The offset table: where each extent ends in the expanded file. It holds only the entries that
-  // are up to date, so the map is stale when this is shorter than extents.
+  // are up to date, so it may stop short of the last extent.
   pub readonly ends: List<Int> = [],
 
   // The table stops where it does because the next end was found not to fit in an Int.
@@ -29,8 +29,14 @@ pub type BlockMap {
     if @extents[index] is :run(run) { end == end_before(@ends, index) + run.size }
   }
 
-// What's known of a file's size. No other map counts on a file that's unmeasured.
-pub type Measurement = unmeasured | fits(Int) | too_large
+// What's known of a file's size, which is also the state of its offset table.
+pub type Measurement =
+  // The table stops short, and is filled when it's next needed. No other table counts on this file.
+  | unmeasured
+  // The table is complete, and the file has this size.
+  | fits(Int)
+  // The table can't be completed, since the file's size doesn't fit in an Int.
+  | too_large
 
 pub spec fn end_before(ends: [Int], index: Int) -> Int { ends.get(index - 1) else 0 }
 
@@ -51,41 +57,36 @@ pub data SplitInclusion { target: FileId }
 
 pub fn BlockMap.new(take extents: List<Extent> = []) -> BlockMap { BlockMap { extents } }
 
-pub fn BlockMap.is_stale(self) -> Bool { @ends.size < @extents.size }
+pub fn BlockMap.measurement(self) -> Measurement {
+  claim if result is :fits(size) { @known_size() == size } else { @known_size() is none }
 
-pub fn BlockMap.is_measured(self) -> Bool { @is_too_large or not @is_stale() }
-
-// Marks the whole offset table for recalculation, and says whether the file had been measured.
-pub fn BlockMap.mark_stale(edit self) -> ignorable Bool {
-  was_measured = @is_measured()
-  @ends.clear()
-  @is_too_large = false
-  was_measured
+  if @ends.size == @extents.size { return :fits(@start_of(@extents.size)) }
+  if @is_too_large { :too_large } else { :unmeasured }
 }
-
-pub spec fn BlockMap.is_marked(self) -> Bool { @ends.is_empty() and not @is_too_large }
 
 // The size of the expanded file.
 pub fn BlockMap.size(self) -> Int {
-  require not @is_stale()
+  require @measurement() is :fits(_)
 
   @start_of(@extents.size)
 }
 
-pub fn BlockMap.size_if_known(self) -> Int? {
-  if @is_stale() { none } else { @size() }
+// Marks the offset table for recalculation, by forgetting all of it. That leaves the file
+// unmeasured, unless it has no extents to measure.
+pub fn BlockMap.clear_table(edit self) {
+  @ends.clear()
+  @is_too_large = false
 }
 
-pub fn BlockMap.measurement(self) -> Measurement {
-  if @is_too_large { :too_large } else if @is_stale() { :unmeasured } else { :fits(@size()) }
-}
+pub spec fn BlockMap.is_cleared(self) -> Bool { @ends.is_empty() and not @is_too_large }
 
+// The size that the offset table gives, if it's complete.
 pub spec fn BlockMap.known_size(self) -> Int? {
   if @ends.size < @extents.size { none } else { end_before(@ends, @ends.size) }
 }
 
 // Whether each inclusion in the offset table has the size that its file's own table gives, which
-// then isn't stale, and a map that's too large still has its reason. Inclusions of the doubted
+// is then complete, and a map that's too large still has its reason. Inclusions of the doubted
 // files may have any size.
 pub spec fn BlockMap.agrees_with(self, maps: [BlockMap], doubted: [FileId]) -> Bool {
   (not @is_too_large or @overflows_next(maps, doubted)) and every index, end in @ends {
@@ -109,7 +110,7 @@ pub spec fn BlockMap.overflows_next(self, maps: [BlockMap], doubted: [FileId]) -
 
 // How many of the count bytes from an offset come before the file's end.
 pub fn BlockMap.available(self, offset: Int, count: Int) -> Int {
-  require not @is_stale(), offset >= 0
+  require @measurement() is :fits(_), offset >= 0
 
   if offset >= @size() { 0 } else { min(count, @size() - offset) }
 }
@@ -129,29 +130,29 @@ pub fn BlockMap.seek(self, offset: Int) -> Int {
   @ends.partition_point(end => end <= offset)
 }
 
-// The first extent that a stale offset table lacks.
+// The first extent that the offset table lacks.
 pub fn BlockMap.next_to_measure(self) -> Extent {
-  require @is_stale()
+  require @measurement() == :unmeasured
 
   @extents[@ends.size]
 }
 
-// Adds that extent to the offset table, or else records that its end doesn't fit in an Int. The
-// size is none for an inclusion that's too large itself.
-pub fn BlockMap.measure_next(edit self, size: Int?) {
+// Given that extent's size, adds it to the offset table, or else records that the file is too
+// large.
+pub fn BlockMap.measure_next(edit self, next: Measurement) {
   spec start = end_before(old @ends, old @ends.size)
 
-  require not @is_measured(), if size is some(known) { known >= 0 }
-  proved require if @next_to_measure() is :run(run) { size == run.size }
+  require @measurement() == :unmeasured, next != :unmeasured, if next is :fits(size) { size >= 0 }
+  proved require if @next_to_measure() is :run(run) { next == :fits(run.size) }
 
   claim @extents == old @extents
-  claim if size is some(known) and start + known <= Int.max_value() {
-    @ends == old @ends + [start + known] and not @is_too_large
+  claim if next is :fits(size) and start + size <= Int.max_value() {
+    @ends == old @ends + [start + size] and not @is_too_large
   } else {
     @ends == old @ends and @is_too_large
   }
 
-  if size is some(known) and @start_of(@ends.size).checked_add(known) is some(end) {
+  if next is :fits(size) and @start_of(@ends.size).checked_add(size) is some(end) {
     @ends.push(end)
   } else {
     @is_too_large = true
@@ -161,7 +162,7 @@ pub fn BlockMap.measure_next(edit self, size: Int?) {
 // An empty inclusion is part of the cut only if it's strictly inside the range.
 pub fn BlockMap.plan_cut(self, start: Int, end: Int, log: ProofOnly<Log>) -> Cut
     fails SplitInclusion {
-  require not @is_stale(), 0 <= start <= end <= @size()
+  require @measurement() is :fits(_), 0 <= start <= end <= @size()
   proved require are_in(@extents, log.bytes())
 
   claim if succeeds { @is_cut(result, start, end, log.bytes()) }
@@ -222,7 +223,7 @@ pub fn BlockMap.plan_cut(self, start: Int, end: Int, log: ProofOnly<Log>) -> Cut
 
 // Whether a cut divides the map at these two offsets, and loses nothing.
 pub spec fn BlockMap.is_cut(self, cut: Cut, start: Int, end: Int, log: [u8]) -> Bool {
-  not @is_stale()
+  @measurement() is :fits(_)
     and 0 <= cut.first <= cut.last <= @extents.size
     and spell(@before(cut) + cut.removed + @after(cut), log, cells_of(@extents, log))
     and @start_of(cut.first) + run_bytes(as_extents(cut.head)) == start
@@ -253,7 +254,7 @@ spec fn as_extents(run: Run?) -> [Extent] {
 }
 
 // Makes a cut and puts other extents in its place. The disk may join the runs around it, so that
-// small edits don't splinter the map. The offset table is stale from there on.
+// small edits don't splinter the map. The offset table is cut off there.
 pub fn BlockMap.splice(edit self, cut: Cut, added: [Extent], edit disk: Disk, file: FileId) {
   proved require 0 <= cut.first <= cut.last <= @extents.size and not @is_too_large
   proved require file < disk.logs.size
@@ -347,7 +348,7 @@ fn extend_joined(
   }
 }
 
-// Takes out every inclusion of a file, and returns them. If there were any, the map becomes stale.
+// Takes out every inclusion of a file, and returns them. If there were any, it clears the table.
 pub fn BlockMap.exclude(edit self, target: FileId) -> List<Extent> {
   claim result == (old @extents).filter(extent => extent == :inclusion(target))
   claim @extents == (old @extents).filter(extent => extent != :inclusion(target))
@@ -356,10 +357,10 @@ pub fn BlockMap.exclude(edit self, target: FileId) -> List<Extent> {
     inclusions_of(@extents, file) + inclusions_of(result, file) == inclusions_of(old @extents, file)
   }
 
-  claim if result.is_empty() { identical(self, old self) } else { @is_marked() }
+  claim if result.is_empty() { identical(self, old self) } else { @is_cleared() }
 
   removed = @extents.filter(extent => extent == :inclusion(target))
-  if not removed.is_empty() { @mark_stale() }
+  if not removed.is_empty() { @clear_table() }
   @extents.retain(extent => extent != :inclusion(target))
   removed
 }
@@ -379,14 +380,14 @@ pub spec fn BlockMap.has_table_of(self, other: BlockMap) -> Bool {
 
 // Drops the garbage in a file's log, lays its runs out in order, and joins those that end up next
 // to each other. Waiting until the garbage outweighs that work keeps its cost constant for each
-// byte written. If it does the work, the whole offset table is stale.
+// byte written. If it does the work, the offset table is left cleared.
 pub fn BlockMap.compact_if_due(edit self, edit disk: Disk, file: FileId) {
   spec old_bytes = (old disk).bytes(file)
 
   proved require file < disk.logs.size and are_in(@extents, disk.bytes(file))
   proved require disk.logs[file].used == run_bytes(@extents)
 
-  claim identical(self, old self) or @is_marked()
+  claim identical(self, old self) or @is_cleared()
   claim disk.keeps_others(old disk, file) and disk.used == old disk.used
   claim spell(@extents, disk.bytes(file), cells_of(old @extents, old_bytes))
 
@@ -478,12 +479,12 @@ pub spec fn may_redirect(maps: [BlockMap], from: FileId, to: FileId) -> Bool {
   require from < maps.size and to < maps.size
 
   maps[from].measurement() == maps[to].measurement()
-    or not maps[from].is_measured()
-    or are_users_marked(maps, from)
+    or maps[from].measurement() == :unmeasured
+    or are_users_cleared(maps, from)
 }
 
-pub spec fn are_users_marked(maps: [BlockMap], file: FileId) -> Bool {
-  every map in maps { map.is_marked() or not map.extents.has(:inclusion(file)) }
+pub spec fn are_users_cleared(maps: [BlockMap], file: FileId) -> Bool {
+  every map in maps { map.is_cleared() or not map.extents.has(:inclusion(file)) }
 }
 
 pub spec fn Extent.is_in(self, log: [u8]) -> Bool {

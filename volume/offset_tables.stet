@@ -4,7 +4,7 @@
 part proofs/offset_tables
 
 import ./block_map {
-  BlockMap, FileId, Measurement, are_users_marked, end_before, have_same_extents, have_shape_of,
+  BlockMap, FileId, Measurement, are_users_cleared, end_before, have_same_extents, have_shape_of,
   may_redirect, tables_agree, width_of,
 }
 import ./contents { Contents }
@@ -12,27 +12,25 @@ import ./disk { Log }
 import ./links { Links, are_linked }
 
 // Brings a file's offset table up to date, along with those of the files that it includes, and
-// returns its size. If that doesn't fit in an Int, it returns none, and the maps remember that.
-pub fn measure(edit maps: [BlockMap], file: FileId, contents: ProofOnly<Contents>) -> Int? {
+// returns its size. If it's too large, the maps remember that.
+pub fn measure(edit maps: [BlockMap], file: FileId, contents: ProofOnly<Contents>) -> Measurement {
   proved require have_shape_of(maps, contents) and file < maps.size and tables_agree(maps, [])
 
   claim have_same_extents(maps, old maps) and tables_agree(maps, [])
   claim keeps_measured_maps(old maps, maps)
-  claim result == maps[file].known_size() and is_size_of(result, contents.documents[file])
-  claim maps[file].is_measured()
+  claim result == maps[file].measurement() and is_size_of(result, contents.documents[file])
 
   fill_tables(edit maps, file, contents)
 }
 
 // Does measure's work. It also suits a file that has just changed, whose users still count on its
 // old size.
-fn fill_tables(edit maps: [BlockMap], file: FileId, contents: ProofOnly<Contents>) -> Int? {
+fn fill_tables(edit maps: [BlockMap], file: FileId, contents: ProofOnly<Contents>) -> Measurement {
   proved require have_shape_of(maps, contents) and file < maps.size and tables_agree(maps, [file])
 
   claim have_same_extents(maps, old maps) and tables_agree(maps, [file])
   claim keeps_measured_maps(old maps, maps) and are_same_above(old maps, maps, contents, file)
-  claim result == maps[file].known_size() and is_size_of(result, contents.documents[file])
-  claim maps[file].is_measured()
+  claim result == maps[file].measurement() and is_size_of(result, contents.documents[file])
 
   var current = file, waiting = List<FileId>()
   loop {
@@ -54,15 +52,15 @@ fn fill_tables(edit maps: [BlockMap], file: FileId, contents: ProofOnly<Contents
       every earlier in 0..at { contents.heights[waiting[earlier]] > contents.heights[user] }
     }
 
-    if maps[current].is_measured() {
+    if maps[current].measurement() != :unmeasured {
       proof table_is_right(maps, contents, [file], file)
       proof overflow_is_real(maps, contents, [file], file)
-      current = waiting.pop() else return maps[file].size_if_known()
+      current = waiting.pop() else return maps[file].measurement()
     }
 
-    size: Int? = match maps[current].next_to_measure() {
-      :run(run) => run.size
-      :inclusion(target) if maps[target].is_measured() => maps[target].size_if_known()
+    next: Measurement = match maps[current].next_to_measure() {
+      :run(run) => :fits(run.size)
+      :inclusion(target) if maps[target].measurement() != :unmeasured => maps[target].measurement()
       :inclusion(target) => {
         waiting.push(current)
         current = target
@@ -71,22 +69,23 @@ fn fill_tables(edit maps: [BlockMap], file: FileId, contents: ProofOnly<Contents
     }
 
     spec missing = missing_entries(maps)
-    maps[current].measure_next(size)
+    maps[current].measure_next(next)
     prove missing_entries(maps) < missing
   }
 }
 
-// This stops at a user that's unmeasured already, since no table counts on that one's size.
-fn mark_users_stale(edit maps: [BlockMap], links: Links, file: FileId) {
+// Clears the tables that count on a file's size, however indirectly. It stops at a user that's
+// unmeasured already, since no table counts on that one's size.
+fn clear_tables_above(edit maps: [BlockMap], links: Links, file: FileId) {
   proved require are_linked(maps, links) and file < maps.size and tables_agree(maps, [file])
 
   claim have_same_extents(maps, old maps) and tables_agree(maps, [])
-  claim are_users_marked(maps, file)
+  claim are_users_cleared(maps, file)
 
   var current = file, waiting = List<FileId>()
   loop {
     decreases measured_files(maps) + waiting.size
-    invariant current == file or are_users_marked(maps, file)
+    invariant current == file or are_users_cleared(maps, file)
     invariant have_same_extents(maps, old maps) and are_linked(maps, links)
     invariant tables_agree(maps, waiting + [current])
     invariant current < maps.size and every other in waiting { other < maps.size }
@@ -95,18 +94,19 @@ fn mark_users_stale(edit maps: [BlockMap], links: Links, file: FileId) {
     spec work = measured_files(maps) + waiting.size
     for user, _ in users {
       invariant measured_files(maps) + waiting.size == work
-      invariant current == file or are_users_marked(maps, file)
+      invariant current == file or are_users_cleared(maps, file)
       invariant tables_agree(maps, waiting + [current])
       invariant every other in waiting { other < maps.size }
-      invariant every done, _ in users { _rest.has(done) or maps[done].is_marked() }
+      invariant every done, _ in users { _rest.has(done) or maps[done].is_cleared() }
 
       prove links.includes(user, current) and maps[user].extents.has(:inclusion(current))
-      if maps[user].mark_stale() { waiting.push(user) }
+      if maps[user].measurement() != :unmeasured { waiting.push(user) }
+      maps[user].clear_table()
     }
 
-    prove every user, map in maps { map.is_marked() or not links.includes(u32(user), current) }
+    prove every user, map in maps { map.is_cleared() or not links.includes(u32(user), current) }
 
-    prove every map in maps { map.is_marked() or not map.extents.has(:inclusion(current)) }
+    prove every map in maps { map.is_cleared() or not map.extents.has(:inclusion(current)) }
 
     prove tables_agree(maps, waiting)
     current = waiting.pop() else return
@@ -136,12 +136,12 @@ pub fn finish_change(
 
   // Only the inclusions of this file can have the wrong size now.
   proof one_map_changes(before, maps, file)
-  _ = fill_tables(edit maps, file, contents)
-  if maps[file].measurement() != old_size { mark_users_stale(edit maps, links, file) }
+  new_size = fill_tables(edit maps, file, contents)
+  if new_size != old_size { clear_tables_above(edit maps, links, file) }
 }
 
-// Marks the tables that will be wrong once one file is included in place of another. Recalculating
-// each user's here could go all the way down a file that's too large, once for every user.
+// Clears the tables that will be wrong once one file is included in place of another. If the two
+// have the same size, that's none of them.
 pub fn prepare_redirect(
   edit maps: [BlockMap],
   links: Links,
@@ -159,19 +159,24 @@ pub fn prepare_redirect(
     and may_redirect(maps, from, to)
 
   // No table counts on a file that's unmeasured.
-  if not maps[from].is_measured() { return }
-  _ = measure(edit maps, to, contents)
-  if maps[to].measurement() != maps[from].measurement() { mark_users_stale(edit maps, links, from) }
+  old_size = maps[from].measurement()
+  if old_size == :unmeasured { return }
+  new_size = measure(edit maps, to, contents)
+  if new_size != old_size { clear_tables_above(edit maps, links, from) }
 }
 
-// Whether this is a document's size, or none for one that's too large.
-pub spec fn is_size_of(size: Int?, document: [u8]) -> Bool {
-  if size is some(known) { known == document.size } else { document.size > Int.max_value() }
+pub spec fn is_size_of(measurement: Measurement, document: [u8]) -> Bool {
+  match measurement {
+    :unmeasured => false
+    :fits(size) => size == document.size
+    :too_large => document.size > Int.max_value()
+  }
 }
 
 pub spec fn keeps_measured_maps(before: [BlockMap], maps: [BlockMap]) -> Bool {
-  before.size == maps.size
-    and every file, map in before { not map.is_measured() or identical(maps[file], map) }
+  before.size == maps.size and every file, map in before {
+    map.measurement() == :unmeasured or identical(maps[file], map)
+  }
 }
 
 pub spec fn differ_only_at(before: [BlockMap], maps: [BlockMap], changed: FileId) -> Bool {
@@ -207,4 +212,6 @@ spec fn missing_entries(maps: [BlockMap]) -> Int {
   maps.sum(map => if map.is_too_large { 0 } else { map.extents.size - map.ends.size })
 }
 
-spec fn measured_files(maps: [BlockMap]) -> Int { maps.count(map => map.is_measured()) }
+spec fn measured_files(maps: [BlockMap]) -> Int {
+  maps.count(map => map.measurement() != :unmeasured)
+}

@@ -35,7 +35,7 @@ proof fn maps_follow_contents(maps: [BlockMap], logs: [Log], links: Links, conte
 }
 
 proof fn unused_file_may_change(before: Volume, maps: [BlockMap], file: FileId) {
-  require offset_tables.differ_only_at(before.maps, maps, file) and maps[file].is_marked()
+  require offset_tables.differ_only_at(before.maps, maps, file) and maps[file].is_cleared()
   require every user: FileId { before.links.count(user, file) == 0 }
   claim tables_agree(maps, [])
 
