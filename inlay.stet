@@ -148,7 +148,7 @@ pub fn Volume.write(edit self, name: Str, parts: [Part]) fails Problem {
   old_size = @maps[file].measurement()
   spec before = self
   discard(edit @disk, edit @links, file, @maps[file].extents)
-  @disk.start_log(file)
+  @disk.drop_log(file)
   @maps[file] = BlockMap(store(edit @disk, edit @links, @directory, file, parts))
   @contents = proof_only(rewritten(@contents, @links, file, before.source_of(parts)))
   proof maps_follow_contents(@maps, @disk.logs, @links, @contents)
@@ -345,22 +345,16 @@ pub fn Volume.freeze(edit self, name: Str, copy_name: Str) fails Problem {
 
   original = @find(name)
   if @has(copy_name) { fail :already_exists(copy_name) }
-  size = @measure(original)
-  @check_space(size)
+  @check_space(@measure(original))
 
   bytes = @read_all(name)
   file = @add_file(copy_name, is_frozen: true)
   spec before = self
-  if size > 0 {
-    @disk.start_log(file, bytes)
-    prove @disk.bytes(file) == document and size == document.size
-    @maps[file] = BlockMap([:run(Run { address: 0, size })])
-    proof unused_file_may_change(before, @maps, file)
-  }
-
-  proof block_map.counts_agree(@maps[file].extents, @disk.bytes(file))
-  @contents =
-    proof_only(rewritten(@contents, @links, file, cells_of(@maps[file].extents, @disk.bytes(file))))
+  own = @disk.adopt(file, bytes)
+  @maps[file] = BlockMap(extents_of(own, [], proof_only(@disk.logs[file])))
+  proof unused_file_may_change(before, @maps, file)
+  prove spell(@maps[file].extents, @disk.bytes(file), byte_cells(document))
+  @contents = proof_only(rewritten(@contents, @links, file, byte_cells(document)))
 }
 
 // Destroys a file, unless another still includes it.

@@ -46,29 +46,3 @@ fn store_all(files: [SavedFile]) -> (Disk, List<BlockMap>) {
 
   (disk, maps)
 }
-
-// Cuts the run of a file's own bytes where its inclusions go.
-fn extents_of(own: Run, anchors: [Anchor], own_log: ProofOnly<Log>) -> List<Extent> {
-  spec log = own_log.bytes()
-  spec bytes = own.bytes(log)
-
-  proved require own.is_in(log) and are_inside(anchors, own.size)
-
-  claim spell(result, log, weave(bytes, anchors))
-
-  var extents = List<Extent>(), done = 0
-  for at, anchor in anchors {
-    invariant done == (anchors[..at].last()?.offset else 0) and 0 <= done <= own.size
-    invariant spell(extents, log, weave(bytes[..done], anchors[..at]))
-
-    proof images.more_bytes_come_last(bytes[..done], bytes[done..anchor.offset], anchors[..at])
-    if done < anchor.offset { extents.push(:run(own.part(done, anchor.offset))) }
-    prove spell(extents, log, weave(bytes[..anchor.offset], anchors[..at]))
-    extents.push(:inclusion(anchor.target))
-    done = anchor.offset
-  }
-
-  proof images.more_bytes_come_last(bytes[..done], bytes[done..], anchors)
-  if done < own.size { extents.push(:run(own.part(done, own.size))) }
-  extents
-}

@@ -278,6 +278,32 @@ fn store(
   extents
 }
 
+// Cuts the run of a file's own bytes where its inclusions go, and leaves out any empty piece.
+fn extents_of(own: Run, anchors: [Anchor], own_log: ProofOnly<Log>) -> List<Extent> {
+  spec log = own_log.bytes()
+  spec bytes = own.bytes(log)
+
+  proved require own.is_in(log) and are_inside(anchors, own.size)
+
+  claim spell(result, log, weave(bytes, anchors))
+
+  var extents = List<Extent>(), done = 0
+  for at, anchor in anchors {
+    invariant done == (anchors[..at].last()?.offset else 0) and 0 <= done <= own.size
+    invariant spell(extents, log, weave(bytes[..done], anchors[..at]))
+
+    proof images.more_bytes_come_last(bytes[..done], bytes[done..anchor.offset], anchors[..at])
+    if done < anchor.offset { extents.push(:run(own.part(done, anchor.offset))) }
+    prove spell(extents, log, weave(bytes[..anchor.offset], anchors[..at]))
+    extents.push(:inclusion(anchor.target))
+    done = anchor.offset
+  }
+
+  proof images.more_bytes_come_last(bytes[..done], bytes[done..], anchors)
+  if done < own.size { extents.push(:run(own.part(done, own.size))) }
+  extents
+}
+
 // Gives up the disk space and the back references of extents that have left a file.
 fn discard(edit disk: Disk, edit links: Links, file: FileId, extents: [Extent]) {
   proved require file < disk.logs.size and run_bytes(extents) <= disk.logs[file].used
@@ -327,7 +353,7 @@ fn Volume.remove_file(edit self, file: FileId) {
 
   proof block_map.counts_agree(@maps[file].extents, @disk.bytes(file))
   discard(edit @disk, edit @links, file, replace(edit @maps[file], BlockMap()).extents)
-  @disk.start_log(file)
+  @disk.drop_log(file)
   proof unused_file_may_change(old self, @maps, file)
   @contents = proof_only(rewritten(@contents, @links, file, []))
   @directory.remove(file)

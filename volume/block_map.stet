@@ -394,9 +394,7 @@ pub fn BlockMap.compact_if_due(edit self, edit disk: Disk, file: FileId) {
   used = disk.logs[file].used
   if disk.logs[file].garbage() <= max(used, bytes_per_extent * @extents.size) { return }
 
-  var room = List<u8>()
-  room.reserve(used)
-  old_log = disk.start_log(file, room)
+  old_log = disk.start_compacting(file)
   var extents = List<Extent>()
   for at, extent in @extents {
     invariant disk.keeps_others(old disk, file)

@@ -85,12 +85,37 @@ pub fn Disk.store(edit self, file: FileId, bytes: [u8]) -> Run {
   run
 }
 
-// Gives a file a new log that has just these bytes, and returns its old one.
-pub fn Disk.start_log(edit self, file: FileId, take bytes: List<u8> = []) -> ignorable Log {
+// Gives a file a log of just these bytes, without copying them, and returns their run.
+pub fn Disk.adopt(edit self, file: FileId, take bytes: List<u8>) -> Run {
   proved require file < @logs.size
 
-  @used = total_of(@used - @logs[file].used, bytes.size)
-  replace(edit @logs[file], Log { used: bytes.size, stored: bytes })
+  run = Run { address: 0, size: bytes.size }
+  _ = @replace_log(file, Log { used: run.size, stored: bytes })
+  run
+}
+
+// Frees all of a file's bytes, live and dead.
+pub fn Disk.drop_log(edit self, file: FileId) {
+  proved require file < @logs.size
+
+  _ = @replace_log(file, Log {})
+}
+
+// Gives a file an empty log that has room for its live bytes, and returns the old one to carry them
+// over from.
+pub fn Disk.start_compacting(edit self, file: FileId) -> Log {
+  proved require file < @logs.size
+
+  var room = List<u8>()
+  room.reserve(@logs[file].used)
+  @replace_log(file, Log { stored: room })
+}
+
+fn Disk.replace_log(edit self, file: FileId, take log: Log) -> Log {
+  proved require file < @logs.size
+
+  @used = total_of(@used - @logs[file].used, log.used)
+  replace(edit @logs[file], log)
 }
 
 fn total_of(used: Size, more: Size) -> Size {
