@@ -5,11 +5,11 @@ pub module
 must only panic explicitly
 must terminate
 
-part loading, saving, steps, terms, volume/proofs/saving, volume/proofs/volume
+part changing, loading, saving, steps, terms, volume/proofs/saving, volume/proofs/volume
 
 import ./volume/block_map {
-  BlockMap, Extent, FileId, all_spell, are_in, cells_of, have_same_extents, inclusions_of,
-  run_bytes, spell, stored_size, tables_agree, targets_of, width_of,
+  BlockMap, Cut, Extent, FileId, Measurement, all_spell, are_in, cells_of, have_same_extents,
+  inclusions_of, run_bytes, spell, stored_size, tables_agree, targets_of, width_of,
 }
 import ./volume/contents as model {
   Contents, all_redirected, byte_cells, expand, own_size, times_included, with_names,
@@ -145,21 +145,11 @@ pub fn Volume.write(edit self, name: Str, parts: [Part]) fails Problem {
   file = @find_writable(name)
   proof block_map.counts_agree(@maps[file].extents, @disk.bytes(file))
   @admit(file, parts, kept: 0, freed: stored_size(@maps[file].extents))
-  old_size = @maps[file].measurement()
-  spec before = self
-  discard(edit @disk, edit @links, file, @maps[file].extents)
-  @disk.drop_log(file)
+
+  change = @begin_change(file)
+  discard_all(edit @disk, edit @links, file, @maps[file].extents)
   @maps[file] = BlockMap(store(edit @disk, edit @links, @directory, file, parts))
-  @contents = proof_only(rewritten(@contents, @links, file, before.source_of(parts)))
-  proof maps_follow_contents(@maps, @disk.logs, @links, @contents)
-  offset_tables.finish_change(
-    edit @maps,
-    @links,
-    file,
-    old_size,
-    proof_only(before.maps),
-    @contents,
-  )
+  @contents = change.finish(edit @maps, @disk, @links)
 }
 
 // Replaces count bytes from an offset, both as a reader would count them. The range can cover a
@@ -172,51 +162,17 @@ pub fn Volume.replace(edit self, name: Str, offset: Offset, count: Offset, parts
   claim if (old self).edit_would_loop(name, offset, count, parts) { fails :would_loop(_) }
   claim if fails :would_loop(shown) { (old self).is_loop(shown, name, parts) }
 
+  // The order of these checks decides which refusal a caller gets.
   file = @find_writable(name)
-  old_size = @measure(file)
-  if offset > old_size - count { fail :past_end(old_size) }
-  cut = @maps[file].plan_cut(offset, offset + count, proof_only(@disk.logs[file])) catch split {
-    proof split_inclusion_is_real(self, name, offset)
-    proof split_inclusion_is_real(self, name, offset + count)
-    proof block_map.shapes_agree(@maps, @disk.logs, @contents)
-    fail :inside_inclusion(@directory.names[split.target])
-  }
-
-  proof cut_makes_room(self, name, cut, offset, offset + count, [])
-  @admit(file, parts, kept: old_size - count, freed: stored_size(cut.removed))
-  spec before = self
-  spec head = @maps[file].before(cut)
-  spec tail = @maps[file].after(cut)
-  spec source =
-    cells_of(head, @disk.bytes(file)) + @source_of(parts) + cells_of(tail, @disk.bytes(file))
+  size = @measure(file)
+  if offset > size - count { fail :past_end(size) }
+  cut = @plan_cut(file, offset, offset + count)
+  @admit(file, parts, kept: size - count, freed: stored_size(cut.removed))
   proof cut_makes_room(self, name, cut, offset, offset + count, @source_of(parts))
 
-  proof block_map.counts_agree(@maps[file].extents, @disk.bytes(file))
-  added = store(edit @disk, edit @links, @directory, file, parts)
-  prove spell(head + added + tail, @disk.bytes(file), source) by {
-    block_map.longer_log_keeps(head, before.disk.bytes(file), @disk.bytes(file))
-    block_map.longer_log_keeps(tail, before.disk.bytes(file), @disk.bytes(file))
-    block_map.three_spellings_join(head, added, tail, @disk.bytes(file))
-  }
-
-  @maps[file].splice(cut, added, edit @disk, file)
-  discard(edit @disk, edit @links, file, cut.removed)
-  proof block_map.counts_agree(@maps[file].extents, @disk.bytes(file))
-  @maps[file].compact_if_due(edit @disk, file)
-  @contents =
-    proof_only(rewritten(@contents, @links, file, cells_of(@maps[file].extents, @disk.bytes(file))))
-  prove spell(@maps[file].extents, @disk.bytes(file), source)
-  prove all_spell(@maps, @disk.logs, @contents.sources)
-  proof maps_follow_contents(@maps, @disk.logs, @links, @contents)
-  prove @source(name) == source and @document(name) == before.expand(source)
-  offset_tables.finish_change(
-    edit @maps,
-    @links,
-    file,
-    :fits(old_size),
-    proof_only(before.maps),
-    @contents,
-  )
+  change = @begin_change(file)
+  splice_parts(edit @maps[file], edit @disk, edit @links, @directory, file, cut, parts)
+  @contents = change.finish(edit @maps, @disk, @links)
 }
 
 pub fn Volume.insert(edit self, name: Str, offset: Offset, parts: [Part]) fails Problem {
@@ -264,16 +220,14 @@ pub fn Volume.exclude(edit self, name: Str, target: Str) -> ignorable Size fails
 
   file = @find_writable(name)
   excluded = @find(target)
-  old_size = @maps[file].measurement()
   proof block_map.excluding_keeps_the_rest(@maps[file].extents, excluded, @disk.bytes(file))
   proof block_map.counts_agree(@maps[file].extents, @disk.bytes(file))
+
+  change = @begin_change(file)
   removed = @maps[file].exclude(excluded)
-  proof block_map.counts_agree(@maps[file].extents, @disk.bytes(file))
   discard(edit @disk, edit @links, file, removed)
-  @contents =
-    proof_only(rewritten(@contents, @links, file, cells_of(@maps[file].extents, @disk.bytes(file))))
-  proof maps_follow_contents(@maps, @disk.logs, @links, @contents)
-  offset_tables.finish_change(edit @maps, @links, file, old_size, proof_only(old @maps), @contents)
+  proof block_map.counts_agree(@maps[file].extents, @disk.bytes(file))
+  @contents = change.finish(edit @maps, @disk, @links)
   removed.size
 }
 

@@ -1,5 +1,5 @@
-// The private steps that a volume's calls are made of. Those that leave the volume half changed
-// take just the fields that they need.
+// The private steps that a volume's calls are made of. Each leaves the volume whole, unlike those
+// in changing.stet.
 
 part of inlay
 
@@ -55,6 +55,32 @@ fn Volume.measure(edit self, file: FileId) -> Int fails Problem {
   measurement = offset_tables.measure(edit @maps, file, @contents)
   :fits(size) = measurement else fail :too_large(@directory.names[file])
   size
+}
+
+// Works out what taking a range out of a measured file would do, and changes nothing.
+fn Volume.plan_cut(self, file: FileId, start: Int, end: Int) -> Cut fails Problem {
+  spec name = @directory.names[file]
+
+  proved require @directory.is_named(file)
+  proved require @maps[file].known_size() is some(size) and 0 <= start <= end <= size
+
+  claim if succeeds {
+    @maps[file].is_cut(result, start, end, @disk.bytes(file))
+      and run_bytes(result.removed) <= own_size(@source(name))
+  } else {
+    fails :inside_inclusion(_)
+      and (@is_inside_inclusion(name, start) or @is_inside_inclusion(name, end))
+  }
+
+  cut = @maps[file].plan_cut(start, end, proof_only(@disk.logs[file])) catch split {
+    proof split_inclusion_is_real(self, name, start)
+    proof split_inclusion_is_real(self, name, end)
+    proof block_map.shapes_agree(@maps, @disk.logs, @contents)
+    fail :inside_inclusion(@directory.names[split.target])
+  }
+
+  proof cut_makes_room(self, name, cut, start, end, [])
+  cut
 }
 
 // Makes every check on a change before any of it is done. The change adds the parts, keeps this
@@ -228,100 +254,6 @@ fn Volume.check_space(self, growth: Int) fails Problem {
   if growth > free { fail :full(growth - free) }
 }
 
-// Stores the bytes and the back references of parts that were admitted, and returns their extents.
-fn store(
-  edit disk: Disk,
-  edit links: Links,
-  directory: Directory,
-  file: FileId,
-  parts: [Part],
-) -> List<Extent> {
-  proved require file < disk.logs.size and may_hold(links, directory, file, parts)
-  proved require every target: FileId { links.count(file, target) <= Size.max_items() }
-
-  claim disk.extends(old disk, file)
-  claim spell(result, disk.bytes(file), cells_of_parts(parts, directory))
-  claim disk.used == old disk.used + own_size(cells_of_parts(parts, directory))
-  claim links.keeps_others(old links, file)
-  claim every target: FileId {
-    links.count(file, target)
-      == (old links).count(file, target) + times_included(cells_of_parts(parts, directory), target)
-  }
-
-  claim every target: FileId {
-    times_included(cells_of_parts(parts, directory), target) == 0 or directory.is_named(target)
-  }
-
-  var extents = List<Extent>()
-  for at, part in parts {
-    invariant disk.extends(old disk, file)
-    invariant spell(extents, disk.bytes(file), cells_of_parts(parts[..at], directory))
-    invariant disk.used == old disk.used + run_bytes(extents)
-    invariant every target: FileId {
-      inclusions_of(extents, target) == 0
-        or (directory.is_named(target) and links.may_include(file, target))
-    }
-
-    spec (done, log) = (extents, disk.bytes(file))
-    match part {
-      :bytes(bytes) => if not bytes.is_empty() { extents.push(:run(disk.store(file, bytes))) }
-      :include(target) => extents.push(:inclusion(directory.ids[target]))
-    }
-
-    proof block_map.longer_log_keeps(done, log, disk.bytes(file))
-    prove cells_of(extents, disk.bytes(file))
-      == cells_of(done, disk.bytes(file)) + cells_of_part(part, directory)
-  }
-
-  proof block_map.counts_agree(extents, disk.bytes(file))
-  links.add(file, targets_of(extents))
-  extents
-}
-
-// Cuts the run of a file's own bytes where its inclusions go, and leaves out any empty piece.
-fn extents_of(own: Run, anchors: [Anchor], own_log: ProofOnly<Log>) -> List<Extent> {
-  spec log = own_log.bytes()
-  spec bytes = own.bytes(log)
-
-  proved require own.is_in(log) and are_inside(anchors, own.size)
-
-  claim spell(result, log, weave(bytes, anchors))
-
-  var extents = List<Extent>(), done = 0
-  for at, anchor in anchors {
-    invariant done == (anchors[..at].last()?.offset else 0) and 0 <= done <= own.size
-    invariant spell(extents, log, weave(bytes[..done], anchors[..at]))
-
-    proof images.more_bytes_come_last(bytes[..done], bytes[done..anchor.offset], anchors[..at])
-    if done < anchor.offset { extents.push(:run(own.part(done, anchor.offset))) }
-    prove spell(extents, log, weave(bytes[..anchor.offset], anchors[..at]))
-    extents.push(:inclusion(anchor.target))
-    done = anchor.offset
-  }
-
-  proof images.more_bytes_come_last(bytes[..done], bytes[done..], anchors)
-  if done < own.size { extents.push(:run(own.part(done, own.size))) }
-  extents
-}
-
-// Gives up the disk space and the back references of extents that have left a file.
-fn discard(edit disk: Disk, edit links: Links, file: FileId, extents: [Extent]) {
-  proved require file < disk.logs.size and run_bytes(extents) <= disk.logs[file].used
-  proved require every target: FileId {
-    inclusions_of(extents, target) <= links.count(file, target)
-  }
-
-  claim disk.keeps_others(old disk, file) and disk.bytes(file) == (old disk).bytes(file)
-  claim disk.used == old disk.used - run_bytes(extents)
-  claim links.keeps_others(old links, file)
-  claim every target: FileId {
-    links.count(file, target) == (old links).count(file, target) - inclusions_of(extents, target)
-  }
-
-  disk.release(file, stored_size(extents))
-  links.remove(file, targets_of(extents))
-}
-
 // Adds an empty file.
 fn Volume.add_file(edit self, name: Str, is_frozen: Bool) -> FileId {
   proved require not @has(name)
@@ -352,23 +284,9 @@ fn Volume.remove_file(edit self, file: FileId) {
     and not @has((old @directory.names)[file])
 
   proof block_map.counts_agree(@maps[file].extents, @disk.bytes(file))
-  discard(edit @disk, edit @links, file, replace(edit @maps[file], BlockMap()).extents)
-  @disk.drop_log(file)
+  discard_all(edit @disk, edit @links, file, @maps[file].extents)
+  @maps[file] = BlockMap()
   proof unused_file_may_change(old self, @maps, file)
   @contents = proof_only(rewritten(@contents, @links, file, []))
   @directory.remove(file)
-}
-
-// The contents after a change to one file, once its back references are up to date.
-spec fn rewritten(contents: Contents, links: Links, file: Int, source: [Cell]) -> Contents {
-  opaque
-
-  require contents.sources.size <= 1 << 32
-  require 0 <= file < contents.sources.size
-    and links.mirror(contents.sources.with_item_at(file, source))
-  claim result.sources == contents.sources.with_item_at(file, source)
-  claim result.documents[file] == expand(source, contents.documents)
-
-  back.mirrored_sources_are_layered(links, contents.sources.with_item_at(file, source))
-  contents.with_source(file, source, links.heights())
 }

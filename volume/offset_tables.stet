@@ -115,7 +115,7 @@ fn clear_tables_above(edit maps: [BlockMap], links: Links, file: FileId) {
 
 // Recalculates a changed file's own offset table. Its users' tables depend only on its size, and
 // are left for whoever next reads them.
-pub fn finish_change(
+pub fn follow_change(
   edit maps: [BlockMap],
   links: Links,
   file: FileId,

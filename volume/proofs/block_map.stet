@@ -17,6 +17,29 @@ pub proof fn three_spellings_join(a: [Extent], b: [Extent], c: [Extent], log: [u
   claim cells_of(a + b + c, log) == cells_of(a, log) + cells_of(b, log) + cells_of(c, log)
 }
 
+// Extents that were added to a log can go between those that it had before.
+pub proof fn splice_is_spelled(
+  head: [Extent],
+  added: [Extent],
+  tail: [Extent],
+  log: [u8],
+  longer: [u8],
+) {
+  require log.is_prefix_of(longer)
+    and are_in(head, log)
+    and are_in(added, longer)
+    and are_in(tail, log)
+  claim spell(
+    head + added + tail,
+    longer,
+    cells_of(head, log) + cells_of(added, longer) + cells_of(tail, log),
+  )
+
+  longer_log_keeps(head, log, longer)
+  longer_log_keeps(tail, log, longer)
+  three_spellings_join(head, added, tail, longer)
+}
+
 pub proof fn next_extent(extents: [Extent], at: Int, log: [u8]) {
   require 0 <= at < extents.size
   claim cells_of(extents[..at + 1], log) == cells_of(extents[..at], log) + extents[at].cells(log)

@@ -106,12 +106,14 @@ proof fn cut_makes_room(
   claim every target: FileId {
     kept = times_included(source, target) - inclusions_of(cut.removed, target)
     kept >= 0
+      and times_included(source, target) <= Size.max_items()
       and times_included(head + added + tail, target) == kept + times_included(added, target)
   }
 
   removed = cells_of(cut.removed, log)
   cut_splits_document(volume, file, cut, start, end)
   block_map.three_spellings_join(map.before(cut), cut.removed, map.after(cut), log)
+  block_map.counts_agree(map.extents, log)
   block_map.counts_agree(cut.removed, log)
   model.three_expansions_join(head, added, tail, volume.contents.documents)
   source_is_spliced(head, removed, tail, added, volume.contents.documents)
