@@ -101,13 +101,13 @@ fn splice_parts(
   }
 
   added = store(edit disk, edit links, directory, file, parts)
-  proof block_map.splice_is_spelled(head, added, tail, old_bytes, disk.bytes(file))
+  proof spelling.splice_is_spelled(head, added, tail, old_bytes, disk.bytes(file))
   map.splice(cut, added, edit disk, file)
   discard(edit disk, edit links, file, cut.removed)
 
   // Compacting comes last, since it counts the bytes that were just discarded, and moves the runs
   // that the cut refers to.
-  proof block_map.counts_agree(map.extents, disk.bytes(file))
+  proof spelling.counts_agree(map.extents, disk.bytes(file))
   map.compact_if_due(edit disk, file)
 }
 
@@ -151,12 +151,12 @@ fn store(
       :include(target) => extents.push(:inclusion(directory.ids[target]))
     }
 
-    proof block_map.longer_log_keeps(done, log, disk.bytes(file))
+    proof spelling.longer_log_keeps(done, log, disk.bytes(file))
     prove cells_of(extents, disk.bytes(file))
       == cells_of(done, disk.bytes(file)) + cells_of_part(part, directory)
   }
 
-  proof block_map.counts_agree(extents, disk.bytes(file))
+  proof spelling.counts_agree(extents, disk.bytes(file))
   links.add(file, targets_of(extents))
   extents
 }

@@ -7,16 +7,17 @@ must terminate
 
 part changing, loading, saving, steps, terms, volume/proofs/saving, volume/proofs/volume
 
-import ./volume/block_map {
-  BlockMap, Cut, Extent, FileId, Measurement, all_spell, are_in, cells_of, have_same_extents,
-  inclusions_of, run_bytes, spell, stored_size, tables_agree, targets_of, width_of,
-}
+import ./volume/block_map { BlockMap, Cut, Measurement, all_spell, have_same_extents, tables_agree }
 import ./volume/contents as model {
   Contents, all_redirected, byte_cells, expand, own_size, times_included, with_names,
 }
 import ./volume/directory { Directory }
 import ./volume/disk { Disk, Log, Run }
 import ./volume/expansion { Runs }
+import ./volume/extent {
+  Extent, inclusions_of, redirected, run_bytes, stored_size, targets_of, width_of,
+}
+import ./volume/file_id { FileId }
 import ./volume/image as images {
   Anchor, SavedFile, are_inside, are_sound, have_distinct_names, have_loop, names_in, own_bytes_in,
   sources_in, weave,
@@ -25,6 +26,7 @@ import ./volume/links as back { Links }
 import ./volume/offset_tables { keeps_measured_maps }
 import ./volume/problem
 import ./volume/ranking
+import ./volume/spelling { are_in, cells_of, spell }
 
 pub type Problem = problem.Problem
 
@@ -143,7 +145,7 @@ pub fn Volume.write(edit self, name: Str, parts: [Part]) fails Problem {
   }
 
   file = @find_writable(name)
-  proof block_map.counts_agree(@maps[file].extents, @disk.bytes(file))
+  proof spelling.counts_agree(@maps[file].extents, @disk.bytes(file))
   @admit(file, parts, kept: 0, freed: stored_size(@maps[file].extents))
 
   change = @begin_change(file)
@@ -220,13 +222,13 @@ pub fn Volume.exclude(edit self, name: Str, target: Str) -> ignorable Size fails
 
   file = @find_writable(name)
   excluded = @find(target)
-  proof block_map.excluding_keeps_the_rest(@maps[file].extents, excluded, @disk.bytes(file))
-  proof block_map.counts_agree(@maps[file].extents, @disk.bytes(file))
+  proof spelling.excluding_keeps_the_rest(@maps[file].extents, excluded, @disk.bytes(file))
+  proof spelling.counts_agree(@maps[file].extents, @disk.bytes(file))
 
   change = @begin_change(file)
   removed = @maps[file].exclude(excluded)
   discard(edit @disk, edit @links, file, removed)
-  proof block_map.counts_agree(@maps[file].extents, @disk.bytes(file))
+  proof spelling.counts_agree(@maps[file].extents, @disk.bytes(file))
   @contents = change.finish(edit @maps, @disk, @links)
   removed.size
 }

@@ -174,7 +174,7 @@ fn read_source(
     invariant renumbered(weave(bytes, anchors), listed) == cells_of(extents[..at], log)
 
     spec done = weave(bytes, anchors)
-    proof block_map.next_extent(extents, at, log)
+    proof spelling.next_extent(extents, at, log)
     match extent {
       :run(run) => {
         proof images.more_bytes_come_last(bytes, run.bytes(log), anchors)

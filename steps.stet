@@ -176,7 +176,7 @@ fn Volume.redirect(edit self, users: [FileId], from: FileId, to: FileId) {
     invariant @maps.size == before.size and every file, map in @maps {
       map.has_table_of(before[file])
         and if users[..at].has(u32(file)) {
-          map.extents == block_map.redirected(before[file].extents, from, to)
+          map.extents == redirected(before[file].extents, from, to)
         } else {
           map.extents == before[file].extents
         }
@@ -283,7 +283,7 @@ fn Volume.remove_file(edit self, file: FileId) {
   claim @keeps_all_but(old self, (old @directory.names)[file])
     and not @has((old @directory.names)[file])
 
-  proof block_map.counts_agree(@maps[file].extents, @disk.bytes(file))
+  proof spelling.counts_agree(@maps[file].extents, @disk.bytes(file))
   discard_all(edit @disk, edit @links, file, @maps[file].extents)
   @maps[file] = BlockMap()
   proof unused_file_may_change(old self, @maps, file)

@@ -2,16 +2,14 @@
 
 part proofs/block_map
 
-import ./contents as model { Cell, Contents, byte_cells, expand, own_size, times_included }
+import ./contents as model { Cell, Contents }
 import ./disk { Disk, Log, Run }
+import ./extent { Extent, inclusions_of, redirected, run_bytes, width_of }
+import ./file_id { FileId }
+import ./spelling { are_in, cells_of, spell }
 
 // Moving an extent to a new log takes about as long as copying this many bytes.
 const bytes_per_extent = 64
-
-// A file's position in each of the volume's lists. It's reused after the file is destroyed.
-pub type FileId = u32
-
-pub type Extent = run(Run) | inclusion(FileId)
 
 pub type BlockMap {
   pub readonly extents: List<Extent>,
@@ -197,10 +195,10 @@ pub fn BlockMap.plan_cut(self, start: Int, end: Int, log: ProofOnly<Log>) -> Cut
           + as_extents(cut.tail)
         prove @before(cut) + cut.removed + as_extents(cut.tail) == done + pieces
         prove spell(pieces, log.bytes(), Extent.run(run).cells(log.bytes())) by {
-          run_splits(run, low, high, log.bytes())
+          spelling.run_splits(run, low, high, log.bytes())
         }
 
-        proof spellings_join(done, pieces, log.bytes())
+        proof spelling.spellings_join(done, pieces, log.bytes())
       }
       :inclusion(target) => {
         if low > 0 or high < size { fail SplitInclusion { target } }
@@ -208,16 +206,16 @@ pub fn BlockMap.plan_cut(self, start: Int, end: Int, log: ProofOnly<Log>) -> Cut
       }
     }
 
-    proof next_extent(@extents, cut.last, log.bytes())
+    proof spelling.next_extent(@extents, cut.last, log.bytes())
     cut.last += 1
   }
 
-  proof spellings_join(
+  proof spelling.spellings_join(
     @before(cut) + cut.removed + as_extents(cut.tail),
     @extents[cut.last..],
     log.bytes(),
   )
-  proof spellings_join(@extents[..cut.last], @extents[cut.last..], log.bytes())
+  proof spelling.spellings_join(@extents[..cut.last], @extents[cut.last..], log.bytes())
   cut
 }
 
@@ -276,7 +274,7 @@ pub fn BlockMap.splice(edit self, cut: Cut, added: [Extent], edit disk: Disk, fi
     + added
     + as_extents(cut.tail)
     + @extents[cut.last..last]
-  proof three_spellings_join(@extents[..first], middle, @extents[last..], disk.bytes(file))
+  proof spelling.three_spellings_join(@extents[..first], middle, @extents[last..], disk.bytes(file))
 
   patch = join_patch(
     @extents[first..cut.first],
@@ -287,7 +285,7 @@ pub fn BlockMap.splice(edit self, cut: Cut, added: [Extent], edit disk: Disk, fi
     edit disk,
     file,
   )
-  proof longer_log_keeps(@extents[..first], (old disk).bytes(file), disk.bytes(file))
+  proof spelling.longer_log_keeps(@extents[..first], (old disk).bytes(file), disk.bytes(file))
 
   @extents.replace_range(first, last, patch)
   @ends.truncate(first)
@@ -408,7 +406,7 @@ pub fn BlockMap.compact_if_due(edit self, edit disk: Disk, file: FileId) {
       extent
     }
 
-    proof longer_log_keeps(extents, log, disk.bytes(file))
+    proof spelling.longer_log_keeps(extents, log, disk.bytes(file))
     push_joined(edit extents, moved, edit disk, file)
   }
 
@@ -431,45 +429,16 @@ fn push_joined(edit extents: List<Extent>, next: Extent, edit disk: Disk, file: 
   if next is :run(right)
       and extents.last() is some(:run(left))
       and disk.join(file, left, right) is some(both) {
-    proof longer_log_keeps(extents[..extents.size - 1], (old disk).bytes(file), disk.bytes(file))
+    proof spelling.longer_log_keeps(
+      extents[..extents.size - 1],
+      (old disk).bytes(file),
+      disk.bytes(file),
+    )
     extents[extents.size - 1] = :run(both)
   } else {
     extents.push(next)
-    proof longer_log_keeps(extents, (old disk).bytes(file), disk.bytes(file))
+    proof spelling.longer_log_keeps(extents, (old disk).bytes(file), disk.bytes(file))
   }
-}
-
-// The bytes that these extents take up on the disk.
-pub fn stored_size(extents: [Extent]) -> Size {
-  proved require run_bytes(extents) <= Size.max_items()
-
-  claim result == run_bytes(extents)
-
-  var total = 0
-  for extent in extents {
-    if extent is :run(run) { total += run.size }
-  }
-
-  total
-}
-
-// The file that each inclusion among these extents refers to.
-pub fn targets_of(extents: [Extent]) -> List<FileId> {
-  claim every target: FileId { result.count_of(target) == inclusions_of(extents, target) }
-
-  extents.filter_map(extent => if extent is :inclusion(target) { target } else { none })
-}
-
-pub spec fn run_bytes(extents: [Extent]) -> Int {
-  extents.sum(extent => if extent is :run(run) { run.size } else { 0 })
-}
-
-pub spec fn inclusions_of(extents: [Extent], target: FileId) -> Int {
-  extents.count(extent => extent == :inclusion(target))
-}
-
-pub spec fn redirected(extents: [Extent], from: FileId, to: FileId) -> [Extent] {
-  extents.map(extent => if extent == :inclusion(from) { Extent.inclusion(to) } else { extent })
 }
 
 // Whether two files have the same size, or else no offset table counts on the first one's.
@@ -485,30 +454,6 @@ pub spec fn are_users_cleared(maps: [BlockMap], file: FileId) -> Bool {
   every map in maps { map.is_cleared() or not map.extents.has(:inclusion(file)) }
 }
 
-pub spec fn Extent.is_in(self, log: [u8]) -> Bool {
-  if self is :run(run) { run.is_in(log) }
-}
-
-pub spec fn Extent.cells(self, log: [u8]) -> [Cell] {
-  match self {
-    :run(run) => byte_cells(run.bytes(log))
-    :inclusion(target) => [:inclusion(target)]
-  }
-}
-
-pub spec fn are_in(extents: [Extent], log: [u8]) -> Bool {
-  every extent in extents { extent.is_in(log) }
-}
-
-pub spec fn cells_of(extents: [Extent], log: [u8]) -> [Cell] {
-  extents.flat_map(extent => extent.cells(log))
-}
-
-// Whether these extents, read from this log, make up this source.
-pub spec fn spell(extents: [Extent], log: [u8], source: [Cell]) -> Bool {
-  are_in(extents, log) and cells_of(extents, log) == source
-}
-
 pub spec fn all_spell(maps: [BlockMap], logs: [Log], sources: [[Cell]]) -> Bool {
   maps.size == sources.size
     and maps.size == logs.size
@@ -521,20 +466,6 @@ pub spec fn have_same_extents(maps: [BlockMap], others: [BlockMap]) -> Bool {
 
 pub spec fn tables_agree(maps: [BlockMap], doubted: [FileId]) -> Bool {
   every map in maps { map.agrees_with(maps, doubted) }
-}
-
-// How many bytes a reader sees.
-pub spec fn Extent.width(self, documents: [[u8]]) -> Int {
-  match self {
-    :run(run) => run.size
-    :inclusion(target) => (documents.get(target) else []).size
-  }
-}
-
-pub spec fn width_of(extents: [Extent], documents: [[u8]]) -> Int {
-  claim result >= 0
-
-  extents.sum(extent => extent.width(documents))
 }
 
 // Whether the block maps have the contents' sizes and layers.

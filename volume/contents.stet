@@ -3,7 +3,7 @@
 
 part proofs/contents
 
-import ./block_map { FileId }
+import ./file_id { FileId }
 
 // A file's source is the list of its own bytes and its inclusions.
 pub spec type Cell = byte(u8) | inclusion(FileId)

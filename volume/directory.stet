@@ -1,6 +1,6 @@
 // The files' names, the FileId that each one stands for, and which of them are frozen copies.
 
-import ./block_map { FileId }
+import ./file_id { FileId }
 
 pub type Directory {
   pub readonly ids: Map<Text, FileId> = Map(),

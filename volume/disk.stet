@@ -1,7 +1,7 @@
 // The simulated disk. It has a log for each file: new bytes always go at the end, and are never
 // overwritten. Space is reclaimed by starting a new log, so that never involves another file.
 
-import ./block_map { FileId }
+import ./file_id { FileId }
 
 // Copying this much costs less than the extra extent would in every later edit and read.
 const max_copied_join = 512

@@ -3,10 +3,12 @@
 
 part proofs/expansion
 
-import ./block_map { BlockMap, FileId, all_spell, cells_of, end_before, tables_agree }
+import ./block_map { BlockMap, all_spell, end_before, tables_agree }
 import ./contents as model { Contents, expand }
 import ./disk { Log, Run }
+import ./file_id { FileId }
 import ./offset_tables
+import ./spelling { cells_of }
 
 // A range of an expanded file, and the index of the extent where it starts.
 type Span { file: FileId, index: Int, start: Int, end: Int }

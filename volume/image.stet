@@ -3,8 +3,8 @@
 part proofs/image
 
 import crc
-import ./block_map { FileId }
 import ./contents { Cell, byte_cells, is_plain, own_size }
+import ./file_id { FileId }
 
 const signature = "INLAYVOL"
 const version = 1

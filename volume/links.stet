@@ -2,8 +2,9 @@
 
 part proofs/links, reordering
 
-import ./block_map { BlockMap, FileId }
+import ./block_map { BlockMap }
 import ./contents { Cell, Contents, is_layered, times_included }
+import ./file_id { FileId }
 import ./ranking
 
 pub type Links {

@@ -4,12 +4,15 @@
 part proofs/offset_tables
 
 import ./block_map {
-  BlockMap, FileId, Measurement, are_users_cleared, end_before, have_same_extents, have_shape_of,
-  may_redirect, tables_agree, width_of,
+  BlockMap, Measurement, are_users_cleared, end_before, have_same_extents, have_shape_of,
+  may_redirect, tables_agree,
 }
 import ./contents { Contents }
 import ./disk { Log }
+import ./extent { width_of }
+import ./file_id { FileId }
 import ./links { Links, are_linked }
+import ./spelling
 
 // Brings a file's offset table up to date, along with those of the files that it includes, and
 // returns its size. If it's too large, the maps remember that.

@@ -1,7 +1,7 @@
 // Ranks a whole volume's files at once, in one pass over their inclusions. Nothing here recurses,
 // since inclusions can be nested to any depth.
 
-import ./block_map { FileId }
+import ./file_id { FileId }
 import ./links { Loop }
 
 // A file that's on the path has this position in it.

@@ -28,8 +28,8 @@ proof fn extent_appears(
     cells_of(after, log),
     contents.documents,
   )
-  block_map.widths_agree(before, log, contents.documents)
-  block_map.widths_agree([extent], log, contents.documents)
+  spelling.widths_agree(before, log, contents.documents)
+  spelling.widths_agree([extent], log, contents.documents)
   block_map.shapes_agree(maps, logs, contents)
   offset_tables.entry_is_right(maps, contents, [], file, index + 1)
 }

@@ -79,6 +79,6 @@ pub proof fn links_lead_to_users(maps: [BlockMap], logs: [Log], links: Links, co
       map.extents.has(:inclusion(file)) == (links.count(u32(user), file) > 0)
     }
   } by {
-    block_map.inclusions_agree(map.extents, logs[user].bytes())
+    spelling.inclusions_agree(map.extents, logs[user].bytes())
   }
 }

@@ -111,7 +111,7 @@ proof fn targets_are_anchors(
           and targets[user].has(target) == any anchor in file.anchors { anchor.target == target }
       }
   } by {
-    block_map.counts_agree(maps[user].extents, logs[user].bytes())
+    spelling.counts_agree(maps[user].extents, logs[user].bytes())
     images.weave_keeps_counts(file.bytes, file.anchors)
   }
 

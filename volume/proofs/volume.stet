@@ -19,7 +19,7 @@ proof fn users_are_includers(volume: Volume, file: FileId) {
 proof fn counts_are_small(volume: Volume, file: FileId) {
   claim every user: FileId { volume.links.count(user, file) <= Size.max_items() } by {
     if user < volume.maps.size {
-      block_map.counts_agree(volume.maps[user].extents, volume.disk.bytes(user))
+      spelling.counts_agree(volume.maps[user].extents, volume.disk.bytes(user))
     }
   }
 }
@@ -43,13 +43,7 @@ proof fn unused_file_may_change(before: Volume, maps: [BlockMap], file: FileId) 
 }
 
 // What a cut leaves on each side expands to the document's bytes on that side.
-proof fn cut_splits_document(
-  volume: Volume,
-  file: FileId,
-  cut: block_map.Cut,
-  start: Int,
-  end: Int,
-) {
+proof fn cut_splits_document(volume: Volume, file: FileId, cut: Cut, start: Int, end: Int) {
   spec map = volume.maps[file]
   spec log = volume.disk.bytes(file)
   spec documents = volume.contents.documents
@@ -66,9 +60,9 @@ proof fn cut_splits_document(
   offset_tables.entry_is_right(volume.maps, volume.contents, [], file, cut.last)
   prove width_of(map.before(cut), documents) == start
   prove width_of(map.after(cut), documents) == width_of(map.extents, documents) - end
-  block_map.three_spellings_join(map.before(cut), cut.removed, map.after(cut), log)
-  block_map.widths_agree(map.before(cut), log, documents)
-  block_map.widths_agree(map.after(cut), log, documents)
+  spelling.three_spellings_join(map.before(cut), cut.removed, map.after(cut), log)
+  spelling.widths_agree(map.before(cut), log, documents)
+  spelling.widths_agree(map.after(cut), log, documents)
   model.three_expansions_join(
     cells_of(map.before(cut), log),
     cells_of(cut.removed, log),
@@ -78,14 +72,7 @@ proof fn cut_splits_document(
 }
 
 // What the file's source, document and counts will be, once other cells take the cut's place.
-proof fn cut_makes_room(
-  volume: Volume,
-  name: Str,
-  cut: block_map.Cut,
-  start: Int,
-  end: Int,
-  added: [Cell],
-) {
+proof fn cut_makes_room(volume: Volume, name: Str, cut: Cut, start: Int, end: Int, added: [Cell]) {
   spec file = volume.directory.ids[name]
   spec map = volume.maps[file]
   spec log = volume.disk.bytes(file)
@@ -112,9 +99,9 @@ proof fn cut_makes_room(
 
   removed = cells_of(cut.removed, log)
   cut_splits_document(volume, file, cut, start, end)
-  block_map.three_spellings_join(map.before(cut), cut.removed, map.after(cut), log)
-  block_map.counts_agree(map.extents, log)
-  block_map.counts_agree(cut.removed, log)
+  spelling.three_spellings_join(map.before(cut), cut.removed, map.after(cut), log)
+  spelling.counts_agree(map.extents, log)
+  spelling.counts_agree(cut.removed, log)
   model.three_expansions_join(head, added, tail, volume.contents.documents)
   source_is_spliced(head, removed, tail, added, volume.contents.documents)
   model.three_counts_join(head, removed, tail)
@@ -186,8 +173,8 @@ proof fn entry_is_offset(volume: Volume, name: Str, index: Int) {
   claim at <= volume.source(name).size
     and volume.offset_of(name, at) == block_map.end_before(map.ends, index)
 
-  block_map.spellings_join(map.extents[..index], map.extents[index..], log)
-  block_map.widths_agree(map.extents[..index], log, volume.contents.documents)
+  spelling.spellings_join(map.extents[..index], map.extents[index..], log)
+  spelling.widths_agree(map.extents[..index], log, volume.contents.documents)
   block_map.shapes_agree(volume.maps, volume.disk.logs, volume.contents)
   offset_tables.entry_is_right(volume.maps, volume.contents, [], file, index)
 }
