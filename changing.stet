@@ -145,13 +145,13 @@ fn store(
         or (directory.is_named(target) and links.may_include(file, target))
     }
 
-    spec (done, log) = (extents, disk.bytes(file))
+    spec (done, earlier_bytes) = (extents, disk.bytes(file))
     match part {
       :bytes(bytes) => if not bytes.is_empty() { extents.push(:run(disk.store(file, bytes))) }
       :include(target) => extents.push(:inclusion(directory.ids[target]))
     }
 
-    proof spelling.longer_log_keeps(done, log, disk.bytes(file))
+    proof spelling.longer_log_keeps(done, earlier_bytes, disk.bytes(file))
     prove cells_of(extents, disk.bytes(file))
       == cells_of(done, disk.bytes(file)) + cells_of_part(part, directory)
   }
@@ -162,22 +162,22 @@ fn store(
 }
 
 // Cuts the run of a file's own bytes where its inclusions go, and leaves out any empty piece.
-fn extents_of(own: Run, anchors: [Anchor], own_log: ProofOnly<Log>) -> List<Extent> {
-  spec log = own_log.bytes()
-  spec bytes = own.bytes(log)
+fn extents_of(own: Run, anchors: [Anchor], log: ProofOnly<Log>) -> List<Extent> {
+  spec log_bytes = log.bytes()
+  spec bytes = own.bytes(log_bytes)
 
-  proved require own.is_in(log) and are_inside(anchors, own.size)
+  proved require own.is_in(log_bytes) and are_inside(anchors, own.size)
 
-  claim spell(result, log, weave(bytes, anchors))
+  claim spell(result, log_bytes, weave(bytes, anchors))
 
   var extents = List<Extent>(), done = 0
   for at, anchor in anchors {
     invariant done == (anchors[..at].last()?.offset else 0) and 0 <= done <= own.size
-    invariant spell(extents, log, weave(bytes[..done], anchors[..at]))
+    invariant spell(extents, log_bytes, weave(bytes[..done], anchors[..at]))
 
     proof images.more_bytes_come_last(bytes[..done], bytes[done..anchor.offset], anchors[..at])
     if done < anchor.offset { extents.push(:run(own.part(done, anchor.offset))) }
-    prove spell(extents, log, weave(bytes[..anchor.offset], anchors[..at]))
+    prove spell(extents, log_bytes, weave(bytes[..anchor.offset], anchors[..at]))
     extents.push(:inclusion(anchor.target))
     done = anchor.offset
   }

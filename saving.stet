@@ -157,7 +157,7 @@ fn read_source(
   positions: Map<FileId, FileId>,
   listed: ProofOnly<List<FileId>>,
 ) -> (List<u8>, List<Anchor>) {
-  spec log = (old disk).bytes(owner)
+  spec log_bytes = (old disk).bytes(owner)
 
   proved require owner < disk.logs.size and are_in(extents, disk.bytes(owner))
   proved require every extent in extents {
@@ -167,17 +167,17 @@ fn read_source(
   claim identical(disk.logs, old disk.logs) and disk.used == old disk.used
   claim are_inside(result.1, result.0.size)
     and every anchor in result.1 { anchor.target < listed.size }
-  claim renumbered(weave(result.0, result.1), listed) == cells_of(extents, log)
+  claim renumbered(weave(result.0, result.1), listed) == cells_of(extents, log_bytes)
 
   var bytes = List<u8>(), anchors = List<Anchor>()
   for at, extent in extents {
-    invariant renumbered(weave(bytes, anchors), listed) == cells_of(extents[..at], log)
+    invariant renumbered(weave(bytes, anchors), listed) == cells_of(extents[..at], log_bytes)
 
     spec done = weave(bytes, anchors)
-    proof spelling.next_extent(extents, at, log)
+    proof spelling.next_extent(extents, at, log_bytes)
     match extent {
       :run(run) => {
-        proof images.more_bytes_come_last(bytes, run.bytes(log), anchors)
+        proof images.more_bytes_come_last(bytes, run.bytes(log_bytes), anchors)
         disk.read(owner, run, edit bytes)
       }
       :inclusion(target) => {

@@ -28,14 +28,14 @@ pub fn BlockMap.compact_if_due(edit self, edit disk: Disk, file: FileId) {
       and disk.logs[file].used == run_bytes(@extents[..at])
     invariant spell(extents, disk.bytes(file), cells_of(@extents[..at], old_bytes))
 
-    spec log = disk.bytes(file)
+    spec earlier_bytes = disk.bytes(file)
     moved = if extent is :run(run) {
       Extent.run(disk.carry_over(file, old_log, run))
     } else {
       extent
     }
 
-    proof spelling.longer_log_keeps(extents, log, disk.bytes(file))
+    proof spelling.longer_log_keeps(extents, earlier_bytes, disk.bytes(file))
     push_joined(edit extents, moved, edit disk, file)
   }
 

@@ -80,10 +80,10 @@ pub fn BlockMap.plan_cut(self, start: Int, end: Int, log: ProofOnly<Log>) -> Cut
 }
 
 // Whether a cut divides the map at these two offsets, and loses nothing.
-pub spec fn BlockMap.is_cut(self, cut: Cut, start: Int, end: Int, log: [u8]) -> Bool {
+pub spec fn BlockMap.is_cut(self, cut: Cut, start: Int, end: Int, log_bytes: [u8]) -> Bool {
   @measurement() is :fits(_)
     and 0 <= cut.first <= cut.last <= @extents.size
-    and spell(@before(cut) + cut.removed + @after(cut), log, cells_of(@extents, log))
+    and spell(@before(cut) + cut.removed + @after(cut), log_bytes, cells_of(@extents, log_bytes))
     and @start_of(cut.first) + run_bytes(as_extents(cut.head)) == start
     and @start_of(cut.last) - run_bytes(as_extents(cut.tail)) == end
 }

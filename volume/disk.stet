@@ -41,10 +41,10 @@ fn Run.followed_by(self, next: Run) -> Run? {
 
 fn Run.end(self) -> Int { @address + @size }
 
-pub spec fn Run.is_in(self, log: [u8]) -> Bool { @address + @size <= log.size }
+pub spec fn Run.is_in(self, log_bytes: [u8]) -> Bool { @address + @size <= log_bytes.size }
 
-pub spec fn Run.bytes(self, log: [u8]) -> [u8] {
-  if @is_in(log) { log[@address..@address + @size] } else { [] }
+pub spec fn Run.bytes(self, log_bytes: [u8]) -> [u8] {
+  if @is_in(log_bytes) { log_bytes[@address..@address + @size] } else { [] }
 }
 
 pub spec fn Log.bytes(self) -> [u8] { @stored }
@@ -132,13 +132,14 @@ pub fn Disk.carry_over(edit self, file: FileId, old_log: Log, run: Run) -> Run {
 
 // Replaces two runs with one that has the bytes of both, if that's cheap.
 pub fn Disk.join(edit self, file: FileId, left: Run, right: Run) -> Run? {
-  spec log = (old self).bytes(file)
+  spec old_bytes = (old self).bytes(file)
 
   proved require file < @logs.size and left.is_in(@bytes(file)) and right.is_in(@bytes(file))
 
   claim @extends(old self, file) and @used == old @used
   claim if result is some(both) {
-    both.is_in(@bytes(file)) and both.bytes(@bytes(file)) == left.bytes(log) + right.bytes(log)
+    both.is_in(@bytes(file))
+      and both.bytes(@bytes(file)) == left.bytes(old_bytes) + right.bytes(old_bytes)
   }
 
   if left.followed_by(right) is some(adjacent) { return adjacent }

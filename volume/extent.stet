@@ -39,13 +39,13 @@ pub spec fn redirected(extents: [Extent], from: FileId, to: FileId) -> [Extent] 
   extents.map(extent => if extent == :inclusion(from) { Extent.inclusion(to) } else { extent })
 }
 
-pub spec fn Extent.is_in(self, log: [u8]) -> Bool {
-  if self is :run(run) { run.is_in(log) }
+pub spec fn Extent.is_in(self, log_bytes: [u8]) -> Bool {
+  if self is :run(run) { run.is_in(log_bytes) }
 }
 
-pub spec fn Extent.cells(self, log: [u8]) -> [Cell] {
+pub spec fn Extent.cells(self, log_bytes: [u8]) -> [Cell] {
   match self {
-    :run(run) => byte_cells(run.bytes(log))
+    :run(run) => byte_cells(run.bytes(log_bytes))
     :inclusion(target) => [:inclusion(target)]
   }
 }

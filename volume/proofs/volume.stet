@@ -45,28 +45,28 @@ proof fn unused_file_may_change(before: Volume, maps: [BlockMap], file: FileId) 
 // What a cut leaves on each side expands to the document's bytes on that side.
 proof fn cut_splits_document(volume: Volume, file: FileId, cut: Cut, start: Int, end: Int) {
   spec map = volume.maps[file]
-  spec log = volume.disk.bytes(file)
+  spec log_bytes = volume.disk.bytes(file)
   spec documents = volume.contents.documents
 
   require file < volume.maps.size
-  require map.is_cut(cut, start, end, log)
+  require map.is_cut(cut, start, end, log_bytes)
 
   claim 0 <= start <= end <= documents[file].size
-  claim volume.expand(cells_of(map.before(cut), log)) == documents[file][..start]
-  claim volume.expand(cells_of(map.after(cut), log)) == documents[file][end..]
+  claim volume.expand(cells_of(map.before(cut), log_bytes)) == documents[file][..start]
+  claim volume.expand(cells_of(map.after(cut), log_bytes)) == documents[file][end..]
 
   block_map.shapes_agree(volume.maps, volume.disk.logs, volume.contents)
   offset_tables.entry_is_right(volume.maps, volume.contents, [], file, cut.first)
   offset_tables.entry_is_right(volume.maps, volume.contents, [], file, cut.last)
   prove width_of(map.before(cut), documents) == start
   prove width_of(map.after(cut), documents) == width_of(map.extents, documents) - end
-  spelling.three_spellings_join(map.before(cut), cut.removed, map.after(cut), log)
-  spelling.widths_agree(map.before(cut), log, documents)
-  spelling.widths_agree(map.after(cut), log, documents)
+  spelling.three_spellings_join(map.before(cut), cut.removed, map.after(cut), log_bytes)
+  spelling.widths_agree(map.before(cut), log_bytes, documents)
+  spelling.widths_agree(map.after(cut), log_bytes, documents)
   model.three_expansions_join(
-    cells_of(map.before(cut), log),
-    cells_of(cut.removed, log),
-    cells_of(map.after(cut), log),
+    cells_of(map.before(cut), log_bytes),
+    cells_of(cut.removed, log_bytes),
+    cells_of(map.after(cut), log_bytes),
     documents,
   )
 }
@@ -75,15 +75,15 @@ proof fn cut_splits_document(volume: Volume, file: FileId, cut: Cut, start: Int,
 proof fn cut_makes_room(volume: Volume, name: Str, cut: Cut, start: Int, end: Int, added: [Cell]) {
   spec file = volume.directory.ids[name]
   spec map = volume.maps[file]
-  spec log = volume.disk.bytes(file)
+  spec log_bytes = volume.disk.bytes(file)
   spec source = volume.contents.sources[file]
   spec document = volume.contents.documents[file]
-  spec head = cells_of(map.before(cut), log)
-  spec tail = cells_of(map.after(cut), log)
+  spec head = cells_of(map.before(cut), log_bytes)
+  spec tail = cells_of(map.after(cut), log_bytes)
 
-  require volume.has(name) and map.is_cut(cut, start, end, log)
+  require volume.has(name) and map.is_cut(cut, start, end, log_bytes)
 
-  claim are_in(map.before(cut), log) and are_in(map.after(cut), log)
+  claim are_in(map.before(cut), log_bytes) and are_in(map.after(cut), log_bytes)
   claim is_spliced(source, volume.contents.documents, start, end, added, head + added + tail)
   claim 0 <= start <= end <= document.size
     and volume.expand(head + added + tail)
@@ -97,11 +97,11 @@ proof fn cut_makes_room(volume: Volume, name: Str, cut: Cut, start: Int, end: In
       and times_included(head + added + tail, target) == kept + times_included(added, target)
   }
 
-  removed = cells_of(cut.removed, log)
+  removed = cells_of(cut.removed, log_bytes)
   cut_splits_document(volume, file, cut, start, end)
-  spelling.three_spellings_join(map.before(cut), cut.removed, map.after(cut), log)
-  spelling.counts_agree(map.extents, log)
-  spelling.counts_agree(cut.removed, log)
+  spelling.three_spellings_join(map.before(cut), cut.removed, map.after(cut), log_bytes)
+  spelling.counts_agree(map.extents, log_bytes)
+  spelling.counts_agree(cut.removed, log_bytes)
   model.three_expansions_join(head, added, tail, volume.contents.documents)
   source_is_spliced(head, removed, tail, added, volume.contents.documents)
   model.three_counts_join(head, removed, tail)
@@ -149,8 +149,8 @@ proof fn split_inclusion_is_real(volume: Volume, name: Str, offset: Int) {
 proof fn inclusion_is_one_cell(volume: Volume, name: Str, index: Int) {
   spec file = volume.directory.ids[name]
   spec map = volume.maps[file]
-  spec log = volume.disk.bytes(file)
-  spec at = cells_of(map.extents[..index], log).size
+  spec log_bytes = volume.disk.bytes(file)
+  spec at = cells_of(map.extents[..index], log_bytes).size
 
   require volume.has(name) and 0 <= index < map.ends.size and map.extents[index] is :inclusion(_)
 
@@ -165,16 +165,16 @@ proof fn inclusion_is_one_cell(volume: Volume, name: Str, index: Int) {
 proof fn entry_is_offset(volume: Volume, name: Str, index: Int) {
   spec file = volume.directory.ids[name]
   spec map = volume.maps[file]
-  spec log = volume.disk.bytes(file)
-  spec at = cells_of(map.extents[..index], log).size
+  spec log_bytes = volume.disk.bytes(file)
+  spec at = cells_of(map.extents[..index], log_bytes).size
 
   require volume.has(name) and 0 <= index <= map.ends.size
 
   claim at <= volume.source(name).size
     and volume.offset_of(name, at) == block_map.end_before(map.ends, index)
 
-  spelling.spellings_join(map.extents[..index], map.extents[index..], log)
-  spelling.widths_agree(map.extents[..index], log, volume.contents.documents)
+  spelling.spellings_join(map.extents[..index], map.extents[index..], log_bytes)
+  spelling.widths_agree(map.extents[..index], log_bytes, volume.contents.documents)
   block_map.shapes_agree(volume.maps, volume.disk.logs, volume.contents)
   offset_tables.entry_is_right(volume.maps, volume.contents, [], file, index)
 }
