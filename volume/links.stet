@@ -79,21 +79,25 @@ pub fn Links.rank_above(edit self, file: FileId, targets: [FileId], maps: [Block
 
   highest = targets.max_by(target => @ranks[target]) else return
   top_rank = @ranks[highest]
-  var spent = i128(0), tried = i128(0)
+
+  // The steps that reorder has needed for all the targets so far, and what that total was when the
+  // large move below was last tried.
+  var total_steps = i128(0), steps_at_last_try = i128(0)
   for at, target in targets {
-    invariant identical(@users, old @users) and 0 <= tried <= spent <= at * Int.max_value()
+    invariant identical(@users, old @users)
+    invariant 0 <= steps_at_last_try <= total_steps <= at * Int.max_value()
 
     // Making room for one target never undoes that for an earlier one.
     invariant every done in targets[..at] { @ranks[done] < @ranks[file] }
 
-    // Many small moves can cost more than one large one, so that's tried whenever their cost
-    // doubles.
-    if @ranks[target] >= @ranks[file] and spent > 2 * tried {
-      @try_raising(file, top_rank, spent, maps)
-      tried = spent
+    // Many small moves can cost more than one large one, past all the targets. So that's tried
+    // whenever their cost doubles, with as many steps as they've had.
+    if @ranks[target] >= @ranks[file] and total_steps > 2 * steps_at_last_try {
+      @try_move(Move(file, :up, top_rank, limit: in_reach(total_steps)), maps)
+      steps_at_last_try = total_steps
     }
 
-    if @ranks[target] >= @ranks[file] { spent += @reorder(file, target, maps) }
+    if @ranks[target] >= @ranks[file] { total_steps += @reorder(file, target, maps) }
   }
 }
 

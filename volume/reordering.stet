@@ -6,79 +6,101 @@ part of links
 // Up leads from a file to its users, and down to the files that it includes.
 type Direction = up | down
 
-// Turns a rank into a position, which grows with each step in this direction, or turns it back.
+// Turns a rank into a position, which grows with each step in this direction, or turns it back. So
+// one search serves both directions. Plain negation would overflow on the lowest Int, while
+// -1 - rank reverses the whole range.
 fn Direction.orient(self, rank: Int) -> Int {
   if self == :up { rank } else { -1 - rank }
 }
 
-// An attempt to get a file past another's position, the obstacle, in at most limit steps. Files at
-// the horizon or beyond it aren't in the way.
+// An attempt to get a file past another's position, the obstacle, in at most limit steps. A step
+// looks at one file, user or extent, so the move takes along at most limit files.
+//
+// Between the obstacle and the horizon are three bands, each as wide as the limit: a gap, then room
+// for the files that were behind the obstacle, and then room for those that were past it already.
+// Files at the horizon or beyond it aren't in the way.
 data Move { file: FileId, direction: Direction, obstacle: Int, limit: Int, horizon: Int }
   where limit > 0 and horizon == obstacle + 3 * limit
 
-fn Move.new(file: FileId, direction: Direction, past_rank: Int, limit: i128) -> Move {
-  proved require 0 < limit <= 1 << 120
+fn Move.new(file: FileId, direction: Direction, past_rank: Int, limit: Int) -> Move {
+  proved require limit > 0
 
   obstacle = direction.orient(past_rank)
-  horizon = Int.of(obstacle + 3 * limit) else panic("moving this far would take decades")
-  Move { file, direction, obstacle, limit: Int(limit), horizon }
+  Move { file, direction, obstacle, limit, horizon: in_reach(obstacle + 3 * i128(limit)) }
 }
 
-// The files that a move would take along, nearest first. Each leads back to the one before it on a
-// shortest route from the move's own file.
+// Narrows a position or a count of steps. Both grow only with the work that has been done.
+fn in_reach(number: i128) -> Int {
+  Int.of(number) else panic("moving this far would take decades")
+}
+
+// The files that a move would take along, nearest first, starting with its own. Each of the others
+// leads back to the one before it on a shortest route from there.
 data Search { routes: Map<FileId, FileId>, is_complete: Bool }
+
+// A move that's stopped changes nothing, and gives the routes that it found.
+type Attempt = moved | stopped(Map<FileId, FileId>)
 
 // Either the file can go up with its users, or the target can go down with what it includes. This
 // looks both ways, twice as far each time, so that the work follows the smaller side. If the two
 // searches meet, there's a loop. It returns the limit that it needed, as a measure of its work.
 fn Links.reorder(edit self, file: FileId, target: FileId, maps: [BlockMap]) -> Int fails Loop {
   proved require file < @ranks.size and target < @ranks.size and are_linked(maps, self)
+  proved require @ranks[target] >= @ranks[file]
 
   claim identical(@users, old @users)
   claim if succeeds { @ranks[target] < @ranks[file] and result > 0 }
   claim stays_above(old @ranks, @ranks, file)
   claim if fails Loop { files } { @is_loop(files, file) and files[1] == target }
 
-  var limit = i128(4)
+  var limit = 4
   loop {
-    decreases (1 << 64) - limit
+    decreases Int.max_value() - limit
+    invariant limit > 0 and identical(self, old self)
 
     raising = Move(file, :up, @ranks[target], limit)
-    above = @search(raising, maps)
-    if above.is_complete and not above.routes.has(target) {
-      @carry_out(raising, above.routes)
-      return raising.limit
-    }
-
+    :stopped(above) = @try_move(raising, maps, must_stay: target) else return limit
     lowering = Move(target, :down, @ranks[file], limit)
-    below = @search(lowering, maps)
+    :stopped(below) = @try_move(lowering, maps, must_stay: file) else return limit
 
     // Both searches stop between levels, so the nearest file that they share is on a shortest loop.
-    for middle, _ in above.routes {
-      if not below.routes.has(middle) { continue }
-      upper = @route_back(lowering, below.routes, middle)
-      lower = @route_back(raising, above.routes, middle)
+    for middle, _ in above {
+      if not below.has(middle) { continue }
+      upper = @route_back(lowering, below, middle)
+      lower = @route_back(raising, above, middle)
       fail Loop { files: [file] + upper.reversed() + lower[1..] }
-    }
-
-    if below.is_complete {
-      @carry_out(lowering, below.routes)
-      return lowering.limit
     }
 
     limit *= 2
   }
 }
 
-// Raises a file past a rank, unless that would take more than this many steps.
-fn Links.try_raising(edit self, file: FileId, past_rank: Int, limit: i128, maps: [BlockMap]) {
-  proved require file < @ranks.size and 0 < limit <= 1 << 120 and are_linked(maps, self)
+// Carries out a move, unless it would go over its limit, or take along a file that must stay.
+fn Links.try_move(
+  edit self,
+  move: Move,
+  maps: [BlockMap],
+  must_stay: FileId? = none,
+) -> ignorable Attempt {
+  proved require move.file < @ranks.size and are_linked(maps, self)
+  proved require if must_stay is some(other) { other < @ranks.size }
 
-  claim identical(@users, old @users) and stays_above(old @ranks, @ranks, file)
+  claim identical(@users, old @users)
+  claim if move.direction == :up { stays_above(old @ranks, @ranks, move.file) }
+  claim if must_stay is some(other) {
+    @ranks[other] == (old @ranks)[other]
+      and if move.direction == :down { stays_above(old @ranks, @ranks, other) }
+  }
 
-  raising = Move(file, :up, past_rank, limit)
-  above = @search(raising, maps)
-  if above.is_complete { @carry_out(raising, above.routes) }
+  claim match result {
+    :moved => @position(move.file, move) > move.obstacle
+    :stopped(routes) => identical(self, old self) and @are_routes_of(routes, move)
+  }
+
+  Search { routes, is_complete } = @search(move, maps)
+  if not is_complete or (must_stay is some(other) and routes.has(other)) { return :stopped(routes) }
+  @carry_out(move, routes)
+  :moved
 }
 
 // Goes out a whole level at a time, and stops short of one that would take it over the limit.
@@ -166,8 +188,8 @@ fn Links.is_in_way(self, file: FileId, move: Move) -> Bool {
   move.direction.orient(@ranks[file]) < move.horizon
 }
 
-// Leaves a gap as wide as the limit after the obstacle, and sends the files that were past it
-// already right to the horizon. So the more a move costs, the longer its files stay out of the way.
+// Puts the files in their bands, in the order that they had. Because of the gap, the more a move
+// costs, the longer its files stay out of the way.
 fn Links.carry_out(edit self, move: Move, routes: Map<FileId, FileId>) {
   spec was = old self
 
