@@ -352,15 +352,15 @@ pub fn Volume.where_used(self, name: Str) -> List<Text> fails Problem {
   }
 
   file = @find(name)
-  routes = @links.routes_to(file)
+  above = @links.files_above(file)
   prove every user: FileId {
-    routes.has(user)
+    above.has(user)
       == (@directory.is_named(user) and user != file and @contents.leads_to(user, file))
   } by {
-    back.routes_are_complete(@links, @contents, routes, user, file)
+    back.files_above_are_right(@links, @contents, above, user, file)
   }
 
-  @sorted_names(routes.keys())
+  @sorted_names(above.keys())
 }
 
 // Returns the inclusions in a file's own block map, in order.

@@ -178,34 +178,38 @@ pub fn Links.users_of(self, file: FileId) -> List<FileId> {
   @users[file].keys()
 }
 
-// Finds every file that includes this one, however indirectly, and maps it to the next file on its
-// shortest route here.
-pub fn Links.routes_to(self, file: FileId) -> Map<FileId, FileId> {
+// Finds every file that includes this one, however indirectly.
+pub fn Links.files_above(self, file: FileId) -> Set<FileId> {
   proved require file < @users.size
 
-  claim @are_routes_to(result, file)
-  claim @has_all_users(result, file) and every found, _ in result { @has_all_users(result, found) }
+  claim @are_above(result, file)
+  claim @has_all_users(result, file) and every user in result { @has_all_users(result, user) }
 
-  var routes = Map<FileId, FileId>(), current = file, searched = 0
+  var found = Set<FileId>(), current = file, searched = 0
   loop {
     decreases (1 << 32) - searched
-    invariant current == if searched == 0 { file } else { routes.key_at(searched - 1) }
-    invariant searched == 0 or @has_all_users(routes, file)
-    invariant every i in 0..searched - 1 { @has_all_users(routes, routes.key_at(i)) }
+    invariant 0 <= searched <= found.size and @are_above(found, file)
+    invariant current == if searched == 0 { file } else { found.key_at(searched - 1) }
+    invariant searched == 0 or @has_all_users(found, file)
+    invariant every i in 0..searched - 1 { @has_all_users(found, found.key_at(i)) }
 
-    spec before = routes
-    for user, _ in @users[current] {
-      invariant every i in 0..before.size { routes.key_at(i) == before.key_at(i) }
-      invariant every found: FileId {
-        if before.has(found) { routes.has(found) }
+    spec before = found
+    users = @users[current]
+    for user, _ in users {
+      invariant before.size <= found.size and @are_above(found, file)
+      invariant every i in 0..before.size { found.key_at(i) == before.key_at(i) }
+      invariant every earlier: FileId {
+        if before.has(earlier) { found.has(earlier) }
       }
 
-      if not routes.has(user) { routes[user] = current }
+      invariant every done, _ in users { _rest.has(done) or found.has(done) }
+
+      found.add(user)
     }
 
-    // The map keeps its keys in the order they were found, so it serves as the queue too.
-    if searched == routes.size { return routes }
-    current = routes.key_at(searched)
+    // The set keeps its files in the order they were found, so it serves as the queue too.
+    if searched == found.size { return found }
+    current = found.key_at(searched)
     searched += 1
   }
 }
@@ -263,13 +267,16 @@ pub spec fn Links.is_loop(self, files: [FileId], file: FileId) -> Bool {
   files.size >= 2 and files[0] == file and files.last() == file and @is_chain(files[1..])
 }
 
-spec fn Links.are_routes_to(self, routes: Map<FileId, FileId>, file: FileId) -> Bool {
-  every user, next in routes { @includes(user, next) and (next == file or routes.has(next)) }
+// Whether each file that was found includes this one, or another that was found.
+spec fn Links.are_above(self, found: Set<FileId>, file: FileId) -> Bool {
+  every user in found {
+    @includes(user, file) or any next in found { @includes(user, next) }
+  }
 }
 
-spec fn Links.has_all_users(self, routes: Map<FileId, FileId>, file: FileId) -> Bool {
+spec fn Links.has_all_users(self, found: Set<FileId>, file: FileId) -> Bool {
   every user: FileId {
-    if @includes(user, file) { routes.has(user) }
+    if @includes(user, file) { found.has(user) }
   }
 }
 

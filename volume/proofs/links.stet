@@ -54,18 +54,18 @@ pub proof fn chain_leads_to_its_end(links: Links, contents: Contents, files: [Fi
   }
 }
 
-pub proof fn routes_are_complete(
+pub proof fn files_above_are_right(
   links: Links,
   contents: Contents,
-  routes: Map<FileId, FileId>,
+  found: Set<FileId>,
   from: FileId,
   to: FileId,
 ) {
   require links.mirror(contents.sources) and to < contents.sources.size
-  require links.are_routes_to(routes, to) and links.has_all_users(routes, to)
-  require every found, _ in routes { links.has_all_users(routes, found) }
+  require links.are_above(found, to) and links.has_all_users(found, to)
+  require every user in found { links.has_all_users(found, user) }
   decreases contents.heights.get(from) else 0
-  claim routes.has(from)
+  claim found.has(from)
     == (from < contents.sources.size and from != to and contents.leads_to(from, to))
 
   mirrored_inclusions(links, contents.sources, from)
@@ -73,12 +73,12 @@ pub proof fn routes_are_complete(
     prove every cell in contents.sources[from] {
       if cell is :inclusion(next) {
         links.includes(from, next)
-          and (next == to or routes.has(next)) == contents.leads_to(next, to)
+          and (next == to or found.has(next)) == contents.leads_to(next, to)
           and (from != to or not contents.leads_to(next, to))
       }
     } by {
       if cell is :inclusion(next) {
-        routes_are_complete(links, contents, routes, next, to)
+        files_above_are_right(links, contents, found, next, to)
         only_higher_ranks_lead_to(links, contents, next, to)
       }
     }
