@@ -101,7 +101,6 @@ test "compacting joins a file's runs, and marks no table" {
   expect volume.read_all("saw") == "abHot!".bytes
 }
 
-// The plain version's files are too small to have runs that stay apart.
 test "edits of all sizes keep a long file right, and its map short" (seed: u64) {
   var volume = Volume(1 << 20), rng = random.new(seed)
   var expected = rng.bytes(20_000)

@@ -261,6 +261,7 @@ fn Volume.add_file(edit self, name: Str, is_frozen: Bool) -> FileId {
   claim @keeps_all_but(old self, name)
   claim @directory.ids.get(name) == result and @source(name) == [] and @is_frozen(name) == is_frozen
   claim @disk.used == old @disk.used and (old @disk.logs).is_prefix_of(@disk.logs)
+  claim @disk.bytes_read == old @disk.bytes_read
   claim (old @contents.documents).is_prefix_of(@contents.documents)
   claim (old @maps).is_prefix_of(@maps)
   claim every user: FileId { @links.count(user, result) == 0 }

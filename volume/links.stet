@@ -1,4 +1,5 @@
-// Back references: for each file, the files that include it. Those are called its users.
+// Back references: for each file, the files that include it. Those are called its users, and the
+// files that it includes are called its targets.
 
 part proofs/links, reordering
 

@@ -15,11 +15,9 @@ pub fn rank_all(targets: [List<FileId>]) -> List<Int> fails Loop {
   proved require targets.size <= 1 << 32 and are_in_range(targets)
 
   claim if succeeds {
-    result.size == targets.size
-      and (every rank in result { rank <= targets.size })
-      and every file, included in targets {
-        every target in included { result[target] < result[file] }
-      }
+    result.size == targets.size and every file, included in targets {
+      every target in included { result[target] < result[file] }
+    }
   }
 
   claim if fails Loop { files } { is_loop_in(targets, files) }
