@@ -1,7 +1,7 @@
 // These tests look inside the volume. Those in tests/ see only what a caller does.
 
 import random
-import ./tests/samples { add_many, manuals }
+import ./tests/samples { add_many, manuals, numbered }
 
 fn Volume.unmeasured_files(self) -> List<Text> {
   @list().filter(name => @maps[@directory.ids[name]].measurement() == :unmeasured)
@@ -170,8 +170,8 @@ test "a chain linked in any order moves each file's rank only a few times" (
 type Shape = wide | deep
 type Sharing = directly | through_a_new_file | by_superseding
 
-// Adds a file that leads to this many others.
-fn Volume.add_above_many(edit self, name: Str, count: Size, shape: Shape) {
+// Creates this many files, and then one that includes them all, side by side or through a chain.
+fn Volume.create_with_targets(edit self, name: Str, count: Size, shape: Shape) {
   files = add_many(edit self, "under {name} ", count, [])
   if shape == :deep {
     for level in 1..count { @append(files[level], [:include(files[level - 1])]) }
@@ -181,8 +181,8 @@ fn Volume.add_above_many(edit self, name: Str, count: Size, shape: Shape) {
   @create(name, included.map(file => Part.include(file)))
 }
 
-// Adds this many files that lead to one.
-fn Volume.add_many_above(edit self, name: Str, count: Size, shape: Shape) {
+// Adds this many files that include an existing one, side by side or through a chain.
+fn Volume.add_users_of(edit self, name: Str, count: Size, shape: Shape) {
   files = add_many(edit self, "over {name} ", count, [:include(name)])
   if shape == :deep {
     for level in 1..count { @write(files[level], [:include(files[level - 1])]) }
@@ -212,8 +212,8 @@ test "sharing a file among a book's sections moves what's above and below only a
   sections = notices.map(notice => "section of {notice}")
   for at, section in sections { volume.create(section, [:include(notices[at])]) }
   volume.create("book", sections.map(section => Part.include(section)))
-  volume.add_above_many("glossary", 1 + rng.below(count), below)
-  volume.add_many_above("book", rng.below(count), above)
+  volume.create_with_targets("glossary", 1 + rng.below(count), below)
+  volume.add_users_of("book", rng.below(count), above)
   if rng.chance(0.3) { volume = Volume.load(volume.save(), 0) }
 
   if rng.chance(0.5) { notices.reverse() }
@@ -238,10 +238,10 @@ test "sharing a file among a book's sections moves what's above and below only a
 
 test "a file that's given many inclusions at once goes up, though each alone would go down" {
   var volume = Volume(0)
-  procedures = List.filled_by(500, number => "procedure {number}")
-  for name in procedures { volume.add_above_many(name, 10, :wide) }
+  procedures = numbered("procedure ", 500)
+  for name in procedures { volume.create_with_targets(name, 10, :wide) }
   volume.create("chapter")
-  volume.add_many_above("chapter", 100, :wide)
+  volume.add_users_of("chapter", 100, :wide)
 
   before = volume.links.ranks
   volume.write("chapter", procedures.map(name => Part.include(name)))

@@ -4,6 +4,7 @@
 import inlay { Problem, Volume }
 import random
 import ./layout { entry, image_of }
+import ./samples { add_chain_bottom_up, numbered }
 
 const depth = 100_000
 
@@ -20,17 +21,10 @@ fn levels(order: Order) -> List<Int> {
   numbers
 }
 
-// Each file includes the next, and the last holds "x".
-fn chain(names: [Text]) -> Volume {
-  var volume = Volume(1)
-  volume.create(names[depth - 1], [:bytes("x")])
-  for level in reverse 1..depth { volume.create(names[level - 1], [:include(names[level])]) }
-  volume
-}
-
 test "a long chain is quick to save and load, whatever the order of its names" {
   names = levels(each(Order.all)).map(level => level.zero_pad(6))
-  var first = chain(names)
+  var first = Volume(1)
+  add_chain_bottom_up(edit first, names.reversed(), [:bytes("x")])
   image = first.save()
   expect first.save_only([names[0]]) == image
 
@@ -45,8 +39,9 @@ test "a long loop is quick to find" {
 }
 
 test "saving one small file doesn't go over the rest of the volume" {
-  names = levels(:ascending).map(level => "{level}")
-  var volume = chain(names)
+  names = numbered("", depth)
+  var volume = Volume(1)
+  add_chain_bottom_up(edit volume, names.reversed(), [:bytes("x")])
   for _ in 0..depth { expect volume.save_only(names.last_items(1)).size < 100 }
 }
 

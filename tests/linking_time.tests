@@ -3,32 +3,23 @@
 
 import inlay { Part, Problem, Volume }
 import random
-import ./samples { add_library, add_many }
+import ./samples { add_chain_bottom_up, add_chain_top_down, add_library, add_many, numbered }
 
 const depth = 100_000
 const width = 40_000
 
-// Each file starts with these parts, and is then included by the one before it.
-fn build_chain(edit volume: Volume, parts: [Part]) {
-  volume.create("0", parts)
-  for level in 1..depth {
-    volume.create("{level}", parts)
-    volume.append("{level - 1}", [:include("{level}")])
-  }
-}
-
 test "a long chain is quick to build when each of its files includes the notice" {
   var volume = Volume(1 << 20)
   volume.create("notice", [:bytes("!")])
-  build_chain(edit volume, [:include("notice")])
+  add_chain_top_down(edit volume, numbered("", depth), [:include("notice")])
   expect volume.read_all("0") == "!".repeat(depth).bytes
 }
 
 test "a long chain is quick to build again after it was destroyed" {
   var volume = Volume(1 << 20)
-  build_chain(edit volume, [:bytes("a")])
+  add_chain_top_down(edit volume, numbered("", depth), [:bytes("a")])
   for level in 0..depth { volume.destroy("{level}") }
-  build_chain(edit volume, [:bytes("b")])
+  add_chain_top_down(edit volume, numbered("", depth), [:bytes("b")])
   expect volume.read_all("0") == "b".repeat(depth).bytes
 }
 
@@ -40,26 +31,16 @@ test "a long chain is quick to build when each of its files includes a large han
     volume.append("handbook", [:include("page {page}")])
   }
 
-  build_chain(edit volume, [:include("handbook")])
+  add_chain_top_down(edit volume, numbered("", depth), [:include("handbook")])
   expect volume.size("0") == 1000 * depth
 }
 
 test "a file at the bottom of one long chain is quick to fill with sections that share another" {
   var volume = Volume(1 << 20)
-  build_chain(edit volume, [])
-  volume.create("shared 0", [:bytes("s")])
-  for level in 1..=depth / 2 {
-    volume.create("shared {level}", [:include("shared {level - 1}")])
-  }
-
-  for section in 0..depth {
-    volume.create("section {section}", [:include("shared {depth / 2}")])
-  }
-
-  for section in 0..depth {
-    volume.append("{depth - 1}", [:include("section {section}")])
-  }
-
+  add_chain_top_down(edit volume, numbered("", depth), [])
+  add_chain_bottom_up(edit volume, numbered("shared ", depth / 2 + 1), [:bytes("s")])
+  sections = add_many(edit volume, "section ", depth, [:include("shared {depth / 2}")])
+  for section in sections { volume.append("{depth - 1}", [:include(section)]) }
   expect volume.size("0") == depth
 }
 
@@ -76,7 +57,7 @@ test "a large glossary is quick to add to each section of a book that many manua
 test "each section's own notice is quick to supersede with a large glossary" {
   var volume = Volume(1 << 20)
   notices = add_many(edit volume, "n", width, [:bytes("x")])
-  sections = List.filled_by(width, number => "s{number}")
+  sections = numbered("s", width)
   for number, section in sections { volume.create(section, [:include(notices[number])]) }
   add_library(edit volume, sections, entry_count: width, manual_count: width)
   for number, notice in notices {

@@ -35,16 +35,38 @@ pub fn doublings(seed: Str, levels: Int) -> Volume {
   volume
 }
 
-// Adds files that all have these parts, and returns their names, which are numbered from 0.
+// Returns this many names, which are numbered from 0.
+pub fn numbered(prefix: Str, count: Size) -> List<Text> {
+  List.filled_by(count, number => "{prefix}{number}")
+}
+
+// Adds files that all have these parts, and returns their numbered names.
 pub fn add_many(
   edit volume: Volume,
   prefix: Str,
   count: Size,
   parts: [Part],
 ) -> ignorable List<Text> {
-  names = List.filled_by(count, number => "{prefix}{number}")
+  names = numbered(prefix, count)
   for name in names { volume.create(name, parts) }
   names
+}
+
+// Creates the files in order. The first has these parts, and each later one is created as an
+// inclusion of the one before it.
+pub fn add_chain_bottom_up(edit volume: Volume, names: [Text], bottom: [Part]) {
+  volume.create(names[0], bottom)
+  for level in 1..names.size { volume.create(names[level], [:include(names[level - 1])]) }
+}
+
+// Creates the files in order, all with these parts. As soon as each exists, it's appended to the
+// one before it.
+pub fn add_chain_top_down(edit volume: Volume, names: [Text], parts: [Part]) {
+  volume.create(names[0], parts)
+  for level in 1..names.size {
+    volume.create(names[level], parts)
+    volume.append(names[level - 1], [:include(names[level])])
+  }
 }
 
 // Adds a book of these sections, a glossary of entries from e0, and manuals from m0, which include

@@ -1,7 +1,7 @@
 // What can still be done with a file that another's change has pushed to 2^63 bytes or more.
 
 import inlay { Problem, Volume }
-import ./samples { doublings }
+import ./samples { add_chain_bottom_up, doublings, numbered }
 
 // File "62" is too large, and so is "top", which includes it.
 fn overgrown() -> Volume {
@@ -66,7 +66,7 @@ test "a notice that's corrected meanwhile appears once the file has shrunk" {
 // File "62" is too large, and so is each later one, which includes the one before it.
 fn overgrown_chain(count: Int) -> Volume {
   var volume = doublings("a", 62)
-  for level in 63..count { volume.create("{level}", [:include("{level - 1}")]) }
+  add_chain_bottom_up(edit volume, numbered("", count)[63..], [:include("62")])
   volume.write("0", [:bytes("ab")])
   volume
 }
