@@ -3,6 +3,8 @@
 import random
 import ./tests/samples { add_many, manuals, numbered }
 
+// Offset tables: which ones a change marks for recalculation.
+
 fn Volume.unmeasured_files(self) -> List<Text> {
   @list().filter(name => @maps[@directory.ids[name]].measurement() == :unmeasured)
 }
@@ -80,6 +82,8 @@ test "any change marks only tables above a file whose length it changes" (seed: 
   }
 }
 
+// The disk: joining runs, and reclaiming dead bytes.
+
 fn Volume.garbage(self) -> Int { @disk.logs.sum(log => log.garbage()) }
 
 test "rewriting a notice over and over leaves little garbage on the disk" {
@@ -117,6 +121,45 @@ test "edits of all sizes keep a long file right, and its map short" (seed: u64) 
 
   expect volume.read_all("draft") == expected and volume.bytes_used() == expected.size
 }
+
+// Returns how many bytes the changes copied, and how many dead ones they left.
+fn Volume.work_on_a_draft(edit self, seed: u64) -> (Int, Int) {
+  var rng = random.new(seed)
+  (bytes_read, garbage) = (@bytes_read(), @garbage())
+  @create("draft")
+  for _ in 0..100 {
+    bytes = rng.bytes(rng.below(2000))
+    size = @size("draft")
+    offset = rng.below(size + 1)
+    match rng.below(10) {
+      0 => @write("draft", [:bytes(bytes)])
+      1 => {
+        @destroy("draft")
+        @create("draft", [:bytes(bytes)])
+      }
+      else => @replace("draft", offset, rng.below(size - offset + 1), [:bytes(bytes)])
+    }
+
+    expect @garbage() - garbage <= @size("draft") + 1000
+  }
+
+  (@bytes_read() - bytes_read, @garbage() - garbage)
+}
+
+test "a file's dead bytes are reclaimed with the same work, whatever other files there are" (
+  seed: u64,
+) {
+  var alone = Volume(1 << 20), crowded = Volume(1 << 20), rng = random.new(seed)
+  crowded.create("notice", [:bytes(rng.bytes(rng.below(100)))])
+  choices = [Part.bytes("ab"), :include("notice"), :bytes("c")]
+  for name in add_many(edit crowded, "manual ", rng.below(200), choices[rng.below(4)..]) {
+    if rng.chance(0.5) { crowded.destroy(name) }
+  }
+
+  expect crowded.work_on_a_draft(seed) == alone.work_on_a_draft(seed)
+}
+
+// Ranks: how much work it takes to keep them in order.
 
 // Each of these gives the files other ranks to start with.
 type Creation = first_to_last | last_to_first | shuffled | in_reused_slots
@@ -246,41 +289,4 @@ test "a file that's given many inclusions at once goes up, though each alone wou
   before = volume.links.ranks
   volume.write("chapter", procedures.map(name => Part.include(name)))
   expect volume.work_to_move_from(before) <= 1000
-}
-
-// Returns how many bytes the changes copied, and how many dead ones they left.
-fn Volume.work_on_a_draft(edit self, seed: u64) -> (Int, Int) {
-  var rng = random.new(seed)
-  (bytes_read, garbage) = (@bytes_read(), @garbage())
-  @create("draft")
-  for _ in 0..100 {
-    bytes = rng.bytes(rng.below(2000))
-    size = @size("draft")
-    offset = rng.below(size + 1)
-    match rng.below(10) {
-      0 => @write("draft", [:bytes(bytes)])
-      1 => {
-        @destroy("draft")
-        @create("draft", [:bytes(bytes)])
-      }
-      else => @replace("draft", offset, rng.below(size - offset + 1), [:bytes(bytes)])
-    }
-
-    expect @garbage() - garbage <= @size("draft") + 1000
-  }
-
-  (@bytes_read() - bytes_read, @garbage() - garbage)
-}
-
-test "a file's dead bytes are reclaimed with the same work, whatever other files there are" (
-  seed: u64,
-) {
-  var alone = Volume(1 << 20), crowded = Volume(1 << 20), rng = random.new(seed)
-  crowded.create("notice", [:bytes(rng.bytes(rng.below(100)))])
-  choices = [Part.bytes("ab"), :include("notice"), :bytes("c")]
-  for name in add_many(edit crowded, "manual ", rng.below(200), choices[rng.below(4)..]) {
-    if rng.chance(0.5) { crowded.destroy(name) }
-  }
-
-  expect crowded.work_on_a_draft(seed) == alone.work_on_a_draft(seed)
 }

@@ -1,4 +1,5 @@
 import inlay { Volume }
+import ./samples { doublings }
 
 test "a file can be created, listed and destroyed" {
   var volume = Volume(100)
@@ -13,12 +14,16 @@ test "a file can be created, listed and destroyed" {
   expect volume.destroy("pump") fails :not_found("pump")
 }
 
-test "a read stops at the end of the file" {
-  var volume = Volume(100)
-  volume.create("pump", [:bytes("Prime it.")])
-  expect volume.read("pump", 1, 4) == "rime".bytes
-  expect volume.read("pump", 6, Int.max_value()) == "it.".bytes
-  expect volume.read("pump", each(9, 10, Int.max_value()), each(0, 1, Int.max_value())).is_empty()
+test "a file whose size wouldn't fit in an Int is refused" {
+  var volume = doublings("a", 62)
+  expect volume.create("63", [:include("62"), :include("62")]) fails :too_large("63")
+  expect not volume.has("63")
+}
+
+test "a missing file can't be included" {
+  var volume = Volume(10)
+  expect volume.create("pump", [:bytes("a"), :include("notice")]) fails :not_found("notice")
+  expect volume.list().is_empty() and volume.bytes_used() == 0
 }
 
 test "a full volume has room again once a file is destroyed" {

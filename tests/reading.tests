@@ -14,6 +14,14 @@ test "every range of a manual reads as the expanded document" {
   }
 }
 
+test "a read stops at the end of the file" {
+  var volume = Volume(100)
+  volume.create("pump", [:bytes("Prime it.")])
+  expect volume.read("pump", 1, 4) == "rime".bytes
+  expect volume.read("pump", 6, Int.max_value()) == "it.".bytes
+  expect volume.read("pump", each(9, 10, Int.max_value()), each(0, 1, Int.max_value())).is_empty()
+}
+
 test "read_into leaves the rest of the buffer alone" {
   var volume = manuals(), buffer = [u8('-'); 6]
   expect volume.read_into("pump", 8, edit buffer) == 3
@@ -48,26 +56,4 @@ test "a read isn't held up by 2^100 inclusions of an empty file" {
   var volume = doublings("", 100)
   volume.create("manual", [:bytes("a"), :include("100"), :bytes("b")])
   expect volume.read_all("manual") == "ab".bytes
-}
-
-test "a file whose size wouldn't fit in an Int is refused" {
-  var volume = doublings("a", 62)
-  expect volume.create("63", [:include("62"), :include("62")]) fails :too_large("63")
-  expect not volume.has("63")
-}
-
-test "a missing file can't be included" {
-  var volume = Volume(10)
-  expect volume.create("pump", [:bytes("a"), :include("notice")]) fails :not_found("notice")
-  expect volume.list().is_empty() and volume.bytes_used() == 0
-}
-
-test "a file that outgrows an Int through another's change says so, until that's undone" {
-  var volume = doublings("a", 62)
-  volume.write("0", [:bytes("ab")])
-  expect volume.read("62", 0, 1) fails :too_large("62")
-  expect volume.read("61", 1, 2) == "ba".bytes
-  volume.write("0", [:bytes("c")])
-  expect volume.size("62") == 1 << 62
-  expect volume.read("62", (1 << 62) - 1, 2) == "c".bytes
 }

@@ -3,6 +3,16 @@
 import inlay { Problem, Volume }
 import ./samples { add_chain_bottom_up, doublings, numbered }
 
+test "a file that outgrows an Int through another's change says so, until that's undone" {
+  var volume = doublings("a", 62)
+  volume.write("0", [:bytes("ab")])
+  expect volume.read("62", 0, 1) fails :too_large("62")
+  expect volume.read("61", 1, 2) == "ba".bytes
+  volume.write("0", [:bytes("c")])
+  expect volume.size("62") == 1 << 62
+  expect volume.read("62", (1 << 62) - 1, 2) == "c".bytes
+}
+
 // File "62" is too large, and so is "top", which includes it.
 fn overgrown() -> Volume {
   var volume = doublings("a", 62)
