@@ -39,8 +39,8 @@ pub fn BlockMap.new(take extents: List<Extent> = []) -> BlockMap { BlockMap { ex
 pub fn BlockMap.measurement(self) -> Measurement {
   claim if result is :fits(size) { @known_size() == size } else { @known_size() is none }
 
-  if @ends.size == @extents.size { return :fits(@start_of(@extents.size)) }
-  if @is_too_large { :too_large } else { :unmeasured }
+  if @is_too_large { return :too_large }
+  if @ends.size < @extents.size { :unmeasured } else { :fits(@start_of(@ends.size)) }
 }
 
 // The size of the expanded file.
@@ -91,7 +91,8 @@ pub fn BlockMap.next_to_measure(self) -> Extent {
 pub fn BlockMap.measure_next(edit self, next: Measurement) {
   spec start = end_before(old @ends, old @ends.size)
 
-  require @measurement() == :unmeasured, next != :unmeasured, if next is :fits(size) { size >= 0 }
+  proved require @measurement() == :unmeasured and next != :unmeasured
+  proved require if next is :fits(size) { size >= 0 }
   proved require if @next_to_measure() is :run(run) { next == :fits(run.size) }
 
   claim @extents == old @extents

@@ -23,7 +23,10 @@ pub fn measure(edit maps: [BlockMap], file: FileId, contents: ProofOnly<Contents
   claim keeps_measured_maps(old maps, maps)
   claim result == maps[file].measurement() and is_size_of(result, contents.documents[file])
 
-  fill_tables(edit maps, file, contents)
+  proof table_is_right(maps, contents, [], file)
+  proof overflow_is_real(maps, contents, [], file)
+  known = maps[file].measurement()
+  if known == :unmeasured { fill_tables(edit maps, file, contents) } else { known }
 }
 
 // Does measure's work. It also suits a file that has just changed, whose users still count on its
