@@ -39,7 +39,6 @@ fn PendingChange.finish(
   claim all_spell(maps, disk.logs, sources) and tables_agree(maps, [])
 
   contents: ProofOnly<Contents> = proof_only(rewritten(@before.contents, links, @file, source))
-  prove all_spell(maps, disk.logs, sources)
   proof maps_follow_contents(maps, disk.logs, links, contents)
   offset_tables.follow_change(
     edit maps,

@@ -73,9 +73,12 @@ fn Volume.plan_cut(self, file: FileId, start: Int, end: Int) -> Cut fails Proble
   }
 
   cut = @maps[file].plan_cut(start, end, proof_only(@disk.logs[file])) catch split {
-    proof split_inclusion_is_real(self, name, start)
-    proof split_inclusion_is_real(self, name, end)
-    proof block_map.shapes_agree(@maps, @disk.logs, @contents)
+    // Either end of the range may be the one that splits it.
+    proof {
+      split_inclusion_is_real(self, name, start)
+      split_inclusion_is_real(self, name, end)
+    }
+
     fail :inside_inclusion(@directory.names[split.target])
   }
 

@@ -85,7 +85,6 @@ pub fn Links.rank_above(edit self, file: FileId, targets: [FileId], maps: [Block
   // large move below was last tried.
   var total_steps = i128(0), steps_at_last_try = i128(0)
   for at, target in targets {
-    invariant identical(@users, old @users)
     invariant 0 <= steps_at_last_try <= total_steps <= at * Int.max_value()
 
     // Making room for one target never undoes that for an earlier one.

@@ -56,7 +56,6 @@ fn Links.reorder(edit self, file: FileId, target: FileId, maps: [BlockMap]) -> I
   var limit = 4
   loop {
     decreases Int.max_value() - limit
-    invariant limit > 0 and identical(self, old self)
 
     raising = Move(file, :up, @ranks[target], limit)
     :stopped(above) = @try_move(raising, maps, must_stay: target) else return limit

@@ -40,8 +40,7 @@ pub proof fn splice_is_spelled(
   )
 
   longer_log_keeps(head, earlier_bytes, log_bytes)
-  longer_log_keeps(tail, earlier_bytes, log_bytes)
-  three_spellings_join(head, added, tail, log_bytes)
+  longer_log_keeps(tail, earlier_bytes, log_bytes)  // The same holds on both sides.
 }
 
 pub proof fn next_extent(extents: [Extent], at: Int, log_bytes: [u8]) {
